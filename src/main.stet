@@ -12,10 +12,12 @@ import server/saved_state
 import ./accounts
 import ./districts
 import ./state { database, operator_role }
+import ./villages
 
 fn add_routes(edit router: http.Router<Text>) {
   accounts.add_routes(edit router)
   districts.add_routes(edit router)
+  villages.add_routes(edit router)
   router.health("/healthz", () => true)
 }
 
@@ -31,7 +33,7 @@ pub fn main() {
   http_config = http.Config {
     max_body: 65_536,
     staff_role: operator_role,
-    logged_params: ["district", "member"],
+    logged_params: ["district", "village", "member"],
   }
 
   // Check the settings first, since opening the data may upgrade it, and that can't be undone.

@@ -1,4 +1,5 @@
 // Helpers for the tests that run the real server on a simulated network, disk and clock.
+import json
 import server/scenarios { TestClient, anonymous, as_user }
 import ./main
 
@@ -20,4 +21,27 @@ pub fn sign_up(name: Str) -> Account {
 pub fn log_in(name: Str) -> TestClient {
   as_user(name)
     .with_login(anonymous().post("/login", "name={name}&password={name}+password", :form))
+}
+
+pub data TestVillage { path: Text, supervisor: Account, adviser: Account, farmer: Account }
+
+// Makes a village with one person in each role, in a district of the same name.
+pub fn new_village(name: Str) -> TestVillage {
+  supervisor = sign_up("{name}-supervisor")
+  expect log_in("operator").put("/districts/{name}/supervisors/{supervisor.id}", "").status() == 204
+  body = json.object().put("name", name).finish()
+  path = "/villages/{supervisor.client.post("/districts/{name}/villages", body).text_at("id")}"
+  adviser = enrolled(supervisor, path, "{name}-adviser", "adviser")
+  farmer = enrolled(adviser, path, "{name}-farmer", "farmer")
+  TestVillage { path, supervisor, adviser, farmer }
+}
+
+pub fn TestVillage.enroll(self, name: Str, role: Str) -> Account {
+  enrolled(@supervisor, @path, name, role)
+}
+
+fn enrolled(sponsor: Account, path: Str, name: Str, role: Str) -> Account {
+  (account, body) = (sign_up(name), json.object().put("role", role).finish())
+  expect sponsor.client.put("{path}/people/{account.id}", body).status() == 204
+  account
 }

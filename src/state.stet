@@ -2,25 +2,70 @@
 // synced to a log on disk before its response is sent.
 import server/saved_state { Tx }
 import server/store
+import ./names { Id, Name }
 
 // The account role of whoever runs the service.
 pub const operator_role = 1
 
 pub data Supervisor { name: Text }
 
+pub data Village { name: Name, district: Id }
+pub data VillageIndexes { district: store.Index<Text> }
+
+pub VillageIndexes is store.Indexes<Text, Village> {
+  fn add_keys(edit self, _id: Text, village: Village) { @district.add(village.district) }
+}
+
+// A supervisor isn't enrolled, but has that role in every village of their district.
+pub type Role = supervisor | adviser | farmer
+pub type LocalRole = adviser | farmer
+
+pub data Person { name: Text, role: LocalRole }
+pub data PersonIndexes { member: store.Index<Text> }
+
+pub PersonIndexes is store.Indexes<(Text, Text), Person> {
+  fn add_keys(edit self, key: (Text, Text), _person: Person) { @member.add(key.1) }
+}
+
 pub type State {
   // By member and district.
   pub supervisors: store.Table<(Text, Text), Supervisor> = store.Table(),
+  pub villages: store.Table<Text, Village, store.InMemory, VillageIndexes> = store.Table(),
+  // By village and member.
+  pub people: store.Table<(Text, Text), Person, store.InMemory, PersonIndexes> = store.Table(),
 }
 
 pub State is store.Tables
 
 pub const database = saved_state.Database<State>.new()
 
-// Ends a removed member's appointments. The library calls it as that member.
+pub fn State.role(self, member: Str, village: Str) -> Role? {
+  district = (try @villages.get(village)).district
+  if @supervisors.has((member, district)) { return :supervisor }
+  match (try @people.get((village, member))).role {
+    :adviser => :adviser
+    :farmer => :farmer
+  }
+}
+
+// The ids of the villages in which a member has a role.
+pub fn State.villages_of(self, member: Str) -> List<Text> {
+  var ids = @people.all_with_key(it => it.member, member).keys().map(((village, _)) => village)
+  for (_, district) in @supervisors.all().under(member).keys() {
+    ids.append(@villages.all_with_key(it => it.district, district).keys())
+  }
+
+  ids.sort()
+  ids.dedup()
+  ids
+}
+
+// Ends a removed member's roles. The library calls it as that member.
 pub fn State.remove_member(edit self, edit tx: Tx, _member_id: Str) {
-  State { supervisors: _ } = self  // A new table won't compile until it's listed here.
+  // A new table won't compile until it's listed here.
+  State { supervisors: _, villages: _, people: _ } = self
   _ = @supervisors.remove_range(:under(tx.user_id))
+  for key in @people.all_with_key(it => it.member, tx.user_id).keys() { @people.remove(key) }
 }
 
 pub State is saved_state.Stored {
@@ -29,7 +74,7 @@ pub State is saved_state.Stored {
   // This runs after every change, whichever route made it. If a rule is broken, nothing is saved.
   fn rules(before: State, after: State, edit tx: Tx) {
     // A new table won't compile until it's listed here.
-    State { supervisors } = after
+    State { supervisors, villages, people } = after
 
     is_appointed_by_operator = supervisors.all_changes(
       before.supervisors,
@@ -38,5 +83,22 @@ pub State is saved_state.Stored {
       },
     )
     tx.guard_rule("only the operator appoints supervisors", is_appointed_by_operator)
+
+    is_added_by_supervisor = villages.all_changes(before.villages, (id, earlier, _) => {
+      earlier is none and after.role(tx.user_id, id) == :supervisor
+    })
+
+    tx.guard_rule("a village is added by its supervisor, and stays", is_added_by_supervisor)
+
+    is_enrolled_from_above = people.all_changes(
+      before.people,
+      ((village, member), earlier, row) => {
+        role = before.role(tx.user_id, village)
+        role == :supervisor
+          or (role == :adviser and earlier?.role != :adviser and row?.role != :adviser)
+          or (member == tx.user_id and row is none)
+      },
+    )
+    tx.guard_rule("people are enrolled by someone with a higher role", is_enrolled_from_above)
   }
 }

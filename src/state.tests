@@ -1,10 +1,13 @@
 // These tests break each rule in `State.rules` on purpose. The routes never do, so nothing else
 // would notice if a rule were weakened or removed.
 
-// Sita supervises Pune.
+// Sita supervises Pune. In its village of Khed, Asha is an adviser and Ravi a farmer.
 fn sample_state() -> State {
   var state = State {}
   appoint(edit state, "sita")
+  add_village(edit state, "khed")
+  enroll(edit state, "asha", :adviser)
+  enroll(edit state, "ravi", :farmer)
   state
 }
 
@@ -21,15 +24,37 @@ fn appoint(edit state: State, member: Str) {
   state.supervisors.put((member, "pune"), Supervisor { name: member })
 }
 
+fn add_village(edit state: State, id: Str) {
+  state.villages.put(id, Village { name: "A village", district: "pune" })
+}
+
+fn enroll(edit state: State, member: Str, role: LocalRole) {
+  state.people.put(("khed", member), Person { name: member, role })
+}
+
 test "only the operator appoints supervisors" {
   expect is_allowed("operator", state => appoint(edit state, "asha"))
   expect not is_allowed(each("asha", "sita", ""), state => appoint(edit state, "asha"))
   expect not is_allowed("asha", state => state.supervisors.remove(("sita", "pune")))
 }
 
-test "a removed member's appointments end, and nobody else's do" {
+test "a village is added by its supervisor, and stays" {
+  expect is_allowed("sita", state => add_village(edit state, "wai"))
+  expect not is_allowed("asha", state => add_village(edit state, "wai"))
+  expect not is_allowed("sita", state => state.villages.remove("khed"))
+}
+
+test "people are enrolled by someone with a higher role" {
+  expect is_allowed("sita", state => enroll(edit state, "ravi", :adviser))
+  expect is_allowed("asha", state => enroll(edit state, "uma", :farmer))
+  expect not is_allowed("asha", state => enroll(edit state, "ravi", :adviser))
+  expect not is_allowed("ravi", state => enroll(edit state, "uma", :farmer))
+}
+
+test "a removed member's roles end, and nobody else's do" {
   var state = sample_state(), tx = saved_state.fake_tx("asha", Moment.epoch())
   appoint(edit state, "asha")
   state.remove_member(edit tx, "asha")
   expect state.supervisors.all().keys() == [("sita", "pune")]
+  expect state.people.all().keys() == [("khed", "ravi")]
 }

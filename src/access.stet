@@ -1,0 +1,28 @@
+// Who may do what in a village. Handlers ask here, and don't test a role themselves.
+import error
+import ./state { Role, State }
+
+pub type Task =
+  | see_own_fields
+  | see_village
+  | send_edits
+  | enroll_farmers
+  | enroll_advisers
+  | decide_edits
+
+table may(role: Role, task: Task) -> Bool {
+  :supervisor | _               => true
+  :adviser    | :see_village or :send_edits or :enroll_farmers => true
+  _           | :see_own_fields => true
+  _           | _               => false
+}
+
+// An outsider gets 404, as if there were no such village.
+pub fn permit(state: State, member: Str, village: Str, task: Task) {
+  role = error.found(state.role(member, village))
+  if not may(role, task) { fail error.forbidden(code: "not_allowed") }
+}
+
+pub fn permit_new_village(state: State, member: Str, district: Str) {
+  if not state.supervisors.has((member, district)) { fail error.forbidden(code: "not_allowed") }
+}
