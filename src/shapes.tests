@@ -1,5 +1,6 @@
 // Shapes for tests.
 import random { Rng }
+import ./boundary { Boundary, Corner }
 import ./geometry { Outline, Point }
 
 // Reads a ring such as "0,0 4,0 0,3".
@@ -23,4 +24,14 @@ pub fn random_outline(edit rng: Rng) -> Outline {
     ring = List.filled_by(size, _ => Point { x: west + rng.below(4), y: rng.between(-2, 2) })
     if Outline.of(ring) is some(found) { return found }
   }
+}
+
+// Reads a corner such as "a@0,0".
+pub fn corner(text: Str) -> Corner {
+  (id, at) = text.cut('@')
+  Corner { id, at: point(at else panic("no position")) }
+}
+
+pub fn boundary_of(text: Str) -> Boundary {
+  Boundary.around(text.words().map(word => corner(word)))
 }

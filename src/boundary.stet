@@ -1,0 +1,71 @@
+// A field's boundary: an outline whose corners have ids. Neighbors share a corner by using the same
+// id, and an edge by sharing both of its corners.
+import json { Json }
+import server/store
+import ./conflict { Reason }
+import ./geometry { Outline, Point, ring_area }
+import ./names { Id }
+import ./overlay
+
+// These are far beyond any real field, and bound the work that checking one takes.
+const max_corners = 500
+const max_span = 500_000
+
+pub data Corner { id: Id, at: Point }
+pub Corner is Json
+
+pub type Boundary { pub readonly corner_ids: List<Id>, pub readonly outline: Outline }
+  where corner_ids.size == outline.points.size
+
+pub Boundary is store.Row
+pub Boundary is Equal
+
+// Every boundary is made here.
+fn Boundary.new(take corner_ids: List<Id>, take points: List<Point>) -> Boundary {
+  if points.size > max_corners { fail Reason.too_large }
+  if Set.of(corner_ids).size < corner_ids.size { fail Reason.bad_outline }
+  outline = Outline.of(points) else fail Reason.bad_outline
+  extent = outline.extent()
+  if max(extent.east - extent.west, extent.north - extent.south) > max_span {
+    fail Reason.too_large
+  }
+
+  Boundary { corner_ids, outline }
+}
+
+// The corners may go around the field in either direction.
+pub fn Boundary.around(corners: [Corner]) -> Boundary {
+  (ids, points) = (corners.map(corner => corner.id), corners.map(corner => corner.at))
+  if ring_area(points) < 0 {
+    Boundary(ids.reversed(), points.reversed())
+  } else {
+    Boundary(ids, points)
+  }
+}
+
+pub fn Boundary.corners(self) -> List<Corner> {
+  List.filled_by(@corner_ids.size, at => Corner { id: @corner_ids[at], at: @outline.points[at] })
+}
+
+pub fn Boundary.position_of(self, corner: Str) -> Point? {
+  @outline.points[try @corner_ids.find(corner)]
+}
+
+// Why two fields can't be on one map, if they can't. Fields that touched without sharing a corner
+// would come apart when either one moved.
+pub fn Boundary.clash_with(self, other: Boundary) -> Reason? {
+  if overlay.share_land([@outline, other.outline]) { return :overlap }
+  if @has_stray_corner(other) or other.has_stray_corner(self) { :unshared_corner } else { none }
+}
+
+// Whether a corner is on the other boundary without being its corner, or is its corner in another
+// place.
+fn Boundary.has_stray_corner(self, other: Boundary) -> Bool {
+  positions = Map.of(other.corners(), corner => (corner.id, corner.at))
+  (extent, edges) = (other.outline.extent(), other.outline.edges())
+  @corners().any(corner => match positions.get(corner.id) {
+    some(position) => position != corner.at
+    none => extent.has(corner.at)
+      and edges.any(edge => edge.from == corner.at or edge.passes_through(corner.at))
+  })
+}

@@ -1,0 +1,13 @@
+// Why an edit can't be merged into the map as it stands.
+
+pub table Reason  | message: Str {
+  bad_outline     | "A boundary would cross or touch itself, or turn inside out."
+  too_large       | "A field would have over 500 corners, or be over 5 km across."
+  overlap         | "Two fields would overlap."
+  unshared_corner | "Two fields would meet at a point that isn't the same corner of both."
+}
+
+// `about` has the ids of the fields, corners, plantings or people that the reason speaks of.
+pub data Conflict { reason: Reason, about: List<Text> }
+
+pub fn Reason.about(self, id: Str) -> Conflict { Conflict { reason: self, about: [id] } }
