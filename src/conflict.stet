@@ -5,6 +5,9 @@ pub table Reason  | message: Str {
   too_large       | "A field would have over 500 corners, or be over 5 km across."
   overlap         | "Two fields would overlap."
   unshared_corner | "Two fields would meet at a point that isn't the same corner of both."
+  unknown_corner  | "The corner isn't on the map, or isn't one of the field's."
+  corner_moved    | "The corner isn't where the edit's author saw it."
+  id_taken        | "The id has already been used."
 }
 
 // `about` has the ids of the fields, corners, plantings or people that the reason speaks of.

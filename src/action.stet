@@ -1,0 +1,15 @@
+// What an adviser can do to a map. These are both the JSON that a device sends and what's stored.
+import json { Json }
+import ./geometry { Point }
+import ./names { Id, Name }
+
+pub type Action = draw_field(Drawing)
+
+pub Action is Json { tag = :member("type") }
+
+pub data NewField { id: Id, name: Name, farmer: Id? = none }
+
+pub data Drawing { field: NewField, corners: List<DrawnCorner> }
+
+// A corner without `at` is one that's already on the map, wherever it has been moved to since.
+pub data DrawnCorner { id: Id, at: Point? = none }

@@ -1,0 +1,26 @@
+// Short ways to write actions in tests.
+import ./action { Action, Drawing, DrawnCorner, NewField }
+import ./shapes { point }
+
+pub fn new_field(id: Str) -> NewField { NewField { id, name: "Plot {id}" } }
+
+// The corners are written as in "a b@4,0 c@4,4", where a is already on the map.
+pub fn draw(id: Str, corners: Str, farmer: Str? = none) -> Action {
+  drawn = corners.words().map(word => {
+    (corner_id, at) = word.cut('@')
+    DrawnCorner { id: corner_id, at: at.map(text => point(text)) }
+  })
+
+  :draw_field(Drawing { field: NewField { ..new_field(id), farmer }, corners: drawn })
+}
+
+// Two fields of a hectare each.
+//   d --- c --- f
+//   | west| east|
+//   a --- b --- e
+pub fn two_fields(west_farmer: Str? = none, east_farmer: Str? = none) -> List<Action> {
+  [
+    draw("west", "a@0,0 b@10000,0 c@10000,10000 d@0,10000", west_farmer),
+    draw("east", "b e@20000,0 f@20000,10000 c", east_farmer),
+  ]
+}

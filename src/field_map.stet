@@ -1,0 +1,140 @@
+// The maps of all villages. Only this module changes them, and only through `FieldMap.apply`.
+part map_actions
+
+import server/store
+import ./action { Action }
+import ./boundary { Boundary, Corner }
+import ./conflict { Conflict, Reason }
+import ./geometry { Extent, Point }
+import ./names { Id, Name }
+
+pub data Field {
+  name: Name,
+  farmer: Id?,
+  boundary: Boundary,
+  revision: Int = 0,  // The village's revision when this field last changed.
+}
+
+// Every key begins with the village.
+pub data FieldIndexes {
+  revision: store.Index<(Text, Int)>,
+  corner: store.Index<(Text, Text)>,
+  cell: store.Index<(Text, Int, Int)>,
+}
+
+pub FieldIndexes is store.Indexes<(Text, Text), Field> {
+  fn add_keys(edit self, key: (Text, Text), field: Field) {
+    village = key.0
+    @revision.add((village, field.revision))
+    for id in field.boundary.corner_ids { @corner.add((village, id)) }
+    for (column, row) in cells(field.boundary.outline.extent()) {
+      @cell.add((village, column, row))
+    }
+  }
+}
+
+// Neighbors are found on a grid of 200 m squares, so an edit costs no more in a larger village.
+const cell_size = 20_000
+
+fn cells(extent: Extent) -> List<(Int, Int)> {
+  var found = List<(Int, Int)>()
+  for column in extent.west.floor_div(cell_size)..=extent.east.floor_div(cell_size) {
+    for row in extent.south.floor_div(cell_size)..=extent.north.floor_div(cell_size) {
+      found.push((column, row))
+    }
+  }
+
+  found
+}
+
+pub type FieldMap {
+  // By village and id.
+  pub readonly fields: store.Table<(Text, Text), Field, store.InMemory, FieldIndexes> =
+    store.Table(),
+  revisions: store.Table<Text, Int> = store.Table(),
+}
+
+pub FieldMap is store.Tables
+
+pub fn FieldMap.new() -> FieldMap { FieldMap {} }
+
+// How many times a village's fields have changed.
+pub fn FieldMap.revision(self, village: Str) -> Int { @revisions.get(village) else 0 }
+
+// For an id that came from an index or another row.
+fn FieldMap.field(self, village: Str, id: Str) -> Field {
+  @fields.get((village, id)) else panic("fields are never removed")
+}
+
+fn FieldMap.fields_at(self, village: Str, corner: Str) -> List<Text> {
+  @fields.all_with_key(it => it.corner, (village, corner)).keys().map(((_, id)) => id)
+}
+
+fn FieldMap.position_of(self, village: Str, corner: Str) -> Point? {
+  @field(village, try @fields_at(village, corner).first()).boundary.position_of(corner)
+}
+
+// The ids of all fields that could clash with a boundary, and of some that are only near it.
+fn FieldMap.fields_near(self, village: Str, boundary: Boundary) -> Set<Text> {
+  extent = boundary.outline.extent()
+  var ids = Set<Text>(), in_cells = Set<(Text, Text)>()
+  for corner in boundary.corner_ids { ids.extend(@fields_at(village, corner)) }
+  for (column, row) in cells(extent) {
+    in_cells.extend(@fields.all_with_key(it => it.cell, (village, column, row)).keys())
+  }
+
+  for key in in_cells {
+    if @fields.read(key, field => field.boundary.outline.extent().meets(extent)) == true {
+      ids.add(key.1)
+    }
+  }
+
+  ids
+}
+
+// The fields that one action adds or alters, by id.
+type Changes = Map<Text, Field>
+
+// What would be wrong with the map after these changes, if anything.
+fn FieldMap.clash(self, village: Str, changes: Changes) -> Conflict? {
+  var settled = List<(Text, Boundary)>()
+  for id, field in changes {
+    unchanged = @fields_near(village, field.boundary)
+      .keys()
+      .filter(other => not changes.has(other))
+      .map(other => (other, @field(village, other).boundary))
+    if (first_clash(id, field.boundary, unchanged) else first_clash(id, field.boundary, settled))
+        is some(found) {
+      return found
+    }
+
+    settled.push((id, field.boundary))
+  }
+
+  none
+}
+
+fn first_clash(id: Str, boundary: Boundary, others: [(Text, Boundary)]) -> Conflict? {
+  for (other_id, other) in others {
+    if boundary.clash_with(other) is some(reason) {
+      return Conflict { reason, about: [id, other_id] }
+    }
+  }
+
+  none
+}
+
+// Whether a saved field fits with all of its neighbors.
+pub fn FieldMap.fits(self, village: Str, id: Str) -> Bool {
+  var alone = Changes()
+  alone[id] = @field(village, id)
+  @clash(village, alone) is none
+}
+
+// Saves all of the changes, or fails and saves none.
+fn FieldMap.save(edit self, village: Str, changes: Changes) {
+  if @clash(village, changes) is some(found) { fail found }
+  revision = @revision(village) + 1
+  @revisions.put(village, revision)
+  for id, field in changes { @fields.put((village, id), Field { ..field, revision }) }
+}
