@@ -8,7 +8,7 @@ import ./names { Id }
 import ./overlay
 
 // These are far beyond any real field, and bound the work that checking one takes.
-const max_corners = 500
+pub const max_corners = 500
 const max_span = 500_000
 
 pub data Corner { id: Id, at: Point }

@@ -8,6 +8,7 @@ pub table Reason  | message: Str {
   unknown_corner  | "The corner isn't on the map, or isn't one of the field's."
   corner_moved    | "The corner isn't where the edit's author saw it."
   id_taken        | "The id has already been used."
+  unknown_farmer  | "The farmer isn't enrolled in this village."
 }
 
 // `about` has the ids of the fields, corners, plantings or people that the reason speaks of.

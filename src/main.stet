@@ -11,6 +11,7 @@ import server/members
 import server/saved_state
 import ./accounts
 import ./districts
+import ./edits
 import ./state { database, operator_role }
 import ./villages
 
@@ -18,6 +19,7 @@ fn add_routes(edit router: http.Router<Text>) {
   accounts.add_routes(edit router)
   districts.add_routes(edit router)
   villages.add_routes(edit router)
+  edits.add_routes(edit router)
   router.health("/healthz", () => true)
 }
 

@@ -1,6 +1,7 @@
 // Helpers for the tests that run the real server on a simulated network, disk and clock.
 import json
-import server/scenarios { TestClient, anonymous, as_user }
+import server/scenarios { Reply, TestClient, anonymous, as_user }
+import ./action { Action }
 import ./main
 
 pub fn with_server(scene: fn()) {
@@ -45,3 +46,24 @@ fn enrolled(sponsor: Account, path: Str, name: Str, role: Str) -> Account {
   expect sponsor.client.put("{path}/people/{account.id}", body).status() == 204
   account
 }
+
+data Sent is json.Json { id: Text, action: Action }
+
+// The edits' ids are the prefix and a number, as in trip-0.
+pub fn batch(prefix: Str, steps: [Action]) -> Text {
+  edits = List.filled_by(steps.size, at => Sent { id: "{prefix}-{at}", action: steps[at] })
+  json.object().put("edits", edits).finish()
+}
+
+// Sends a batch as the village's adviser.
+pub fn TestVillage.send(self, prefix: Str, steps: [Action]) -> Reply {
+  @adviser.client.post("{@path}/edits", batch(prefix, steps))
+}
+
+// One value from each item of a list in a reply, with spaces between them.
+pub fn column(reply: Reply, list: Str, name: Str) -> Text {
+  values = List.filled_by(reply.int_at("{list}.size"), at => reply.json_at("{list}.{at}.{name}"))
+  values.join(" ").replace(`"`, "")
+}
+
+pub fn statuses(reply: Reply) -> Text { column(reply, "edits", "status") }

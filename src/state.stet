@@ -2,6 +2,8 @@
 // synced to a log on disk before its response is sent.
 import server/saved_state { Tx }
 import server/store
+import ./edit_log { EditLog }
+import ./field_map { FieldMap }
 import ./names { Id, Name }
 
 // The account role of whoever runs the service.
@@ -33,6 +35,8 @@ pub type State {
   pub villages: store.Table<Text, Village, store.InMemory, VillageIndexes> = store.Table(),
   // By village and member.
   pub people: store.Table<(Text, Text), Person, store.InMemory, PersonIndexes> = store.Table(),
+  pub map: FieldMap = FieldMap(),
+  pub edits: EditLog = store.Table(),
 }
 
 pub State is store.Tables
@@ -48,6 +52,10 @@ pub fn State.role(self, member: Str, village: Str) -> Role? {
   }
 }
 
+fn State.is_editor(self, member: Str, village: Str) -> Bool {
+  @role(member, village) is some(:adviser | :supervisor)
+}
+
 // The ids of the villages in which a member has a role.
 pub fn State.villages_of(self, member: Str) -> List<Text> {
   var ids = @people.all_with_key(it => it.member, member).keys().map(((village, _)) => village)
@@ -60,10 +68,11 @@ pub fn State.villages_of(self, member: Str) -> List<Text> {
   ids
 }
 
-// Ends a removed member's roles. The library calls it as that member.
+// Ends a removed member's roles. Their fields and edits are the village's records, and stay. The
+// library calls this as that member.
 pub fn State.remove_member(edit self, edit tx: Tx, _member_id: Str) {
   // A new table won't compile until it's listed here.
-  State { supervisors: _, villages: _, people: _ } = self
+  State { supervisors: _, villages: _, people: _, map: _, edits: _ } = self
   _ = @supervisors.remove_range(:under(tx.user_id))
   for key in @people.all_with_key(it => it.member, tx.user_id).keys() { @people.remove(key) }
 }
@@ -74,7 +83,7 @@ pub State is saved_state.Stored {
   // This runs after every change, whichever route made it. If a rule is broken, nothing is saved.
   fn rules(before: State, after: State, edit tx: Tx) {
     // A new table won't compile until it's listed here.
-    State { supervisors, villages, people } = after
+    State { supervisors, villages, people, map, edits } = after
 
     is_appointed_by_operator = supervisors.all_changes(
       before.supervisors,
@@ -100,5 +109,20 @@ pub State is saved_state.Stored {
       },
     )
     tx.guard_rule("people are enrolled by someone with a higher role", is_enrolled_from_above)
+
+    is_valid_map = map.fields.all_changes(before.map.fields, ((village, id), _, row) => {
+      row is not none and map.fits(village, id)
+    })
+
+    tx.guard_rule("fields never overlap, and agree on the corners they share", is_valid_map)
+
+    is_by_editor = map.fields.all_changes(
+      before.map.fields,
+      (key, _, _) => before.is_editor(tx.user_id, key.0),
+    ) and edits.all_changes(before.edits, (key, _, _) => before.is_editor(tx.user_id, key.0))
+    tx.guard_rule("only advisers and supervisors edit a map", is_by_editor)
+
+    is_kept = edits.all_old_rows(before.edits, _ => false)
+    tx.guard_rule("an edit is kept as it arrived", is_kept)
   }
 }

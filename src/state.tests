@@ -1,5 +1,7 @@
 // These tests break each rule in `State.rules` on purpose. The routes never do, so nothing else
 // would notice if a rule were weakened or removed.
+import ./actions { draw }
+import ./merge
 
 // Sita supervises Pune. In its village of Khed, Asha is an adviser and Ravi a farmer.
 fn sample_state() -> State {
@@ -8,6 +10,7 @@ fn sample_state() -> State {
   add_village(edit state, "khed")
   enroll(edit state, "asha", :adviser)
   enroll(edit state, "ravi", :farmer)
+  send(edit state, "first", "a@0,0 b@90,0 c@0,90")
   state
 }
 
@@ -30,6 +33,12 @@ fn add_village(edit state: State, id: Str) {
 
 fn enroll(edit state: State, member: Str, role: LocalRole) {
   state.people.put(("khed", member), Person { name: member, role })
+}
+
+fn send(edit state: State, id: Str, corners: Str) {
+  _ = merge.receive(edit state, "khed", id, draw(id, corners), "asha", Moment.epoch()) catch _ {
+    panic("the id is new")
+  }
 }
 
 test "only the operator appoints supervisors" {
@@ -57,4 +66,15 @@ test "a removed member's roles end, and nobody else's do" {
   state.remove_member(edit tx, "asha")
   expect state.supervisors.all().keys() == [("sita", "pune")]
   expect state.people.all().keys() == [("khed", "ravi")]
+}
+
+test "only advisers and supervisors edit a map" {
+  corners = each("b c d@90,90", "a b c")  // The second is held.
+  expect is_allowed(each("asha", "sita"), state => send(edit state, "second", corners))
+  expect not is_allowed(each("ravi", "operator"), state => send(edit state, "second", corners))
+}
+
+test "neither an edit nor a field can be thrown away" {
+  expect not is_allowed("sita", state => state.edits.remove(("khed", "first")))
+  expect not is_allowed("sita", state => { state.map = FieldMap() })
 }

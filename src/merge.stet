@@ -1,0 +1,41 @@
+// Merging edits into a village's map, and holding those that don't fit.
+import error
+import ./action { Action }
+import ./conflict { Conflict, Reason }
+import ./edit_log { Edit }
+import ./state { State }
+
+// Applies an edit or holds it. One that has been sent before is left as it is, so a device that
+// lost its connection can simply send everything again.
+pub fn receive(
+  edit state: State,
+  village: Str,
+  id: Str,
+  step: Action,
+  author: Str,
+  now: Moment,
+) -> Edit {
+  if state.edits.get((village, id)) is some(earlier) {
+    if earlier.action != step {
+      fail error.conflict("A different edit already has that id.", code: "edit_id_reused")
+    }
+
+    return earlier
+  }
+
+  sequence = state.edits.count_under(village)
+  found = try_action(edit state, village, step)
+  record = Edit { author, received: now, sequence, action: step, conflict: found }
+  state.edits.insert((village, id), record)
+  record
+}
+
+// Returns none if the action was applied.
+fn try_action(edit state: State, village: Str, step: Action) -> Conflict? {
+  for farmer in step.farmers() {
+    if not state.people.has((village, farmer)) { return Reason.unknown_farmer.about(farmer) }
+  }
+
+  state.map.apply(village, step) catch found { return found }
+  none
+}
