@@ -18,6 +18,7 @@ pub data Field {
 // Every key begins with the village.
 pub data FieldIndexes {
   revision: store.Index<(Text, Int)>,
+  farmer: store.Index<(Text, Text)>,
   corner: store.Index<(Text, Text)>,
   cell: store.Index<(Text, Int, Int)>,
 }
@@ -26,6 +27,7 @@ pub FieldIndexes is store.Indexes<(Text, Text), Field> {
   fn add_keys(edit self, key: (Text, Text), field: Field) {
     village = key.0
     @revision.add((village, field.revision))
+    if field.farmer is some(farmer) { @farmer.add((village, farmer)) }
     for id in field.boundary.corner_ids { @corner.add((village, id)) }
     for (column, row) in cells(field.boundary.outline.extent()) {
       @cell.add((village, column, row))

@@ -12,6 +12,7 @@ import server/saved_state
 import ./accounts
 import ./districts
 import ./edits
+import ./fields
 import ./state { database, operator_role }
 import ./villages
 
@@ -20,6 +21,7 @@ fn add_routes(edit router: http.Router<Text>) {
   districts.add_routes(edit router)
   villages.add_routes(edit router)
   edits.add_routes(edit router)
+  fields.add_routes(edit router)
   router.health("/healthz", () => true)
 }
 
