@@ -1,10 +1,14 @@
 // What an adviser can do to a map. These are both the JSON that a device sends and what's stored.
 import json { Json }
-import ./boundary { max_corners }
+import ./boundary { Corner, max_corners }
 import ./geometry { Point }
 import ./names { Id, Name }
 
-pub type Action = draw_field(Drawing)
+pub type Action =
+  | draw_field(Drawing)
+  | move_corners(Moves)
+  | add_corner(NewCorner)
+  | relabel_field(Relabeling)
 
 pub Action is Json { tag = :member("type") }
 
@@ -16,10 +20,26 @@ pub type DrawnCorners = List<DrawnCorner> where 3 <= it.size <= max_corners
 // A corner without `at` is one that's already on the map, wherever it has been moved to since.
 pub data DrawnCorner { id: Id, at: Point? = none }
 
+// The corners move together or not at all, so two of them move an edge.
+pub data Moves { moves: MoveList }
+pub data Move { corner: Id, from: Point, to: Point }
+
+pub type MoveList = List<Move>
+  where 1 <= it.size <= max_corners and Set.of(it.map(move => move.corner)).size == it.size,
+    "must move 1 to 500 corners, each of them once"
+
+// Puts a corner into the edge between two others.
+pub data NewCorner { between: (Id, Id), corner: Corner }
+
+pub data Relabeling { field: Id, from: Label, to: Label }
+pub data Label { name: Name, farmer: Id? = none }
+
 // The people to whom an action gives a field.
 pub fn Action.farmers(self) -> List<Text> {
   named: List<Id?> = match self {
     :draw_field(drawing) => [drawing.field.farmer]
+    :relabel_field(relabeling) => [relabeling.to.farmer]
+    :move_corners(_) | :add_corner(_) => []
   }
 
   named.filter_map(farmer => farmer)

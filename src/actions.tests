@@ -1,6 +1,6 @@
 // Short ways to write actions in tests.
 import ./action { Action, Drawing, DrawnCorner, NewField }
-import ./shapes { point }
+import ./shapes { corner, point }
 
 pub fn new_field(id: Str) -> NewField { NewField { id, name: "Plot {id}" } }
 
@@ -12,6 +12,24 @@ pub fn draw(id: Str, corners: Str, farmer: Str? = none) -> Action {
   })
 
   :draw_field(Drawing { field: NewField { ..new_field(id), farmer }, corners: drawn })
+}
+
+// The moves are written as in "b@4,0>5,0 c@4,4>5,4".
+pub fn move_corners(text: Str) -> Action {
+  moves = text.words().map(word => {
+    (start, to) = word.cut('>')
+    action.Move {
+      corner: corner(start).id,
+      from: corner(start).at,
+      to: point(to else panic("no target")),
+    }
+  })
+
+  :move_corners(action.Moves { moves })
+}
+
+pub fn add_corner(first: Str, second: Str, new: Str) -> Action {
+  :add_corner(action.NewCorner { between: (first, second), corner: corner(new) })
 }
 
 // Two fields of a hectare each.

@@ -51,6 +51,28 @@ pub fn Boundary.position_of(self, corner: Str) -> Point? {
   @outline.points[try @corner_ids.find(corner)]
 }
 
+// `targets` has the new positions by corner, and may include other fields' corners.
+pub fn Boundary.moved(self, targets: Map<Text, Point>) -> Boundary {
+  points =
+    List.filled_by(@corner_ids.size, at => targets.get(@corner_ids[at]) else @outline.points[at])
+  Boundary(@corner_ids, points)
+}
+
+// The place of the edge that runs from one corner straight to another, in that direction.
+fn Boundary.find_edge(self, from: Str, to: Str) -> Int? {
+  at = try @corner_ids.find(from)
+  if @corner_ids[(at + 1) % @corner_ids.size] == to { at } else { none }
+}
+
+// Returns none if this boundary has no edge between the two corners.
+pub fn Boundary.with_corner(self, corner: Corner, first: Str, second: Str) -> Boundary? {
+  at = try (@find_edge(first, second) else @find_edge(second, first))
+  var ids = @corner_ids, points = @outline.points
+  ids.insert(at + 1, corner.id)
+  points.insert(at + 1, corner.at)
+  Boundary(ids, points)
+}
+
 // Why two fields can't be on one map, if they can't. Fields that touched without sharing a corner
 // would come apart when either one moved.
 pub fn Boundary.clash_with(self, other: Boundary) -> Reason? {

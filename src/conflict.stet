@@ -9,6 +9,9 @@ pub table Reason  | message: Str {
   corner_moved    | "The corner isn't where the edit's author saw it."
   id_taken        | "The id has already been used."
   unknown_farmer  | "The farmer isn't enrolled in this village."
+  unknown_edge    | "No edge runs between the two corners."
+  unknown_field   | "The field isn't on the map."
+  label_changed   | "The field's name or farmer isn't the one that the edit's author saw."
 }
 
 // `about` has the ids of the fields, corners, plantings or people that the reason speaks of.

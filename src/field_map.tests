@@ -1,4 +1,4 @@
-import ./actions { draw, two_fields }
+import ./actions { add_corner, draw, move_corners, two_fields }
 
 fn FieldMap.run(edit self, steps: [Action]) {
   for step in steps { @apply("khed", step) }
@@ -42,4 +42,58 @@ test "each village has its own ground and its own ids" {
   var map = sample_map()
   expect map.apply("wai", draw("west", "a@5,5 b@9,5 c@9,9")) succeeds
   expect map.revision("wai") == 1 and map.square_meters("west") == 10_000
+}
+
+test "moving a shared edge changes both neighbors" {
+  var map = sample_map()
+  map.run([move_corners("b@10000,0>12000,0 c@10000,10000>12000,10000")])
+  expect map.square_meters("west") == 12_000 and map.square_meters("east") == 8_000
+}
+
+test "moves of different corners merge, and so does the same move made twice" {
+  var map = sample_map()
+  (south, north) = (move_corners("b@10000,0>8000,0"), move_corners("c@10000,10000>6000,10000"))
+  map.run([south, north, south])
+  expect map.square_meters("west") == 7_000 and map.square_meters("east") == 13_000
+  expect map.refusal(move_corners("b@10000,0>9000,0")) == "corner_moved b"
+}
+
+test "a move that spoils the map is refused" {
+  var map = sample_map()
+  map.run([draw("far", "x@0,-9000 y@100,-9000 z@0,-8000")])
+  expect map.refusal(move_corners("b@10000,0>25000,5000")) == "bad_outline east"
+  expect map.refusal(move_corners("z@0,-8000>0,-9900")) == "bad_outline far"
+  expect map.refusal(move_corners("z@0,-8000>50,1")) == "overlap far west"
+  expect map.refusal(move_corners("z@0,-8000>50,0")) == "unshared_corner far west"
+  expect map.refusal(move_corners("a@0,0>-5000,-30000")) == "overlap west far"
+  expect map.refusal(move_corners("q@0,0>1,1")) == "unknown_corner q"
+}
+
+test "two fields that move at once are checked against each other" {
+  var map = FieldMap()
+  map.run([draw("one", "a@0,0 b@90,50 c@0,90"), draw("two", "x@90000,0 y@89000,50 z@90000,90")])
+  expect map.refusal(move_corners("b@90,50>46000,50 y@89000,50>44000,50")) == "overlap two one"
+}
+
+test "a corner that's added to a shared edge bends it for both neighbors" {
+  var map = sample_map()
+  map.run([add_corner("c", "b", "m@12000,5000")])
+  expect map.square_meters("west") == 11_000 and map.square_meters("east") == 9_000
+  expect map.refusal(add_corner("b", "c", "n@10000,5000")) == "unknown_edge b c"
+  expect map.refusal(add_corner("a", "b", "f@5000,0")) == "id_taken f"
+}
+
+test "a relabeling doesn't overwrite one that its author hadn't seen" {
+  var map = sample_map()
+  from = action.Label { name: "Plot west" }
+  to_ravi = action.Relabeling {
+    field: "west",
+    from,
+    to: action.Label { name: "17", farmer: "ravi" },
+  }
+
+  to_uma = action.Relabeling { ..to_ravi, to: action.Label { name: "17", farmer: "uma" } }
+  map.run([:relabel_field(to_ravi)])
+  expect map.field("khed", "west").farmer == "ravi" and map.field("khed", "west").name == "17"
+  expect map.refusal(:relabel_field(to_uma)) == "label_changed west"
 }
