@@ -73,6 +73,63 @@ pub fn Boundary.with_corner(self, corner: Corner, first: Str, second: Str) -> Bo
   Boundary(ids, points)
 }
 
+// Cuts straight from one corner to another, and returns the parts to the cut's left and right. If
+// the cut strayed outside the field, one of the parts would cross itself or run clockwise.
+pub fn Boundary.divided(self, from: Str, to: Str) -> (Boundary, Boundary) {
+  start = @corner_ids.find(from) else fail Reason.unknown_corner
+  end = @corner_ids.find(to) else fail Reason.unknown_corner
+  points = @outline.points
+  left = Boundary(arc(@corner_ids, end, start), arc(points, end, start)) catch _ {
+    fail Reason.bad_cut
+  }
+
+  right = Boundary(arc(@corner_ids, start, end), arc(points, start, end)) catch _ {
+    fail Reason.bad_cut
+  }
+
+  (left, right)
+}
+
+// Removes the edges that two fields share, along with any corners between those edges.
+pub fn Boundary.joined(self, other: Boundary) -> Boundary {
+  (start, end) = @shared_run(other) else fail Reason.not_adjoining
+  (other_start, other_end) = other.shared_run(self) else fail Reason.not_adjoining
+  (points, other_points) = (@outline.points, other.outline.points)
+  if arc(points, start, end) != arc(other_points, other_start, other_end).reversed() {
+    fail Reason.unshared_corner
+  }
+
+  ids = spliced(arc(@corner_ids, end, start), arc(other.corner_ids, other_end, other_start))
+  ring = spliced(arc(points, end, start), arc(other_points, other_end, other_start))
+  Boundary(ids, ring) catch :bad_outline { fail Reason.not_adjoining }
+}
+
+// The places of the first and last corners of the run of edges that's shared with another field.
+// Returns none unless there's exactly one run, since two would enclose somebody else's land.
+fn Boundary.shared_run(self, other: Boundary) -> (Int, Int)? {
+  size = @corner_ids.size
+  is_shared = List.filled_by(
+    size,
+    at => other.find_edge(@corner_ids[(at + 1) % size], @corner_ids[at]) is not none,
+  )
+  var starts = List<Int>(), ends = List<Int>()
+  for at in 0..size {
+    was_shared = is_shared[(at + size - 1) % size]
+    if is_shared[at] and not was_shared { starts.push(at) }
+    if was_shared and not is_shared[at] { ends.push(at) }
+  }
+
+  if starts is [start] and ends is [end] { (start, end) } else { none }
+}
+
+// A ring's items from one place forward to another, including both.
+fn arc<T: Copy>(ring: [T], from: Int, to: Int) -> List<T> {
+  if from <= to { copy ring[from..to + 1] } else { ring[from..] + ring[..to + 1] }
+}
+
+// The ring that two arcs make, when each begins where the other ends.
+fn spliced<T: Copy>(first: [T], second: [T]) -> List<T> { first + second[1..second.size - 1] }
+
 // Why two fields can't be on one map, if they can't. Fields that touched without sharing a corner
 // would come apart when either one moved.
 pub fn Boundary.clash_with(self, other: Boundary) -> Reason? {

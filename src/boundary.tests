@@ -1,4 +1,6 @@
-import ./shapes { boundary_of }
+import random
+import ./plain_area
+import ./shapes { boundary_of, random_outline }
 
 const square = "a@0,0 b@4,0 c@4,4 d@0,4"
 
@@ -32,4 +34,53 @@ test "fields may only touch at the corners and edges that they share" {
   expect clashes_with_square("e@4,2 f@8,0 g@8,4", :unshared_corner)
   expect clashes_with_square("e@4,4 f@8,4 g@8,8", :unshared_corner)
   expect clashes_with_square("c@5,5 e@8,5 f@8,8", :unshared_corner)
+}
+
+test "a cut has a left part and a right part" {
+  (left, right) = boundary_of(square).divided("a", "c")
+  expect left.corner_ids == ["c", "d", "a"] and right.corner_ids == ["a", "b", "c"]
+}
+
+// Its arms point north.
+const horseshoe = "a@0,0 b@6,0 c@6,6 d@4,6 e@4,2 f@2,2 g@2,6 h@0,6"
+
+test "a cut has to stay inside its field" {
+  field = boundary_of(horseshoe)
+  (from, to) = each(("a", "a"), ("a", "b"), ("d", "g"), ("a", "c"), ("a", "d"), ("c", "h"))
+  expect field.divided(from, to) fails :bad_cut
+  expect field.divided("a", "x") fails :unknown_corner
+}
+
+test "a join drops the corners inside the shared run" {
+  whole = boundary_of(horseshoe).joined(boundary_of("d@4,6 e@4,2 f@2,2 g@2,6"))
+  expect whole.corner_ids == ["g", "h", "a", "b", "c", "d"] and whole.outline.area() == 2 * 36
+}
+
+test "a join never takes in land that neither field had" {
+  other = each(
+    "x@9,0 y@12,0 z@9,3",             // It's apart.
+    "c@6,6 y@9,6 z@9,9",              // It only shares a corner.
+    "h@0,6 g@2,6 d@4,6 c@6,6 x@3,9",  // It closes the gap between the arms.
+    "h@0,6 g@2,6 d@4,6 x@3,9",        // It does so with just a corner.
+  )
+  expect boundary_of(horseshoe).joined(boundary_of(other)) fails :not_adjoining
+}
+
+test "any field can be divided, into parts that tile it and can be joined again" (seed: u32) {
+  var rng = random.new(seed), cuts = 0
+  outline = random_outline(edit rng)
+  field = Boundary(List.filled_by(outline.points.size, at => "c{at}"), outline.points)
+  for from in field.corner_ids {
+    for to in field.corner_ids {
+      (left, right) = field.divided(from, to) catch _ { continue }
+      cuts += 1
+      expect left.outline.area() + right.outline.area() == outline.area()
+      expect (plain_area.common([left.outline, outline]) - F64(left.outline.area())).abs() < 1e-9
+      expect left.clash_with(right) is none
+      expect Set.of(left.joined(right).outline.edges()) == Set.of(outline.edges())
+    }
+  }
+
+  // Every outline can be cut into triangles, and each cut was tried both ways.
+  expect cuts >= 2 * (outline.points.size - 3)
 }

@@ -12,6 +12,8 @@ pub table Reason  | message: Str {
   unknown_edge    | "No edge runs between the two corners."
   unknown_field   | "The field isn't on the map."
   label_changed   | "The field's name or farmer isn't the one that the edit's author saw."
+  bad_cut         | "The cut doesn't run through the inside of the field."
+  not_adjoining   | "The fields don't meet along one unbroken run of edges, and nowhere else."
 }
 
 // `about` has the ids of the fields, corners, plantings or people that the reason speaks of.
