@@ -9,6 +9,8 @@ pub type Action =
   | move_corners(Moves)
   | add_corner(NewCorner)
   | relabel_field(Relabeling)
+  | divide_field(Dividing)
+  | join_fields(Joining)
 
 pub Action is Json { tag = :member("type") }
 
@@ -34,11 +36,19 @@ pub data NewCorner { between: (Id, Id), corner: Corner }
 pub data Relabeling { field: Id, from: Label, to: Label }
 pub data Label { name: Name, farmer: Id? = none }
 
+// Left and right are as seen when walking the cut from one corner to the other. Here and in a join,
+// a new field that names no farmer keeps the one that its land had.
+pub data Dividing { field: Id, from: Id, to: Id, left: NewField, right: NewField }
+
+pub data Joining { fields: (Id, Id), into: NewField }
+
 // The people to whom an action gives a field.
 pub fn Action.farmers(self) -> List<Text> {
   named: List<Id?> = match self {
     :draw_field(drawing) => [drawing.field.farmer]
     :relabel_field(relabeling) => [relabeling.to.farmer]
+    :divide_field(dividing) => [dividing.left.farmer, dividing.right.farmer]
+    :join_fields(joining) => [joining.into.farmer]
     :move_corners(_) | :add_corner(_) => []
   }
 

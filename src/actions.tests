@@ -32,6 +32,17 @@ pub fn add_corner(first: Str, second: Str, new: Str) -> Action {
   :add_corner(action.NewCorner { between: (first, second), corner: corner(new) })
 }
 
+pub fn divide(field: Str, from: Str, to: Str, left: Str, right: Str) -> Action {
+  :divide_field(action.Dividing { field, from, to, left: new_field(left), right: new_field(right) })
+}
+
+pub fn join(first: Str, second: Str, into: Str, farmer: Str? = none) -> Action {
+  :join_fields(action.Joining {
+    fields: (first, second),
+    into: NewField { ..new_field(into), farmer },
+  })
+}
+
 // Two fields of a hectare each.
 //   d --- c --- f
 //   | west| east|

@@ -6,6 +6,7 @@ import ./action { Action }
 import ./boundary { Boundary, Corner }
 import ./conflict { Conflict, Reason }
 import ./geometry { Extent, Point }
+import ./lineage { Parcel, Replacement }
 import ./names { Id, Name }
 
 pub data Field {
@@ -13,9 +14,11 @@ pub data Field {
   farmer: Id?,
   boundary: Boundary,
   revision: Int = 0,  // The village's revision when this field last changed.
+  // A replaced field is off the map. It's kept, as it last was, for plantings that arrive late.
+  replacement: Replacement? = none,
 }
 
-// Every key begins with the village.
+// Every key begins with the village. A replaced field is only found by its revision.
 pub data FieldIndexes {
   revision: store.Index<(Text, Int)>,
   farmer: store.Index<(Text, Text)>,
@@ -27,6 +30,7 @@ pub FieldIndexes is store.Indexes<(Text, Text), Field> {
   fn add_keys(edit self, key: (Text, Text), field: Field) {
     village = key.0
     @revision.add((village, field.revision))
+    if field.replacement is not none { return }
     if field.farmer is some(farmer) { @farmer.add((village, farmer)) }
     for id in field.boundary.corner_ids { @corner.add((village, id)) }
     for (column, row) in cells(field.boundary.outline.extent()) {
@@ -101,6 +105,7 @@ type Changes = Map<Text, Field>
 fn FieldMap.clash(self, village: Str, changes: Changes) -> Conflict? {
   var settled = List<(Text, Boundary)>()
   for id, field in changes {
+    if field.replacement is not none { continue }
     unchanged = @fields_near(village, field.boundary)
       .keys()
       .filter(other => not changes.has(other))

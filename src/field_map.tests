@@ -1,4 +1,4 @@
-import ./actions { add_corner, draw, move_corners, two_fields }
+import ./actions { add_corner, divide, draw, join, move_corners, two_fields }
 
 fn FieldMap.run(edit self, steps: [Action]) {
   for step in steps { @apply("khed", step) }
@@ -96,4 +96,33 @@ test "a relabeling doesn't overwrite one that its author hadn't seen" {
   map.run([:relabel_field(to_ravi)])
   expect map.field("khed", "west").farmer == "ravi" and map.field("khed", "west").name == "17"
   expect map.refusal(:relabel_field(to_uma)) == "label_changed west"
+}
+
+test "a division uses its corners where they are now, and replaces its field" {
+  var map = sample_map()
+  map.run([move_corners("b@10000,0>12000,0"), divide("west", "a", "c", "upper", "lower")])
+  expect map.square_meters("upper") == 5_000 and map.square_meters("lower") == 6_000
+  expect map.fields_at("khed", "c") == ["east", "lower", "upper"]
+  expect map.refusal(divide("west", "b", "d", "one", "two")) == "field_replaced west"
+  expect map.refusal(join("east", "west", "whole")) == "field_replaced west"
+  expect map.refusal(divide("east", "b", "f", "one", "one")) == "id_taken one"
+  expect map.refusal(divide("east", "b", "f", "one", "west")) == "id_taken west"
+  expect map.refusal(divide("north", "b", "f", "one", "two")) == "unknown_field north"
+}
+
+test "a move that arrives after a join changes the joined field" {
+  var map = sample_map()
+  expect map.refusal(join("west", "west", "whole")) == "not_adjoining west west"
+  map.run([join("west", "east", "whole"), move_corners("a@0,0>-2000,0")])
+  expect map.square_meters("whole") == 21_000
+}
+
+test "land keeps its farmer unless an edit names another" {
+  var map = FieldMap()
+  map.run(two_fields("ravi", "uma"))
+  map.run([divide("west", "a", "c", "upper", "lower"), join("upper", "lower", "again")])
+  expect map.field("khed", "again").farmer == "ravi"
+  expect map.refusal(join("again", "east", "whole")) == "different_farmers again east"
+  map.run([join("again", "east", "whole", farmer: "uma")])
+  expect map.field("khed", "whole").farmer == "uma"
 }

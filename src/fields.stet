@@ -23,6 +23,7 @@ data FieldView is Json {
   farmer: Text?,
   corners: List<Corner>,
   area_m2: SquareMeters,
+  replaced_by: List<Text>?,
 }
 
 fn field_view(id: Str, field: Field) -> FieldView {
@@ -32,11 +33,18 @@ fn field_view(id: Str, field: Field) -> FieldView {
     farmer: field.farmer,
     corners: field.boundary.corners(),
     area_m2: square_meters(field.boundary.outline.area()),
+    replaced_by: field.replacement?.new_fields(),
   }
 }
 
 data Since is http.Query { since: Size = 0 }
-data MapPage is Json { revision: Int, fields: List<FieldView>, next: Text? }
+
+data MapPage is Json {
+  revision: Int,
+  fields: List<FieldView>,
+  replaced: List<FieldView>,
+  next: Text?,
+}
 
 // The fields come in the order of their last change. One that changes during a download comes
 // again, so a device that reaches the last page has the whole map as it was at that moment.
@@ -51,7 +59,12 @@ fn list_changes(
     access.permit(state, caller.id, village, :see_village)
     rows = state.map.fields.all_by(it => it.revision).under(village).after((village, query.since))
     page = rows.page(paging.from, paging.limit, ((_, id), field) => field_view(id, field))
-    MapPage { revision: state.map.revision(village), fields: page.items, next: page.next }
+    MapPage {
+      revision: state.map.revision(village),
+      fields: page.items.filter(view => view.replaced_by is none),
+      replaced: page.items.filter(view => view.replaced_by is not none),
+      next: page.next,
+    }
   })
 }
 

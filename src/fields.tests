@@ -1,5 +1,5 @@
 import server/scenarios
-import ./actions { draw, two_fields }
+import ./actions { divide, draw, two_fields }
 import ./scenes { column, new_village, with_server }
 
 test "a device downloads the map in pages, and later only what has changed" with scenarios {
@@ -29,5 +29,23 @@ test "a farmer sees their own fields, and no others" with scenarios {
     for path in ["fields", "fields/east", "edits", "edits/survey-1"] {
       expect village.farmer.client.get("{village.path}/{path}").status() == 403
     }
+  })
+}
+
+test "a field that's divided during a download comes again, as replaced" with scenarios {
+  with_server(() => {
+    village = new_village("khed")
+    (adviser, path) = (village.adviser.client, "{village.path}/fields")
+    _ = village.send("survey", two_fields(village.farmer.id))
+    first = adviser.get("{path}?limit=1")
+    _ = village.send("trip", [divide("west", "a", "c", "upper", "lower")])
+
+    rest = adviser.get("{path}?from={first.text_at("next")}")
+    expect column(rest, "fields", "id") == "east lower upper"
+    expect column(rest, "replaced", "id") == "west"
+    expect column(rest, "replaced", "replaced_by") == "[upper,lower]"
+
+    own = village.farmer.client.get("{village.path}/my-fields")
+    expect column(own, "fields", "id") == "lower upper"
   })
 }

@@ -8,6 +8,8 @@ pub fn FieldMap.apply(edit self, village: Str, step: Action) {
     :move_corners(moving) => @move_corners(village, moving.moves)
     :add_corner(new) => @add_corner(village, new)
     :relabel_field(relabeling) => @relabel(village, relabeling)
+    :divide_field(dividing) => @divide(village, dividing)
+    :join_fields(joining) => @join(village, joining)
   }
 }
 
@@ -16,7 +18,7 @@ fn FieldMap.draw(edit self, village: Str, drawing: action.Drawing) {
   corners = drawing.corners.map(corner => @located(village, corner))
   boundary = Boundary.around(corners) catch reason { fail reason.about(new.id) }
   var changes = Changes()
-  @add_field(village, edit changes, new.id, Field { name: new.name, farmer: new.farmer, boundary })
+  @add_field(village, edit changes, new, boundary, earlier_farmer: none)
   @save(village, changes)
 }
 
@@ -77,11 +79,65 @@ fn FieldMap.relabel(edit self, village: Str, relabeling: action.Relabeling) {
   @save(village, changes)
 }
 
-fn FieldMap.current_field(self, village: Str, id: Str) -> Field {
-  @fields.get((village, id)) else fail Reason.unknown_field.about(id)
+fn FieldMap.divide(edit self, village: Str, dividing: action.Dividing) {
+  whole = @current_field(village, dividing.field)
+  (left, right) = whole.boundary.divided(dividing.from, dividing.to) catch reason {
+    fail reason.about(dividing.field)
+  }
+
+  var changes = Changes()
+  @add_field(village, edit changes, dividing.left, left, whole.farmer)
+  @add_field(village, edit changes, dividing.right, right, whole.farmer)
+  division = lineage.Division {
+    whole: dividing.field,
+    left: Parcel { field: dividing.left.id, outline: left.outline },
+    right: Parcel { field: dividing.right.id, outline: right.outline },
+  }
+
+  @replace(village, :division(division), changes)
 }
 
-fn FieldMap.add_field(self, village: Str, edit changes: Changes, id: Str, take field: Field) {
-  if @fields.has((village, id)) or changes.has(id) { fail Reason.id_taken.about(id) }
-  changes[id] = field
+fn FieldMap.join(edit self, village: Str, joining: action.Joining) {
+  (first_id, second_id) = joining.fields
+  (first, second) = (@current_field(village, first_id), @current_field(village, second_id))
+  about: List<Text> = [first_id, second_id]
+  boundary = first.boundary.joined(second.boundary) catch reason { fail Conflict { reason, about } }
+  if first.farmer != second.farmer and joining.into.farmer is none {
+    fail Conflict { reason: :different_farmers, about }
+  }
+
+  var changes = Changes()
+  @add_field(village, edit changes, joining.into, boundary, first.farmer)
+  join = lineage.Join {
+    first: Parcel { field: first_id, outline: first.boundary.outline },
+    second: Parcel { field: second_id, outline: second.boundary.outline },
+    whole: joining.into.id,
+  }
+
+  @replace(village, :join(join), changes)
+}
+
+// Takes the old fields off the map, and puts the new ones on it.
+fn FieldMap.replace(edit self, village: Str, replacement: Replacement, take new_fields: Changes) {
+  var changes = new_fields
+  for id in replacement.old_fields() { changes[id] = Field { ..@field(village, id), replacement } }
+  @save(village, changes)
+}
+
+fn FieldMap.current_field(self, village: Str, id: Str) -> Field {
+  field = @fields.get((village, id)) else fail Reason.unknown_field.about(id)
+  if field.replacement is not none { fail Reason.field_replaced.about(id) }
+  field
+}
+
+fn FieldMap.add_field(
+  self,
+  village: Str,
+  edit changes: Changes,
+  new: action.NewField,
+  boundary: Boundary,
+  earlier_farmer: Id?,
+) {
+  if @fields.has((village, new.id)) or changes.has(new.id) { fail Reason.id_taken.about(new.id) }
+  changes[new.id] = Field { name: new.name, farmer: new.farmer else earlier_farmer, boundary }
 }
