@@ -1,0 +1,100 @@
+// A crop record, and the land that it covers as fields are divided and joined.
+//
+// That land is kept as the outlines that it lies within, and never as a shape of its own, whose
+// corners would have to be rounded. So no number of divisions and joins can make it creep.
+import server/store
+import ./geometry { Outline }
+import ./lineage { Division, Join, Parcel, Replacement }
+import ./measures { SeedRate }
+import ./names { Name }
+import ./overlay
+
+pub data Sowing { crop: Name, season: Name, rate: SeedRate }
+
+// The part of a field, as that is now, which lies inside all of `bounds`. Each bound is the outline
+// of an earlier field that was joined to another. Two plots of one planting never share land.
+data Plot { field: Text, bounds: List<Outline> }
+
+pub type Planting {
+  pub readonly sowing: Sowing,
+  // For a late record, the outline that its author saw.
+  pub readonly limit: Outline?,
+  pub readonly is_withdrawn: Bool = false,
+  plots: List<Plot>,
+}
+
+pub Planting is store.Row
+pub Planting is Equal
+
+// Covers all of one field, or as much of it as is inside `limit`.
+pub fn Planting.new(take sowing: Sowing, field: Str, take limit: Outline?) -> Planting {
+  Planting { sowing, limit, plots: [Plot { field, bounds: [] }] }
+}
+
+pub fn Planting.fields(self) -> List<Text> { Set.of(@plots.map(plot => plot.field)).keys() }
+
+// The area that it covers in a field that now has this outline.
+pub fn Planting.area_in(self, field: Str, outline: Outline) -> Int {
+  @plots_in(field).sum(plot => overlay.common_area(@land(plot, outline)))
+}
+
+// The outlines whose common land is the plot's.
+fn Planting.land(self, plot: Plot, field_outline: Outline) -> List<Outline> {
+  var outlines = plot.bounds
+  outlines.push(field_outline)
+  if @limit is some(seen) { outlines.push(seen) }
+  outlines
+}
+
+pub fn Planting.withdraw(edit self) {
+  @is_withdrawn = true
+  @plots.clear()
+}
+
+// Moves it from the old fields to the new ones, on exactly the land that it had.
+pub fn Planting.follow(edit self, replacement: Replacement) {
+  old_fields = replacement.old_fields()
+  moved = match replacement {
+    :division(division) => @plots_after_division(division)
+    :join(join) => @plots_after_join(join)
+  }
+
+  @plots.retain(plot => not old_fields.has(plot.field))
+  @plots.append(moved)
+}
+
+fn Planting.plots_in(self, field: Str) -> List<Plot> { @plots.filter(plot => plot.field == field) }
+
+fn Planting.plots_after_division(self, division: Division) -> List<Plot> {
+  var plots = List<Plot>()
+  for plot in @plots_in(division.whole) {
+    for piece in [division.left, division.right] {
+      if not overlay.share_land(@land(plot, piece.outline)) { continue }
+
+      // A crop that fills its new field follows that field's corners from now on.
+      bounds = plot.bounds.filter(bound => not overlay.contains(bound, piece.outline))
+      plots.push(Plot { field: piece.field, bounds })
+    }
+  }
+
+  plots
+}
+
+fn Planting.plots_after_join(self, join: Join) -> List<Plot> {
+  var plots = List<Plot>()
+  for (piece, other) in [(join.first, join.second), (join.second, join.first)] {
+    for plot in @plots_in(piece.field) {
+      // A plot that carries on across the old edge becomes one again.
+      carries_on = @plots.has(Plot { field: other.field, bounds: plot.bounds })
+      bounds = if carries_on { plot.bounds } else { kept_within(plot.bounds, piece) }
+      plots.push_unique(Plot { field: join.whole, bounds })
+    }
+  }
+
+  plots
+}
+
+fn kept_within(bounds: [Outline], piece: Parcel) -> List<Outline> {
+  is_within_already = bounds.any(bound => overlay.contains(piece.outline, bound))
+  if is_within_already { copy bounds } else { bounds + [piece.outline] }
+}

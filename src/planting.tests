@@ -1,0 +1,47 @@
+import ./shapes { rectangle }
+
+const wheat = Sowing { crop: "wheat", season: "rabi 2026", rate: 100 }
+
+fn parcel(field: Str, west: Int, south: Int, east: Int, north: Int) -> Parcel {
+  Parcel { field, outline: rectangle(west, south, east, north) }
+}
+
+fn Planting.square_cm(self, place: Parcel) -> Int { @area_in(place.field, place.outline) / 2 }
+
+// It's on the western half of a field that's 20 by 10.
+fn joined_planting() -> Planting {
+  var planting = Planting(wheat, "west", none)
+  (first, second) = (parcel("west", 0, 0, 10, 10), parcel("east", 10, 0, 20, 10))
+  planting.follow(:join(Join { first, second, whole: "whole" }))
+  planting
+}
+
+test "a planting grows with its field, unless it came late" {
+  (grown, shrunk) = (parcel("west", 0, 0, 12, 10), parcel("west", 0, 0, 7, 10))
+  in_time = Planting(wheat, "west", none)
+  late = Planting(wheat, "west", rectangle(0, 0, 10, 10))
+  expect in_time.square_cm(grown) == 120 and in_time.square_cm(shrunk) == 70
+  expect late.square_cm(grown) == 100 and late.square_cm(shrunk) == 70
+}
+
+test "a join doesn't spread a planting to the other field's land" {
+  planting = joined_planting()
+  expect planting.fields() == ["whole"] and planting.square_cm(parcel("whole", 0, 0, 20, 10)) == 100
+}
+
+test "a cut across the old edge leaves each part its share" {
+  var planting = joined_planting()
+  (left, right) = (parcel("north", 0, 3, 20, 10), parcel("south", 0, 0, 20, 3))
+  planting.follow(:division(Division { whole: "whole", left, right }))
+  expect planting.square_cm(left) == 70 and planting.square_cm(right) == 30
+
+  planting.follow(:join(Join { first: left, second: right, whole: "whole" }))
+  expect planting == joined_planting()
+}
+
+test "a planting leaves a part that has none of it, and follows one that it fills" {
+  var planting = joined_planting()
+  (left, right) = (parcel("near", 0, 0, 10, 10), parcel("far", 10, 0, 20, 10))
+  planting.follow(:division(Division { whole: "whole", left, right }))
+  expect planting.fields() == ["near"] and planting.square_cm(parcel("near", 0, 0, 11, 10)) == 110
+}
