@@ -2,6 +2,7 @@
 import json { Json }
 import ./boundary { Corner, max_corners }
 import ./geometry { Point }
+import ./measures { SeedRate }
 import ./names { Id, Name }
 
 pub type Action =
@@ -11,6 +12,8 @@ pub type Action =
   | relabel_field(Relabeling)
   | divide_field(Dividing)
   | join_fields(Joining)
+  | record_planting(NewPlanting)
+  | withdraw_planting(Withdrawal)
 
 pub Action is Json { tag = :member("type") }
 
@@ -42,6 +45,21 @@ pub data Dividing { field: Id, from: Id, to: Id, left: NewField, right: NewField
 
 pub data Joining { fields: (Id, Id), into: NewField }
 
+// `seen` is the field's outline on the author's device. A revision number couldn't say that, since
+// the device may have had edits of its own that were never merged.
+pub data NewPlanting {
+  id: Id,
+  field: Id,
+  seen: Ring,
+  crop: Name,
+  season: Name,
+  seed_kg_per_hectare: SeedRate,
+}
+
+pub type Ring = List<Point> where 3 <= it.size <= max_corners
+
+pub data Withdrawal { planting: Id }
+
 // The people to whom an action gives a field.
 pub fn Action.farmers(self) -> List<Text> {
   named: List<Id?> = match self {
@@ -49,7 +67,7 @@ pub fn Action.farmers(self) -> List<Text> {
     :relabel_field(relabeling) => [relabeling.to.farmer]
     :divide_field(dividing) => [dividing.left.farmer, dividing.right.farmer]
     :join_fields(joining) => [joining.into.farmer]
-    :move_corners(_) | :add_corner(_) => []
+    :move_corners(_) | :add_corner(_) | :record_planting(_) | :withdraw_planting(_) => []
   }
 
   named.filter_map(farmer => farmer)

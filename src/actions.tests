@@ -1,6 +1,6 @@
 // Short ways to write actions in tests.
 import ./action { Action, Drawing, DrawnCorner, NewField }
-import ./shapes { corner, point }
+import ./shapes { corner, point, points }
 
 pub fn new_field(id: Str) -> NewField { NewField { id, name: "Plot {id}" } }
 
@@ -42,6 +42,22 @@ pub fn join(first: Str, second: Str, into: Str, farmer: Str? = none) -> Action {
     into: NewField { ..new_field(into), farmer },
   })
 }
+
+// Wheat, at 100 kg to the hectare.
+pub fn plant(id: Str, field: Str, seen: Str, season: Str = "rabi") -> Action {
+  :record_planting(action.NewPlanting {
+    id,
+    field,
+    seen: points(seen),
+    crop: "गेहूँ",
+    season,
+    seed_kg_per_hectare: 100,
+  })
+}
+
+pub fn withdraw(planting: Str) -> Action { :withdraw_planting(action.Withdrawal { planting }) }
+
+pub const west_as_drawn = "0,0 10000,0 10000,10000 0,10000"
 
 // Two fields of a hectare each.
 //   d --- c --- f

@@ -16,6 +16,8 @@ pub table Reason    | message: Str {
   not_adjoining     | "The fields don't meet along one unbroken run of edges, and nowhere else."
   field_replaced    | "The field has already been divided, or joined to another."
   different_farmers | "The fields have different farmers, and the edit doesn't say who gets the whole."
+  no_land           | "None of the land that the planting's author saw is in that field or its successors."
+  unknown_planting  | "The planting hasn't been recorded."
 }
 
 // `about` has the ids of the fields, corners, plantings or people that the reason speaks of.

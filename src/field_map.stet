@@ -1,13 +1,15 @@
 // The maps of all villages. Only this module changes them, and only through `FieldMap.apply`.
-part map_actions
+part map_actions, map_plantings
 
 import server/store
 import ./action { Action }
 import ./boundary { Boundary, Corner }
 import ./conflict { Conflict, Reason }
-import ./geometry { Extent, Point }
+import ./geometry { Extent, Outline, Point }
 import ./lineage { Parcel, Replacement }
 import ./names { Id, Name }
+import ./overlay
+import ./planting { Planting, Sowing }
 
 pub data Field {
   name: Name,
@@ -56,6 +58,8 @@ fn cells(extent: Extent) -> List<(Int, Int)> {
 pub type FieldMap {
   // By village and id.
   pub readonly fields: store.Table<(Text, Text), Field, store.InMemory, FieldIndexes> =
+    store.Table(),
+  pub readonly plantings: store.Table<(Text, Text), Planting, store.InMemory, PlantingIndexes> =
     store.Table(),
   revisions: store.Table<Text, Int> = store.Table(),
 }
@@ -141,6 +145,10 @@ pub fn FieldMap.fits(self, village: Str, id: Str) -> Bool {
 // Saves all of the changes, or fails and saves none.
 fn FieldMap.save(edit self, village: Str, changes: Changes) {
   if @clash(village, changes) is some(found) { fail found }
+  @write(village, changes)
+}
+
+fn FieldMap.write(edit self, village: Str, changes: Changes) {
   revision = @revision(village) + 1
   @revisions.put(village, revision)
   for id, field in changes { @fields.put((village, id), Field { ..field, revision }) }

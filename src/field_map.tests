@@ -1,4 +1,6 @@
-import ./actions { add_corner, divide, draw, join, move_corners, two_fields }
+import ./actions {
+  add_corner, divide, draw, join, move_corners, plant, two_fields, west_as_drawn, withdraw,
+}
 
 fn FieldMap.run(edit self, steps: [Action]) {
   for step in steps { @apply("khed", step) }
@@ -125,4 +127,62 @@ test "land keeps its farmer unless an edit names another" {
   expect map.refusal(join("again", "east", "whole")) == "different_farmers again east"
   map.run([join("again", "east", "whole", farmer: "uma")])
   expect map.field("khed", "whole").farmer == "uma"
+}
+
+// Each field that a planting is in, with its square meters there.
+fn FieldMap.spread(self, id: Str) -> Text {
+  record = @plantings.get(("khed", id)) else panic("it wasn't recorded")
+  covers = @covers_of_planting("khed", id, record)
+  covers.map(cover => "{cover.field}={cover.area / 20_000}").sorted().join(" ")
+}
+
+test "a planting reaches the same land whether it comes before joins and divisions or after" {
+  var map = sample_map()
+  var steps: List<Action> = [
+    divide("west", "a", "c", "upper", "lower"),
+    join("lower", "east", "wide"),
+    join("upper", "wide", "whole"),
+    divide("whole", "a", "f", "north", "south"),
+  ]
+  steps.insert(each(0..5), plant("wheat", "west", west_as_drawn))
+  map.run(steps)
+  expect map.spread("wheat") == "north=7500 south=2500"
+}
+
+test "a late planting stays off land that its field gained, even if the area is the same" {
+  var map = sample_map()
+  map.run([
+    plant("early", "west", "0,10000 10000,10000 10000,0 0,0"),
+    move_corners("b@10000,0>14000,0 c@10000,10000>6000,10000"),
+    plant("late", "west", west_as_drawn),
+  ])
+  expect map.spread("early") == "west=10000" and map.spread("late") == "west=9000"
+
+  map.run([move_corners("c@6000,10000>14000,10000")])
+  expect map.spread("early") == "west=14000" and map.spread("late") == "west=10000"
+}
+
+test "a late planting stays off land that its field's parts gained" {
+  var map = sample_map()
+  map.run([
+    divide("west", "a", "c", "upper", "lower"),
+    move_corners("b@10000,0>14000,0"),
+    plant("late", "west", west_as_drawn),
+  ])
+  expect map.spread("late") == "lower=5000 upper=5000"
+}
+
+test "a planting that can't be placed is refused" {
+  map = sample_map()
+  expect map.refusal(plant("wheat", "east", west_as_drawn)) == "no_land wheat"
+  expect map.refusal(plant("wheat", "north", west_as_drawn)) == "unknown_field north"
+  expect map.refusal(plant("wheat", "west", "0,0 9,0 0,4 2,4")) == "bad_outline wheat"
+  expect map.refusal(withdraw("wheat")) == "unknown_planting wheat"
+}
+
+test "a withdrawn planting leaves all of its fields, and keeps its id" {
+  var map = sample_map()
+  wheat = plant("wheat", "west", west_as_drawn)
+  map.run([wheat, divide("west", "a", "c", "upper", "lower"), withdraw("wheat")])
+  expect map.spread("wheat") == "" and map.refusal(wheat) == "id_taken wheat"
 }

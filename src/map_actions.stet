@@ -10,6 +10,8 @@ pub fn FieldMap.apply(edit self, village: Str, step: Action) {
     :relabel_field(relabeling) => @relabel(village, relabeling)
     :divide_field(dividing) => @divide(village, dividing)
     :join_fields(joining) => @join(village, joining)
+    :record_planting(new) => @plant(village, new)
+    :withdraw_planting(withdrawal) => @withdraw(village, withdrawal.planting)
   }
 }
 
@@ -122,6 +124,7 @@ fn FieldMap.replace(edit self, village: Str, replacement: Replacement, take new_
   var changes = new_fields
   for id in replacement.old_fields() { changes[id] = Field { ..@field(village, id), replacement } }
   @save(village, changes)
+  @carry_plantings(village, replacement)
 }
 
 fn FieldMap.current_field(self, village: Str, id: Str) -> Field {

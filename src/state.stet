@@ -116,10 +116,21 @@ pub State is saved_state.Stored {
 
     tx.guard_rule("fields never overlap, and agree on the corners they share", is_valid_map)
 
+    is_carried = map.fields.all_changes(before.map.fields, (key, _, row) => {
+      row?.replacement is none or map.plantings.count_by(it => it.field, key) == 0
+    })
+
+    tx.guard_rule("no planting is left on a replaced field", is_carried)
+
     is_by_editor = map.fields.all_changes(
       before.map.fields,
       (key, _, _) => before.is_editor(tx.user_id, key.0),
-    ) and edits.all_changes(before.edits, (key, _, _) => before.is_editor(tx.user_id, key.0))
+    )
+      and map.plantings.all_changes(
+        before.map.plantings,
+        (key, _, _) => before.is_editor(tx.user_id, key.0),
+      )
+      and edits.all_changes(before.edits, (key, _, _) => before.is_editor(tx.user_id, key.0))
     tx.guard_rule("only advisers and supervisors edit a map", is_by_editor)
 
     is_kept = edits.all_old_rows(before.edits, _ => false)

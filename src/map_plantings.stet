@@ -1,0 +1,72 @@
+// The plantings on a map.
+part of field_map
+
+pub data PlantingIndexes { field: store.Index<(Text, Text)> }
+
+pub PlantingIndexes is store.Indexes<(Text, Text), Planting> {
+  fn add_keys(edit self, key: (Text, Text), record: Planting) {
+    for id in record.fields() { @field.add((key.0, id)) }
+  }
+}
+
+// How much of one field a planting covers today.
+pub data Cover { planting: Text, field: Text, sowing: Sowing, area: Size }
+
+pub fn FieldMap.covers_of_field(self, village: Str, field: Str) -> List<Cover> {
+  rows = @plantings.all_with_key(it => it.field, (village, field)).to_list()
+  rows.filter_map((((_, id), record)) => @cover(village, id, record, field))
+}
+
+pub fn FieldMap.covers_of_planting(self, village: Str, id: Str, record: Planting) -> List<Cover> {
+  record.fields().filter_map(field => @cover(village, id, record, field))
+}
+
+// It's worked out on each read, so that there's no stored area to go stale.
+fn FieldMap.cover(self, village: Str, id: Str, record: Planting, field: Str) -> Cover? {
+  area = record.area_in(field, @field(village, field).boundary.outline)
+  if area > 0 { Cover { planting: id, field, sowing: record.sowing, area } } else { none }
+}
+
+fn FieldMap.plant(edit self, village: Str, new: action.NewPlanting) {
+  if @plantings.has((village, new.id)) { fail Reason.id_taken.about(new.id) }
+  field = @fields.get((village, new.field)) else fail Reason.unknown_field.about(new.field)
+  seen = Outline.of(new.seen)
+    else Outline.of(new.seen.reversed())
+    else fail Reason.bad_outline.about(new.id)
+
+  is_late = field.replacement is not none or not overlay.is_same_land(seen, field.boundary.outline)
+  sowing = Sowing { crop: new.crop, season: new.season, rate: new.seed_kg_per_hectare }
+  var record = Planting(sowing, new.field, limit: if is_late { seen } else { none })
+  while @next_replacement(village, record) is some(replacement) { record.follow(replacement) }
+  if @covers_of_planting(village, new.id, record).is_empty() { fail Reason.no_land.about(new.id) }
+
+  @mark_changed(village, record.fields())
+  @plantings.insert((village, new.id), record)
+}
+
+// The earliest division or join that a late planting has yet to catch up with.
+fn FieldMap.next_replacement(self, village: Str, record: Planting) -> Replacement? {
+  replaced =
+    record.fields().map(id => @field(village, id)).filter(field => field.replacement is not none)
+  (try replaced.min_by(field => field.revision)).replacement
+}
+
+fn FieldMap.withdraw(edit self, village: Str, id: Str) {
+  var record = @plantings.get((village, id)) else fail Reason.unknown_planting.about(id)
+  @mark_changed(village, record.fields())
+  record.withdraw()
+  @plantings.put((village, id), record)
+}
+
+fn FieldMap.carry_plantings(edit self, village: Str, replacement: Replacement) {
+  for field in replacement.old_fields() {
+    for key in @plantings.all_with_key(it => it.field, (village, field)).keys() {
+      _ = @plantings.update(key, record => record.follow(replacement))
+    }
+  }
+}
+
+// Devices get a field's plantings along with the field, so they have to fetch it again.
+fn FieldMap.mark_changed(edit self, village: Str, ids: [Text]) {
+  @write(village, Map.of(ids, id => (id, @field(village, id))))
+}
