@@ -1,12 +1,13 @@
-// The routes that show fields: a village's map for its advisers, and a farmer's own fields.
+// The routes that show fields and their crops: a village's map for its advisers, and each farmer's
+// own fields.
 import error
 import json { Json }
 import server/http { Request, SignedIn }
 import server/verbs { Verbs }
 import ./access
 import ./boundary { Corner }
-import ./field_map { Field }
-import ./measures { SquareMeters, square_meters }
+import ./field_map { Cover, Field, FieldMap }
+import ./measures { Kilograms, SquareMeters, seed_for, square_meters }
 import ./names { Id }
 import ./paging { Paging }
 import ./state { database }
@@ -15,6 +16,29 @@ pub fn add_routes(edit router: http.Router<Text>) {
   router.read("GET /villages/:village/fields", list_changes)
   router.read("GET /villages/:village/fields/:id", show)
   router.read("GET /villages/:village/my-fields", list_own)
+  router.read("GET /villages/:village/plantings/:id", show_planting)
+}
+
+data CoverView is Json {
+  planting: Text,
+  field: Text,
+  crop: Text,
+  season: Text,
+  area_m2: SquareMeters,
+  seed_kg_per_hectare: Kilograms,
+  seed_kg: Kilograms,
+}
+
+fn cover_view(cover: Cover) -> CoverView {
+  CoverView {
+    planting: cover.planting,
+    field: cover.field,
+    crop: cover.sowing.crop,
+    season: cover.sowing.season,
+    area_m2: square_meters(cover.area),
+    seed_kg_per_hectare: cover.sowing.rate,
+    seed_kg: seed_for(cover.area, cover.sowing.rate),
+  }
 }
 
 data FieldView is Json {
@@ -23,16 +47,18 @@ data FieldView is Json {
   farmer: Text?,
   corners: List<Corner>,
   area_m2: SquareMeters,
+  crops: List<CoverView>,
   replaced_by: List<Text>?,
 }
 
-fn field_view(id: Str, field: Field) -> FieldView {
+fn field_view(map: FieldMap, key: (Text, Text), field: Field) -> FieldView {
   FieldView {
-    id,
+    id: key.1,
     name: field.name,
     farmer: field.farmer,
     corners: field.boundary.corners(),
     area_m2: square_meters(field.boundary.outline.area()),
+    crops: map.covers_of_field(key.0, key.1).map(cover => cover_view(cover)),
     replaced_by: field.replacement?.new_fields(),
   }
 }
@@ -58,7 +84,7 @@ fn list_changes(
   database.read(request, state => {
     access.permit(state, caller.id, village, :see_village)
     rows = state.map.fields.all_by(it => it.revision).under(village).after((village, query.since))
-    page = rows.page(paging.from, paging.limit, ((_, id), field) => field_view(id, field))
+    page = rows.page(paging.from, paging.limit, (key, field) => field_view(state.map, key, field))
     MapPage {
       revision: state.map.revision(village),
       fields: page.items.filter(view => view.replaced_by is none),
@@ -71,7 +97,7 @@ fn list_changes(
 fn show(caller: SignedIn<Text>, request: Request, village: Id, id: Id) -> FieldView {
   database.read(request, state => {
     access.permit(state, caller.id, village, :see_village)
-    field_view(id, error.found(state.map.fields.get((village, id))))
+    field_view(state.map, (village, id), error.found(state.map.fields.get((village, id))))
   })
 }
 
@@ -81,7 +107,18 @@ fn list_own(caller: SignedIn<Text>, request: Request, village: Id, paging: Pagin
   database.read(request, state => {
     access.permit(state, caller.id, village, :see_own_fields)
     rows = state.map.fields.all_with_key(it => it.farmer, (village, caller.id))
-    page = rows.page(paging.from, paging.limit, ((_, id), field) => field_view(id, field))
+    page = rows.page(paging.from, paging.limit, (key, field) => field_view(state.map, key, field))
     OwnFields { fields: page.items, next: page.next }
+  })
+}
+
+data PlantingView is Json { id: Text, is_late: Bool, is_withdrawn: Bool, crops: List<CoverView> }
+
+fn show_planting(caller: SignedIn<Text>, request: Request, village: Id, id: Id) -> PlantingView {
+  database.read(request, state => {
+    access.permit(state, caller.id, village, :see_village)
+    record = error.found(state.map.plantings.get((village, id)))
+    crops = state.map.covers_of_planting(village, id, record).map(cover => cover_view(cover))
+    PlantingView { id, is_late: record.limit is not none, is_withdrawn: record.is_withdrawn, crops }
   })
 }

@@ -1,5 +1,5 @@
 import server/scenarios
-import ./actions { divide, draw, two_fields }
+import ./actions { divide, draw, move_corners, plant, two_fields, west_as_drawn, withdraw }
 import ./scenes { column, new_village, with_server }
 
 test "a device downloads the map in pages, and later only what has changed" with scenarios {
@@ -47,5 +47,45 @@ test "a field that's divided during a download comes again, as replaced" with sc
 
     own = village.farmer.client.get("{village.path}/my-fields")
     expect column(own, "fields", "id") == "lower upper"
+  })
+}
+
+test "a farmer's seed goes by the land that each crop has today" with scenarios {
+  with_server(() => {
+    village = new_village("khed")
+    (farmer, path) = (village.farmer.client, "{village.path}/my-fields")
+    _ = village.send(
+      "survey",
+      two_fields(village.farmer.id) + [plant("early", "west", west_as_drawn)],
+    )
+    expect column(farmer.get(path), "fields.0.crops", "seed_kg") == "100.000"
+
+    widen = move_corners("b@10000,0>12000,0 c@10000,10000>12000,10000")
+    _ = village.send("trip", [widen, plant("late", "west", west_as_drawn, "zaid")])
+    own = farmer.get(path)
+    expect column(own, "fields.0.crops", "season") == "rabi zaid"
+    expect column(own, "fields.0.crops", "area_m2") == "12000.00000 10000.00000"
+    expect column(own, "fields.0.crops", "seed_kg") == "120.000 100.000"
+    expect own.text_at("fields.0.crops.0.crop") == "गेहूँ"
+
+    _ = village.send("later", [divide("west", "a", "c", "upper", "lower")])
+    late = village.adviser.client.get("{village.path}/plantings/late")
+    expect late.json_at("is_late") == "true" and column(late, "crops", "field") == "upper lower"
+    expect column(late, "crops", "seed_kg") == "58.334 41.667"
+  })
+}
+
+test "a device is sent a field again when its crops change" with scenarios {
+  with_server(() => {
+    village = new_village("khed")
+    (adviser, path) = (village.adviser.client, "{village.path}/fields")
+    _ = village.send("survey", two_fields())
+    for (step, crops) in [(plant("wheat", "west", west_as_drawn), 1), (withdraw("wheat"), 0)] {
+      revision = adviser.get(path).int_at("revision")
+      _ = village.send("trip{crops}", [step])
+      changed = adviser.get("{path}?since={revision}")
+      expect column(changed, "fields", "id") == "west"
+      expect changed.int_at("fields.0.crops.size") == crops
+    }
   })
 }
