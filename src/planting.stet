@@ -67,8 +67,8 @@ fn Planting.plots_in(self, field: Str) -> List<Plot> { @plots.filter(plot => plo
 
 fn Planting.plots_after_division(self, division: Division) -> List<Plot> {
   var plots = List<Plot>()
-  for plot in @plots_in(division.whole) {
-    for piece in [division.left, division.right] {
+  for piece in [division.left, division.right] {
+    for plot in @plots_in(division.whole) {
       if not overlay.share_land(@land(plot, piece.outline)) { continue }
 
       // A crop that fills its new field follows that field's corners from now on.
