@@ -1,4 +1,5 @@
 // Every edit that has reached the server, and what became of it.
+import json { Json }
 import server/store
 import ./action { Action }
 import ./conflict { Conflict }
@@ -9,12 +10,30 @@ pub data Edit {
   sequence: Int,  // Its place among its village's edits, in order of arrival.
   action: Action,
   conflict: Conflict?,  // Why it was held when it arrived.
+  decision: Decision? = none,
 }
 
-pub type Status = applied | held
+pub type Verdict = accept | reject
+pub type Note = Text where it.size <= 4_000
+
+pub data Decision {
+  supervisor: Text,
+  at: Moment,
+  verdict: Verdict,
+  note: Note,
+  instead: List<Action>?,  // What the supervisor applied in place of the edit's own action.
+}
+
+pub Decision is Json
+
+pub type Status = applied | held | accepted | rejected
 
 pub fn Edit.status(self) -> Status {
-  if @conflict is none { :applied } else { :held }
+  match @decision?.verdict {
+    none => if @conflict is none { :applied } else { :held }
+    some(:accept) => :accepted
+    some(:reject) => :rejected
+  }
 }
 
 // Every key begins with the village, and ends with the sequence.

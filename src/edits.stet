@@ -1,4 +1,4 @@
-// The routes by which advisers send their edits, and learn what became of them.
+// The routes by which advisers send their edits, and supervisors decide those that are held.
 import error
 import json { Json }
 import server/http { Request, Response, SignedIn }
@@ -6,7 +6,7 @@ import server/verbs { Verbs }
 import ./access
 import ./action { Action }
 import ./conflict { Conflict, Reason }
-import ./edit_log { Edit, Status }
+import ./edit_log { Decision, Edit, Note, Status, Verdict }
 import ./merge
 import ./names { Id }
 import ./paging { Paging }
@@ -17,6 +17,7 @@ pub fn add_routes(edit router: http.Router<Text>) {
   router.read("GET /villages/:village/edits/:id", show)
   router.with(http.Options { max_body: 1 << 20, cpu: 5s }, group => {
     group.write("POST /villages/:village/edits", send)
+    group.write("POST /villages/:village/edits/:id/decision", decide)
   })
 }
 
@@ -26,8 +27,10 @@ fn conflict_view(found: Conflict) -> ConflictView {
   ConflictView { reason: found.reason, message: found.reason.message, about: found.about }
 }
 
+const max_batch = 500
+
 data SentEdit is Json { id: Id, action: Action }
-type SentEdits = List<SentEdit> where it.size <= 500
+type SentEdits = List<SentEdit> where it.size <= max_batch
 data Batch is Json { edits: SentEdits }
 
 data Receipt is Json { id: Text, status: Status, conflict: ConflictView? }
@@ -64,6 +67,7 @@ data EditView is Json {
   action: Action,
   status: Status,
   conflict: ConflictView?,
+  decision: Decision?,
 }
 
 fn edit_view(id: Str, record: Edit) -> EditView {
@@ -74,6 +78,7 @@ fn edit_view(id: Str, record: Edit) -> EditView {
     action: record.action,
     status: record.status(),
     conflict: record.conflict.map(found => conflict_view(found)),
+    decision: record.decision,
   }
 }
 
@@ -108,5 +113,37 @@ fn list(
     }
 
     Edits { edits: page.items, next: page.next }
+  })
+}
+
+type Actions = List<Action> where 1 <= it.size <= max_batch
+data Ruling is Json { verdict: Verdict, note: Note = "", instead: Actions? }
+
+data Refusal is Json { error: Reason, message: Text, about: List<Text> }
+
+fn refuse(found: Conflict) -> Response {
+  refusal = Refusal { error: found.reason, message: found.reason.message, about: found.about }
+  http.json(409, json.encode(refusal))
+}
+
+fn decide(
+  caller: SignedIn<Text>,
+  request: Request,
+  village: Id,
+  id: Id,
+  ruling: Ruling,
+) -> Response {
+  database.write(request, caller, (state, tx) => {
+    access.permit(state, tx.user_id, village, :decide_edits)
+    Ruling { verdict, note, instead } = ruling
+    error.check(verdict is :accept or instead is none, "A rejection can't have `instead`.")
+
+    decision = Decision { supervisor: tx.user_id, at: tx.now, verdict, note, instead }
+    record = merge.decide(edit state, village, id, decision) catch Conflict(found) {
+      // A 4xx discards the whole change, including any of the actions that did fit.
+      return refuse(found)
+    }
+
+    http.json_of(200, edit_view(id, record))
   })
 }

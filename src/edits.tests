@@ -1,6 +1,6 @@
 import server/scenarios
-import ./actions { draw, two_fields }
-import ./scenes { new_village, statuses, with_server }
+import ./actions { divide, draw, move_corners, plant, two_fields }
+import ./scenes { column, new_village, statuses, with_server }
 
 test "an edit that crosses a boundary is held, and the rest of its batch is merged" with scenarios {
   with_server(() => {
@@ -46,5 +46,71 @@ test "a batch with a point off the grid is refused whole" with scenarios {
     body = scenes.batch("trip", two_fields()).replace("20000", "10000001")
     expect village.adviser.client.post("{village.path}/edits", body).status() == 400
     expect statuses(village.adviser.client.get("{village.path}/edits")) == ""
+  })
+}
+
+const accept = `{"verdict":"accept"}`
+
+fn accept_instead(steps: [Action]) -> Text {
+  json.object().put("verdict", "accept").put("instead", copy steps).finish()
+}
+
+test "a supervisor can't force an overlap, and a rejection is final" with scenarios {
+  with_server(() => {
+    village = new_village("khed")
+    _ = village.send("trip", two_fields() + [draw("stray", "a b c")])
+    map = village.map().body
+    forced = village.decide("trip-2", accept)
+    expect forced.status() == 409 and forced.text_at("error") == "overlap"
+    expect village.adviser.client.post("{village.path}/edits/trip-2/decision", accept).status()
+      == 403
+
+    expect village.decide("trip-2", `{"verdict":"reject","note":"Survey again"}`).status() == 200
+    shown = village.adviser.client.get("{village.path}/edits/trip-2")
+    expect shown.text_at("status") == "rejected"
+      and shown.text_at("decision.note") == "Survey again"
+    expect statuses(village.adviser.client.get("{village.path}/edits?status=held")) == ""
+
+    for id in ["trip-0", "trip-2"] {
+      expect village.decide(id, accept).text_at("error") == "not_held"
+    }
+
+    expect village.map().body == map
+  })
+}
+
+test "a supervisor corrects a held edit, and then accepts one that depended on it" with scenarios {
+  with_server(() => {
+    village = new_village("khed")
+    _ = village.send("survey", two_fields() + [divide("west", "a", "c", "upper", "lower")])
+    trip: List<Action> = [
+      divide("west", "b", "d", "near", "far"),
+      plant("wheat", "near", "0,0 10000,0 0,10000"),
+    ]
+    expect column(village.send("trip", trip), "edits", "conflict.reason")
+      == "field_replaced unknown_field"
+
+    recut = accept_instead([
+      actions.join("upper", "lower", "whole"),
+      divide("whole", "b", "d", "near", "far"),
+    ])
+    expect village.decide("trip-0", recut).status() == 200
+    expect village.decide("trip-1", accept).status() == 200
+    expect statuses(village.send("trip", trip)) == "accepted accepted"
+    expect column(village.adviser.client.get("{village.path}/fields/near"), "crops", "seed_kg")
+      == "50.000"
+  })
+}
+
+test "a correction is applied whole or not at all" with scenarios {
+  with_server(() => {
+    village = new_village("khed")
+    _ = village.send("trip", two_fields() + [draw("stray", "a b c")])
+    map = village.map().body
+    half_good = accept_instead([move_corners("a@0,0>-50,0"), draw("stray", "a b c")])
+    expect village.decide("trip-2", half_good).status() == 409
+    expect village.decide("trip-2", half_good.replace("accept", "reject")).status() == 400
+    expect village.map().body == map
+    expect statuses(village.adviser.client.get("{village.path}/edits")) == "applied applied held"
   })
 }

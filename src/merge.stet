@@ -2,7 +2,7 @@
 import error
 import ./action { Action }
 import ./conflict { Conflict, Reason }
-import ./edit_log { Edit }
+import ./edit_log { Decision, Edit }
 import ./state { State }
 
 // Applies an edit or holds it. One that has been sent before is left as it is, so a device that
@@ -27,6 +27,26 @@ pub fn receive(
   found = try_action(edit state, village, step)
   record = Edit { author, received: now, sequence, action: step, conflict: found }
   state.edits.insert((village, id), record)
+  record
+}
+
+// Settles a held edit. Accepting it puts it, or the supervisor's own actions, through the same
+// checks as any edit. If that fails with a Conflict, the caller has to discard the state.
+pub fn decide(edit state: State, village: Str, id: Str, take decision: Decision) -> Edit {
+  var record = error.found(state.edits.get((village, id)))
+  if record.status() is not :held {
+    fail error.conflict("The edit isn't waiting for a decision.", code: "not_held")
+  }
+
+  if decision.verdict is :accept {
+    steps: List<Action> = decision.instead else [record.action]
+    for step in steps {
+      if try_action(edit state, village, step) is some(found) { fail found }
+    }
+  }
+
+  record.decision = decision
+  state.edits.put((village, id), record)
   record
 }
 

@@ -67,3 +67,10 @@ pub fn column(reply: Reply, list: Str, name: Str) -> Text {
 }
 
 pub fn statuses(reply: Reply) -> Text { column(reply, "edits", "status") }
+
+// Sends a ruling as the village's supervisor.
+pub fn TestVillage.decide(self, id: Str, ruling: Str) -> Reply {
+  @supervisor.client.post("{@path}/edits/{id}/decision", ruling)
+}
+
+pub fn TestVillage.map(self) -> Reply { @adviser.client.get("{@path}/fields") }

@@ -2,7 +2,7 @@
 // synced to a log on disk before its response is sent.
 import server/saved_state { Tx }
 import server/store
-import ./edit_log { EditLog }
+import ./edit_log { Edit, EditLog }
 import ./field_map { FieldMap }
 import ./names { Id, Name }
 
@@ -133,7 +133,18 @@ pub State is saved_state.Stored {
       and edits.all_changes(before.edits, (key, _, _) => before.is_editor(tx.user_id, key.0))
     tx.guard_rule("only advisers and supervisors edit a map", is_by_editor)
 
-    is_kept = edits.all_old_rows(before.edits, _ => false)
-    tx.guard_rule("an edit is kept as it arrived", is_kept)
+    is_kept = edits.all_changes(before.edits, (_, earlier, row) => match (earlier, row) {
+      (none, _) => true
+      (some(was), some(now)) => was.status() is :held and was == Edit { ..now, decision: none }
+      (some(_), none) => false
+    })
+
+    tx.guard_rule("an edit is kept as it arrived, and a held one is decided once", is_kept)
+
+    is_decided_by_supervisor = edits.all_changes(before.edits, (key, _, row) => {
+      row?.decision is none or before.role(tx.user_id, key.0) == :supervisor
+    })
+
+    tx.guard_rule("only a supervisor decides an edit", is_decided_by_supervisor)
   }
 }

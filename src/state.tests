@@ -1,6 +1,7 @@
 // These tests break each rule in `State.rules` on purpose. The routes never do, so nothing else
 // would notice if a rule were weakened or removed.
 import ./actions { draw }
+import ./edit_log { Decision }
 import ./merge
 
 // Sita supervises Pune. In its village of Khed, Asha is an adviser and Ravi a farmer.
@@ -11,6 +12,7 @@ fn sample_state() -> State {
   enroll(edit state, "asha", :adviser)
   enroll(edit state, "ravi", :farmer)
   send(edit state, "first", "a@0,0 b@90,0 c@0,90")
+  send(edit state, "held", "a b c")
   state
 }
 
@@ -77,4 +79,22 @@ test "only advisers and supervisors edit a map" {
 test "neither an edit nor a field can be thrown away" {
   expect not is_allowed("sita", state => state.edits.remove(("khed", "first")))
   expect not is_allowed("sita", state => { state.map = FieldMap() })
+}
+
+fn reject(edit state: State, id: Str) {
+  decision = Decision {
+    supervisor: "sita",
+    at: Moment.epoch(),
+    verdict: :reject,
+    note: "",
+    instead: none,
+  }
+
+  expect state.edits.update(("khed", id), record => { record.decision = decision })
+}
+
+test "only a supervisor decides an edit, and only a held one" {
+  expect is_allowed("sita", state => reject(edit state, "held"))
+  expect not is_allowed("asha", state => reject(edit state, "held"))
+  expect not is_allowed("sita", state => reject(edit state, "first"))
 }
