@@ -1,4 +1,5 @@
 // Tests of the server as a whole. Each module of routes has its own scenes beside it.
+import json
 import tasks
 import server/access_test { Customer }
 import server/request_search
@@ -75,6 +76,8 @@ fn set_up_customer(name: Str) -> Customer {
     two_fields(village.farmer.id, village.farmer.id) + [
       draw("{name}-stray", "a b c"),
       draw("{name}-astray", "a b d"),
+      draw("{name}-adrift", "a c d"),
+      draw("{name}-garden", "d c g@0,15000", village.supervisor.id),
       plant("{name}-wheat", "west", west_as_drawn),
       move_corners("b@10000,0>12000,0"),
       add_corner("a", "b", "m@5000,-10"),
@@ -82,7 +85,10 @@ fn set_up_customer(name: Str) -> Customer {
       join("lower", "east", "{name}-wide"),
     ],
   )
-  _ = village.decide("{name}-2", `{"verdict":"reject"}`)
+  correction: List<Action> = [draw("{name}-stray", "a d h@-5000,0")]
+  ruling = json.object().put("verdict", "accept").put("note", name).put("instead", correction)
+  _ = village.decide("{name}-2", ruling.finish())
+  _ = farmer.get("{village.path}/my-fields")
   _ = adviser.get("{village.path}/plantings/{name}-wheat")
 
   (spare, session) = (village.enroll("{name}-spare", "adviser"), log_in("{name}-adviser"))
