@@ -85,16 +85,20 @@ fn set_up_customer(name: Str) -> Customer {
       join("lower", "east", "{name}-wide"),
     ],
   )
-  correction: List<Action> = [draw("{name}-stray", "a d h@-5000,0")]
-  ruling = json.object().put("verdict", "accept").put("note", name).put("instead", correction)
-  _ = village.decide("{name}-2", ruling.finish())
   _ = farmer.get("{village.path}/my-fields")
   _ = adviser.get("{village.path}/plantings/{name}-wheat")
 
   (spare, session) = (village.enroll("{name}-spare", "adviser"), log_in("{name}-adviser"))
+  operator = log_in("operator")
+
+  // This only works once, so it comes last, when the others are there to try it first.
+  correction: List<Action> = [draw("{name}-stray", "a d h@-5000,0")]
+  ruling = json.object().put("verdict", "accept").put("note", name).put("instead", correction)
+  _ = village.decide("{name}-2", ruling.finish())
+
   Customer {
     people: [supervisor, adviser, farmer],
-    staff: [log_in("operator")],
+    staff: [operator],
     staff_only: ["/districts/:district/supervisors/*"],
     refused: [
       (adviser, "POST /villages/:village/edits/:id/decision"),
