@@ -107,29 +107,22 @@ type Changes = Map<Text, Field>
 
 // What would be wrong with the map after these changes, if anything.
 fn FieldMap.clash(self, village: Str, changes: Changes) -> Conflict? {
-  var settled = List<(Text, Boundary)>()
+  var checked = Map<Text, Extent>()
   for id, field in changes {
     if field.replacement is not none { continue }
-    unchanged = @fields_near(village, field.boundary)
-      .keys()
-      .filter(other => not changes.has(other))
-      .map(other => (other, @field(village, other).boundary))
-    if (first_clash(id, field.boundary, unchanged) else first_clash(id, field.boundary, settled))
-        is some(found) {
-      return found
+
+    // The indexes only know where the changed fields used to be.
+    extent = field.boundary.outline.extent()
+    neighbors = @fields_near(village, field.boundary).keys().filter(other => not changes.has(other))
+      + checked.filter_map((other, place) => if place.meets(extent) { some(other) } else { none })
+    for other in neighbors {
+      boundary = changes.get(other)?.boundary else @field(village, other).boundary
+      if field.boundary.clash_with(boundary) is some(reason) {
+        return Conflict { reason, about: [id, other] }
+      }
     }
 
-    settled.push((id, field.boundary))
-  }
-
-  none
-}
-
-fn first_clash(id: Str, boundary: Boundary, others: [(Text, Boundary)]) -> Conflict? {
-  for (other_id, other) in others {
-    if boundary.clash_with(other) is some(reason) {
-      return Conflict { reason, about: [id, other_id] }
-    }
+    checked[id] = extent
   }
 
   none
