@@ -2,6 +2,7 @@
 // id, and an edge by sharing both of its corners.
 import json { Json }
 import server/store
+import ./area_laws
 import ./conflict { Reason }
 import ./geometry { Outline, Point, ring_area }
 import ./names { Id }
@@ -22,6 +23,10 @@ pub Boundary is Equal
 
 // Every boundary is made here.
 fn Boundary.new(take corner_ids: List<Id>, take points: List<Point>) -> Boundary {
+  claim if succeeds {
+    result.corner_ids == old corner_ids and result.outline.points == old points
+  }
+
   if points.size > max_corners { fail Reason.too_large }
   if Set.of(corner_ids).size < corner_ids.size { fail Reason.bad_outline }
   outline = Outline.of(points) else fail Reason.bad_outline
@@ -47,7 +52,7 @@ pub fn Boundary.corners(self) -> List<Corner> {
   List.filled_by(@corner_ids.size, at => Corner { id: @corner_ids[at], at: @outline.points[at] })
 }
 
-pub fn Boundary.position_of(self, corner: Str) -> Point? {
+pub fn Boundary.position_of(self, corner: Id) -> Point? {
   @outline.points[try @corner_ids.find(corner)]
 }
 
@@ -59,13 +64,13 @@ pub fn Boundary.moved(self, targets: Map<Text, Point>) -> Boundary {
 }
 
 // The place of the edge that runs from one corner straight to another, in that direction.
-fn Boundary.find_edge(self, from: Str, to: Str) -> Int? {
+fn Boundary.find_edge(self, from: Id, to: Id) -> Int? {
   at = try @corner_ids.find(from)
   if @corner_ids[(at + 1) % @corner_ids.size] == to { at } else { none }
 }
 
 // Returns none if this boundary has no edge between the two corners.
-pub fn Boundary.with_corner(self, corner: Corner, first: Str, second: Str) -> Boundary? {
+pub fn Boundary.with_corner(self, corner: Corner, first: Id, second: Id) -> Boundary? {
   at = try (@find_edge(first, second) else @find_edge(second, first))
   var ids = @corner_ids, points = @outline.points
   ids.insert(at + 1, corner.id)
@@ -75,7 +80,11 @@ pub fn Boundary.with_corner(self, corner: Corner, first: Str, second: Str) -> Bo
 
 // Cuts straight from one corner to another, and returns the parts to the cut's left and right. If
 // the cut strayed outside the field, one of the parts would cross itself or run clockwise.
-pub fn Boundary.divided(self, from: Str, to: Str) -> (Boundary, Boundary) {
+pub fn Boundary.divided(self, from: Id, to: Id) -> (Boundary, Boundary) {
+  claim if succeeds {
+    result.0.outline.area() + result.1.outline.area() == @outline.area()
+  }
+
   start = @corner_ids.find(from) else fail Reason.unknown_corner
   end = @corner_ids.find(to) else fail Reason.unknown_corner
   points = @outline.points
@@ -87,11 +96,16 @@ pub fn Boundary.divided(self, from: Str, to: Str) -> (Boundary, Boundary) {
     fail Reason.bad_cut
   }
 
+  proof area_laws.arcs_add(points, start, end)
   (left, right)
 }
 
 // Removes the edges that two fields share, along with any corners between those edges.
 pub fn Boundary.joined(self, other: Boundary) -> Boundary {
+  claim if succeeds {
+    result.outline.area() == @outline.area() + other.outline.area()
+  }
+
   (start, end) = @shared_run(other) else fail Reason.not_adjoining
   (other_start, other_end) = other.shared_run(self) else fail Reason.not_adjoining
   (points, other_points) = (@outline.points, other.outline.points)
@@ -101,12 +115,20 @@ pub fn Boundary.joined(self, other: Boundary) -> Boundary {
 
   ids = spliced(arc(@corner_ids, end, start), arc(other.corner_ids, other_end, other_start))
   ring = spliced(arc(points, end, start), arc(other_points, other_end, other_start))
+  proof area_laws.arcs_add(points, start, end)
+  proof area_laws.arcs_add(other_points, other_start, other_end)
+  proof area_laws.way_back_cancels(arc(other_points, other_start, other_end))
+  proof area_laws.arcs_close(arc(points, end, start), arc(other_points, other_end, other_start))
   Boundary(ids, ring) catch :bad_outline { fail Reason.not_adjoining }
 }
 
 // The places of the first and last corners of the run of edges that's shared with another field.
 // Returns none unless there's exactly one run, since two would enclose somebody else's land.
 fn Boundary.shared_run(self, other: Boundary) -> (Int, Int)? {
+  claim if result is some((first, last)) {
+    first != last and 0 <= first < @corner_ids.size and 0 <= last < @corner_ids.size
+  }
+
   size = @corner_ids.size
   is_shared = List.filled_by(
     size,

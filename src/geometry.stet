@@ -2,6 +2,7 @@
 // answer here is exact.
 import json { Json }
 import server/store
+import ./area_laws { area_under, enclosed }
 
 // Up to 100 km each way from the village's reference point.
 pub type Coordinate = Int where -10_000_000 <= it <= 10_000_000
@@ -58,6 +59,8 @@ pub Outline is Equal
 
 // Returns none unless the points make such a ring.
 pub fn Outline.of(take points: List<Point>) -> Outline? {
+  claim if result is some(made) { made.points == old points }
+
   if points.size < 3 or ring_area(points) <= 0 { return none }
   outline = Outline { points }
   if outline.touches_itself() { none } else { outline }
@@ -98,9 +101,20 @@ pub fn Outline.area(self) -> Int { ring_area(@points) }
 
 // The shoelace formula. It's negative for a ring that runs clockwise.
 pub fn ring_area(points: [Point]) -> Int {
+  claim result == enclosed(points)
+
   last = points.last() else return 0
   var area = wedge_area(last, points[0])
-  for at in 1..points.size { area += wedge_area(points[at - 1], points[at]) }
+  for at in 1..points.size {
+    invariant area
+      == wedge_area(last, points[0])
+        + area_under(points[..at])
+        + points[at - 1].x * points[at - 1].y
+        - points[0].x * points[0].y
+
+    area += wedge_area(points[at - 1], points[at])
+  }
+
   area
 }
 
