@@ -19,6 +19,17 @@ table may(role: Role, task: Task) -> Bool {
 
 // An outsider gets 404, as if there were no such village.
 pub fn permit(state: State, member: Str, village: Str, task: Task) {
+  spec supervises = state.villages.row(village) is some(place)
+    and state.supervisors.row((member, place.district)) is not none
+  spec enrolled_as = state.people.row((village, member))?.role
+  spec is_entitled = match task {
+    :decide_edits | :enroll_advisers => supervises
+    :see_village | :send_edits | :enroll_farmers => supervises or enrolled_as == :adviser
+    :see_own_fields => supervises or enrolled_as is not none
+  }
+
+  claim succeeds == (state.villages.row(village) is not none and is_entitled)
+
   role = error.found(state.role(member, village))
   if not may(role, task) { fail error.forbidden(code: "not_allowed") }
 }

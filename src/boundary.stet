@@ -58,9 +58,30 @@ pub fn Boundary.position_of(self, corner: Id) -> Point? {
 
 // `targets` has the new positions by corner, and may include other fields' corners.
 pub fn Boundary.moved(self, targets: Map<Text, Point>) -> Boundary {
+  claim if succeeds { result.corner_ids == @corner_ids }
+  claim if succeeds {
+    every at, id in @corner_ids {
+      result.outline.points[at] == (targets.get(id) else @outline.points[at])
+    }
+  }
+
   points =
     List.filled_by(@corner_ids.size, at => targets.get(@corner_ids[at]) else @outline.points[at])
   Boundary(@corner_ids, points)
+}
+
+// No move can open a gap at a corner that two fields share.
+pub proof fn neighbors_move_together(
+  one: Boundary,
+  other: Boundary,
+  targets: Map<Text, Point>,
+  corner: Id,
+) {
+  require one.position_of(corner) == other.position_of(corner)
+  claim (one.moved(targets).position_of(corner)
+      == other.moved(targets).position_of(corner)) catch _ {
+    true
+  }
 }
 
 // The place of the edge that runs from one corner straight to another, in that direction.

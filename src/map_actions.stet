@@ -3,6 +3,8 @@ part of field_map
 
 // Fails with a Conflict if the action doesn't fit the map, which is then as it was.
 pub fn FieldMap.apply(edit self, village: Str, step: Action) {
+  claim if fails { identical(self, old self) }
+
   match step {
     :draw_field(drawing) => @draw(village, drawing)
     :move_corners(moving) => @move_corners(village, moving.moves)

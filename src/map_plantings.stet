@@ -28,6 +28,15 @@ fn FieldMap.cover(self, village: Str, id: Str, record: Planting, field: Str) -> 
 }
 
 fn FieldMap.plant(edit self, village: Str, new: action.NewPlanting) {
+  // A limit is just what the author saw, and a record for a replaced field always has one.
+  claim if succeeds {
+    @plantings.row((village, new.id)) is some(saved) and match saved.limit {
+      some(limit) => limit.points == new.seen or limit.points == new.seen.reversed()
+      none =>
+        (old self).fields.row((village, new.field)) is some(current) and current.replacement is none
+    }
+  }
+
   if @plantings.has((village, new.id)) { fail Reason.id_taken.about(new.id) }
   field = @fields.get((village, new.field)) else fail Reason.unknown_field.about(new.field)
   seen = Outline.of(new.seen)

@@ -17,6 +17,9 @@ const hectare = 2 * 10_000 * 10_000
 
 // Rounded up to a gram, so that the seed never runs short.
 pub fn seed_for(area: Size, rate: SeedRate) -> Kilograms {
+  // In grams, for a hectare of 200,000,000 half square centimeters.
+  claim (result.units - 1) * 200_000_000 < area * rate.units <= result.units * 200_000_000
+
   Kilograms.units(Int((i128(area) * rate.units + (hectare - 1)) / hectare))
 }
 

@@ -15,6 +15,15 @@ pub fn receive(
   author: Str,
   now: Moment,
 ) -> Edit {
+  spec is_repeat = (old state).edits.row((village, id)) is not none
+  claim if not is_repeat { succeeds }
+  claim if succeeds {
+    result.action == step and state.edits.row((village, id)) == result
+  }
+
+  claim if is_repeat { identical(state, old state) }
+  claim if succeeds and result.status() is :held { identical(state.map, (old state).map) }
+
   if state.edits.get((village, id)) is some(earlier) {
     if earlier.action != step {
       fail error.conflict("A different edit already has that id.", code: "edit_id_reused")

@@ -22,6 +22,7 @@ pub type Planting {
   pub readonly is_withdrawn: Bool = false,
   plots: List<Plot>,
 }
+  claim every method { @limit == old @limit and @sowing == old @sowing }
 
 pub Planting is store.Row
 pub Planting is Equal
@@ -40,6 +41,9 @@ pub fn Planting.area_in(self, field: Str, outline: Outline) -> Int {
 
 // The outlines whose common land is the plot's.
 fn Planting.land(self, plot: Plot, field_outline: Outline) -> List<Outline> {
+  claim result.has(field_outline)
+  claim if @limit is some(seen) { result.has(seen) }
+
   var outlines = plot.bounds
   outlines.push(field_outline)
   if @limit is some(seen) { outlines.push(seen) }
