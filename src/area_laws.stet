@@ -26,7 +26,6 @@ proof fn paths_add(first: [Point], second: [Point]) {
     == area_under(first) + trapezoid(first[first.size - 1], second[0]) + area_under(second)
 
   shorter = second[..second.size - 1]
-  prove (first + second)[..first.size + second.size - 1] == first + shorter
   if second.size > 1 { paths_add(first, shorter) }
 }
 
@@ -56,7 +55,6 @@ pub proof fn way_back_cancels(path: [Point]) {
   if path.size >= 2 {
     shorter = path[..path.size - 1]
     way_back_cancels(shorter)
-    prove path.reversed() == [path[path.size - 1]] + shorter.reversed()
     paths_add([path[path.size - 1]], shorter.reversed())
   }
 }
@@ -68,8 +66,6 @@ pub proof fn arcs_close(first: [Point], second: [Point]) {
 
   if second.size > 2 {
     middle = second[1..second.size - 1]
-    paths_add(first, middle)
     paths_add([second[0]], middle)
-    prove second[..second.size - 1] == [second[0]] + middle
   }
 }
