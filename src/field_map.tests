@@ -1,6 +1,9 @@
+import server/saved_state
 import ./actions {
   add_corner, divide, draw, join, move_corners, plant, two_fields, west_as_drawn, withdraw,
 }
+import ./shapes { boundary_of }
+import ./state { State }
 
 fn FieldMap.run(edit self, steps: [Action]) {
   for step in steps { @apply("khed", step) }
@@ -185,4 +188,27 @@ test "a withdrawn planting leaves all of its fields, and keeps its id" {
   wheat = plant("wheat", "west", west_as_drawn)
   map.run([wheat, divide("west", "a", "c", "upper", "lower"), withdraw("wheat")])
   expect map.spread("wheat") == "" and map.refusal(wheat) == "id_taken wheat"
+}
+
+// Saves one field with none of this module's checks, and returns the store's rule that objects.
+fn rule_broken_by(map: FieldMap, id: Str, field: Field) -> Text {
+  var after = State { map: copy map }, tx = saved_state.fake_tx("asha", Moment.epoch())
+  after.map.fields.put(("khed", id), field)
+  saved_state.run_rules(State { map: copy map }, after, edit tx)
+  if tx.broken_rule is some(broken) { "{broken.text()}" } else { "none" }
+}
+
+test "the store itself refuses an overlap, or an edge that moved for only one neighbor" {
+  map = sample_map()
+  boundary = boundary_of("a@0,0 b@{each(10_001, 9_999)},0 c@10000,10000 d@0,10000")
+  broken = rule_broken_by(map, "west", Field { ..map.field("khed", "west"), boundary })
+  expect broken == "fields never overlap, and agree on the corners they share"
+}
+
+test "the store itself refuses to leave a planting behind" {
+  var map = sample_map(), divided = sample_map()
+  map.run([plant("wheat", "west", west_as_drawn)])
+  divided.run([divide("west", "a", "c", "upper", "lower")])
+  broken = rule_broken_by(map, "west", divided.field("khed", "west"))
+  expect broken == "no planting is left on a replaced field"
 }
