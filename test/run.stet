@@ -1,17 +1,118 @@
-// A check of the built server, for what a simulation can't show: real sockets and files.
+// Runs a village of 10,000 fields through the built server in the largest batches, along with the
+// largest field and the largest move, and reads it all back after a kill.
 import exec
 import json { Json }
+import math { tau }
 import settings
 import unix
 import web
 
-data Login is Json { name: Text, password: Text }
-data Joined is Json { token: Text }
+const password = "a long password"
+const side = 100     // In fields.
+const width = 3_000  // Of each field, in centimeters.
+const largest = 500  // Edits in a batch, corners of a field, and corners in a move.
+
+type Kilograms = Decimal(3)
+type SquareMeters = Decimal(5)
+
+data Session is Json { id: Text, token: Text }
+data Village is Json { id: Text }
+data Receipt { status: Text }
+data Receipts is Json { edits: List<Receipt> }
+data Crop { seed_kg: Kilograms }
+data Field { area_m2: SquareMeters, crops: List<Crop> }
+data MapPage is Json { fields: List<Field>, next: Text? }
+data Point is Json { x: Int, y: Int }
+data Corner is Json { id: Text, at: Point }
+data Move is Json { corner: Text, from: Point, to: Point }
+
+fn Point.id(self) -> Text { "c{@x}_{@y}" }
+
+fn draw(id: Str, ring: [Point]) -> Text {
+  json.object()
+    .put("type", "draw_field")
+    .object("field", json.object().put("id", id).put("name", id))
+    .put("corners", ring.map(at => Corner { id: at.id(), at }))
+    .finish()
+}
+
+fn plant(field: Str, ring: [Point]) -> Text {
+  json.object()
+    .put("type", "record_planting")
+    .put("id", "wheat-{field}")
+    .put("field", field)
+    .put("seen", copy ring)
+    .put("crop", "wheat")
+    .put("season", "rabi")
+    .put("seed_kg_per_hectare", 100)
+    .finish()
+}
+
+fn squares() -> List<List<Point>> {
+  List.filled_by(side * side, at => [(0, 0), (1, 0), (1, 1), (0, 1)].map(((east, north)) => {
+    Point { x: (at % side + east) * width, y: (at / side + north) * width }
+  }))
+}
+
+// It only moves corners inside the village, whose total area therefore stays the same.
+fn largest_move() -> Text {
+  inner = squares().map(ring => ring[0]).filter(at => at.x > 0 and at.y > 0)
+  moves = inner[..largest].map(from => Move {
+    corner: from.id(),
+    from,
+    to: Point { x: from.x + 70, y: from.y - 90 },
+  })
+
+  json.object().put("type", "move_corners").put("moves", moves).finish()
+}
+
+// A circle that's 5 km across, to the west of the squares.
+fn largest_ring() -> List<Point> {
+  List.filled_by(largest, at => {
+    angle = tau * F64(at) / F64(largest)
+    Point { x: centimeters(2_500.0 * angle.cos() - 3_000.0), y: centimeters(2_500.0 * angle.sin()) }
+  })
+}
+
+fn centimeters(meters: F64) -> Int { (meters * 100.0).round().to_int() else panic("it's finite") }
+
+fn send(api: web.Client, village: Str, name: Str, actions: [Text]) {
+  edits = List.filled_by(
+    actions.size,
+    at => `{"id":"` + "{name}-{at}" + `","action":` + actions[at] + "}",
+  )
+  for batch in edits.chunks(largest) {
+    body = json.parse(`{"edits":[` + batch.join(",") + "]}").root().json()
+    receipts = api.post_json<Receipts>("/villages/{village}/edits", body)
+    if receipts.edits.count(receipt => receipt.status == "applied") != batch.size {
+      panic("an edit wasn't applied")
+    }
+  }
+}
+
+fn download(api: web.Client, village: Str) -> List<Field> {
+  var page = api.get_json<MapPage>("/villages/{village}/fields?limit=200"), fields = page.fields
+  while page.next is some(next) {
+    page = api.get_json<MapPage>("/villages/{village}/fields?limit=200&from={next}")
+    fields.extend(page.fields)
+  }
+
+  fields
+}
 
 // Starts the server, and waits until it says that it's ready.
 fn start() -> exec.Child {
   program = settings.program("PROGRAM") else panic("PROGRAM isn't set")
-  options = exec.Start { output: :pipe, error: :inherit, overrides: exec.any_environment() }
+  options = exec.Start {
+    output: :pipe,
+    error: :inherit,
+    env: [
+      exec.Variable { name: "OPERATOR_NAME", value: "operator" },
+      exec.Variable { name: "OPERATOR_PASSWORD", value: password },
+    ],
+    overrides: exec.any_environment(),
+  }
+
   :started(server) = exec.start(program, options) else panic("the server didn't start")
   if Exec.stream(server, :output)?.next() is none { panic("the server didn't start") }
   server
@@ -19,15 +120,27 @@ fn start() -> exec.Child {
 
 fn main() {
   url = settings.url("URL") else panic("URL isn't set")
-  api = web.Client { site: web.site(url) }
-  var server = start()
-  login = Login { name: "ann", password: "a long password" }
-  _ = api.post_json<Joined>("/join", json.encode(login))
+  var api = web.Client { site: web.site(url) }, server = start()
+  login = json.object().put("name", "operator").put("password", password).finish()
+  session = api.post_json<Session>("/login", login)
+  api.auth = web.bearer_from_secret(copy session.token, url)
+  _ = api.request("/districts/pune/supervisors/{session.id}", web.Request { method: "PUT" })
+  village = api.post_json<Village>("/districts/pune/villages", `{"name":"Khed"}`).id
 
-  // The account is really on the disk.
+  send(api, village, "draw", squares().map(ring => draw(ring[0].id(), ring)))
+  send(api, village, "move", [largest_move()])
+  send(api, village, "plant", squares().map(ring => plant(ring[0].id(), ring)))
+  fields = download(api, village)
+  if fields.sum(field => field.area_m2) != 9_000_000 { panic("the village's area has changed") }
+  if not fields.all(field => field.crops is [crop] and 8 < crop.seed_kg <= 9) {
+    panic("a planting is missing, or has spread beyond the 900 square meters that were seen")
+  }
+
+  send(api, village, "large", [draw("large", largest_ring()), plant("large", largest_ring())])
+  saved = download(api, village)
   _ = exec.stop(server, :kill, 0s)
   server = start()
-  _ = api.post_json<Joined>("/login", json.encode(login))
+  if saved.size != side * side + 1 or download(api, village) != saved { panic("a field is lost") }
 
   // On Windows, :term is a kill.
   stopped = exec.stop(server, :term, 10s)
