@@ -110,22 +110,23 @@ account's id and may be left out.
 
 [NOTES.md](NOTES.md) has the rules, and our reading of the spec. These are proved, taking the store's
 library on trust:
-- When a boundary is divided, the areas of its parts add up to exactly its own. So do those of two
-  that are joined. That the parts then replace the field on the map is only tested.
+- When a boundary is divided, the areas of its parts add up to exactly its own. When two are joined,
+  the whole has exactly their total area. That a good cut is accepted, and that its parts then replace
+  the field on the map, is only tested.
 - Two boundaries that are given the same moves still agree on each corner that they share, and each
   corner goes where it was sent. Finding every field at a corner is checked at run time.
 - An edit that's held when it arrives leaves the map as it was. A new edit is put in the log with its
   action, and a repeated one changes nothing.
-- A planting for a field that has been replaced is limited to the outline that its author saw. No
-  division or join changes a planting's limit, and it's always among the outlines that the planting's
+- A planting for a field that has been replaced is limited to the outline that its author saw. It keeps
+  that limit as it follows divisions and joins, and the limit is always among the outlines that its
   land is taken from. Noticing that a field was only reshaped, and measuring that land, are only tested.
 - Seed is the area times the rate, rounded up to a gram.
 - The permission check lets in just the roles that may do each task. That every route asks it, and
   that a farmer's list has only their fields, is only tested.
 
 These are checked at run time, before any change is saved: no changed field overlaps another or
-disagrees with it about a corner, no planting is left on a replaced field, no edit is altered or
-removed, and only the right roles edit, decide and enroll.
+disagrees with it about a corner, no planting is left on a replaced field, no edit is removed or
+altered other than by its one decision, and only the right roles edit, decide and enroll.
 
 The geometry that finds overlaps and measures a planting's land is only tested, against a separate,
 plain method, on random outlines and through random histories of stale edits. Overlaps are found in
