@@ -1,75 +1,29 @@
-// Plays long random histories of edits, many of them made on stale copies of the map, and checks
-// the rules after each one. Areas are checked against plain_area, and not against the map's own
-// overlay.
-import random { Rng }
-import ./action { Action }
-import ./actions { add_corner, divide, draw, join, move_corners, plant }
+// Plays long random histories of edits, many of them made on stale copies of the map. After each
+// one, the map has to agree with plain_map. Areas are checked against plain_area, and not against
+// the map's own overlay.
+import random
+import ./action { Action, Label }
 import ./field_map { Cover, Field, FieldMap }
-import ./geometry { Outline, Point }
+import ./geometry { Outline }
+import ./names { Id }
 import ./plain_area
-
-// Corners stay on a coarse lattice, so that they often land exactly on other corners and edges.
-const spacing = 5_000
+import ./plain_map { PlainField, PlainMap }
+import ./random_edits { Advisers, checkerboard }
 
 // Each of a planting's plots is rounded by up to half a unit, of half a square centimeter.
 const rounding = 8.0
 
-// Nine square fields around the origin.
-fn checkerboard() -> FieldMap {
-  var map = FieldMap()
-  for column in -1..2 {
-    for row in -1..2 {
-      places = [(column, row), (column + 1, row), (column + 1, row + 1), (column, row + 1)]
-      corners = places.map(((x, y)) => "c{x}_{y}@{4 * spacing * x},{4 * spacing * y}")
-      map.apply("khed", draw("f{column}_{row}", corners.join(" ")))
-    }
-  }
-
-  map
-}
+const farmers: List<Id> = ["ravi", "uma"]
 
 fn current_fields(map: FieldMap) -> List<(Text, Field)> {
-  rows = map.fields.all().to_list().filter(((_, field)) => field.replacement is none)
+  rows = map.fields.all().under("khed").to_list().filter(((_, field)) => field.replacement is none)
   rows.map(((key, field)) => (key.1, field))
 }
 
-fn pick<T: Copy>(edit rng: Rng, items: [T]) -> T {
-  rng.choice(items) else panic("there's no choice")
-}
-
-fn written(point: Point) -> Text { "{point.x},{point.y}" }
-
-fn near(edit rng: Rng, point: Point) -> Text {
-  "{point.x + spacing * rng.between(-3, 3)},{point.y + spacing * rng.between(-3, 3)}"
-}
-
-fn random_action(edit rng: Rng, view: FieldMap, id: Str, may_reshape: Bool) -> Action {
-  fields = current_fields(view)
-  (field_id, field) = pick(edit rng, fields)
-  corners = field.boundary.corners()
-  (first, second) = (pick(edit rng, corners), pick(edit rng, corners))
-  neighbors = fields.filter(((_, other)) => other.boundary.corner_ids.has(first.id))
-  match rng.below(if may_reshape { 12 } else { 8 }) {
-    0..=3 => divide(field_id, first.id, second.id, "{id}-left", "{id}-right")
-    4..=6 => join(field_id, pick(edit rng, neighbors).0, id)
-    7 => plant(id, field_id, corners.map(corner => written(corner.at)).join(" "))
-    8 => add_corner(first.id, second.id, "{id}@{near(edit rng, first.at)}")
-    else => move_corners("{first.id}@{written(first.at)}>{near(edit rng, first.at)}")
-  }
-}
-
-fn expect_valid_map(map: FieldMap) {
-  fields = current_fields(map)
-  var positions = Map<Text, Point>()
-  for at, (_, field) in fields {
-    for corner in field.boundary.corners() {
-      expect positions.get_or_insert(corner.id, corner.at) == corner.at
-    }
-
-    for (_, other) in fields[..at] {
-      expect plain_area.common([field.boundary.outline, other.boundary.outline]) < 0.001
-    }
-  }
+fn plain_fields(map: FieldMap) -> Map<Text, PlainField> {
+  Map.of(current_fields(map), ((id, field)) => {
+    (id, PlainField(Label { name: field.name, farmer: field.farmer }, field.boundary.corners()))
+  })
 }
 
 fn all_covers(map: FieldMap) -> List<Cover> {
@@ -95,7 +49,8 @@ fn expect_same_land(before: FieldMap, after: FieldMap, plantings: [Text]) {
 data Sighting { outline: Outline, is_late: Bool }
 
 fn sighting(map: FieldMap, new: action.NewPlanting) -> Sighting {
-  outline = Outline.of(new.seen) else panic("it was a field's outline")
+  outline =
+    Outline.of(new.seen) else Outline.of(new.seen.reversed()) else panic("it was a field's outline")
   field = map.fields.get(("khed", new.field)) else panic("fields are never removed")
   now = field.boundary.outline
   differs = plain_area.common([outline, now]) < F64(max(outline.area(), now.area())) - 1.0
@@ -116,26 +71,36 @@ fn expect_plantings_in_place(map: FieldMap, sightings: Map<Text, Sighting>, may_
 }
 
 test "the rules hold through any history of edits" (seed: u32, may_reshape: Bool) {
-  var rng = random.new(seed), map = checkerboard(), sightings = Map<Text, Sighting>()
-  var views = List<FieldMap>()
-  for number in 0..120 {
-    views.push(copy map)
-    before = views[number]
-    age = if rng.chance(0.3) { rng.below(number + 1) } else { 0 }
-    step = random_action(edit rng, views[number - age], "n{number}", may_reshape)
+  var advisers = Advisers { rng: random.new(seed), farmers, may_reshape }
+  var map = FieldMap(), model = PlainMap {}, sightings = Map<Text, Sighting>()
+  for step in checkerboard(farmers) {
+    // The village next door uses the same ids and the same grid, and must make no difference.
+    for village in ["khed", "wai"] { map.apply(village, step) }
+    model = model.after(step) else panic("the squares fit")
+  }
+
+  var views: List<PlainMap> = [model]
+  next_door = map.fields.all().under("wai").to_list()
+  for _ in 0..300 {
+    (before, step) = (copy map, advisers.next_edit(views))
     map.apply("khed", step) catch _ {
       expect map.fields.all().to_list() == before.fields.all().to_list()
       expect map.plantings.all().to_list() == before.plantings.all().to_list()
-      expect may_reshape or step is not :record_planting(_)
+      expect if step is :record_planting(_) { may_reshape } else { model.after(step) is none }
       continue
     }
+
+    model = model.after(step) else panic("it should have been held")
+    views.push(model)
+    expect plain_fields(map) == model.fields
 
     if step is :record_planting(new) { sightings[new.id] = sighting(before, new) }
     if step is :divide_field(_) | :join_fields(_) {
       expect_same_land(before, map, sightings.keys())
     }
 
-    expect_valid_map(map)
     expect_plantings_in_place(map, sightings, may_reshape)
   }
+
+  expect map.fields.all().under("wai").to_list() == next_door
 }

@@ -1,34 +1,42 @@
 // A slow, plain way to measure common land, which shares no code and no method with overlay.stet.
 // It cuts each outline into a fan of signed triangles, and clips those in floating point.
-import ./geometry { Outline }
+import ./geometry { Outline, Point }
 
 data Spot { x: F64, y: F64 }
 
 // A convex piece, which runs counterclockwise. Its land is added or taken away, by its sign.
 data Piece { sign: F64, spots: List<Spot> }
 
-// In halves of a square centimeter.
-pub fn common(outlines: [Outline]) -> F64 {
-  var pieces = fan(outlines[0])
-  for outline in outlines[1..] {
-    triangles = fan(outline)
-    pieces = pieces
-      .flat_map(piece => triangles.map(triangle => clipped(piece, triangle)))
-      .filter(piece => piece.spots.size >= 3)
-  }
+pub type Land { pieces: List<Piece> }
 
+pub fn inside(ring: [Point]) -> Land { Land { pieces: fan(ring) } }
+
+pub fn Land.within(self, ring: [Point]) -> Land {
+  triangles = fan(ring)
+  pieces = @pieces.flat_map(piece => triangles.map(triangle => clipped(piece, triangle)))
+  Land { pieces: pieces.filter(piece => piece.spots.size >= 3) }
+}
+
+// In halves of a square centimeter.
+pub fn Land.area(self) -> F64 {
   var total = 0.0
-  for Piece { sign, spots } in pieces {
+  for Piece { sign, spots } in @pieces {
     for at in 2..spots.size { total += sign * turn(spots[0], spots[at - 1], spots[at]) }
   }
 
   total
 }
 
+pub fn common(outlines: [Outline]) -> F64 {
+  var land = inside(outlines[0].points)
+  for outline in outlines[1..] { land = land.within(outline.points) }
+  land.area()
+}
+
 fn turn(a: Spot, b: Spot, c: Spot) -> F64 { (b.x - a.x) * (c.y - a.y) - (c.x - a.x) * (b.y - a.y) }
 
-fn fan(outline: Outline) -> List<Piece> {
-  spots = outline.points.map(point => Spot { x: F64(point.x), y: F64(point.y) })
+fn fan(ring: [Point]) -> List<Piece> {
+  spots = ring.map(point => Spot { x: F64(point.x), y: F64(point.y) })
   var triangles = List<Piece>()
   for at in 2..spots.size {
     (a, b, c) = (spots[0], spots[at - 1], spots[at])

@@ -1,0 +1,126 @@
+// Makes up the edits of advisers whose copies of the map may be stale.
+import random { Rng }
+import ./action { Action, DrawnCorner, Label, NewField }
+import ./actions { draw, new_field }
+import ./boundary { Corner }
+import ./geometry { Point }
+import ./names { Id }
+import ./plain_map { PlainField, PlainMap, sides }
+
+// Corners stay on a coarse lattice, so that they often land exactly on other corners and edges.
+const spacing = 5_000
+
+// Nine square fields around the origin, whose edges lie along those of the map's cells. Each farmer
+// has one column of them.
+pub fn checkerboard(farmers: [Id]) -> List<Action> {
+  List.filled_by(9, at => {
+    (column, row) = (at / 3 - 1, at % 3 - 1)
+    places = [(column, row), (column + 1, row), (column + 1, row + 1), (column, row + 1)]
+    corners = places.map(((x, y)) => "c{x}_{y}@{4 * spacing * x},{4 * spacing * y}")
+    draw("f{column}_{row}", corners.join(" "), farmers.get(column + 1).map(farmer => farmer[..]))
+  })
+}
+
+pub data Advisers { rng: Rng, farmers: List<Id>, may_reshape: Bool = true, edits_made: Int = 0 }
+
+// `views` has each state of the map so far, with the latest last.
+pub fn Advisers.next_edit(edit self, views: [PlainMap]) -> Action {
+  @edits_made += 1
+  view = views[if @rng.chance(0.3) { @rng.below(views.size) } else { views.size - 1 }]
+  id = @pick(view.fields.keys())
+  field = view.fields[id]
+  (first, second) = @pick(sides(field.corners))
+  neighbors = view.fields.filter((other_id, other) => other_id != id and other.has(first.id))
+  match @rng.below(if @may_reshape { 20 } else { 14 }) {
+    0..=5 => :divide_field(action.Dividing {
+      field: id,
+      from: first.id,
+      to: @mostly(
+        field.corners.filter(corner => corner != first and corner != second),
+        field.corners,
+      ).id,
+      left: @new_field(""),
+      right: @new_field("-right"),
+    })
+    6..=8 => :join_fields(action.Joining {
+      fields: (id, @mostly(neighbors.keys(), view.fields.keys())),
+      into: @new_field(""),
+    })
+    9 => @planting(id, field)
+    10 => :relabel_field(action.Relabeling {
+      field: id,
+      from: field.label,
+      to: Label { name: @pick([field.label.name, "Renamed"]), farmer: @farmer() },
+    })
+    11..=13 => @drawing(first, second)
+    14 => :add_corner(action.NewCorner {
+      between: (first.id, @mostly([second], field.corners).id),
+      corner: Corner { id: @new_id(""), at: @near(first.at, 3) },
+    })
+    15 => @moving([first, second, @pick(@pick(view.fields.values()).corners)])
+    else => @moving([first])
+  }
+}
+
+fn Advisers.pick<T: Copy>(edit self, items: [T]) -> T {
+  @rng.choice(items) else panic("there's no choice")
+}
+
+fn Advisers.mostly<T: Copy>(edit self, likely: [T], others: [T]) -> T {
+  if likely.is_empty() or @rng.chance(0.2) { @pick(others) } else { @pick(likely) }
+}
+
+fn Advisers.near(edit self, point: Point, reach: Int) -> Point {
+  Point {
+    x: point.x + spacing * @rng.between(-reach, reach),
+    y: point.y + spacing * @rng.between(-reach, reach),
+  }
+}
+
+// Now and then it's one that an earlier edit used.
+fn Advisers.new_id(edit self, suffix: Str) -> Id {
+  if @rng.chance(0.05) { "n{@rng.between(1, @edits_made)}" } else { "n{@edits_made}{suffix}" }
+}
+
+fn Advisers.farmer(edit self) -> Id? {
+  if @rng.chance(0.6) { @rng.choice(@farmers) } else { none }
+}
+
+fn Advisers.new_field(edit self, suffix: Str) -> NewField {
+  NewField { ..new_field(@new_id(suffix)), farmer: @farmer() }
+}
+
+// It shares an edge, a corner or nothing with a field, and may be large enough to surround it.
+fn Advisers.drawing(edit self, first: Corner, second: Corner) -> Action {
+  var corners = [second, first][..@rng.below(3)].map(corner => {
+    DrawnCorner { id: corner.id, at: if @rng.chance(0.5) { corner.at } else { none } }
+  })
+
+  (size, reach) = (@rng.between(3, 4), @pick([2, 3, 12]))
+  center = @near(first.at, 4)
+  while corners.size < size {
+    corners.push(DrawnCorner { id: @new_id("-{corners.size}"), at: @near(center, reach) })
+  }
+
+  :draw_field(action.Drawing { field: @new_field(""), corners })
+}
+
+fn Advisers.moving(edit self, corners: [Corner]) -> Action {
+  var moves = List<action.Move>()
+  for corner in Set.of(corners) {
+    moves.push(action.Move { corner: corner.id, from: corner.at, to: @near(corner.at, 3) })
+  }
+
+  :move_corners(action.Moves { moves })
+}
+
+fn Advisers.planting(edit self, id: Id, field: PlainField) -> Action {
+  :record_planting(action.NewPlanting {
+    id: "n{@edits_made}",
+    field: id,
+    seen: if @rng.chance(0.5) { field.ring() } else { field.ring().reversed() },
+    crop: "wheat",
+    season: "rabi",
+    seed_kg_per_hectare: 100,
+  })
+}
