@@ -76,8 +76,8 @@ fn Planting.plots_after_division(self, division: Division) -> List<Plot> {
       if not overlay.share_land(@land(plot, piece.outline)) { continue }
 
       // A crop that fills its new field follows that field's corners from now on.
-      bounds = plot.bounds.filter(bound => not overlay.contains(bound, piece.outline))
-      plots.push(Plot { field: piece.field, bounds })
+      fills = plot.bounds.all(bound => overlay.contains(bound, piece.outline))
+      plots.push(Plot { field: piece.field, bounds: if fills { [] } else { plot.bounds } })
     }
   }
 
@@ -98,7 +98,8 @@ fn Planting.plots_after_join(self, join: Join) -> List<Plot> {
   plots
 }
 
+// A bound may only be dropped for a tighter one, or a later move could take the crop past it.
 fn kept_within(bounds: [Outline], piece: Parcel) -> List<Outline> {
-  is_within_already = bounds.any(bound => overlay.contains(piece.outline, bound))
-  if is_within_already { copy bounds } else { bounds + [piece.outline] }
+  if bounds.any(bound => overlay.contains(piece.outline, bound)) { return copy bounds }
+  bounds.filter(bound => not overlay.contains(bound, piece.outline)) + [piece.outline]
 }

@@ -45,3 +45,13 @@ test "a planting leaves a part that has none of it, and follows one that it fill
   planting.follow(:division(Division { whole: "whole", left, right }))
   expect planting.fields() == ["near"] and planting.square_cm(parcel("near", 0, 0, 11, 10)) == 110
 }
+
+test "a planting that covers part of a field never grows onto land that it didn't have" {
+  // The joined field loses its southern strip to a neighbor, and is then joined to that neighbor.
+  var planting = joined_planting()
+  (first, second) = (parcel("whole", 0, 3, 20, 10), parcel("strip", 0, 0, 20, 3))
+  planting.follow(:join(Join { first, second, whole: "again" }))
+  (left, right) = (parcel("near", 0, 0, 10, 10), parcel("far", 10, 0, 20, 10))
+  planting.follow(:division(Division { whole: "again", left, right }))
+  expect planting.square_cm(left) == 70 and planting.square_cm(parcel("near", 0, 0, 15, 10)) == 70
+}
