@@ -11,9 +11,17 @@ pub fn share_land(outlines: [Outline]) -> Bool { not common_border(outlines).is_
 
 // Whether all of `inner`'s land is in `outer`. Outlines have no holes, so its edges decide that.
 pub fn contains(outer: Outline, inner: Outline) -> Bool {
-  inner.edges().all(edge => {
-    stretches = narrowed([whole_edge], beside_land(edge, :left, outer))
-    is_unbroken(stretches)
+  inner.edges().all(edge => spans(beside_land(edge, :left, outer), whole_edge))
+}
+
+// Whether the parts together cover all of `whole`. A part is the land that its outlines have in
+// common. They do if, wherever one part ends inside `whole`, another begins.
+pub fn fill(parts: [List<Outline>], whole: Outline) -> Bool {
+  border = parts.flat_map(part => common_border(part + [copy whole]))
+  not border.is_empty() and border.all(((edge, stretch)) => {
+    var beyond = parts.flat_map(part => beside_common_land(edge, :right, part))
+    beyond.sort_with((a, b) => a.start.is_before(b.start))
+    narrowed([stretch], beside_land(edge, :right, whole)).all(inner => spans(beyond, inner))
   })
 }
 
@@ -93,6 +101,15 @@ fn beside_land(line: Edge, side: Side, outline: Outline) -> List<Stretch> {
   crossings.chunks(2).map(pair => Stretch { start: pair[0], end: pair[1] })
 }
 
+fn beside_common_land(edge: Edge, side: Side, outlines: [Outline]) -> List<Stretch> {
+  var stretches: List<Stretch> = [whole_edge]
+  for outline in outlines {
+    stretches = narrowed(stretches, beside_land(edge, side, outline))
+  }
+
+  stretches
+}
+
 // Where `line` meets the line of an edge that isn't parallel to it.
 fn crossing(line: Edge, edge: Edge) -> Fraction {
   part = edge.side_of(line.from)
@@ -114,13 +131,13 @@ fn narrowed(stretches: [Stretch], limits: [Stretch]) -> List<Stretch> {
   kept
 }
 
-// Whether the stretches, which are in order, add up to their whole edge.
-fn is_unbroken(stretches: [Stretch]) -> Bool {
-  var reached = whole_edge.start
+// Whether the stretches, which are in order, leave no gap in `target`.
+fn spans(stretches: [Stretch], target: Stretch) -> Bool {
+  var reached = target.start
   for stretch in stretches {
-    if reached.is_before(stretch.start) { return false }
-    reached = stretch.end
+    if reached.is_before(stretch.start) { break }
+    if reached.is_before(stretch.end) { reached = stretch.end }
   }
 
-  not reached.is_before(whole_edge.end)
+  not reached.is_before(target.end)
 }

@@ -43,3 +43,29 @@ test "the overlay agrees with clipping triangles" (seed: u32) {
     }
   }
 }
+
+test "two parts fill an outline just when they leave none of its area over" (seed: u32) {
+  var rng = random.new(seed)
+  for _ in 0..20 {
+    // Each part is one side of a slanting line, often less what's outside some other outline.
+    whole = random_outline(edit rng)
+    (south, north) = (rng.between(-3, 3), rng.between(-3, 3))
+    var parts: List<List<Outline>> = [
+      [outline("-4,-3 {south},-3 {north},3 -4,3")],
+      [outline("{south},-3 4,-3 4,3 {north},3")],
+    ]
+    for edit part in parts {
+      if rng.chance(0.4) { part.push(random_outline(edit rng)) }
+    }
+
+    covered = parts.sum(part => plain_area.common(part + [whole]))
+    expect fill(parts, whole) == (F64(whole.area()) - covered < 1e-9)
+  }
+}
+
+test "land that no part covers is found even if it's far too small to measure" {
+  whole = outline("9999999,9999998 9999999,10000000 9999998,10000000")
+  above = outline("-10000000,-10000000 10000000,9999999 10000000,10000000 -10000000,10000000")
+  below = outline("-10000000,-10000000 10000000,-10000000 10000000,9999999")
+  expect fill([[above], [below]], whole) and not fill([[above]], whole) and not fill([], whole)
+}

@@ -69,15 +69,21 @@ pub fn Planting.follow(edit self, replacement: Replacement) {
 
 fn Planting.plots_in(self, field: Str) -> List<Plot> { @plots.filter(plot => plot.field == field) }
 
+// A crop that fills a new field follows that field's corners from then on.
+fn Planting.fills(self, field: Str, outline: Outline) -> Bool {
+  plots = @plots_in(field)
+  plots.any(plot => plot.bounds.is_empty()) or overlay.fill(plots.map(plot => plot.bounds), outline)
+}
+
 fn Planting.plots_after_division(self, division: Division) -> List<Plot> {
   var plots = List<Plot>()
   for piece in [division.left, division.right] {
-    for plot in @plots_in(division.whole) {
-      if not overlay.share_land(@land(plot, piece.outline)) { continue }
-
-      // A crop that fills its new field follows that field's corners from now on.
-      fills = plot.bounds.all(bound => overlay.contains(bound, piece.outline))
-      plots.push(Plot { field: piece.field, bounds: if fills { [] } else { plot.bounds } })
+    present =
+      @plots_in(division.whole).filter(plot => overlay.share_land(@land(plot, piece.outline)))
+    if not present.is_empty() and @fills(division.whole, piece.outline) {
+      plots.push(Plot { field: piece.field, bounds: [] })
+    } else {
+      plots.append(present.map(plot => Plot { ..plot, field: piece.field }))
     }
   }
 
@@ -85,6 +91,10 @@ fn Planting.plots_after_division(self, division: Division) -> List<Plot> {
 }
 
 fn Planting.plots_after_join(self, join: Join) -> List<Plot> {
+  if [join.first, join.second].all(piece => @fills(piece.field, piece.outline)) {
+    return [Plot { field: join.whole, bounds: [] }]
+  }
+
   var plots = List<Plot>()
   for (piece, other) in [(join.first, join.second), (join.second, join.first)] {
     for plot in @plots_in(piece.field) {

@@ -55,3 +55,31 @@ test "a planting that covers part of a field never grows onto land that it didn'
   planting.follow(:division(Division { whole: "again", left, right }))
   expect planting.square_cm(left) == 70 and planting.square_cm(parcel("near", 0, 0, 15, 10)) == 70
 }
+
+// It's on the western half of a field that's 20 by 10, as a northern and a southern plot.
+fn planting_in_two_plots() -> Planting {
+  var planting = Planting(wheat, "west", none)
+  (north, south) = (parcel("north", 0, 3, 10, 10), parcel("south", 0, 0, 10, 3))
+  planting.follow(:division(Division { whole: "west", left: north, right: south }))
+  planting.follow(:join(Join { first: north, second: parcel("x", 10, 3, 20, 10), whole: "upper" }))
+  planting.follow(:join(Join { first: south, second: parcel("y", 10, 0, 20, 3), whole: "lower" }))
+  (first, second) = (parcel("upper", 0, 3, 20, 10), parcel("lower", 0, 0, 20, 3))
+  planting.follow(:join(Join { first, second, whole: "whole" }))
+  planting
+}
+
+test "a planting whose plots together fill a part follows its corners" {
+  var planting = planting_in_two_plots()
+  (left, right) = (parcel("near", 0, 0, 10, 10), parcel("far", 10, 0, 20, 10))
+  planting.follow(:division(Division { whole: "whole", left, right }))
+  expect planting.square_cm(parcel("near", 0, 0, 11, 10)) == 110
+}
+
+test "a planting that fills both sides of a join follows the joined field's corners" {
+  // The southern part has shrunk to the crop's own land by the time that the two are joined.
+  var planting = joined_planting()
+  (left, right) = (parcel("north", 0, 3, 10, 10), parcel("south", 0, 0, 20, 3))
+  planting.follow(:division(Division { whole: "whole", left, right }))
+  planting.follow(:join(Join { first: left, second: parcel("south", 0, 0, 10, 3), whole: "again" }))
+  expect planting.square_cm(parcel("again", 0, 0, 11, 10)) == 110
+}
