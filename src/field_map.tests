@@ -165,6 +165,16 @@ test "a late planting stays off land that its field gained, even if the area is 
   expect map.spread("early") == "west=14000" and map.spread("late") == "west=10000"
 }
 
+test "a new corner in a straight edge doesn't make a planting late" {
+  var map = sample_map()
+  map.run([
+    add_corner("a", "b", "m@5000,0"),
+    plant("wheat", "west", west_as_drawn),
+    move_corners("m@5000,0>5000,-2000"),
+  ])
+  expect map.spread("wheat") == "west=11000"
+}
+
 test "a late planting stays off land that its field's parts gained" {
   var map = sample_map()
   map.run([

@@ -1,12 +1,13 @@
 // Plays long random histories of edits, many of them made on stale copies of the map. After each
-// one, the map has to agree with plain_map. Areas are checked against plain_area, and not against
-// the map's own overlay.
+// one, the map has to agree with plain_map and plain_crop. Areas are checked against plain_area,
+// and not against the map's own overlay.
 import random
 import ./action { Action, Label }
 import ./field_map { Cover, Field, FieldMap }
 import ./geometry { Outline }
 import ./names { Id }
 import ./plain_area
+import ./plain_crop { PlainCrop }
 import ./plain_map { PlainField, PlainMap }
 import ./random_edits { Advisers, checkerboard }
 
@@ -70,9 +71,51 @@ fn expect_plantings_in_place(map: FieldMap, sightings: Map<Text, Sighting>, may_
   }
 }
 
+type Crops = Map<Text, PlainCrop>
+
+// Returns none where the rules leave that open.
+fn should_merge(model: PlainMap, crops: Crops, step: Action) -> Bool? {
+  match step {
+    :record_planting(new) => {
+      crop = PlainCrop(model, new)
+      areas = model.fields.map((id, field) => crop.area_in(id, field))
+      if crops.has(new.id) or areas.all(((_, most)) => most == 0.0) { return false }
+      if areas.any(((least, _)) => least > rounding) { true } else { none }
+    }
+    :withdraw_planting(withdrawal) => crops.has(withdrawal.planting)
+    else => model.after(step) is not none
+  }
+}
+
+// `model` has already taken the step.
+fn update_crops(edit crops: Crops, model: PlainMap, step: Action) {
+  match step {
+    :record_planting(new) => crops[new.id] = PlainCrop(model, new)
+    :withdraw_planting(withdrawal) => crops[withdrawal.planting].withdraw()
+    :divide_field(_) | :join_fields(_) => for _, edit crop in crops {
+      crop.follow(model.lineage[model.lineage.size - 1])
+    }
+    :draw_field(_) | :move_corners(_) | :add_corner(_) | :relabel_field(_) => {}
+  }
+}
+
+fn expect_same_crops(map: FieldMap, model: PlainMap, crops: Crops) {
+  for field_id, field in model.fields {
+    covers = map.covers_of_field("khed", field_id)
+    for id, crop in crops {
+      (least, most) = crop.area_in(field_id, field)
+      expect least - rounding <= planted_area(covers, id) <= most + rounding
+    }
+  }
+
+  for id, crop in crops {
+    expect (map.plantings.get(("khed", id))?.limit)?.points == crop.limit
+  }
+}
+
 test "the rules hold through any history of edits" (seed: u32, may_reshape: Bool) {
   var advisers = Advisers { rng: random.new(seed), farmers, may_reshape }
-  var map = FieldMap(), model = PlainMap {}, sightings = Map<Text, Sighting>()
+  var map = FieldMap(), model = PlainMap {}, crops = Crops(), sightings = Map<Text, Sighting>()
   for step in checkerboard(farmers) {
     // The village next door uses the same ids and the same grid, and must make no difference.
     for village in ["khed", "wai"] { map.apply(village, step) }
@@ -84,17 +127,23 @@ test "the rules hold through any history of edits" (seed: u32, may_reshape: Bool
   for _ in 0..300 {
     (before, step) = (copy map, advisers.next_edit(views))
     map.apply("khed", step) catch _ {
+      expect should_merge(model, crops, step) != true
       expect map.fields.all().to_list() == before.fields.all().to_list()
       expect map.plantings.all().to_list() == before.plantings.all().to_list()
-      expect if step is :record_planting(_) { may_reshape } else { model.after(step) is none }
+      if step is :record_planting(new) { expect may_reshape or crops.has(new.id) }
       continue
     }
 
+    expect should_merge(model, crops, step) != false
     model = model.after(step) else panic("it should have been held")
     views.push(model)
+    update_crops(edit crops, model, step)
     expect plain_fields(map) == model.fields
+    expect_same_crops(map, model, crops)
 
+    // These don't rest on the models.
     if step is :record_planting(new) { sightings[new.id] = sighting(before, new) }
+    if step is :withdraw_planting(withdrawal) { _ = sightings.swap_remove(withdrawal.planting) }
     if step is :divide_field(_) | :join_fields(_) {
       expect_same_land(before, map, sightings.keys())
     }

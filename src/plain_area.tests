@@ -8,6 +8,7 @@ data Spot { x: F64, y: F64 }
 data Piece { sign: F64, spots: List<Spot> }
 
 pub type Land { pieces: List<Piece> }
+pub Land is Equal
 
 pub fn inside(ring: [Point]) -> Land { Land { pieces: fan(ring) } }
 

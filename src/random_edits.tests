@@ -1,7 +1,7 @@
 // Makes up the edits of advisers whose copies of the map may be stale.
 import random { Rng }
 import ./action { Action, DrawnCorner, Label, NewField }
-import ./actions { draw, new_field }
+import ./actions { draw, new_field, withdraw }
 import ./boundary { Corner }
 import ./geometry { Point }
 import ./names { Id }
@@ -21,7 +21,13 @@ pub fn checkerboard(farmers: [Id]) -> List<Action> {
   })
 }
 
-pub data Advisers { rng: Rng, farmers: List<Id>, may_reshape: Bool = true, edits_made: Int = 0 }
+pub data Advisers {
+  rng: Rng,
+  farmers: List<Id>,
+  may_reshape: Bool = true,
+  edits_made: Int = 0,
+  plantings: List<Id> = [],
+}
 
 // `views` has each state of the map so far, with the latest last.
 pub fn Advisers.next_edit(edit self, views: [PlainMap]) -> Action {
@@ -31,7 +37,7 @@ pub fn Advisers.next_edit(edit self, views: [PlainMap]) -> Action {
   field = view.fields[id]
   (first, second) = @pick(sides(field.corners))
   neighbors = view.fields.filter((other_id, other) => other_id != id and other.has(first.id))
-  match @rng.below(if @may_reshape { 20 } else { 14 }) {
+  match @rng.below(if @may_reshape { 21 } else { 15 }) {
     0..=5 => :divide_field(action.Dividing {
       field: id,
       from: first.id,
@@ -46,18 +52,18 @@ pub fn Advisers.next_edit(edit self, views: [PlainMap]) -> Action {
       fields: (id, @mostly(neighbors.keys(), view.fields.keys())),
       into: @new_field(""),
     })
-    9 => @planting(id, field)
-    10 => :relabel_field(action.Relabeling {
+    9 | 10 => @planting(id, field)
+    11 => :relabel_field(action.Relabeling {
       field: id,
       from: field.label,
       to: Label { name: @pick([field.label.name, "Renamed"]), farmer: @farmer() },
     })
-    11..=13 => @drawing(first, second)
-    14 => :add_corner(action.NewCorner {
+    12..=14 => @drawing(first, second)
+    15 => :add_corner(action.NewCorner {
       between: (first.id, @mostly([second], field.corners).id),
       corner: Corner { id: @new_id(""), at: @near(first.at, 3) },
     })
-    15 => @moving([first, second, @pick(@pick(view.fields.values()).corners)])
+    16 => @moving([first, second, @pick(@pick(view.fields.values()).corners)])
     else => @moving([first])
   }
 }
@@ -114,9 +120,13 @@ fn Advisers.moving(edit self, corners: [Corner]) -> Action {
   :move_corners(action.Moves { moves })
 }
 
+// Now and then it withdraws one instead.
 fn Advisers.planting(edit self, id: Id, field: PlainField) -> Action {
+  new_id = @new_id("")
+  if @rng.chance(0.15) { return withdraw(@mostly(copy @plantings, [new_id])) }
+  @plantings.push(new_id)
   :record_planting(action.NewPlanting {
-    id: "n{@edits_made}",
+    id: new_id,
     field: id,
     seen: if @rng.chance(0.5) { field.ring() } else { field.ring().reversed() },
     crop: "wheat",
