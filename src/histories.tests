@@ -9,7 +9,7 @@ import ./names { Id }
 import ./plain_area
 import ./plain_crop { PlainCrop }
 import ./plain_map { PlainField, PlainMap }
-import ./random_edits { Advisers, checkerboard }
+import ./random_edits { Advisers, checkerboard, plain_checkerboard }
 
 // Each of a planting's plots is rounded by up to half a unit, of half a square centimeter.
 const rounding = 8.0
@@ -115,11 +115,11 @@ fn expect_same_crops(map: FieldMap, model: PlainMap, crops: Crops) {
 
 test "the rules hold through any history of edits" (seed: u32, may_reshape: Bool) {
   var advisers = Advisers { rng: random.new(seed), farmers, may_reshape }
-  var map = FieldMap(), model = PlainMap {}, crops = Crops(), sightings = Map<Text, Sighting>()
+  var map = FieldMap(), model = plain_checkerboard(farmers)
+  var crops = Crops(), sightings = Map<Text, Sighting>()
   for step in checkerboard(farmers) {
     // The village next door uses the same ids and the same grid, and must make no difference.
     for village in ["khed", "wai"] { map.apply(village, step) }
-    model = model.after(step) else panic("the squares fit")
   }
 
   var views: List<PlainMap> = [model]

@@ -21,6 +21,12 @@ pub fn checkerboard(farmers: [Id]) -> List<Action> {
   })
 }
 
+pub fn plain_checkerboard(farmers: [Id]) -> PlainMap {
+  var map = PlainMap {}
+  for step in checkerboard(farmers) { map = map.after(step) else panic("the squares fit") }
+  map
+}
+
 pub data Advisers {
   rng: Rng,
   farmers: List<Id>,
