@@ -44,3 +44,4 @@
 - A batch has at most 500 edits and 1 MiB. A point is within 100 km of the origin each way, and a
   field has at most 500 corners and spans at most 5 km each way.
 - When someone leaves a village or removes their account, their fields and edits stay, under their id.
+  Such a field can be renamed, but any other edit that names them as a farmer is held.

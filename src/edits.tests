@@ -40,6 +40,27 @@ test "a field can only be given to someone who's enrolled in its village" with s
   })
 }
 
+test "a field whose farmer has left can be renamed, but they can't be given another"
+    with scenarios {
+  with_server(() => {
+    village = new_village("khed")
+    farmer: names.Id = village.farmer.id
+    _ = village.send("survey", two_fields(farmer))
+    expect village.adviser.client.delete("{village.path}/people/{farmer}").status() == 204
+
+    to = action.Label { name: "17", farmer }
+    rename = action.Relabeling {
+      field: "west",
+      from: action.Label { name: "Plot west", farmer },
+      to,
+    }
+
+    give = action.Relabeling { field: "east", from: action.Label { name: "Plot east" }, to }
+    trip: List<Action> = [:relabel_field(rename), :relabel_field(rename), :relabel_field(give)]
+    expect statuses(village.send("trip", trip)) == "applied applied held"
+  })
+}
+
 test "a batch with a point off the grid is refused whole" with scenarios {
   with_server(() => {
     village = new_village("khed")

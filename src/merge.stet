@@ -61,10 +61,17 @@ pub fn decide(edit state: State, village: Str, id: Str, take decision: Decision)
 
 // Returns none if the action was applied.
 fn try_action(edit state: State, village: Str, step: Action) -> Conflict? {
-  for farmer in step.farmers() {
+  for farmer in new_farmers(state, village, step) {
     if not state.people.has((village, farmer)) { return Reason.unknown_farmer.about(farmer) }
   }
 
   state.map.apply(village, step) catch found { return found }
   none
+}
+
+// A field keeps a farmer who has left the village, and that mustn't stop it from being renamed.
+fn new_farmers(state: State, village: Str, step: Action) -> List<Text> {
+  keeps_farmer = step is :relabel_field(relabeling)
+    and state.map.fields.get((village, relabeling.field))?.farmer == relabeling.to.farmer
+  if keeps_farmer { [] } else { step.farmers() }
 }
