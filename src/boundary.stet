@@ -176,13 +176,23 @@ fn spliced<T: Copy>(first: [T], second: [T]) -> List<T> { first + second[1..seco
 // Why two fields can't be on one map, if they can't. Fields that touched without sharing a corner
 // would come apart when either one moved.
 pub fn Boundary.clash_with(self, other: Boundary) -> Reason? {
+  claim if result is not none { @is_near(other) }
+
   if overlay.share_land([@outline, other.outline]) { return :overlap }
   if @has_stray_corner(other) or other.has_stray_corner(self) { :unshared_corner } else { none }
+}
+
+// Only such boundaries can clash, so a search for neighbors may skip the rest.
+pub spec fn Boundary.is_near(self, other: Boundary) -> Bool {
+  @outline.extent().meets(other.outline.extent())
+    or any id in @corner_ids { other.corner_ids.has(id) }
 }
 
 // Whether a corner is on the other boundary without being its corner, or is its corner in another
 // place.
 fn Boundary.has_stray_corner(self, other: Boundary) -> Bool {
+  claim if result { @is_near(other) }
+
   positions = Map.of(other.corners(), corner => (corner.id, corner.at))
   (extent, edges) = (other.outline.extent(), other.outline.edges())
   @corners().any(corner => match positions.get(corner.id) {

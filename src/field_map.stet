@@ -1,5 +1,5 @@
 // The maps of all villages. Only this module changes them, and only through `FieldMap.apply`.
-part map_actions, map_plantings
+part map_actions, map_plantings, map_search
 
 import server/store
 import ./action { Action }
@@ -30,29 +30,40 @@ pub data FieldIndexes {
 
 pub FieldIndexes is store.Indexes<(Text, Text), Field> {
   fn add_keys(edit self, key: (Text, Text), field: Field) {
+    spec is_current = field.replacement is none
+    claim every other: (Text, Text) {
+      @corner.has(other)
+        == ((old @corner).has(other)
+          or (is_current
+            and other.0 == key.0
+            and any id in field.boundary.corner_ids { id == other.1 }))
+    }
+
+    claim every other: (Text, Int, Int) {
+      @cell.has(other)
+        == ((old @cell).has(other)
+          or (is_current
+            and other.0 == key.0
+            and reaches(field.boundary.outline.extent(), other.1, other.2)))
+    }
+
     village = key.0
     @revision.add((village, field.revision))
     if field.replacement is not none { return }
     if field.farmer is some(farmer) { @farmer.add((village, farmer)) }
     for id in field.boundary.corner_ids { @corner.add((village, id)) }
-    for (column, row) in cells(field.boundary.outline.extent()) {
+    spec keyed = copy self
+    places = cells(field.boundary.outline.extent())
+    for done, (column, row) in places {
+      invariant every other: (Text, Int, Int) {
+        @cell.has(other)
+          == (keyed.cell.has(other)
+            or (other.0 == village and places[..done].has((other.1, other.2))))
+      }
+
       @cell.add((village, column, row))
     }
   }
-}
-
-// Neighbors are found on a grid of 200 m squares, so an edit costs no more in a larger village.
-const cell_size = 20_000
-
-fn cells(extent: Extent) -> List<(Int, Int)> {
-  var found = List<(Int, Int)>()
-  for column in extent.west.floor_div(cell_size)..=extent.east.floor_div(cell_size) {
-    for row in extent.south.floor_div(cell_size)..=extent.north.floor_div(cell_size) {
-      found.push((column, row))
-    }
-  }
-
-  found
 }
 
 pub type FieldMap {
@@ -76,30 +87,10 @@ fn FieldMap.field(self, village: Str, id: Str) -> Field {
   @fields.get((village, id)) else panic("fields are never removed")
 }
 
-fn FieldMap.fields_at(self, village: Str, corner: Str) -> List<Text> {
-  @fields.all_with_key(it => it.corner, (village, corner)).keys().map(((_, id)) => id)
-}
-
-fn FieldMap.position_of(self, village: Str, corner: Id) -> Point? {
-  @field(village, try @fields_at(village, corner).first()).boundary.position_of(corner)
-}
-
-// The ids of all fields that could clash with a boundary, and of some that are only near it.
-fn FieldMap.fields_near(self, village: Str, boundary: Boundary) -> Set<Text> {
-  extent = boundary.outline.extent()
-  var ids = Set<Text>(), in_cells = Set<(Text, Text)>()
-  for corner in boundary.corner_ids { ids.extend(@fields_at(village, corner)) }
-  for (column, row) in cells(extent) {
-    in_cells.extend(@fields.all_with_key(it => it.cell, (village, column, row)).keys())
-  }
-
-  for key in in_cells {
-    if @fields.read(key, field => field.boundary.outline.extent().meets(extent)) == true {
-      ids.add(key.1)
-    }
-  }
-
-  ids
+// A field that's on the map, and not one that has been replaced.
+pub spec fn FieldMap.current(self, village: Str, id: Str) -> Field? {
+  field = try @fields.row((village, id))
+  if field.replacement is none { field } else { none }
 }
 
 // The fields that one action adds or alters, by id.

@@ -85,6 +85,8 @@ fn Outline.touches_itself(self) -> Bool {
 }
 
 pub fn Outline.extent(self) -> Extent {
+  claim every point in @points { result.has(point) }
+
   var extent = @edge(0).extent()
   for point in @points {
     extent.west = min(extent.west, point.x)

@@ -7,7 +7,15 @@
 import ./geometry { Edge, Outline, wedge_area }
 
 // Whether some land is inside all of the outlines. A shared edge or corner isn't land.
-pub fn share_land(outlines: [Outline]) -> Bool { not common_border(outlines).is_empty() }
+pub fn share_land(outlines: [Outline]) -> Bool {
+  claim if are_apart(outlines) { not result }
+
+  not common_border(outlines).is_empty()
+}
+
+pub spec fn are_apart(outlines: [Outline]) -> Bool {
+  outlines is [first, second] and not first.extent().meets(second.extent())
+}
 
 // Whether all of `inner`'s land is in `outer`. Outlines have no holes, so its edges decide that.
 pub fn contains(outer: Outline, inner: Outline) -> Bool {
@@ -61,6 +69,8 @@ const whole_edge = Stretch {
 type Side = left | right
 
 fn common_border(outlines: [Outline]) -> List<(Edge, Stretch)> {
+  claim if are_apart(outlines) { result.is_empty() }
+
   extents = outlines.map(outline => outline.extent())
   var border = List<(Edge, Stretch)>()
   for own, outline in outlines {
