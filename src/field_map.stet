@@ -93,27 +93,93 @@ pub spec fn FieldMap.current(self, village: Str, id: Str) -> Field? {
   if field.replacement is none { field } else { none }
 }
 
+// No two fields of a village overlap, or disagree about a corner.
+pub spec fn FieldMap.is_valid(self) -> Bool {
+  every village: Text, one: Text, other: Text {
+    if one != other {
+      can_both_stand(@fields.row((village, one)), @fields.row((village, other)))
+    }
+  }
+}
+
+// Each pair is compared one way round. That the other way gives the same answer is only tested.
+spec fn can_both_stand(one: Field?, other: Field?) -> Bool {
+  clash_between(one, other) is none or clash_between(other, one) is none
+}
+
 // The fields that one action adds or alters, by id.
 type Changes = Map<Text, Field>
 
+spec fn FieldMap.field_after(self, village: Str, changes: Changes, id: Str) -> Field? {
+  changes.get(id) else @fields.row((village, id))
+}
+
+// Whether each changed field can stand beside every other in its village, however far away.
+spec fn FieldMap.has_room_for(self, village: Str, changes: Changes) -> Bool {
+  every id: Text, other: Text {
+    if id != other {
+      can_both_stand(changes.get(id), @field_after(village, changes, other))
+    }
+  }
+}
+
+spec fn clash_between(one: Field?, other: Field?) -> Reason? {
+  (first, second) = (try one, try other)
+  if first.replacement is not none or second.replacement is not none { return none }
+  first.boundary.clash_with(second.boundary)
+}
+
 // What would be wrong with the map after these changes, if anything.
 fn FieldMap.clash(self, village: Str, changes: Changes) -> Conflict? {
-  var checked = Map<Text, Extent>()
-  for id, field in changes {
-    if field.replacement is not none { continue }
+  claim if result is none { @has_room_for(village, changes) }
+  claim if result is some(found) {
+    found.about is [id, other]
+      and id != other
+      and clash_between(changes.get(id), @field_after(village, changes, other)) == found.reason
+  }
 
-    // The indexes only know where the changed fields used to be.
-    extent = field.boundary.outline.extent()
-    neighbors = @fields_near(village, field.boundary).keys().filter(other => not changes.has(other))
-      + checked.filter_map((other, place) => if place.meets(extent) { some(other) } else { none })
-    for other in neighbors {
-      boundary = changes.get(other)?.boundary else @field(village, other).boundary
-      if field.boundary.clash_with(boundary) is some(reason) {
-        return Conflict { reason, about: [id, other] }
+  // This map's indexes only know where the changed fields used to be, so those get a map of their
+  // own.
+  var checked = FieldMap()
+  changed = Set.of(changes.keys())
+  for id, field in changes {
+    invariant every done: Text {
+      checked.fields.row((village, done)) == if _rest.has(done) { none } else { changes.get(done) }
+    }
+
+    invariant every done: Text, other: Text {
+      if done != other and not _rest.has(done) and not _rest.has(other) {
+        can_both_stand(changes.get(done), @field_after(village, changes, other))
       }
     }
 
-    checked[id] = extent
+    found = @obstacle(village, field, except: changed)
+      else checked.obstacle(village, field, except: Set())
+    if found is some((other, reason)) { return Conflict { reason, about: [id, other] } }
+
+    // allow(lost-edit): this map is only for the search.
+    checked.fields.put((village, id), field)
+  }
+
+  none
+}
+
+// A field that this one clashes with, and why.
+fn FieldMap.obstacle(self, village: Str, field: Field, except: Set<Text>) -> (Text, Reason)? {
+  claim match result {
+    some((id, reason)) =>
+      not except.has(id) and clash_between(field, @fields.row((village, id))) == reason
+    none => every id: Text {
+      except.has(id) or clash_between(field, @fields.row((village, id))) is none
+    }
+  }
+
+  if field.replacement is not none { return none }
+  for id in @fields_near(village, field.boundary) {
+    if except.has(id) { continue }
+    if field.boundary.clash_with(@field(village, id).boundary) is some(reason) {
+      return (id, reason)
+    }
   }
 
   none
@@ -121,9 +187,11 @@ fn FieldMap.clash(self, village: Str, changes: Changes) -> Conflict? {
 
 // Whether a saved field fits with all of its neighbors.
 pub fn FieldMap.fits(self, village: Str, id: Str) -> Bool {
-  var alone = Changes()
-  alone[id] = @field(village, id)
-  @clash(village, alone) is none
+  claim result == every other: Text {
+    other == id or clash_between(@fields.row((village, id)), @fields.row((village, other))) is none
+  }
+
+  @obstacle(village, @field(village, id), except: Set.of([id])) is none
 }
 
 // Saves all of the changes, or fails and saves none.

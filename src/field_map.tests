@@ -80,6 +80,15 @@ test "two fields that move at once are checked against each other" {
   expect map.refusal(move_corners("b@90,50>46000,50 y@89000,50>44000,50")) == "overlap two one"
 }
 
+test "two changed fields have to agree on a corner, however far apart they are" {
+  var changes = Changes()
+  for (id, corners) in [("one", "a@0,0 b@9,0 c@0,9"), ("two", "a@90000,0 y@90009,0 z@90000,9")] {
+    changes[id] = Field { name: id, farmer: none, boundary: boundary_of(corners) }
+  }
+
+  expect FieldMap().clash("khed", changes)?.reason == :unshared_corner
+}
+
 test "a corner that's added to a shared edge bends it for both neighbors" {
   var map = sample_map()
   map.run([add_corner("c", "b", "m@12000,5000")])
