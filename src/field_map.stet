@@ -107,6 +107,15 @@ spec fn can_both_stand(one: Field?, other: Field?) -> Bool {
   clash_between(one, other) is none or clash_between(other, one) is none
 }
 
+spec fn clash_between(one: Field?, other: Field?) -> Reason? {
+  (first, second) = (try one, try other)
+  if first.replacement is not none or second.replacement is not none { return none }
+
+  // A comparison that panicked would have stopped its change from being saved.
+  if not (first.boundary.clash_with(second.boundary) returns _) { return none }
+  first.boundary.clash_with(second.boundary)
+}
+
 // The fields that one action adds or alters, by id.
 type Changes = Map<Text, Field>
 
@@ -121,12 +130,6 @@ spec fn FieldMap.has_room_for(self, village: Str, changes: Changes) -> Bool {
       can_both_stand(changes.get(id), @field_after(village, changes, other))
     }
   }
-}
-
-spec fn clash_between(one: Field?, other: Field?) -> Reason? {
-  (first, second) = (try one, try other)
-  if first.replacement is not none or second.replacement is not none { return none }
-  first.boundary.clash_with(second.boundary)
 }
 
 // What would be wrong with the map after these changes, if anything.
@@ -194,14 +197,40 @@ pub fn FieldMap.fits(self, village: Str, id: Str) -> Bool {
   @obstacle(village, @field(village, id), except: Set.of([id])) is none
 }
 
+// Whether the fields are those of `before`, with these changes and no others.
+spec fn FieldMap.follows(self, before: FieldMap, village: Str, changes: Changes) -> Bool {
+  every key: (Text, Text) {
+    if key.0 == village and changes.get(key.1) is some(field) {
+      @fields.row(key) == Field { ..field, revision: @revision(village) }
+    } else {
+      @fields.row(key) == before.fields.row(key)
+    }
+  }
+}
+
 // Saves all of the changes, or fails and saves none.
 fn FieldMap.save(edit self, village: Str, changes: Changes) {
+  claim if (old self).is_valid() { @is_valid() }
+
   if @clash(village, changes) is some(found) { fail found }
   @write(village, changes)
 }
 
 fn FieldMap.write(edit self, village: Str, changes: Changes) {
+  claim @follows(old self, village, changes)
+  claim @revision(village) == (old self).revision(village) + 1
+
   revision = @revision(village) + 1
   @revisions.put(village, revision)
-  for id, field in changes { @fields.put((village, id), Field { ..field, revision }) }
+  for id, field in changes {
+    invariant every key: (Text, Text) {
+      if key.0 == village and not _rest.has(key.1) and changes.get(key.1) is some(done) {
+        @fields.row(key) == Field { ..done, revision }
+      } else {
+        @fields.row(key) == (old @fields).row(key)
+      }
+    }
+
+    @fields.put((village, id), Field { ..field, revision })
+  }
 }

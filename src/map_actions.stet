@@ -4,6 +4,7 @@ part of field_map
 // Fails with a Conflict if the action doesn't fit the map, which is then as it was.
 pub fn FieldMap.apply(edit self, village: Str, step: Action) {
   claim if fails { identical(self, old self) }
+  claim if (old self).is_valid() { @is_valid() }
 
   match step {
     :draw_field(drawing) => @draw(village, drawing)

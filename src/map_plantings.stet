@@ -77,5 +77,13 @@ fn FieldMap.carry_plantings(edit self, village: Str, replacement: Replacement) {
 
 // Devices get a field's plantings along with the field, so they have to fetch it again.
 fn FieldMap.mark_changed(edit self, village: Str, ids: [Text]) {
-  @write(village, Map.of(ids, id => (id, @field(village, id))))
+  claim if (old self).is_valid() { @is_valid() }
+
+  changes = Map.of(ids, id => (id, @field(village, id)))
+  prove every id, field in changes { @fields.row((village, id)) == field }
+  @write(village, changes)
+  prove every key: (Text, Text) {
+    @fields.row(key)?.boundary == (old @fields).row(key)?.boundary
+      and @fields.row(key)?.replacement == (old @fields).row(key)?.replacement
+  }
 }

@@ -41,6 +41,9 @@ pub type State {
 
 pub State is store.Tables
 
+// `rules` goes on from here, to show that every change keeps the maps valid.
+pub proof fn new_state_is_valid() { claim State {}.map.is_valid() }
+
 pub const database = saved_state.Database<State>.new()
 
 pub fn State.role(self, member: Str, village: Str) -> Role? {
@@ -115,6 +118,9 @@ pub State is saved_state.Stored {
     })
 
     tx.guard_rule("fields never overlap, and agree on the corners they share", is_valid_map)
+    if not tx.skips_proof {
+      proved require if before.map.is_valid() { map.is_valid() }
+    }
 
     is_carried = map.fields.all_changes(before.map.fields, (key, _, row) => {
       row?.replacement is none or map.plantings.count_by(it => it.field, key) == 0
