@@ -68,10 +68,23 @@ fn FieldMap.withdraw(edit self, village: Str, id: Str) {
 }
 
 fn FieldMap.carry_plantings(edit self, village: Str, replacement: Replacement) {
+  claim @keeps_plantings_of(old self, village)
+
   for field in replacement.old_fields() {
-    for key in @plantings.all_with_key(it => it.field, (village, field)).keys() {
-      _ = @plantings.update(key, record => record.follow(replacement))
+    invariant @keeps_plantings_of(old self, village)
+
+    for (_, id) in @plantings.all_with_key(it => it.field, (village, field)).keys() {
+      invariant @keeps_plantings_of(old self, village)
+
+      _ = @plantings.update((village, id), record => record.follow(replacement))
     }
+  }
+}
+
+// The plantings of other villages are as they were.
+pub spec fn FieldMap.keeps_plantings_of(self, before: FieldMap, village: Str) -> Bool {
+  every key: (Text, Text) {
+    if key.0 != village { @plantings.row(key) == before.plantings.row(key) }
   }
 }
 

@@ -84,6 +84,7 @@ pub State is saved_state.Stored {
   keeps_members = true
 
   // This runs after every change, whichever route made it. If a rule is broken, nothing is saved.
+  // A `proved require` also shows that no route can break it.
   fn rules(before: State, after: State, edit tx: Tx) {
     // A new table won't compile until it's listed here.
     State { supervisors, villages, people, map, edits } = after
@@ -94,13 +95,17 @@ pub State is saved_state.Stored {
         tx.role >= operator_role or (member == tx.user_id and row is none)
       },
     )
-    tx.guard_rule("only the operator appoints supervisors", is_appointed_by_operator)
+    kept_supervisors =
+      tx.keeps_rule("only the operator appoints supervisors", is_appointed_by_operator)
+    proved require kept_supervisors
 
     is_added_by_supervisor = villages.all_changes(before.villages, (id, earlier, _) => {
       earlier is none and after.role(tx.user_id, id) == :supervisor
     })
 
-    tx.guard_rule("a village is added by its supervisor, and stays", is_added_by_supervisor)
+    kept_villages =
+      tx.keeps_rule("a village is added by its supervisor, and stays", is_added_by_supervisor)
+    proved require kept_villages
 
     is_enrolled_from_above = people.all_changes(
       before.people,
@@ -111,7 +116,9 @@ pub State is saved_state.Stored {
           or (member == tx.user_id and row is none)
       },
     )
-    tx.guard_rule("people are enrolled by someone with a higher role", is_enrolled_from_above)
+    kept_people =
+      tx.keeps_rule("people are enrolled by someone with a higher role", is_enrolled_from_above)
+    proved require kept_people
 
     is_valid_map = map.fields.all_changes(before.map.fields, ((village, id), _, row) => {
       row is not none and map.fits(village, id)
@@ -137,7 +144,8 @@ pub State is saved_state.Stored {
         (key, _, _) => before.is_editor(tx.user_id, key.0),
       )
       and edits.all_changes(before.edits, (key, _, _) => before.is_editor(tx.user_id, key.0))
-    tx.guard_rule("only advisers and supervisors edit a map", is_by_editor)
+    kept_editors = tx.keeps_rule("only advisers and supervisors edit a map", is_by_editor)
+    proved require kept_editors
 
     is_kept = edits.all_changes(before.edits, (_, earlier, row) => match (earlier, row) {
       (none, _) => true
@@ -145,12 +153,15 @@ pub State is saved_state.Stored {
       (some(_), none) => false
     })
 
-    tx.guard_rule("an edit is kept as it arrived, and a held one is decided once", is_kept)
+    kept_edits =
+      tx.keeps_rule("an edit is kept as it arrived, and a held one is decided once", is_kept)
+    proved require kept_edits
 
     is_decided_by_supervisor = edits.all_changes(before.edits, (key, _, row) => {
       row?.decision is none or before.role(tx.user_id, key.0) == :supervisor
     })
 
-    tx.guard_rule("only a supervisor decides an edit", is_decided_by_supervisor)
+    kept_decisions = tx.keeps_rule("only a supervisor decides an edit", is_decided_by_supervisor)
+    proved require kept_decisions
   }
 }
