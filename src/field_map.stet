@@ -8,8 +8,8 @@ import ./conflict { Conflict, Reason }
 import ./geometry { Extent, Outline, Point }
 import ./lineage { Parcel, Replacement }
 import ./names { Id, Name }
-import ./overlay
 import ./planting { Planting, Sowing }
+import ./ring_shape { is_same_shape }
 
 pub data Field {
   name: Name,

@@ -209,10 +209,10 @@ test "a withdrawn planting leaves all of its fields, and keeps its id" {
   expect map.spread("wheat") == "" and map.refusal(wheat) == "id_taken wheat"
 }
 
-// Saves one field with none of this module's checks, and returns the store's rule that objects.
-fn rule_broken_by(map: FieldMap, id: Str, field: Field) -> Text {
+// Edits a map with none of this module's checks, and returns the store's rule that objects.
+fn rule_broken_by(map: FieldMap, make_edit: fn(edit FieldMap)) -> Text {
   var after = State { map: copy map }, tx = saved_state.fake_tx("asha", Moment.epoch())
-  after.map.fields.put(("khed", id), field)
+  make_edit(edit after.map)
   saved_state.run_rules(State { map: copy map }, after, edit tx)
   if tx.broken_rule is some(broken) { "{broken.text()}" } else { "none" }
 }
@@ -220,7 +220,8 @@ fn rule_broken_by(map: FieldMap, id: Str, field: Field) -> Text {
 test "the store itself refuses an overlap, or an edge that moved for only one neighbor" {
   map = sample_map()
   boundary = boundary_of("a@0,0 b@{each(10_001, 9_999)},0 c@10000,10000 d@0,10000")
-  broken = rule_broken_by(map, "west", Field { ..map.field("khed", "west"), boundary })
+  moved = Field { ..map.field("khed", "west"), boundary }
+  broken = rule_broken_by(map, after => after.fields.put(("khed", "west"), moved))
   expect broken == "fields never overlap, and agree on the corners they share"
 }
 
@@ -228,6 +229,15 @@ test "the store itself refuses to leave a planting behind" {
   var map = sample_map(), divided = sample_map()
   map.run([plant("wheat", "west", west_as_drawn)])
   divided.run([divide("west", "a", "c", "upper", "lower")])
-  broken = rule_broken_by(map, "west", divided.field("khed", "west"))
+  replaced = divided.field("khed", "west")
+  broken = rule_broken_by(map, after => after.fields.put(("khed", "west"), replaced))
   expect broken == "no planting is left on a replaced field"
+}
+
+test "the store itself refuses to lift a late planting's limit" {
+  var map = sample_map()
+  map.run([move_corners("b@10000,0>10001,0"), plant("wheat", "west", west_as_drawn)])
+  unlimited = Planting(Sowing { crop: "गेहूँ", season: "rabi", rate: 100 }, "west", limit: none)
+  broken = rule_broken_by(map, after => after.plantings.put(("khed", "wheat"), unlimited))
+  expect broken == "a planting keeps the limit that it arrived with"
 }

@@ -3,6 +3,7 @@
 import json { Json }
 import server/store
 import ./area_laws { area_under, enclosed }
+import ./ring_shape { bends_of, is_bend, is_same_shape }
 
 // Up to 100 km each way from the village's reference point.
 pub type Coordinate = Int where -10_000_000 <= it <= 10_000_000
@@ -96,6 +97,33 @@ pub fn Outline.extent(self) -> Extent {
   }
 
   extent
+}
+
+pub fn Outline.is_same_land(self, other: Outline) -> Bool {
+  claim result == is_same_shape(@points, other.points)
+
+  (own, theirs) = (@bends(), other.bends())
+  for start, point in theirs {
+    if own.first() == point and own == theirs[start..] + theirs[..start] { return true }
+  }
+
+  false
+}
+
+fn Outline.bends(self) -> List<Point> {
+  claim result == bends_of(@points)
+
+  var found = List<Point>()
+  for at, point in @points {
+    invariant found
+      == range_list(0, at).filter(done => is_bend(@points, done)).map(done => @points[done])
+
+    before = @points[if at == 0 { @points.size - 1 } else { at - 1 }]
+    prove (@edge(at).side_of(before) != 0) == is_bend(@points, at)
+    if @edge(at).side_of(before) != 0 { found.push(point) }
+  }
+
+  found
 }
 
 // Every area is counted in halves of a square centimeter, of which an outline has a whole number.

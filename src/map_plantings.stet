@@ -27,13 +27,19 @@ fn FieldMap.cover(self, village: Str, id: Str, record: Planting, field: Str) -> 
   if area > 0 { Cover { planting: id, field, sowing: record.sowing, area } } else { none }
 }
 
+// The field is still on the map, and has this shape.
+spec fn FieldMap.has_as_seen(self, village: Str, id: Str, seen: [Point]) -> Bool {
+  @current(village, id) is some(field) and is_same_shape(seen, field.boundary.outline.points)
+}
+
 fn FieldMap.plant(edit self, village: Str, new: action.NewPlanting) {
-  // A limit is just what the author saw, and a record for a replaced field always has one.
+  // A record is limited to what its author saw just when its field has been reshaped or replaced.
   claim if succeeds {
     @plantings.row((village, new.id)) is some(saved) and match saved.limit {
-      some(limit) => limit.points == new.seen or limit.points == new.seen.reversed()
-      none =>
-        (old self).fields.row((village, new.field)) is some(current) and current.replacement is none
+      some(limit) => (limit.points == new.seen or limit.points == new.seen.reversed())
+        and not (old self).has_as_seen(village, new.field, limit.points)
+      none => (old self).has_as_seen(village, new.field, new.seen)
+        or (old self).has_as_seen(village, new.field, new.seen.reversed())
     }
   }
 
@@ -43,7 +49,7 @@ fn FieldMap.plant(edit self, village: Str, new: action.NewPlanting) {
     else Outline.of(new.seen.reversed())
     else fail Reason.bad_outline.about(new.id)
 
-  is_late = field.replacement is not none or not overlay.is_same_land(seen, field.boundary.outline)
+  is_late = field.replacement is not none or not seen.is_same_land(field.boundary.outline)
   sowing = Sowing { crop: new.crop, season: new.season, rate: new.seed_kg_per_hectare }
   var record = Planting(sowing, new.field, limit: if is_late { seen } else { none })
   while @next_replacement(village, record) is some(replacement) { record.follow(replacement) }
@@ -81,10 +87,15 @@ fn FieldMap.carry_plantings(edit self, village: Str, replacement: Replacement) {
   }
 }
 
-// The plantings of other villages are as they were.
+// Each planting is still there with the limit that it had, and those of other villages are
+// untouched.
 pub spec fn FieldMap.keeps_plantings_of(self, before: FieldMap, village: Str) -> Bool {
   every key: (Text, Text) {
-    if key.0 != village { @plantings.row(key) == before.plantings.row(key) }
+    if key.0 != village {
+      @plantings.row(key) == before.plantings.row(key)
+    } else if before.plantings.row(key) is some(earlier) {
+      @plantings.row(key) is some(record) and record.limit == earlier.limit
+    }
   }
 }
 

@@ -33,10 +33,6 @@ pub fn fill(parts: [List<Outline>], whole: Outline) -> Bool {
   })
 }
 
-pub fn is_same_land(first: Outline, second: Outline) -> Bool {
-  contains(first, second) and contains(second, first)
-}
-
 // The area inside all of the outlines, to the nearest half of a square centimeter.
 pub fn common_area(outlines: [Outline]) -> Int {
   // Each term is cut to a millionth of a unit, so that only the total is noticeably rounded.

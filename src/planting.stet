@@ -36,6 +36,10 @@ pub fn Planting.fields(self) -> List<Text> { Set.of(@plots.map(plot => plot.fiel
 
 // The area that it covers in a field that now has this outline.
 pub fn Planting.area_in(self, field: Str, outline: Outline) -> Int {
+  claim before overlay.common_area(measured) {
+    measured.has(outline) and if @limit is some(seen) { measured.has(seen) }
+  }
+
   @plots_in(field).sum(plot => overlay.common_area(@land(plot, outline)))
 }
 

@@ -135,6 +135,13 @@ pub State is saved_state.Stored {
 
     tx.guard_rule("no planting is left on a replaced field", is_carried)
 
+    has_same_limit = map.plantings.all_changes(before.map.plantings, (_, earlier, row) => {
+      row is some(now) and (earlier is none or earlier?.limit == now.limit)
+    })
+
+    kept_limits = tx.keeps_rule("a planting keeps the limit that it arrived with", has_same_limit)
+    proved require kept_limits
+
     is_by_editor = map.fields.all_changes(
       before.map.fields,
       (key, _, _) => before.is_editor(tx.user_id, key.0),
