@@ -14,7 +14,7 @@ pub spec fn enclosed(ring: [Point]) -> Int {
   if ring.is_empty() { 0 } else { area_under(ring) + trapezoid(ring[ring.size - 1], ring[0]) }
 }
 
-pub spec fn arc_of(ring: [Point], from: Int, to: Int) -> [Point] {
+pub spec fn arc_of<T: Exact>(ring: [T], from: Int, to: Int) -> [T] {
   require 0 <= from < ring.size, 0 <= to < ring.size
 
   if from <= to { ring[from..to + 1] } else { ring[from..] + ring[..to + 1] }

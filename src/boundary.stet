@@ -1,12 +1,15 @@
 // A field's boundary: an outline whose corners have ids. Neighbors share a corner by using the same
 // id, and an edge by sharing both of its corners.
+part boundary_terms
+
 import json { Json }
 import server/store
-import ./area_laws
+import ./area_laws { arc_of }
 import ./conflict { Reason }
 import ./geometry { Outline, Point, ring_area }
 import ./names { Id }
 import ./overlay
+import ./ring_shape { is_simple, next_in }
 
 // These are far beyond any real field, and bound the work that checking one takes.
 pub const max_corners = 500
@@ -23,6 +26,7 @@ pub Boundary is Equal
 
 // Every boundary is made here.
 fn Boundary.new(take corner_ids: List<Id>, take points: List<Point>) -> Boundary {
+  claim succeeds == can_bound(old corner_ids, old points)
   claim if succeeds {
     result.corner_ids == old corner_ids and result.outline.points == old points
   }
@@ -58,6 +62,9 @@ pub fn Boundary.position_of(self, corner: Id) -> Point? {
 
 // `targets` has the new positions by corner, and may include other fields' corners.
 pub fn Boundary.moved(self, targets: Map<Text, Point>) -> Boundary {
+  spec ring =
+    range_list(0, @corner_ids.size).map(at => targets.get(@corner_ids[at]) else @outline.points[at])
+  claim succeeds == can_bound(@corner_ids, ring)
   claim if succeeds { result.corner_ids == @corner_ids }
   claim if succeeds {
     every at, id in @corner_ids {
@@ -102,6 +109,11 @@ pub fn Boundary.with_corner(self, corner: Corner, first: Id, second: Id) -> Boun
 // Cuts straight from one corner to another, and returns the parts to the cut's left and right. If
 // the cut strayed outside the field, one of the parts would cross itself or run clockwise.
 pub fn Boundary.divided(self, from: Id, to: Id) -> (Boundary, Boundary) {
+  claim succeeds
+    == (@corner_ids.find(from) is some(first)
+      and @corner_ids.find(to) is some(last)
+      and @can_close(first, last)
+      and @can_close(last, first))
   claim if succeeds {
     result.0.outline.area() + result.1.outline.area() == @outline.area()
   }
@@ -123,6 +135,10 @@ pub fn Boundary.divided(self, from: Id, to: Id) -> (Boundary, Boundary) {
 
 // Removes the edges that two fields share, along with any corners between those edges.
 pub fn Boundary.joined(self, other: Boundary) -> Boundary {
+  claim every own: (Int, Int), theirs: (Int, Int) {
+    if @can_join_along(own, other, theirs) { succeeds }
+  }
+
   claim if succeeds {
     result.outline.area() == @outline.area() + other.outline.area()
   }
@@ -140,14 +156,17 @@ pub fn Boundary.joined(self, other: Boundary) -> Boundary {
   proof area_laws.arcs_add(other_points, other_start, other_end)
   proof area_laws.way_back_cancels(arc(other_points, other_start, other_end))
   proof area_laws.arcs_close(arc(points, end, start), arc(other_points, other_end, other_start))
+  prove ids == outer_ring(@corner_ids, (start, end), other.corner_ids, (other_start, other_end))
+  prove ring == outer_ring(points, (start, end), other_points, (other_start, other_end))
   Boundary(ids, ring) catch :bad_outline { fail Reason.not_adjoining }
 }
 
 // The places of the first and last corners of the run of edges that's shared with another field.
 // Returns none unless there's exactly one run, since two would enclose somebody else's land.
 fn Boundary.shared_run(self, other: Boundary) -> (Int, Int)? {
-  claim if result is some((first, last)) {
-    first != last and 0 <= first < @corner_ids.size and 0 <= last < @corner_ids.size
+  claim if result is some(run) { is_run(run, @corner_ids.size) }
+  claim every run: (Int, Int) {
+    if @shares_only(other, run) { result == run }
   }
 
   size = @corner_ids.size
@@ -155,8 +174,16 @@ fn Boundary.shared_run(self, other: Boundary) -> (Int, Int)? {
     size,
     at => other.find_edge(@corner_ids[(at + 1) % size], @corner_ids[at]) is not none,
   )
+  prove every at in 0..size { is_shared[at] == @shares_edge(other, at) }
   var starts = List<Int>(), ends = List<Int>()
   for at in 0..size {
+    invariant every run: (Int, Int) {
+      if @shares_only(other, run) {
+        (if at > run.0 { starts == [run.0] } else { starts.is_empty() })
+          and (if at > run.1 { ends == [run.1] } else { ends.is_empty() })
+      }
+    }
+
     was_shared = is_shared[(at + size - 1) % size]
     if is_shared[at] and not was_shared { starts.push(at) }
     if was_shared and not is_shared[at] { ends.push(at) }
@@ -180,12 +207,6 @@ pub fn Boundary.clash_with(self, other: Boundary) -> Reason? {
 
   if overlay.share_land([@outline, other.outline]) { return :overlap }
   if @has_stray_corner(other) or other.has_stray_corner(self) { :unshared_corner } else { none }
-}
-
-// Only such boundaries can clash, so a search for neighbors may skip the rest.
-pub spec fn Boundary.is_near(self, other: Boundary) -> Bool {
-  @outline.extent().meets(other.outline.extent())
-    or any id in @corner_ids { other.corner_ids.has(id) }
 }
 
 // Whether a corner is on the other boundary without being its corner, or is its corner in another

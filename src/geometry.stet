@@ -3,7 +3,7 @@
 import json { Json }
 import server/store
 import ./area_laws { area_under, enclosed }
-import ./ring_shape { bends_of, is_bend, is_same_shape }
+import ./ring_shape { bends_of, edges_meet, has_contact, is_bend, is_same_shape, is_simple, turn }
 
 // Up to 100 km each way from the village's reference point.
 pub type Coordinate = Int where -10_000_000 <= it <= 10_000_000
@@ -16,6 +16,8 @@ pub data Edge { from: Point, to: Point }
 
 // Positive if the point is left of the edge's line, negative if it's right of it, and otherwise 0.
 pub fn Edge.side_of(self, point: Point) -> Int {
+  claim result == turn(@from, @to, point)
+
   (@to.x - @from.x) * (point.y - @from.y) - (@to.y - @from.y) * (point.x - @from.x)
 }
 
@@ -41,6 +43,16 @@ fn Edge.crosses(self, other: Edge) -> Bool {
   @separates_ends_of(other) and other.separates_ends_of(self)
 }
 
+// Whether two edges of a ring have a point in common, other than where one leads into the other.
+fn Edge.meets(self, other: Edge) -> Bool {
+  claim result == edges_meet(@from, @to, other.from, other.to)
+
+  @from == other.from
+    or @crosses(other)
+    or @passes_through(other.from)
+    or other.passes_through(@from)
+}
+
 // A bounding box, which includes its border.
 pub data Extent { west: Coordinate, south: Coordinate, east: Coordinate, north: Coordinate }
 
@@ -60,6 +72,7 @@ pub Outline is Equal
 
 // Returns none unless the points make such a ring.
 pub fn Outline.of(take points: List<Point>) -> Outline? {
+  claim (result is not none) == is_simple(old points)
   claim if result is some(made) { made.points == old points }
 
   if points.size < 3 or ring_area(points) <= 0 { return none }
@@ -74,11 +87,12 @@ pub fn Outline.edge(self, at: Int) -> Edge {
 pub fn Outline.edges(self) -> List<Edge> { List.filled_by(@points.size, at => @edge(at)) }
 
 fn Outline.touches_itself(self) -> Bool {
+  claim result == has_contact(@points)
+
   edges = @edges()
   for at, edge in edges {
     for earlier in edges[..at] {
-      if edge.from == earlier.from or edge.crosses(earlier) { return true }
-      if edge.passes_through(earlier.from) or earlier.passes_through(edge.from) { return true }
+      if edge.meets(earlier) { return true }
     }
   }
 
@@ -87,6 +101,10 @@ fn Outline.touches_itself(self) -> Bool {
 
 pub fn Outline.extent(self) -> Extent {
   claim every point in @points { result.has(point) }
+  claim @points.any(point => point.x == result.west)
+    and @points.any(point => point.x == result.east)
+  claim @points.any(point => point.y == result.south)
+    and @points.any(point => point.y == result.north)
 
   var extent = @edge(0).extent()
   for point in @points {
