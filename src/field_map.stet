@@ -211,6 +211,7 @@ spec fn FieldMap.follows(self, before: FieldMap, village: Str, changes: Changes)
 // Saves all of the changes, or fails and saves none.
 fn FieldMap.save(edit self, village: Str, changes: Changes) {
   claim if (old self).is_valid() { @is_valid() }
+  claim succeeds == ((old self).clash(village, changes) is none)
 
   if @clash(village, changes) is some(found) { fail found }
   @write(village, changes)

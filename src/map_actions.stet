@@ -89,6 +89,30 @@ fn FieldMap.relabel(edit self, village: Str, relabeling: action.Relabeling) {
 }
 
 fn FieldMap.divide(edit self, village: Str, dividing: action.Dividing) {
+  // A good cut can only be held for a clash between fields.
+  claim if (old self).current(village, dividing.field) is some(field)
+      and field.boundary.divided(dividing.from, dividing.to) returns _
+      and (old self).is_unused(village, dividing.left.id)
+      and (old self).is_unused(village, dividing.right.id)
+      and dividing.left.id != dividing.right.id {
+    succeeds or fails Conflict { reason: :overlap | :unshared_corner, .. }
+  }
+
+  // Its parts take the field's place, and no other field changes.
+  claim if succeeds {
+    (old self).current(village, dividing.field) is some(field)
+      and @current(village, dividing.field) is none
+      and @current(village, dividing.left.id) is some(one)
+      and @current(village, dividing.right.id) is some(other)
+      and field.boundary.divided(dividing.from, dividing.to) == (one.boundary, other.boundary)
+  }
+
+  claim every id: Text {
+    @current(village, id) == (old self).current(village, id)
+      or id == dividing.field
+      or ((old self).is_unused(village, id) and (id == dividing.left.id or id == dividing.right.id))
+  }
+
   whole = @current_field(village, dividing.field)
   (left, right) = whole.boundary.divided(dividing.from, dividing.to) catch reason {
     fail reason.about(dividing.field)
@@ -107,6 +131,31 @@ fn FieldMap.divide(edit self, village: Str, dividing: action.Dividing) {
 }
 
 fn FieldMap.join(edit self, village: Str, joining: action.Joining) {
+  // A good join can only be held for a clash between fields.
+  claim if (old self).current(village, joining.fields.0) is some(one)
+      and (old self).current(village, joining.fields.1) is some(other)
+      and one.boundary.joined(other.boundary) returns _
+      and (old self).is_unused(village, joining.into.id)
+      and (one.farmer == other.farmer or joining.into.farmer is not none) {
+    succeeds or fails Conflict { reason: :overlap | :unshared_corner, .. }
+  }
+
+  // The whole takes the two fields' place, and no other field changes.
+  claim if succeeds {
+    (old self).current(village, joining.fields.0) is some(one)
+      and (old self).current(village, joining.fields.1) is some(other)
+      and @current(village, joining.fields.0) is none
+      and @current(village, joining.fields.1) is none
+      and @current(village, joining.into.id)?.boundary == one.boundary.joined(other.boundary)
+  }
+
+  claim every id: Text {
+    @current(village, id) == (old self).current(village, id)
+      or id == joining.fields.0
+      or id == joining.fields.1
+      or ((old self).is_unused(village, id) and id == joining.into.id)
+  }
+
   (first_id, second_id) = joining.fields
   (first, second) = (@current_field(village, first_id), @current_field(village, second_id))
   about: List<Text> = [first_id, second_id]
@@ -138,6 +187,10 @@ fn FieldMap.current_field(self, village: Str, id: Str) -> Field {
   field = @fields.get((village, id)) else fail Reason.unknown_field.about(id)
   if field.replacement is not none { fail Reason.field_replaced.about(id) }
   field
+}
+
+spec fn FieldMap.is_unused(self, village: Str, id: Str) -> Bool {
+  @fields.row((village, id)) is none
 }
 
 fn FieldMap.add_field(
