@@ -9,7 +9,7 @@ import ./conflict { Reason }
 import ./geometry { Outline, Point, ring_area }
 import ./names { Id }
 import ./overlay
-import ./ring_shape { is_simple, next_in }
+import ./ring_shape { is_on, is_simple, next_in }
 
 // These are far beyond any real field, and bound the work that checking one takes.
 pub const max_corners = 500
@@ -65,12 +65,7 @@ pub fn Boundary.moved(self, targets: Map<Text, Point>) -> Boundary {
   spec ring =
     range_list(0, @corner_ids.size).map(at => targets.get(@corner_ids[at]) else @outline.points[at])
   claim succeeds == can_bound(@corner_ids, ring)
-  claim if succeeds { result.corner_ids == @corner_ids }
-  claim if succeeds {
-    every at, id in @corner_ids {
-      result.outline.points[at] == (targets.get(id) else @outline.points[at])
-    }
-  }
+  claim if succeeds { result.is_moved_from(self, targets) }
 
   points =
     List.filled_by(@corner_ids.size, at => targets.get(@corner_ids[at]) else @outline.points[at])
@@ -204,6 +199,7 @@ fn spliced<T: Copy>(first: [T], second: [T]) -> List<T> { first + second[1..seco
 // would come apart when either one moved.
 pub fn Boundary.clash_with(self, other: Boundary) -> Reason? {
   claim if result is not none { @is_near(other) }
+  claim if result is none { @agrees_with(other) and other.agrees_with(self) }
 
   if overlay.share_land([@outline, other.outline]) { return :overlap }
   if @has_stray_corner(other) or other.has_stray_corner(self) { :unshared_corner } else { none }
@@ -213,12 +209,18 @@ pub fn Boundary.clash_with(self, other: Boundary) -> Reason? {
 // place.
 fn Boundary.has_stray_corner(self, other: Boundary) -> Bool {
   claim if result { @is_near(other) }
+  claim if not result { @agrees_with(other) }
 
   positions = Map.of(other.corners(), corner => (corner.id, corner.at))
-  (extent, edges) = (other.outline.extent(), other.outline.edges())
+  extent = other.outline.extent()
+  prove every point in @outline.points {
+    if is_on(point, other.outline.points) { extent.has(point) }
+  } by {
+    geometry.edges_are_in_extent(other.outline, point)
+  }
+
   @corners().any(corner => match positions.get(corner.id) {
     some(position) => position != corner.at
-    none => extent.has(corner.at)
-      and edges.any(edge => edge.from == corner.at or edge.passes_through(corner.at))
+    none => extent.has(corner.at) and other.outline.passes_through(corner.at)
   })
 }

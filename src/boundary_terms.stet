@@ -65,3 +65,22 @@ pub spec fn Boundary.is_near(self, other: Boundary) -> Bool {
   @outline.extent().meets(other.outline.extent())
     or any id in @corner_ids { other.corner_ids.has(id) }
 }
+
+// Each of its corners is in the same place in the other boundary, or else isn't on that at all.
+pub spec fn Boundary.agrees_with(self, other: Boundary) -> Bool {
+  every at, id in @corner_ids {
+    if other.corner_ids.has(id) {
+      any place, same in other.corner_ids {
+        same == id and other.outline.points[place] == @outline.points[at]
+      }
+    } else {
+      not is_on(@outline.points[at], other.outline.points)
+    }
+  }
+}
+
+pub spec fn Boundary.is_moved_from(self, before: Boundary, targets: Map<Text, Point>) -> Bool {
+  @corner_ids == before.corner_ids and every at, id in @corner_ids {
+    @outline.points[at] == (targets.get(id) else before.outline.points[at])
+  }
+}

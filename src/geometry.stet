@@ -3,7 +3,10 @@
 import json { Json }
 import server/store
 import ./area_laws { area_under, enclosed }
-import ./ring_shape { bends_of, edges_meet, has_contact, is_bend, is_same_shape, is_simple, turn }
+import ./ring_shape {
+  bends_of, edges_meet, has_contact, is_bend, is_between, is_on, is_same_shape, is_simple, next_in,
+  turn,
+}
 
 // Up to 100 km each way from the village's reference point.
 pub type Coordinate = Int where -10_000_000 <= it <= 10_000_000
@@ -32,6 +35,8 @@ pub fn Edge.extent(self) -> Extent {
 
 // Whether the point is on the edge, other than at one of its ends.
 pub fn Edge.passes_through(self, point: Point) -> Bool {
+  claim result == is_between(@from, point, @to)
+
   @side_of(point) == 0 and @extent().has(point) and point != @from and point != @to
 }
 
@@ -115,6 +120,27 @@ pub fn Outline.extent(self) -> Extent {
   }
 
   extent
+}
+
+// Whether the point is one of its corners, or lies on one of its edges.
+pub fn Outline.passes_through(self, point: Point) -> Bool {
+  claim result == is_on(point, @points)
+
+  for at, corner in @points {
+    if corner == point or @edge(at).passes_through(point) { return true }
+  }
+
+  false
+}
+
+pub proof fn edges_are_in_extent(outline: Outline, point: Point) {
+  claim if is_on(point, outline.points) { outline.extent().has(point) }
+
+  prove every at in 0..outline.points.size {
+    if is_between(outline.points[at], point, next_in(outline.points, at)) {
+      outline.edge(at).passes_through(point) and outline.extent().has(point)
+    }
+  }
 }
 
 pub fn Outline.is_same_land(self, other: Outline) -> Bool {

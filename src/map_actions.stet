@@ -39,23 +39,56 @@ fn FieldMap.located(self, village: Str, corner: action.DrawnCorner) -> Corner {
 }
 
 fn FieldMap.move_corners(edit self, village: Str, moves: [action.Move]) {
-  var targets = Map<Text, Point>(), touched = Set<Text>()
+  var targets = Map<Text, Point>()
   for move in moves {
     at = @position_of(village, move.corner) else fail Reason.unknown_corner.about(move.corner)
     if at == move.to { continue }  // Two advisers who agree aren't in conflict.
     if at != move.from { fail Reason.corner_moved.about(move.corner) }
     targets[move.corner] = move.to
-    touched.extend(@fields_at(village, move.corner))
   }
 
-  var changes = Changes()
+  @save(village, @moved_fields(village, targets))
+}
+
+fn FieldMap.moved_fields(self, village: Str, targets: Map<Text, Point>) -> Changes {
+  // Every field that has one of the corners moves with it.
+  claim if succeeds {
+    every id: Text, corner: Id {
+      if targets.has(corner)
+          and @current(village, id) is some(field)
+          and field.boundary.corner_ids.has(corner) {
+        result.get(id) is some(moved) and moved.boundary.is_moved_from(field.boundary, targets)
+      }
+    }
+  }
+
+  var touched = Set<Text>(), changes = Changes()
+  for corner, _ in targets {
+    invariant every id: Text, done: Id {
+      if targets.has(done)
+          and not _rest.has(done)
+          and @current(village, id) is some(field)
+          and field.boundary.corner_ids.has(done) {
+        touched.has(id)
+      }
+    }
+
+    touched.extend(@fields_at(village, corner))
+  }
+
   for id in touched {
+    invariant every done in touched {
+      if not _rest.has(done) and @current(village, done) is some(earlier) {
+        changes.get(done) is some(moved) and moved.boundary.is_moved_from(earlier.boundary, targets)
+      }
+    }
+
     field = @field(village, id)
     boundary = field.boundary.moved(targets) catch reason { fail reason.about(id) }
     changes[id] = Field { ..field, boundary }
   }
 
-  @save(village, changes)
+  changes
 }
 
 fn FieldMap.add_corner(edit self, village: Str, new: action.NewCorner) {

@@ -35,7 +35,13 @@ pub spec fn edges_meet(a: Point, b: Point, c: Point, d: Point) -> Bool {
     or (are_opposite(turn(a, b, c), turn(a, b, d)) and are_opposite(turn(c, d, a), turn(c, d, b)))
 }
 
-spec fn is_between(a: Point, middle: Point, b: Point) -> Bool {
+pub spec fn is_on(point: Point, ring: [Point]) -> Bool {
+  any at in 0..ring.size {
+    point == ring[at] or is_between(ring[at], point, next_in(ring, at))
+  }
+}
+
+pub spec fn is_between(a: Point, middle: Point, b: Point) -> Bool {
   turn(a, b, middle) == 0
     and (are_opposite(a.x - middle.x, b.x - middle.x)
       or are_opposite(a.y - middle.y, b.y - middle.y))
