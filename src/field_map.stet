@@ -32,6 +32,12 @@ pub FieldIndexes is store.Indexes<(Text, Text), Field> {
   fn add_keys(edit self, key: (Text, Text), field: Field) {
     spec is_current = field.replacement is none
     claim every other: (Text, Text) {
+      @farmer.has(other)
+        == ((old @farmer).has(other)
+          or (is_current and other.0 == key.0 and field.farmer is some(id) and id == other.1))
+    }
+
+    claim every other: (Text, Text) {
       @corner.has(other)
         == ((old @corner).has(other)
           or (is_current

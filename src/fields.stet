@@ -106,10 +106,23 @@ data OwnFields is Json { fields: List<FieldView>, next: Text? }
 fn list_own(caller: SignedIn<Text>, request: Request, village: Id, paging: Paging) -> OwnFields {
   database.read(request, state => {
     access.permit(state, caller.id, village, :see_own_fields)
-    rows = state.map.fields.all_with_key(it => it.farmer, (village, caller.id))
-    page = rows.page(paging.from, paging.limit, (key, field) => field_view(state.map, key, field))
-    OwnFields { fields: page.items, next: page.next }
+    fields_of(state.map, village, caller.id, paging)
   })
+}
+
+fn fields_of(map: FieldMap, village: Str, farmer: Str, paging: Paging) -> OwnFields {
+  claim if succeeds {
+    every view in result.fields {
+      map.current(village, view.id)?.farmer is some(owner) and owner == farmer
+    }
+  }
+
+  rows = map.fields.all_with_key(it => it.farmer, (village, farmer))
+  page = rows.page(paging.from, paging.limit, (key, field) => (key, field))
+  OwnFields {
+    fields: page.items.map(((key, field)) => field_view(map, key, field)),
+    next: page.next,
+  }
 }
 
 data PlantingView is Json { id: Text, is_late: Bool, is_withdrawn: Bool, crops: List<CoverView> }
