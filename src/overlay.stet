@@ -70,8 +70,14 @@ fn common_border(outlines: [Outline]) -> List<(Edge, Stretch)> {
   extents = outlines.map(outline => outline.extent())
   var border = List<(Edge, Stretch)>()
   for own, outline in outlines {
+    invariant if are_apart(outlines) { border.is_empty() }
+
     for edge in outline.edges() {
+      invariant if are_apart(outlines) { border.is_empty() }
+
       if not extents.all(extent => extent.meets(edge.extent())) { continue }
+      prove extents[own].has(edge.from) and extents[own].has(edge.to)
+      prove not are_apart(outlines)
 
       var stretches: List<Stretch> = [whole_edge]
       for at, other in outlines {
