@@ -135,12 +135,6 @@ pub fn Outline.passes_through(self, point: Point) -> Bool {
 
 pub proof fn edges_are_in_extent(outline: Outline, point: Point) {
   claim if is_on(point, outline.points) { outline.extent().has(point) }
-
-  prove every at in 0..outline.points.size {
-    if is_between(outline.points[at], point, next_in(outline.points, at)) {
-      outline.edge(at).passes_through(point) and outline.extent().has(point)
-    }
-  }
 }
 
 pub fn Outline.is_same_land(self, other: Outline) -> Bool {

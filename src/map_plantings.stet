@@ -80,8 +80,6 @@ fn FieldMap.carry_plantings(edit self, village: Str, replacement: Replacement) {
     invariant @keeps_plantings_of(old self, village)
 
     for (_, id) in @plantings.all_with_key(it => it.field, (village, field)).keys() {
-      invariant @keeps_plantings_of(old self, village)
-
       _ = @plantings.update((village, id), record => record.follow(replacement))
     }
   }

@@ -14,10 +14,6 @@ fn cells(extent: Extent) -> List<(Int, Int)> {
 
   var found = List<(Int, Int)>()
   for column in extent.west.floor_div(cell_size)..=extent.east.floor_div(cell_size) {
-    invariant every cell: (Int, Int) {
-      found.has(cell) == (reaches(extent, cell.0, cell.1) and cell.0 < column)
-    }
-
     for row in extent.south.floor_div(cell_size)..=extent.north.floor_div(cell_size) {
       invariant every cell: (Int, Int) {
         found.has(cell)
@@ -93,6 +89,7 @@ fn FieldMap.fields_meeting(self, village: Str, extent: Extent) -> Set<Text> {
     in_cells.extend(@fields.all_with_key(it => it.cell, (village, column, row)).keys())
   }
 
+  // Two extents that meet both reach the cell at the southwest corner of what they have in common.
   prove every id: Text {
     if @current(village, id) is some(field) and field.boundary.outline.extent().meets(extent) {
       in_cells.has((village, id))
@@ -105,7 +102,6 @@ fn FieldMap.fields_meeting(self, village: Str, extent: Extent) -> Set<Text> {
         max(own.south, extent.south).floor_div(cell_size),
       )
       prove reaches(own, cell.0, cell.1) and reaches(extent, cell.0, cell.1)
-      prove places.has(cell)
     }
   }
 

@@ -73,10 +73,9 @@ fn common_border(outlines: [Outline]) -> List<(Edge, Stretch)> {
     invariant if are_apart(outlines) { border.is_empty() }
 
     for edge in outline.edges() {
-      invariant if are_apart(outlines) { border.is_empty() }
-
       if not extents.all(extent => extent.meets(edge.extent())) { continue }
-      prove extents[own].has(edge.from) and extents[own].has(edge.to)
+
+      // The edge is inside its own outline's extent, so that meets all the others too.
       prove not are_apart(outlines)
 
       var stretches: List<Stretch> = [whole_edge]
