@@ -5,6 +5,9 @@
   that a late record never spreads. We take a record to be late if its field has been reshaped or
   replaced by the time it arrives. A late one stays inside the outline that its author saw, for good.
   One that came in time follows its field's corners, outward too.
+- **Does a crop on part of a field get back land that it lost,** when a move brings that land into the
+  field again? Today it may or may not, depending on the divisions and joins in between. It never gets
+  land that it didn't have, and the tests accept either answer.
 - **Which edits "cross boundaries"?** We take it to mean any edit that can't be merged: one that
   would spoil the map, and also one that contradicts somebody else's, such as a second move of the
   same corner. All of them are held for the supervisor.
@@ -34,6 +37,7 @@
 - A division or a join keeps the land's farmer unless it names one. A join of two farmers' fields
   that names nobody is held.
 - An edit that needs a held one is held too. Nothing is tried again until a supervisor accepts it.
+- A new corner in a straight edge doesn't reshape a field, and so doesn't make a planting late.
 - After a join, a planting covers only the land that it had, and no longer grows with the field. If
   it fills a field again, as when the join is undone, it follows that field's corners unless it's late.
 - Land that a move gives to a neighbor doesn't take its planting along.

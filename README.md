@@ -108,28 +108,56 @@ account's id and may be left out.
 
 ## What's proved, and what isn't
 
-[NOTES.md](NOTES.md) has the rules, and our reading of the spec. These are proved, taking the store's
-library on trust:
-- When a boundary is divided, the areas of its parts add up to exactly its own. When two are joined,
-  the whole has exactly their total area. That a good cut is accepted, and that its parts then replace
-  the field on the map, is only tested.
-- Two boundaries that are given the same moves still agree on each corner that they share, and each
-  corner goes where it was sent. Finding every field at a corner is checked at run time.
-- An edit that's held when it arrives leaves the map as it was. A new edit is put in the log with its
-  action, and a repeated one changes nothing.
-- A planting for a field that has been replaced is limited to the outline that its author saw. It keeps
-  that limit as it follows divisions and joins, and the limit is always among the outlines that its
-  land is taken from. Noticing that a field was only reshaped, and measuring that land, are only tested.
-- Seed is the area times the rate, rounded up to a gram.
-- The permission check lets in just the roles that may do each task. That every route asks it, and
-  that a farmer's list has only their fields, is only tested.
+[NOTES.md](NOTES.md) has the rules, and our reading of the spec. The proofs take the store's library
+on trust, and don't rule out a panic, which fails its request and saves nothing.
 
-These are checked at run time, before any change is saved: no changed field overlaps another or
-disagrees with it about a corner, no planting is left on a replaced field, no edit is removed or
-altered other than by its one decision, and only the right roles edit, decide and enroll.
+**No overlaps.** It's proved that, starting from an empty store, no route leaves two fields of a
+village that clash, and that the search for neighbors misses none. Two fields clash if they share
+land, put one corner in two places, or have a corner on the other's boundary that isn't shared.
+Noticing the last two is proved. Noticing shared land, which is done in exact arithmetic, is only
+tested, and so is that good neighbors never count as a clash.
 
-The geometry that finds overlaps and measures a planting's land is only tested, against a separate,
-plain method, on random outlines and through random histories of stale edits. Overlaps are found in
-exact arithmetic. Each piece of a planting that covers part of a field is measured to the nearest
-half of a square centimeter. Other tests cover advisers who race, crashes and disk faults, and a
-village of 10,000 fields in the built server.
+**Shared edges.** It's proved that the changes which are worked out for a move take in every field at
+its corners, and put each corner at its target. Taking those targets from the edit, saving the
+changes, and bending an edge for both neighbors by a new corner are only tested.
+
+**Divisions and joins.** It's proved that the parts of a division have exactly the field's area, that
+the whole of a join has exactly that of its two fields, and that these take the old fields' place on
+the map while no other field changes.
+
+**Good edits are merged.** It's proved that a boundary is accepted just when it's a simple ring of
+distinct corners within the limits on size. If a division or a join makes such boundaries, from
+current fields and with unused ids, the only reason that the map can give for refusing it is a clash.
+(A join also needs one shared run of edges, and no doubt about its farmer.) The check for clashes
+only names two fields that do clash. That every edit which leaves a valid map is in fact merged,
+whatever its action, is only tested.
+
+**Late plantings.** It's proved that a recorded planting is limited to the outline that its author
+saw just when its field has been reshaped or replaced. No route changes that limit or removes the
+record, and each piece of the planting is measured against the limit and its field. The measuring
+itself, to the nearest half of a square centimeter, is only tested. So is which land a planting
+follows through divisions and joins.
+
+**Edits.** It's proved that a new edit is put in the log with its action, that one which is held on
+arrival leaves the map as it was, and that a repeated one changes nothing. No route removes an edit,
+or alters it other than by its one decision. That a correction which doesn't fit changes nothing, and
+that edits outlast crashes and disk faults, is only tested.
+
+**Seed.** It's proved that seed is an area times the rate, rounded up to a gram. That replies use
+the crop's area today is only tested.
+
+**Roles.** It's proved that no route lets the wrong role edit a map, decide an edit, enroll someone,
+add a village or appoint a supervisor. For reads, it's proved that the permission check lets in just
+the right roles, and that a farmer's list has only that farmer's current fields. That each read asks
+the check and passes on its real caller, that the list misses no field, and that nothing a farmer is
+sent depends on other people's fields, is only tested.
+
+**Checked at run time,** before any change is saved: no field is removed, and no planting is left on
+a replaced field. The rules on clashes, limits, edits and who may change what are checked there too.
+That check finds shared land in the same way as an edit does, so it's no second opinion on that.
+
+**The tests** compare the geometry with a separate, plain method on random outlines. They play random
+histories of stale edits against plain models, which say whether each edit is merged, which fields
+result, and the least and the most land that each crop may have. Such histories also go through the
+server, where a device that syncs by `since` has to end with what a full download has. Others cover
+advisers who race, and a village of 10,000 fields in the built server.
