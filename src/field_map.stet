@@ -214,9 +214,16 @@ spec fn FieldMap.follows(self, before: FieldMap, village: Str, changes: Changes)
   }
 }
 
+pub spec fn FieldMap.keeps_fields_outside(self, before: FieldMap, village: Str) -> Bool {
+  every key: (Text, Text) {
+    key.0 == village or @fields.row(key) == before.fields.row(key)
+  }
+}
+
 // Saves all of the changes, or fails and saves none.
 fn FieldMap.save(edit self, village: Str, changes: Changes) {
   claim if (old self).is_valid() { @is_valid() }
+  claim @keeps_fields_outside(old self, village)
   claim succeeds == ((old self).clash(village, changes) is none)
 
   if @clash(village, changes) is some(found) { fail found }

@@ -6,9 +6,7 @@ pub fn FieldMap.apply(edit self, village: Str, step: Action) {
   claim if fails { identical(self, old self) }
   claim if (old self).is_valid() { @is_valid() }
   claim @keeps_plantings_of(old self, village)
-  claim every key: (Text, Text) {
-    key.0 == village or @fields.row(key) == (old @fields).row(key)
-  }
+  claim @keeps_fields_outside(old self, village)
 
   match step {
     :draw_field(drawing) => @draw(village, drawing)
