@@ -1,8 +1,9 @@
 // Runs a village of 10,000 fields through the built server in the largest batches, along with the
-// largest field and the largest move, and reads it all back after a kill.
+// largest field, the largest move and a long history, and reads it all back after a kill.
 import exec
 import json { Json }
 import math { tau }
+import random
 import settings
 import unix
 import web
@@ -28,11 +29,33 @@ data Move is Json { corner: Text, from: Point, to: Point }
 
 fn Point.id(self) -> Text { "c{@x}_{@y}" }
 
+fn new_field(id: Str) -> json.Writer { json.object().put("id", id).put("name", id) }
+
 fn draw(id: Str, ring: [Point]) -> Text {
   json.object()
     .put("type", "draw_field")
-    .object("field", json.object().put("id", id).put("name", id))
+    .object("field", new_field(id))
     .put("corners", ring.map(at => Corner { id: at.id(), at }))
+    .finish()
+}
+
+fn join(first: Str, second: Str, whole: Str) -> Text {
+  fields: List<Text> = [first, second]
+  json.object()
+    .put("type", "join_fields")
+    .put("fields", fields)
+    .object("into", new_field(whole))
+    .finish()
+}
+
+fn divide(field: Str, from: Point, to: Point, left: Str, right: Str) -> Text {
+  json.object()
+    .put("type", "divide_field")
+    .put("field", field)
+    .put("from", from.id())
+    .put("to", to.id())
+    .object("left", new_field(left))
+    .object("right", new_field(right))
     .finish()
 }
 
@@ -75,6 +98,30 @@ fn largest_ring() -> List<Point> {
 }
 
 fn centimeters(meters: F64) -> Int { (meters * 100.0).round().to_int() else panic("it's finite") }
+
+// Draws four fields south of the squares. Over and over, it joins two of them and divides them
+// another way. Then a planting arrives for one of the first four.
+fn long_history() -> List<Text> {
+  // The corners lie on a parabola, so that any of them make a field when they're in order.
+  curve = List.filled_by(30, at => Point { x: 1_000 * at, y: 30 * at * at - 50_000 })
+  var fields = List.filled_by(4, at => ("part{at}", [curve[0]] + curve[1 + 7 * at..9 + 7 * at]))
+  var actions = fields.map(((id, ring)) => draw(id, ring)), rng = random.new(1)
+  late = plant(fields[1].0, fields[1].1)
+  while actions.size < 2_000 {
+    rng.shuffle(edit fields)
+    ((first, one), (second, other)) = (fields[0], fields[1])
+    ring = curve.filter(at => one.has(at) or other.has(at))
+    (from, to) = (rng.below(ring.size), rng.below(ring.size))
+    if one.count(at => other.has(at)) < 2 or not (2 <= to - from <= ring.size - 2) { continue }
+
+    (whole, left, right) = ("w{actions.size}", "l{actions.size}", "r{actions.size}")
+    actions.append([join(first, second, whole), divide(whole, ring[from], ring[to], left, right)])
+    fields[0] = (left, ring[..from + 1] + ring[to..])
+    fields[1] = (right, copy ring[from..to + 1])
+  }
+
+  actions + [late]
+}
 
 fn send(api: web.Client, village: Str, name: Str, actions: [Text]) {
   edits = List.filled_by(
@@ -137,10 +184,11 @@ fn main() {
   }
 
   send(api, village, "large", [draw("large", largest_ring()), plant("large", largest_ring())])
+  send(api, village, "history", long_history())
   saved = download(api, village)
   _ = exec.stop(server, :kill, 0s)
   server = start()
-  if saved.size != side * side + 1 or download(api, village) != saved { panic("a field is lost") }
+  if saved.size != side * side + 5 or download(api, village) != saved { panic("a field is lost") }
 
   // On Windows, :term is a kill.
   stopped = exec.stop(server, :term, 10s)
