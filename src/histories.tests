@@ -1,14 +1,17 @@
 // Plays long random histories of edits, many of them made on stale copies of the map. After each
 // one, the map has to agree with plain_map and plain_crop. Areas are checked against plain_area,
 // and not against the map's own overlay.
-import random
+import bytes
+import random { Rng }
 import ./action { Action, Label }
+import ./actions { divide, draw, join, plant }
 import ./field_map { Cover, Field, FieldMap }
 import ./geometry { Outline }
 import ./names { Id }
 import ./plain_area
 import ./plain_crop { PlainCrop }
 import ./plain_map { PlainField, PlainMap }
+import ./planting { Planting }
 import ./random_edits { Advisers, checkerboard, plain_checkerboard }
 
 // Each of a planting's plots is rounded by up to half a unit, of half a square centimeter.
@@ -152,4 +155,57 @@ test "the rules hold through any history of edits" (seed: u32, may_reshape: Bool
   }
 
   expect map.fields.all().under("wai").to_list() == next_door
+}
+
+// Joins two fields or divides one, so that there are never more than `most`. No corner moves.
+fn recut(edit map: FieldMap, edit rng: Rng, edit ids: List<Text>, most: Int) {
+  new_id = "r{map.revision("khed")}"
+  loop {
+    rng.shuffle(edit ids)
+    if ids.size == most {
+      map.apply("khed", join(ids[0], ids[1], new_id)) catch _ { continue }
+      ids = ids[2..] + [new_id]
+    } else {
+      field = map.fields.get(("khed", ids[0])) else panic("fields are never removed")
+      ends = rng.sample(field.boundary.corner_ids, 2)
+      (left, right) = ("{new_id}-left", "{new_id}-right")
+      map.apply("khed", divide(ids[0], ends[0], ends[1], left, right)) catch _ { continue }
+      ids = ids[1..] + [left, right]
+    }
+
+    return
+  }
+}
+
+// Sixteen corners: on a curve, in the straight sides of a square, and around a horseshoe.
+const estates: List<Text> = [
+  List.filled_by(16, at => "{40 * at},{3 * at * at}").join(" "),
+  "0,0 20,0 50,0 70,0 90,0 90,30 90,40 90,80 90,90 60,90 30,90 10,90 0,90 0,70 0,50 0,10",
+  "0,0 30,0 60,0 90,0 90,40 90,90 70,90 60,90 60,50 50,30 40,30 30,50 30,90 10,90 0,90 0,40",
+]
+
+// Every read of a field, and every division or join, goes through all that's kept of its crops.
+test "what's kept of a crop depends on its land, and not on how long its history is" (seed: u32) {
+  ring = each(estates).words().list()
+  var rng = random.new(seed), map = FieldMap(), ids: List<Text> = ["estate"]
+  map.apply("khed", draw("estate", List.filled_by(16, at => "c{at}@{ring[at]}").join(" ")))
+  most = rng.between(3, 6)
+  while ids.size < most { recut(edit map, edit rng, edit ids, most) }
+
+  (sown_id, sown) = current_fields(map).max_by(((_, field)) => field.boundary.outline.area())
+    else panic("there are fields")
+  seen = sown.boundary.outline.points.map(at => "{at.x},{at.y}").join(" ")
+  map.apply("khed", plant("early", sown_id, seen))
+  for _ in 0..200 { recut(edit map, edit rng, edit ids, most) }
+  map.apply("khed", plant("late", sown_id, seen))
+
+  for id in ["early", "late"] {
+    // In one field, the crop's sides are that field's or the sown one's. Allow 100 bytes for each.
+    record = map.plantings.get(("khed", id)) else panic("it was recorded")
+    expect 0 < bytes.Cells<Planting>.new().weight(record) <= most * (16 + 16) * 100
+    for (field_id, field) in current_fields(map) {
+      expected = plain_area.common([sown.boundary.outline, field.boundary.outline])
+      expect (planted_area(map.covers_of_field("khed", field_id), id) - expected).abs() <= rounding
+    }
+  }
 }
