@@ -69,6 +69,16 @@ pub fn Extent.meets(self, other: Extent) -> Bool {
   @west <= other.east and other.west <= @east and @south <= other.north and other.south <= @north
 }
 
+// The smallest extent that holds both.
+pub fn Extent.plus(self, other: Extent) -> Extent {
+  Extent {
+    west: min(@west, other.west),
+    south: min(@south, other.south),
+    east: max(@east, other.east),
+    north: max(@north, other.north),
+  }
+}
+
 // A ring of points that runs counterclockwise, and never touches or crosses itself. So its land is
 // on the left of each edge.
 pub type Outline { pub readonly points: List<Point> } where points.size >= 3

@@ -1,49 +1,166 @@
 // The land that outlines have in common.
 //
-// That land's border is made of stretches of the outlines' own edges: those that have every other
-// outline's land just to their left. Asking about the ground beside an edge, and not under it,
-// means that shared edges and corners need no special cases. Positions along an edge are exact
-// fractions, so no sliver is too thin to be found.
-import ./geometry { Edge, Outline, wedge_area }
+// Such land is a Patch, which is known by its border. That's made of stretches of the outlines' own
+// edges, each with the land just to its left. Asking about the ground beside an edge, and not under
+// it, means that shared edges and corners need no special cases. Positions along an edge are exact
+// fractions, so no sliver is too thin to be found, and nothing creeps however often it's cut.
+import ./geometry { Edge, Extent, Outline, wedge_area }
 
 // Whether some land is inside all of the outlines. A shared edge or corner isn't land.
 pub fn share_land(outlines: [Outline]) -> Bool {
   claim if are_apart(outlines) { not result }
 
-  not common_border(outlines).is_empty()
+  if outlines is [first, second] and not first.extent().meets(second.extent()) { return false }
+  not common_land(outlines).is_empty()
 }
 
 pub spec fn are_apart(outlines: [Outline]) -> Bool {
   outlines is [first, second] and not first.extent().meets(second.extent())
 }
 
-// Whether all of `inner`'s land is in `outer`. Outlines have no holes, so its edges decide that.
-pub fn contains(outer: Outline, inner: Outline) -> Bool {
-  inner.edges().all(edge => spans(beside_land(edge, :left, outer), whole_edge))
-}
+// Whether all of `inner`'s land is in `outer`.
+pub fn contains(outer: Outline, inner: Outline) -> Bool { Patch.of(outer).covers(Patch.of(inner)) }
 
 // Whether the parts together cover all of `whole`. A part is the land that its outlines have in
-// common. They do if, wherever one part ends inside `whole`, another begins.
+// common.
 pub fn fill(parts: [List<Outline>], whole: Outline) -> Bool {
-  border = parts.flat_map(part => common_border(part + [copy whole]))
-  not border.is_empty() and border.all(((edge, stretch)) => {
-    var beyond = parts.flat_map(part => beside_common_land(edge, :right, part))
-    beyond.sort_with((a, b) => a.start.is_before(b.start))
-    narrowed([stretch], beside_land(edge, :right, whole)).all(inner => spans(beyond, inner))
-  })
+  var land = Patch.empty()
+  for part in parts { land = land.plus(common_land(part + [copy whole])) }
+  land.covers(Patch.of(whole))
 }
 
 // The area inside all of the outlines, to the nearest half of a square centimeter.
-pub fn common_area(outlines: [Outline]) -> Int {
+pub fn common_area(outlines: [Outline]) -> Int { common_land(outlines).area() }
+
+pub fn common_land(outlines: [Outline]) -> Patch {
+  require not outlines.is_empty()
+
+  var land = Patch.of(outlines[0])
+  for outline in outlines[1..] { land = land.within(Patch.of(outline)) }
+  land
+}
+
+// Land of any shape, which may be in several pieces or have holes.
+pub type Patch { border: List<Line> }
+pub Patch is Equal
+
+// A stretch of border, which has the land on its left.
+data Line { edge: Edge, stretch: Stretch }
+
+pub fn Patch.empty() -> Patch { Patch { border: [] } }
+
+pub fn Patch.of(outline: Outline) -> Patch {
+  Patch { border: outline.edges().map(edge => Line { edge, stretch: whole_edge }) }
+}
+
+pub fn Patch.is_empty(self) -> Bool { @border.is_empty() }
+
+// The land that's in both. Here and in `plus`, where the two borders run together, that stretch is
+// taken from the first alone.
+pub fn Patch.within(self, other: Patch) -> Patch {
+  own = other.with_land(:left, @border)
+  theirs = @with_land(:right, @with_land(:left, other.border))
+  Patch { border: own + theirs }
+}
+
+// The land that's in either. A cut through it leaves no trace once the parts are added up again.
+pub fn Patch.plus(self, other: Patch) -> Patch {
+  own = other.without_land(:right, @border)
+  theirs = @without_land(:left, @without_land(:right, other.border))
+  Patch { border: mended(own + theirs) }
+}
+
+// Whether it has all of the other's land. Any that it lacked would have a border.
+pub fn Patch.covers(self, other: Patch) -> Bool {
+  @without_land(:left, other.border).is_empty() and other.with_land(:right, @border).is_empty()
+}
+
+// To the nearest half of a square centimeter.
+pub fn Patch.area(self) -> Size {
   // Each term is cut to a millionth of a unit, so that only the total is noticeably rounded.
   scale = 1_000_000
   var total = i128(0)
-  for (edge, stretch) in common_border(outlines) {
+  for Line { edge, stretch } in @border {
     wedge = i128(wedge_area(edge.from, edge.to)) * scale
     total += stretch.end.times(wedge) - stretch.start.times(wedge)
   }
 
-  Int((total + scale / 2) / scale)
+  Size((total + scale / 2) / scale)
+}
+
+type Side = left | right
+
+// The parts of the lines that have this patch's land just to one side.
+fn Patch.with_land(self, side: Side, lines: [Line]) -> List<Line> {
+  extent = @extent()
+  lines.flat_map(line => line.parts_in(@beside_land(line.edge, side, extent)))
+}
+
+// The parts that don't.
+fn Patch.without_land(self, side: Side, lines: [Line]) -> List<Line> {
+  extent = @extent()
+  lines.flat_map(line => line.parts_in(gaps_between(@beside_land(line.edge, side, extent))))
+}
+
+// It holds all of the land, and may be larger than it has to be.
+fn Patch.extent(self) -> Extent? {
+  var extent = (try @border.first()).edge.extent()
+  for line in @border { extent = extent.plus(line.edge.extent()) }
+  extent
+}
+
+// The stretches of an edge, in order, that have this land just to one side. They may reach past the
+// edge's ends.
+fn Patch.beside_land(self, edge: Edge, side: Side, extent: Extent?) -> List<Stretch> {
+  if extent?.meets(edge.extent()) != true { return [] }
+  var crossings = List<Fraction>()
+  for line in @border {
+    if line.crossing(edge, side) is some(at) { crossings.push(at) }
+  }
+
+  // The edge's line goes into the land at one crossing, and out at the next.
+  crossings.sort_with((a, b) => a.is_before(b))
+  crossings.chunks(2).map(pair => Stretch { start: pair[0], end: pair[1] })
+}
+
+// Where along an edge's whole line this passes to or from the ground on one side of it.
+fn Line.crossing(self, edge: Edge, side: Side) -> Fraction? {
+  sign = if side is :left { 1 } else { -1 }
+  (from, to) = (sign * edge.side_of(@edge.from), sign * edge.side_of(@edge.to))
+  if (from > 0) == (to > 0) { return none }
+  if @stretch.start.is_positive(from, to) == @stretch.end.is_positive(from, to) { return none }
+
+  (part, whole) = (sign * @edge.side_of(edge.from), to - from)
+  Fraction { part: if whole > 0 { part } else { -part }, whole: whole.abs() }
+}
+
+// Its parts that are within one of `limits`, and have some length.
+fn Line.parts_in(self, limits: [Stretch]) -> List<Line> {
+  limits.filter_map(limit => {
+    start = if @stretch.start.is_before(limit.start) { limit.start } else { @stretch.start }
+    end = if limit.end.is_before(@stretch.end) { limit.end } else { @stretch.end }
+    if start.is_before(end) { Line { edge: @edge, stretch: Stretch { start, end } } } else { none }
+  })
+}
+
+// Makes one line of any that carry on from each other along the same edge.
+fn mended(lines: [Line]) -> List<Line> {
+  var by_edge = Map<Edge, List<Stretch>>(), longest = List<Line>()
+  for line in lines { by_edge.get_or_insert(line.edge, []).push(line.stretch) }
+  for edge, edit stretches in by_edge {
+    stretches.sort_with((a, b) => a.start.is_before(b.start))
+    for stretch in stretches {
+      if edit longest.last() is some(last)
+          and last.edge == edge
+          and not last.stretch.end.is_before(stretch.start) {
+        last.stretch.end = stretch.end
+      } else {
+        longest.push(Line { edge, stretch })
+      }
+    }
+  }
+
+  longest
 }
 
 // A position on an edge's line, where the edge runs from 0 to 1.
@@ -55,6 +172,11 @@ fn Fraction.is_before(self, other: Fraction) -> Bool {
 
 fn Fraction.times(self, amount: i128) -> i128 { amount * @part / @whole }
 
+// Whether an amount is positive here, if it changes evenly from one end of the edge to the other.
+fn Fraction.is_positive(self, at_start: Int, at_end: Int) -> Bool {
+  i128(at_start) * @whole > (i128(at_start) - at_end) * @part
+}
+
 data Stretch { start: Fraction, end: Fraction }
 
 const whole_edge = Stretch {
@@ -62,93 +184,13 @@ const whole_edge = Stretch {
   end: Fraction { part: 1, whole: 1 },
 }
 
-type Side = left | right
-
-fn common_border(outlines: [Outline]) -> List<(Edge, Stretch)> {
-  claim if are_apart(outlines) { result.is_empty() }
-
-  extents = outlines.map(outline => outline.extent())
-  var border = List<(Edge, Stretch)>()
-  for own, outline in outlines {
-    invariant if are_apart(outlines) { border.is_empty() }
-
-    for edge in outline.edges() {
-      if not extents.all(extent => extent.meets(edge.extent())) { continue }
-
-      // The edge is inside its own outline's extent, so that meets all the others too.
-      prove not are_apart(outlines)
-
-      var stretches: List<Stretch> = [whole_edge]
-      for at, other in outlines {
-        if at == own or stretches.is_empty() { continue }
-        stretches = narrowed(stretches, beside_land(edge, :left, other))
-
-        // Where two outlines run together, the stretch is counted for the earlier one alone.
-        if at < own {
-          stretches = narrowed(stretches, beside_land(edge, :right, other))
-        }
-      }
-
-      for stretch in stretches { border.push((edge, stretch)) }
-    }
-  }
-
-  border
-}
-
-// The stretches of an edge's whole line, in order, that have the outline's land just to one side.
-fn beside_land(line: Edge, side: Side, outline: Outline) -> List<Stretch> {
-  sign = if side is :left { 1 } else { -1 }
-  var crossings = List<Fraction>()
-  for at in 0..outline.points.size {
-    edge = outline.edge(at)
-    if (sign * line.side_of(edge.from) > 0) != (sign * line.side_of(edge.to) > 0) {
-      crossings.push(crossing(line, edge))
-    }
-  }
-
-  // The line goes into the outline at one crossing, and out at the next.
-  crossings.sort_with((a, b) => a.is_before(b))
-  crossings.chunks(2).map(pair => Stretch { start: pair[0], end: pair[1] })
-}
-
-fn beside_common_land(edge: Edge, side: Side, outlines: [Outline]) -> List<Stretch> {
-  var stretches: List<Stretch> = [whole_edge]
-  for outline in outlines {
-    stretches = narrowed(stretches, beside_land(edge, side, outline))
-  }
-
-  stretches
-}
-
-// Where `line` meets the line of an edge that isn't parallel to it.
-fn crossing(line: Edge, edge: Edge) -> Fraction {
-  part = edge.side_of(line.from)
-  whole = part - edge.side_of(line.to)
-  Fraction { part: part * whole.sign(), whole: whole.abs() }
-}
-
-// The parts of `stretches` that are within one of `limits`, and have some length.
-fn narrowed(stretches: [Stretch], limits: [Stretch]) -> List<Stretch> {
-  var kept = List<Stretch>(), at = 0, limit_at = 0
-  while stretches.get(at) is some(stretch) and limits.get(limit_at) is some(limit) {
-    ends_first = stretch.end.is_before(limit.end)
-    start = if stretch.start.is_before(limit.start) { limit.start } else { stretch.start }
-    end = if ends_first { stretch.end } else { limit.end }
-    if start.is_before(end) { kept.push(Stretch { start, end }) }
-    if ends_first { at += 1 } else { limit_at += 1 }
-  }
-
-  kept
-}
-
-// Whether the stretches, which are in order, leave no gap in `target`.
-fn spans(stretches: [Stretch], target: Stretch) -> Bool {
-  var reached = target.start
+// What's left of an edge without these stretches, which are in order. A gap may have no length.
+fn gaps_between(stretches: [Stretch]) -> List<Stretch> {
+  var gaps = List<Stretch>(), start = whole_edge.start
   for stretch in stretches {
-    if reached.is_before(stretch.start) { break }
-    if reached.is_before(stretch.end) { reached = stretch.end }
+    gaps.push(Stretch { start, end: stretch.start })
+    start = stretch.end
   }
 
-  not reached.is_before(target.end)
+  gaps + [Stretch { start, end: whole_edge.end }]
 }

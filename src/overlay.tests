@@ -69,3 +69,47 @@ test "land that no part covers is found even if it's far too small to measure" {
   below = outline("-10000000,-10000000 10000000,-10000000 10000000,9999999")
   expect fill([[above], [below]], whole) and not fill([[above]], whole) and not fill([], whole)
 }
+
+// Whether the patch has the area that clipping triangles gives, and is empty just when that's 0.
+fn has_area(patch: Patch, expected: F64, scale: F64) -> Bool {
+  (F64(patch.area()) / scale - expected).abs() <= 0.5 / scale + 1e-9
+    and patch.is_empty() == (expected < 1e-9)
+}
+
+test "patches that are cut and added up agree with clipping triangles" (seed: u32) {
+  var rng = random.new(seed)
+  is_large = each(false, true)
+  scale = if is_large { 3_333_333.0 * 4_999_999.0 } else { 1.0 }
+  for _ in 0..20 {
+    small = List.filled_by(5, _ => random_outline(edit rng))
+    sized = small.map(one => if is_large { enlarged(one) } else { copy one })
+    (first, second, third) = (common_land(sized[..2]), common_land(sized[2..4]), Patch.of(sized[4]))
+    both = plain_area.common(small[..4])
+    either = plain_area.common(small[..2]) + plain_area.common(small[2..4]) - both
+    expect has_area(first.within(second), both, scale)
+    expect has_area(first.plus(second), either, scale)
+    expect first.covers(second) == (either - plain_area.common(small[..2]) < 1e-9)
+
+    // A sum may have holes and pinched corners, and has to work as either operand.
+    inside = plain_area.common(small[..2] + small[4..])
+      + plain_area.common(small[2..])
+      - plain_area.common(small)
+    expect has_area(first.plus(second).within(third), inside, scale)
+    expect has_area(third.within(first.plus(second)), inside, scale)
+    expect has_area(third.plus(first.plus(second)), either + F64(small[4].area()) - inside, scale)
+    expect third.covers(first.plus(second)) == (either - inside < 1e-9)
+  }
+}
+
+test "a patch with a hole doesn't cover the land around that hole" {
+  whole = Patch.of(rectangle(0, 0, 9, 9))
+  frame = Patch.of(outline("0,0 9,0 9,9 6,9 6,3 3,3 3,9 0,9")).plus(Patch.of(rectangle(0, 6, 9, 9)))
+  expect frame.area() == 2 * 72 and whole.covers(frame) and not frame.covers(whole)
+}
+
+test "a cut leaves no trace once its parts are added up" {
+  patch = Patch.of(rectangle(0, 0, 9, 9))
+  (west, east) = (outline("-1,-1 2,-1 7,10 -1,10"), outline("2,-1 10,-1 10,10 7,10"))
+  again = patch.within(Patch.of(west)).plus(patch.within(Patch.of(east)))
+  expect Set.of(again.border) == Set.of(patch.border)
+}
