@@ -4,6 +4,7 @@
 // edges, each with the land just to its left. Asking about the ground beside an edge, and not under
 // it, means that shared edges and corners need no special cases. Positions along an edge are exact
 // fractions, so no sliver is too thin to be found, and nothing creeps however often it's cut.
+import server/store
 import ./geometry { Edge, Extent, Outline, wedge_area }
 
 // Whether some land is inside all of the outlines. A shared edge or corner isn't land.
@@ -18,20 +19,6 @@ pub spec fn are_apart(outlines: [Outline]) -> Bool {
   outlines is [first, second] and not first.extent().meets(second.extent())
 }
 
-// Whether all of `inner`'s land is in `outer`.
-pub fn contains(outer: Outline, inner: Outline) -> Bool { Patch.of(outer).covers(Patch.of(inner)) }
-
-// Whether the parts together cover all of `whole`. A part is the land that its outlines have in
-// common.
-pub fn fill(parts: [List<Outline>], whole: Outline) -> Bool {
-  var land = Patch.empty()
-  for part in parts { land = land.plus(common_land(part + [copy whole])) }
-  land.covers(Patch.of(whole))
-}
-
-// The area inside all of the outlines, to the nearest half of a square centimeter.
-pub fn common_area(outlines: [Outline]) -> Int { common_land(outlines).area() }
-
 pub fn common_land(outlines: [Outline]) -> Patch {
   require not outlines.is_empty()
 
@@ -42,6 +29,7 @@ pub fn common_land(outlines: [Outline]) -> Patch {
 
 // Land of any shape, which may be in several pieces or have holes.
 pub type Patch { border: List<Line> }
+pub Patch is store.Row
 pub Patch is Equal
 
 // A stretch of border, which has the land on its left.
@@ -118,9 +106,12 @@ fn Patch.beside_land(self, edge: Edge, side: Side, extent: Extent?) -> List<Stre
     if line.crossing(edge, side) is some(at) { crossings.push(at) }
   }
 
-  // The edge's line goes into the land at one crossing, and out at the next.
+  // A border is closed, so the edge's line goes into the land at one crossing, and out at the next.
   crossings.sort_with((a, b) => a.is_before(b))
-  crossings.chunks(2).map(pair => Stretch { start: pair[0], end: pair[1] })
+  List.filled_by(crossings.size / 2, at => Stretch {
+    start: crossings[2 * at],
+    end: crossings[2 * at + 1],
+  })
 }
 
 // Where along an edge's whole line this passes to or from the ground on one side of it.

@@ -3,6 +3,17 @@ import ./geometry { Point }
 import ./plain_area
 import ./shapes { outline, random_outline, rectangle }
 
+fn common_area(outlines: [Outline]) -> Int { common_land(outlines).area() }
+
+fn contains(outer: Outline, inner: Outline) -> Bool { Patch.of(outer).covers(Patch.of(inner)) }
+
+// A part is the land that its outlines have in common.
+fn fill(parts: [List<Outline>], whole: Outline) -> Bool {
+  var land = Patch.empty()
+  for part in parts { land = land.plus(common_land(part)) }
+  land.covers(Patch.of(whole))
+}
+
 test "neighbors that share an edge, part of one or a corner share no land" {
   neighbor = each(rectangle(4, 0, 8, 4), rectangle(4, 1, 8, 3), rectangle(4, 4, 8, 8))
   expect not share_land([rectangle(0, 0, 4, 4), neighbor])

@@ -1,19 +1,21 @@
 // A crop record, and the land that it covers as fields are divided and joined.
 //
-// That land is kept as the outlines that it lies within, and never as a shape of its own, whose
-// corners would have to be rounded. So no number of divisions and joins can make it creep.
+// That land is kept exactly, and never with rounded corners. So no number of divisions and joins
+// can make it creep, and what's kept depends on its shape and not on how it came about.
+part planting_v1
+
 import server/store
 import ./geometry { Outline }
 import ./lineage { Division, Join, Parcel, Replacement }
 import ./measures { SeedRate }
 import ./names { Name }
-import ./overlay
+import ./overlay { Patch }
 
 pub data Sowing { crop: Name, season: Name, rate: SeedRate }
 
-// The part of a field, as that is now, which lies inside all of `bounds`. Each bound is the outline
-// of an earlier field that was joined to another. Two plots of one planting never share land.
-data Plot { field: Text, bounds: List<Outline> }
+// The part of a field, as that is now, which lies in `patch`. With none, it's the whole field. A
+// planting has at most one plot in each field.
+data Plot { field: Text, patch: Patch? }
 
 pub type Planting {
   pub readonly sowing: Sowing,
@@ -24,34 +26,40 @@ pub type Planting {
 }
   claim every method { @limit == old @limit and @sowing == old @sowing }
 
-pub Planting is store.Row
 pub Planting is Equal
+
+pub Planting is store.Row {
+  version = 2
+  fn upgrade(take old: PlantingV1) -> Planting { old.upgraded() }
+}
 
 // Covers all of one field, or as much of it as is inside `limit`.
 pub fn Planting.new(take sowing: Sowing, field: Str, take limit: Outline?) -> Planting {
-  Planting { sowing, limit, plots: [Plot { field, bounds: [] }] }
+  Planting { sowing, limit, plots: [Plot { field, patch: none }] }
 }
 
-pub fn Planting.fields(self) -> List<Text> { Set.of(@plots.map(plot => plot.field)).keys() }
+pub fn Planting.fields(self) -> List<Text> { @plots.map(plot => plot.field) }
 
 // The area that it covers in a field that now has this outline.
-pub fn Planting.area_in(self, field: Str, outline: Outline) -> Int {
-  claim before overlay.common_area(measured) {
+pub fn Planting.area_in(self, field: Str, outline: Outline) -> Size {
+  claim before overlay.common_land(measured) {
     measured.has(outline) and if @limit is some(seen) { measured.has(seen) }
   }
 
-  @plots_in(field).sum(plot => overlay.common_area(@land(plot, outline)))
+  claim if result > 0 { overlay.common_land returned _ }
+
+  plot = @plot_in(field) else return 0
+  @land(plot, outline).area()
 }
 
-// The outlines whose common land is the plot's.
-fn Planting.land(self, plot: Plot, field_outline: Outline) -> List<Outline> {
-  claim result.has(field_outline)
-  claim if @limit is some(seen) { result.has(seen) }
-
-  var outlines = plot.bounds
-  outlines.push(field_outline)
+fn Planting.land(self, plot: Plot, field_outline: Outline) -> Patch {
+  var outlines: List<Outline> = [field_outline]
   if @limit is some(seen) { outlines.push(seen) }
-  outlines
+  plot.part_of(overlay.common_land(outlines))
+}
+
+fn Plot.part_of(self, ground: Patch) -> Patch {
+  if @patch is some(patch) { patch.within(ground) } else { copy ground }
 }
 
 pub fn Planting.withdraw(edit self) {
@@ -71,49 +79,36 @@ pub fn Planting.follow(edit self, replacement: Replacement) {
   @plots.append(moved)
 }
 
-fn Planting.plots_in(self, field: Str) -> List<Plot> { @plots.filter(plot => plot.field == field) }
-
-// A crop that fills a new field follows that field's corners from then on.
-fn Planting.fills(self, field: Str, outline: Outline) -> Bool {
-  plots = @plots_in(field)
-  plots.any(plot => plot.bounds.is_empty()) or overlay.fill(plots.map(plot => plot.bounds), outline)
+fn Planting.plot_in(self, field: Str) -> read Plot? {
+  @plots.first_where(plot => plot.field == field)
 }
 
-fn Planting.plots_after_division(self, division: Division) -> List<Plot> {
-  var plots = List<Plot>()
-  for piece in [division.left, division.right] {
-    present =
-      @plots_in(division.whole).filter(plot => overlay.share_land(@land(plot, piece.outline)))
-    if not present.is_empty() and @fills(division.whole, piece.outline) {
-      plots.push(Plot { field: piece.field, bounds: [] })
-    } else {
-      plots.append(present.map(plot => Plot { ..plot, field: piece.field }))
-    }
-  }
+// A crop that fills a new field follows that field's corners from then on.
+fn Plot.fills(self, outline: Outline) -> Bool { @patch?.covers(Patch.of(outline)) != false }
 
-  plots
+fn Planting.plots_after_division(self, division: Division) -> List<Plot> {
+  plot = @plot_in(division.whole) else return []
+  [division.left, division.right]
+    .filter(piece => not @land(plot, piece.outline).is_empty())
+    .map(piece => Plot {
+      field: piece.field,
+      patch: if plot.fills(piece.outline) { none } else { plot.patch },
+    })
 }
 
 fn Planting.plots_after_join(self, join: Join) -> List<Plot> {
-  if [join.first, join.second].all(piece => @fills(piece.field, piece.outline)) {
-    return [Plot { field: join.whole, bounds: [] }]
+  sides = [join.first, join.second].filter_map(piece => (copy try @plot_in(piece.field), piece))
+  if sides.is_empty() { return [] }
+  if sides.count(((plot, piece)) => plot.fills(piece.outline)) == 2 {
+    return [Plot { field: join.whole, patch: none }]
   }
 
-  var plots = List<Plot>()
-  for (piece, other) in [(join.first, join.second), (join.second, join.first)] {
-    for plot in @plots_in(piece.field) {
-      // A plot that carries on across the old edge becomes one again.
-      carries_on = @plots.has(Plot { field: other.field, bounds: plot.bounds })
-      bounds = if carries_on { plot.bounds } else { kept_within(plot.bounds, piece) }
-      plots.push_unique(Plot { field: join.whole, bounds })
-    }
+  // A patch that carries on across the old edge stays as it is.
+  if sides is [(one, _), (other, _)] and one.patch == other.patch {
+    return [Plot { ..one, field: join.whole }]
   }
 
-  plots
-}
-
-// A bound may only be dropped for a tighter one, or a later move could take the crop past it.
-fn kept_within(bounds: [Outline], piece: Parcel) -> List<Outline> {
-  if bounds.any(bound => overlay.contains(piece.outline, bound)) { return copy bounds }
-  bounds.filter(bound => not overlay.contains(bound, piece.outline)) + [piece.outline]
+  var patch = Patch.empty()
+  for (plot, piece) in sides { patch = patch.plus(plot.part_of(Patch.of(piece.outline))) }
+  [Plot { field: join.whole, patch }]
 }

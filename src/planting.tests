@@ -83,3 +83,22 @@ test "a planting that fills both sides of a join follows the joined field's corn
   planting.follow(:join(Join { first: left, second: parcel("south", 0, 0, 10, 3), whole: "again" }))
   expect planting.square_cm(parcel("again", 0, 0, 11, 10)) == 110
 }
+
+test "a planting that was stored as many plots keeps its land" {
+  (south, north) = (rectangle(0, 0, 10, 3), rectangle(0, 3, 20, 10))
+  plots: List<PlotV1> = [
+    PlotV1 { field: "part", bounds: [south] },
+    PlotV1 { field: "all", bounds: [] },
+    PlotV1 { field: "part", bounds: [rectangle(0, 0, 10, 10), north] },
+  ]
+  planting = PlantingV1 { sowing: wheat, limit: rectangle(1, 0, 50, 10), plots }.upgraded()
+  expect planting.fields() == ["part", "all"] and planting.sowing == wheat
+  expect planting.square_cm(parcel("part", 0, 0, 20, 10)) == 90
+  expect planting.square_cm(parcel("all", 30, 0, 60, 10)) == 200
+  expect PlantingV1 {
+    sowing: wheat,
+    limit: none,
+    is_withdrawn: true,
+    plots: [],
+  }.upgraded().is_withdrawn
+}
