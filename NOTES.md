@@ -13,6 +13,21 @@
   same corner. All of them are held for the supervisor.
 - **Can fields of different villages overlap?** Each village has its own flat grid, so that isn't
   checked. It would need one grid for a district.
+- **Should a stale edit be held when it partly undoes somebody else's?** These are merged today,
+  without a warning. A new corner that's put where an edge used to be bends the moved edge back. A
+  move of an edge's two ends leaves behind a corner that was added between them. A division or a
+  join that names a farmer takes the land from one who was given it in the meantime. To hold them,
+  each action would have to say what its author saw, as a move and a relabeling do.
+- **Should an edit that undoes a held one be held too?** Today it counts as applied, since it changes
+  nothing. So a supervisor can accept a move that its author had already taken back.
+- **Should a second record of the same crop and season on a field be held?** Today both are listed,
+  so a farmer is shown the seed twice. And nothing marks a season as over.
+- **Should an adviser's work be limited?** There's no quota. A heavy batch makes all other writers,
+  in every village, wait for up to 5 seconds. With thousands of plantings on one large field, or
+  thousands of fields descended from one, a single edit can be too heavy to merge or to hold.
+- **What should a device do after a restore from a backup?** Today a `since` from before the restore
+  is answered as usual, so the device keeps fields that the server has lost. It has to be told to
+  download the map afresh, and to send its edits again.
 
 ## What must always hold
 1. No two fields of a village ever overlap, whatever an adviser or a supervisor sends.
@@ -36,16 +51,21 @@
 - A move or a relabeling to just what's already there counts as applied.
 - A division or a join keeps the land's farmer unless it names one. A join of two farmers' fields
   that names nobody is held.
-- An edit that needs a held one is held too. Nothing is tried again until a supervisor accepts it.
+- An edit that doesn't fit without a held one is held too. Nothing is tried again until a supervisor
+  accepts it.
 - A new corner in a straight edge doesn't reshape a field, and so doesn't make a planting late.
 - After a join, a planting covers only the land that it had, and no longer grows with the field. If
-  it fills a field again, as when the join is undone, it follows that field's corners unless it's late.
-- Land that a move gives to a neighbor doesn't take its planting along.
+  it fills a field that a later division or join makes, it follows that field's corners unless it's
+  late.
+- A move never brings a planting into a neighboring field that it wasn't in. Land that a field lost
+  in this way isn't part of a late planting either, even if the two fields have since been joined.
 - Plantings may share land, as in intercropping. Each has its own seed quantity, and is listed, in
   any season, until it's withdrawn.
 - A batch is refused whole if it's malformed (400), reuses an edit's id for another action (409), or
-  takes over 5 seconds to check (422, so send it in smaller parts).
+  is too heavy: over 5 seconds to check (422) or 64 MiB to save (413). Send that in smaller parts.
+- A seed rate has at most three decimal places.
 - A batch has at most 500 edits and 1 MiB. A point is within 100 km of the origin each way, and a
   field has at most 500 corners and spans at most 5 km each way.
 - When someone leaves a village or removes their account, their fields and edits stay, under their id.
   Such a field can be renamed, but any other edit that names them as a farmer is held.
+- A dismissed supervisor keeps any role in which they were enrolled, even one that they gave themselves.

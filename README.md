@@ -82,8 +82,10 @@ A village's lists come in pages of `limit` items (50, and at most 200). Pass a p
 `from`. A refusal has an `error` code and a `message`.
 
 **To sync a device,** send its queued edits, and then read `…/fields` to the last page. Keep that
-page's `revision` as the next `since`. An edit that's sent again isn't applied again. Devices make
-the ids of edits, fields, corners and plantings, and should use UUIDs so that they don't collide.
+page's `revision` as the next `since`. Keep the downloaded map apart from the device's own edits,
+since a held edit changes no field, and so no download will undo it. An edit that's sent again isn't
+applied again. Devices make the ids of edits, fields, corners and plantings, and should use UUIDs so
+that they don't collide.
 
 **A held edit** has a `conflict`, with a `reason` from [src/conflict.stet](src/conflict.stet) and the
 ids that it's `about`. Accepting it tries it again, or tries a list of actions given as `instead`.
@@ -109,7 +111,8 @@ account's id and may be left out.
 ## What's proved, and what isn't
 
 [NOTES.md](NOTES.md) has the rules, and our reading of the spec. The proofs take the store's library
-on trust, and don't rule out a panic, which fails its request and saves nothing.
+on trust. They don't rule out a panic, or a request that's stopped for taking too long, either of
+which fails and saves nothing.
 
 **No overlaps.** It's proved that, starting from an empty store, no route leaves two fields of a
 village that clash, and that the search for neighbors misses none. Two fields clash if they share
@@ -134,14 +137,14 @@ whatever its action, is only tested.
 
 **Late plantings.** It's proved that a recorded planting is limited to the outline that its author
 saw just when its field has been reshaped or replaced. No route changes that limit or removes the
-record, and each piece of the planting is measured against the limit and its field. The measuring
-itself, to the nearest half of a square centimeter, is only tested. So is which land a planting
-follows through divisions and joins.
+record, and the limit and the field's outline both go into working out its area. That the area
+really stays inside them, to the nearest half of a square centimeter, is only tested. So is which
+land a planting follows through divisions and joins.
 
 **Edits.** It's proved that a new edit is put in the log with its action, that one which is held on
 arrival leaves the map as it was, and that a repeated one changes nothing. No route removes an edit,
-or alters it other than by its one decision. That a correction which doesn't fit changes nothing, and
-that edits outlast crashes and disk faults, is only tested.
+or alters it other than by its one decision. That a rejection, or a correction which doesn't fit,
+leaves the map alone, and that edits outlast crashes and disk faults, is only tested.
 
 **Seed.** It's proved that seed is an area times the rate, rounded up to a gram. That replies use
 the crop's area today is only tested.
@@ -160,4 +163,5 @@ That check finds shared land in the same way as an edit does, so it's no second 
 histories of stale edits against plain models, which say whether each edit is merged, which fields
 result, and the least and the most land that each crop may have. Such histories also go through the
 server, where a device that syncs by `since` has to end with what a full download has. Others cover
-advisers who race, and a village of 10,000 fields in the built server.
+advisers who race, that a crop's record doesn't grow with its history, and, in the built server, a
+village of 10,000 fields and a planting that's 2,000 edits late.
