@@ -91,6 +91,11 @@ that they don't collide.
 ids that it's `about`. Accepting it tries it again, or tries a list of actions given as `instead`.
 If any of those doesn't fit, the reply is 409 and nothing changes.
 
+**Heavy edits.** A batch is refused whole if it takes over 5 seconds to check (422) or 64 MiB to save
+(413), so send that in smaller parts. All other writers, in every village, wait while it's checked.
+With thousands of plantings on one large field, or thousands of fields descended from one, a single
+edit can be too heavy either to merge or to hold.
+
 ## Actions
 
 A point is `{"x", "y"}`, in whole centimeters east and north of a reference point that the village
