@@ -25,25 +25,34 @@ pub type DrawnCorners = List<DrawnCorner> where 3 <= it.size <= max_corners
 // A corner without `at` is one that's already on the map, wherever it has been moved to since.
 pub data DrawnCorner { id: Id, at: Point? = none }
 
-// The corners move together or not at all, so two of them move an edge.
-pub data Moves { moves: MoveList }
+// The corners move together or not at all, so two of them move an edge. `edges` has those that the
+// author saw at the moved corners, each either way round.
+pub data Moves { moves: MoveList, edges: List<(Id, Id)>? = none }
 pub data Move { corner: Id, from: Point, to: Point }
 
 pub type MoveList = List<Move>
   where 1 <= it.size <= max_corners and Set.of(it.map(move => move.corner)).size == it.size,
     "must move 1 to 500 corners, each of them once"
 
-// Puts a corner into the edge between two others.
-pub data NewCorner { between: (Id, Id), corner: Corner }
+// Puts a corner into the edge between two others. `seen` is where the author saw those two.
+pub data NewCorner { between: (Id, Id), corner: Corner, seen: (Point, Point)? = none }
 
 pub data Relabeling { field: Id, from: Label, to: Label }
 pub data Label { name: Name, farmer: Id? = none }
 
 // Left and right are as seen when walking the cut from one corner to the other. Here and in a join,
-// a new field that names no farmer keeps the one that its land had.
-pub data Dividing { field: Id, from: Id, to: Id, left: NewField, right: NewField }
+// a new field that names no farmer keeps the one that its land had, and `seen_farmers` has the
+// farmer that the author saw on each old field.
+pub data Dividing {
+  field: Id,
+  from: Id,
+  to: Id,
+  left: NewField,
+  right: NewField,
+  seen_farmers: [Id?; 1]? = none,
+}
 
-pub data Joining { fields: (Id, Id), into: NewField }
+pub data Joining { fields: (Id, Id), into: NewField, seen_farmers: [Id?; 2]? = none }
 
 // `seen` is the field's outline on the author's device. A revision number couldn't say that, since
 // the device may have had edits of its own that were never merged.

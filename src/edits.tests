@@ -1,5 +1,5 @@
 import server/scenarios
-import ./actions { divide, draw, move_corners, plant, two_fields }
+import ./actions { add_corner, divide, draw, join, move_corners, plant, two_fields }
 import ./scenes { column, new_village, statuses, with_server }
 
 test "an edit that crosses a boundary is held, and the rest of its batch is merged" with scenarios {
@@ -70,6 +70,55 @@ test "a batch with a point off the grid is refused whole" with scenarios {
   })
 }
 
+// Sends one action, with a member added to its JSON.
+fn send_with(village: scenes.TestVillage, id: Str, step: Action, member: Str) -> scenarios.Reply {
+  body = scenes.batch(id, [step]).replace(`"type":`, member + `,"type":`)
+  village.adviser.client.post("{village.path}/edits", body)
+}
+
+test "what an author saw is optional, and is kept as a part of the edit" with scenarios {
+  with_server(() => {
+    village = new_village("khed")
+    samples = [
+      (add_corner("b", "c", "m@1,1"), "seen", `[{"x":1,"y":0},{"x":1,"y":2}]`),
+      (move_corners("b@1,0>2,0"), "edges", `[["a","b"],["c","b"]]`),
+      (divide("west", "a", "c", "upper", "lower"), "seen_farmers", `[null]`),
+      (join("west", "east", "whole"), "seen_farmers", `["ravi",null]`),
+    ]
+    for at, (step, name, value) in samples {
+      expect village.send("old{at}", [step]).status() == 200
+      expect send_with(village, "new{at}", step, "\"{name}\":{value}").status() == 200
+      expect send_with(village, "old{at}", step, "\"{name}\":{value}").status() == 409
+    }
+
+    scenarios.kill()
+    scenarios.start([])
+    for at, (_, name, value) in samples {
+      (adviser, path) = (village.adviser.client, "{village.path}/edits")
+      expect not adviser.get("{path}/old{at}-0").json_at("action").contains(name)
+      expect adviser.get("{path}/new{at}-0").json_at("action.{name}") == value
+    }
+  })
+}
+
+test "a `seen` or `seen_farmers` of the wrong length is refused" with scenarios {
+  with_server(() => {
+    village = new_village("khed")
+    samples = [
+      (add_corner("b", "c", "m@1,1"), "seen", `{"x":1,"y":0}`, 2),
+      (divide("west", "a", "c", "upper", "lower"), "seen_farmers", "null", 1),
+      (join("west", "east", "whole"), "seen_farmers", `"ravi"`, 2),
+    ]
+    for at, (step, name, item, right_size) in samples {
+      for size in 0..=3 {
+        member = "\"{name}\":[{List.filled(size, item).join(",")}]"
+        sent = send_with(village, "trip{at}", step, member)
+        expect sent.status() == if size == right_size { 200 } else { 400 }
+      }
+    }
+  })
+}
+
 const accept = `{"verdict":"accept"}`
 
 fn accept_instead(steps: [Action]) -> Text {
@@ -111,10 +160,8 @@ test "a supervisor corrects a held edit, and then accepts one that depended on i
     expect column(village.send("trip", trip), "edits", "conflict.reason")
       == "field_replaced unknown_field"
 
-    recut = accept_instead([
-      actions.join("upper", "lower", "whole"),
-      divide("whole", "b", "d", "near", "far"),
-    ])
+    recut =
+      accept_instead([join("upper", "lower", "whole"), divide("whole", "b", "d", "near", "far")])
     expect village.decide("trip-0", recut).status() == 200
     expect village.decide("trip-1", accept).status() == 200
     expect statuses(village.send("trip", trip)) == "accepted accepted"

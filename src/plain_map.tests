@@ -103,7 +103,7 @@ fn PlainMap.relabeled(self, relabeling: action.Relabeling) -> PlainMap? {
 }
 
 fn PlainMap.divided(self, dividing: action.Dividing) -> PlainMap? {
-  action.Dividing { field: id, from, to, left, right } = dividing
+  action.Dividing { field: id, from, to, left, right, seen_farmers: _ } = dividing
   whole = try @fields.get(id)
   var next = copy self
   for (new, first, last) in [(left, to, from), (right, from, to)] {
