@@ -1,5 +1,6 @@
 // Short ways to write actions in tests.
 import ./action { Action, Drawing, DrawnCorner, NewField }
+import ./names { Id }
 import ./shapes { corner, point, points }
 
 pub fn new_field(id: Str) -> NewField { NewField { id, name: "Plot {id}" } }
@@ -14,8 +15,8 @@ pub fn draw(id: Str, corners: Str, farmer: Str? = none) -> Action {
   :draw_field(Drawing { field: NewField { ..new_field(id), farmer }, corners: drawn })
 }
 
-// The moves are written as in "b@4,0>5,0 c@4,4>5,4".
-pub fn move_corners(text: Str) -> Action {
+// The moves are written as in "b@4,0>5,0 c@4,4>5,4", and the edges as in "a-b b-c".
+pub fn move_corners(text: Str, edges: Str? = none) -> Action {
   moves = text.words().map(word => {
     (start, to) = word.cut('>')
     action.Move {
@@ -25,11 +26,20 @@ pub fn move_corners(text: Str) -> Action {
     }
   })
 
-  :move_corners(action.Moves { moves })
+  :move_corners(action.Moves { moves, edges: edges.map(all => all.words().map(word => edge(word))) })
 }
 
-pub fn add_corner(first: Str, second: Str, new: Str) -> Action {
-  :add_corner(action.NewCorner { between: (first, second), corner: corner(new) })
+fn edge(text: Str) -> (Id, Id) {
+  (first, second) = text.cut('-')
+  (first, second else panic("no second corner"))
+}
+
+pub fn add_corner(first: Str, second: Str, new: Str, seen: Str? = none) -> Action {
+  :add_corner(action.NewCorner {
+    between: (first, second),
+    corner: corner(new),
+    seen: seen.map(text => (points(text)[0], points(text)[1])),
+  })
 }
 
 pub fn divide(field: Str, from: Str, to: Str, left: Str, right: Str) -> Action {

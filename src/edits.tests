@@ -1,6 +1,6 @@
 import server/scenarios
 import ./actions { add_corner, divide, draw, join, move_corners, plant, two_fields }
-import ./scenes { column, new_village, statuses, with_server }
+import ./scenes { accept, accept_instead, column, new_village, statuses, with_server }
 
 test "an edit that crosses a boundary is held, and the rest of its batch is merged" with scenarios {
   with_server(() => {
@@ -117,12 +117,6 @@ test "a `seen` or `seen_farmers` of the wrong length is refused" with scenarios 
       }
     }
   })
-}
-
-const accept = `{"verdict":"accept"}`
-
-fn accept_instead(steps: [Action]) -> Text {
-  json.object().put("verdict", "accept").put("instead", copy steps).finish()
 }
 
 test "a supervisor can't force an overlap, and a rejection is final" with scenarios {

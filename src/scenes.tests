@@ -68,6 +68,12 @@ pub fn column(reply: Reply, list: Str, name: Str) -> Text {
 
 pub fn statuses(reply: Reply) -> Text { column(reply, "edits", "status") }
 
+pub const accept = `{"verdict":"accept"}`
+
+pub fn accept_instead(steps: [Action]) -> Text {
+  json.object().put("verdict", "accept").put("instead", copy steps).finish()
+}
+
 // Sends a ruling as the village's supervisor.
 pub fn TestVillage.decide(self, id: Str, ruling: Str) -> Reply {
   @supervisor.client.post("{@path}/edits/{id}/decision", ruling)
