@@ -5,6 +5,7 @@ import bytes
 import random { Rng }
 import ./action { Action, Label }
 import ./actions { divide, draw, join, plant }
+import ./conflict { Conflict }
 import ./field_map { Cover, Field, FieldMap }
 import ./geometry { Outline }
 import ./names { Id }
@@ -74,6 +75,34 @@ fn expect_plantings_in_place(map: FieldMap, sightings: Map<Text, Sighting>, may_
   }
 }
 
+// An edit that says what its author saw leaves the edges that it touches as they looked to them.
+fn expect_no_surprise(view: PlainMap, step: Action, before: FieldMap, after: FieldMap) {
+  (earlier, now) =
+    (PlainMap { fields: plain_fields(before) }, PlainMap { fields: plain_fields(after) })
+  match step {
+    :add_corner(new) if new.seen is not none => for (_, end) in now.edges_at([new.corner.id]) {
+      expect now.position_of(end) == view.position_of(end)
+    }
+    :move_corners(moving) if moving.edges is not none and now != earlier => {
+      moved = moving.moves.map(move => move.corner)
+      expect Set.of(now.edges_at(moved)).has_all(Set.of(view.edges_at(moved)))
+    }
+    else => {}
+  }
+}
+
+// What an author saw never changes the reason for holding an edit that's held without it.
+fn expect_same_reason_unseen(map: FieldMap, step: Action, found: Conflict) {
+  var trial = copy map, unseen = copy step
+  match edit unseen {
+    :add_corner(new) => new.seen = none
+    :move_corners(moving) => moving.edges = none
+    else => return
+  }
+
+  trial.apply("khed", unseen) catch other { expect other == found }
+}
+
 type Crops = Map<Text, PlainCrop>
 
 // Returns none where the rules leave that open.
@@ -129,7 +158,8 @@ test "the rules hold through any history of edits" (seed: u32, may_reshape: Bool
   next_door = map.fields.all().under("wai").to_list()
   for _ in 0..300 {
     (before, step) = (copy map, advisers.next_edit(views))
-    map.apply("khed", step) catch _ {
+    map.apply("khed", step) catch found {
+      expect_same_reason_unseen(before, step, found)
       expect should_merge(model, crops, step) != true
       expect map.fields.all().to_list() == before.fields.all().to_list()
       expect map.plantings.all().to_list() == before.plantings.all().to_list()
@@ -137,6 +167,7 @@ test "the rules hold through any history of edits" (seed: u32, may_reshape: Bool
       continue
     }
 
+    expect_no_surprise(views[advisers.last_view], step, before, map)
     expect should_merge(model, crops, step) != false
     model = model.after(step) else panic("it should have been held")
     views.push(model)

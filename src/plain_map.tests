@@ -27,7 +27,7 @@ pub data PlainMap { fields: Map<Text, PlainField> = Map(), lineage: List<Replace
 pub fn PlainMap.after(self, step: Action) -> PlainMap? {
   next = try match step {
     :draw_field(drawing) => @drawn(drawing)
-    :move_corners(moving) => @moved(moving.moves)
+    :move_corners(moving) => @moved(moving)
     :add_corner(new) => @bent(new)
     :relabel_field(relabeling) => @relabeled(relabeling)
     :divide_field(dividing) => @divided(dividing)
@@ -44,8 +44,15 @@ fn PlainMap.has_room_for(self, id: Str, field: PlainField) -> Bool {
   @fields.all((other_id, other) => other_id == id or can_both_stand(field, other))
 }
 
-fn PlainMap.position_of(self, id: Str) -> Point? {
+pub fn PlainMap.position_of(self, id: Str) -> Point? {
   @fields.values().flat_map(field => field.corners).first_where(corner => corner.id == id)?.at
+}
+
+// Each edge at one of these corners, as that corner and the one at its other end.
+pub fn PlainMap.edges_at(self, corners: [Id]) -> List<(Id, Id)> {
+  all_sides = @fields.values().flat_map(field => sides(field.corners))
+  edges = all_sides.map(((from, to)) => (from.id, to.id))
+  (edges + edges.map(((from, to)) => (to, from))).filter(((from, _)) => corners.has(from))
 }
 
 fn PlainMap.add(edit self, new: NewField, corners: [Corner], farmer: Id?) -> Bool {
@@ -64,9 +71,9 @@ fn PlainMap.drawn(self, drawing: action.Drawing) -> PlainMap? {
   if next.add(drawing.field, corners, none) { next } else { none }
 }
 
-fn PlainMap.moved(self, moves: [action.Move]) -> PlainMap? {
+fn PlainMap.moved(self, moving: action.Moves) -> PlainMap? {
   var next = copy self
-  for move in moves {
+  for move in moving.moves {
     if not [move.from, move.to].has(try @position_of(move.corner)) { return none }
     for id, field in @fields {
       if field.corners.find_where(corner => corner.id == move.corner) is some(at) {
@@ -75,11 +82,18 @@ fn PlainMap.moved(self, moves: [action.Move]) -> PlainMap? {
     }
   }
 
+  if moving.edges is some(seen) and next != self {
+    edges = @edges_at(seen.map(((from, _)) => from))
+    if not seen.all(edge => edges.has(edge)) { return none }
+  }
+
   next
 }
 
 fn PlainMap.bent(self, new: action.NewCorner) -> PlainMap? {
   if @position_of(new.corner.id) is not none { return none }
+  ends = (try @position_of(new.between.0), try @position_of(new.between.1))
+  if new.seen is some(seen) and seen != ends { return none }
   var next = copy self
   for id, field in @fields {
     corners = sides(field.corners).flat_map(((from, to)) => {

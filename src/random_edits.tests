@@ -33,12 +33,14 @@ pub data Advisers {
   may_reshape: Bool = true,
   edits_made: Int = 0,
   plantings: List<Id> = [],
+  last_view: Int = 0,  // Which of the views the latest edit was made on.
 }
 
 // `views` has each state of the map so far, with the latest last.
 pub fn Advisers.next_edit(edit self, views: [PlainMap]) -> Action {
   @edits_made += 1
-  view = views[if @rng.chance(0.3) { @rng.below(views.size) } else { views.size - 1 }]
+  @last_view = if @rng.chance(0.3) { @rng.below(views.size) } else { views.size - 1 }
+  view = views[@last_view]
   id = @pick(view.fields.keys())
   field = view.fields[id]
   (first, second) = @pick(sides(field.corners))
@@ -65,13 +67,15 @@ pub fn Advisers.next_edit(edit self, views: [PlainMap]) -> Action {
       to: Label { name: @pick([field.label.name, "Renamed"]), farmer: @farmer() },
     })
     12..=14 => @drawing(first, second)
-    15 => :add_corner(action.NewCorner {
-      between: (first.id, @mostly([second], field.corners).id),
-      corner: Corner { id: @new_id(""), at: @near(first.at, 3) },
-    })
-    16 => @moving([first, second, @pick(@pick(view.fields.values()).corners)])
-    else => @moving([first])
+    15 => @bending(first, @mostly([second], field.corners))
+    16 => @moving(view, [first, second, @pick(@pick(view.fields.values()).corners)])
+    else => @moving(view, [first])
   }
+}
+
+// An older device doesn't say what its user saw.
+fn Advisers.may_say<T: Copy>(edit self, take seen: T) -> T? {
+  if @rng.chance(0.7) { some(seen) } else { none }
 }
 
 fn Advisers.pick<T: Copy>(edit self, items: [T]) -> T {
@@ -117,13 +121,22 @@ fn Advisers.drawing(edit self, first: Corner, second: Corner) -> Action {
   :draw_field(action.Drawing { field: @new_field(""), corners })
 }
 
-fn Advisers.moving(edit self, corners: [Corner]) -> Action {
+fn Advisers.bending(edit self, first: Corner, second: Corner) -> Action {
+  :add_corner(action.NewCorner {
+    between: (first.id, second.id),
+    corner: Corner { id: @new_id(""), at: @near(first.at, 3) },
+    seen: @may_say((first.at, second.at)),
+  })
+}
+
+fn Advisers.moving(edit self, view: PlainMap, corners: [Corner]) -> Action {
   var moves = List<action.Move>()
   for corner in Set.of(corners) {
     moves.push(action.Move { corner: corner.id, from: corner.at, to: @near(corner.at, 3) })
   }
 
-  :move_corners(action.Moves { moves })
+  edges = view.edges_at(moves.map(move => move.corner))
+  :move_corners(action.Moves { moves, edges: @may_say(edges) })
 }
 
 // Now and then it withdraws one instead.
