@@ -2,8 +2,7 @@
 
 ## Open questions
 - **Should a stale edit be held when it partly undoes somebody else's?** These are merged today,
-  without a warning. A new corner that's put where an edge used to be bends the moved edge back. A
-  move of an edge's two ends leaves behind a corner that was added between them. A division or a
+  without a warning. A division or a
   join that names a farmer takes the land from one who was given it in the meantime. To hold them,
   each action would have to say what its author saw, as a move and a relabeling do.
 - **Should an edit that undoes a held one be held too?** Today it counts as applied, since it changes
@@ -25,6 +24,7 @@
 6. My seed quantity is for the land that the crop has today.
 7. Only a village's advisers and its district's supervisors change its map, only those supervisors
    decide held edits, and a farmer sees only their own fields.
+8. An edit that says what I saw never bends an edge through a change that I hadn't seen.
 
 ## Other rules
 - Any edit that can't be merged is held: one that would spoil the map, and also one that contradicts
@@ -34,8 +34,9 @@
   neighbor's edge, or on its corner under another id, is held. Gaps between fields are allowed.
 - A field is one piece with no holes, so a join that would surround other land is held.
 - A join removes the corners inside the shared run of edges.
-- Divisions, joins and new corners apply to the fields as they are now, even if their corners have
-  moved since the author saw them. One that names a replaced field is held.
+- Divisions and joins apply to the fields as they are now, even if their corners have moved since the
+  author saw them. One that names a replaced field is held.
+- What an author saw is checked last, so an edit that would be held without it keeps that reason.
 - A move or a relabeling to just what's already there counts as applied.
 - A division or a join keeps the land's farmer unless it names one. A join of two farmers' fields
   that names nobody is held.

@@ -105,13 +105,21 @@ account's id and may be left out.
 | `type` | Other members |
 |-|-|
 | `draw_field` | A new `field`, and its `corners` in order, as `{"id", "at"}`. Leave out `at` to use a corner that's on the map |
-| `move_corners` | `moves`, as `{"corner", "from", "to"}`, which happen together |
-| `add_corner` | The two corners that it goes `between`, and the new `corner`. Use it to divide or to adjoin partway along an edge |
+| `move_corners` | `moves`, as `{"corner", "from", "to"}`, which happen together, and optionally `edges` |
+| `add_corner` | The two corners that it goes `between`, the new `corner`, and optionally `seen`. Use it to divide or to adjoin partway along an edge |
 | `divide_field` | The `field`, the corners to cut `from` and `to`, and the new fields `left` and `right` of the cut |
 | `join_fields` | The two `fields`, and the new field that they go `into` |
 | `relabel_field` | The `field`, and its `{"name", "farmer"}` to change `from` and `to` |
 | `record_planting` | `id`, `field`, `crop`, `season`, `seed_kg_per_hectare`, and the field's points as `seen` on the device |
 | `withdraw_planting` | The `planting` that was recorded by mistake |
+
+**Devices should say what their user saw.** These members are optional only because older devices have
+edits queued. An edit that was sent without one has to be sent again without it.
+
+| Member | What it gives | When the edit is held | What goes unnoticed without it |
+|-|-|-|-|
+| A new corner's `seen` | The two points where the `between` corners were, in order | As `corner_moved`, about the first that's elsewhere | A corner that's put where an edge used to be bends the moved edge back |
+| A move's `edges` | The edges at the moved corners, as pairs of corner ids, either way round | As `unknown_edge`, about the first pair that isn't an edge now, unless the move changes nothing | A corner that was added to a moved edge is left behind, which puts a kink in it |
 
 ## What's proved, and what isn't
 

@@ -26,7 +26,10 @@ pub fn move_corners(text: Str, edges: Str? = none) -> Action {
     }
   })
 
-  :move_corners(action.Moves { moves, edges: edges.map(all => all.words().map(word => edge(word))) })
+  :move_corners(action.Moves {
+    moves,
+    edges: edges.map(all => all.words().map(word => edge(word))),
+  })
 }
 
 fn edge(text: Str) -> (Id, Id) {

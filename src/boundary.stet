@@ -92,6 +92,11 @@ fn Boundary.find_edge(self, from: Id, to: Id) -> Int? {
   if @corner_ids[(at + 1) % @corner_ids.size] == to { at } else { none }
 }
 
+// The edge may run either way.
+pub fn Boundary.has_edge(self, first: Id, second: Id) -> Bool {
+  @find_edge(first, second) is not none or @find_edge(second, first) is not none
+}
+
 // Returns none if this boundary has no edge between the two corners.
 pub fn Boundary.with_corner(self, corner: Corner, first: Id, second: Id) -> Boundary? {
   at = try (@find_edge(first, second) else @find_edge(second, first))

@@ -220,13 +220,14 @@ pub spec fn FieldMap.keeps_fields_outside(self, before: FieldMap, village: Str) 
   }
 }
 
-// Saves all of the changes, or fails and saves none.
-fn FieldMap.save(edit self, village: Str, changes: Changes) {
+// Saves all of the changes, or fails and saves none. `unseen` is something that the edit's author
+// didn't know of, and is the reason for failing only if there's no clash.
+fn FieldMap.save(edit self, village: Str, changes: Changes, unseen: Conflict? = none) {
   claim if (old self).is_valid() { @is_valid() }
   claim @keeps_fields_outside(old self, village)
-  claim succeeds == ((old self).clash(village, changes) is none)
+  claim succeeds == ((old self).clash(village, changes) is none and unseen is none)
 
-  if @clash(village, changes) is some(found) { fail found }
+  if (@clash(village, changes) else unseen) is some(found) { fail found }
   @write(village, changes)
 }
 

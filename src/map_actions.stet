@@ -10,7 +10,7 @@ pub fn FieldMap.apply(edit self, village: Str, step: Action) {
 
   match step {
     :draw_field(drawing) => @draw(village, drawing)
-    :move_corners(moving) => @move_corners(village, moving.moves)
+    :move_corners(moving) => @move_corners(village, moving)
     :add_corner(new) => @add_corner(village, new)
     :relabel_field(relabeling) => @relabel(village, relabeling)
     :divide_field(dividing) => @divide(village, dividing)
@@ -36,16 +36,28 @@ fn FieldMap.located(self, village: Str, corner: action.DrawnCorner) -> Corner {
   Corner { id: corner.id, at }
 }
 
-fn FieldMap.move_corners(edit self, village: Str, moves: [action.Move]) {
+fn FieldMap.move_corners(edit self, village: Str, moving: action.Moves) {
   var targets = Map<Text, Point>()
-  for move in moves {
+  for move in moving.moves {
     at = @position_of(village, move.corner) else fail Reason.unknown_corner.about(move.corner)
     if at == move.to { continue }  // Two advisers who agree aren't in conflict.
     if at != move.from { fail Reason.corner_moved.about(move.corner) }
     targets[move.corner] = move.to
   }
 
-  @save(village, @moved_fields(village, targets))
+  unseen = if targets.is_empty() { none } else { @missing_edge(village, moving) }
+  @save(village, @moved_fields(village, targets), unseen)
+}
+
+// If an edge has gained a corner, moving its ends would leave that corner behind.
+fn FieldMap.missing_edge(self, village: Str, moving: action.Moves) -> Conflict? {
+  for (first, second) in try moving.edges {
+    if not @has_edge(village, first, second) {
+      return Conflict { reason: :unknown_edge, about: [first, second] }
+    }
+  }
+
+  none
 }
 
 fn FieldMap.moved_fields(self, village: Str, targets: Map<Text, Point>) -> Changes {
@@ -106,7 +118,17 @@ fn FieldMap.add_corner(edit self, village: Str, new: action.NewCorner) {
     fail Conflict { reason: :unknown_edge, about: [first, second] }
   }
 
-  @save(village, changes)
+  @save(village, changes, unseen: @moved_end(village, new))
+}
+
+// A corner that's put where an edge used to be would bend the edge back.
+fn FieldMap.moved_end(self, village: Str, new: action.NewCorner) -> Conflict? {
+  seen = try new.seen
+  for (id, at) in [(new.between.0, seen.0), (new.between.1, seen.1)] {
+    if @position_of(village, id) != at { return Reason.corner_moved.about(id) }
+  }
+
+  none
 }
 
 fn FieldMap.relabel(edit self, village: Str, relabeling: action.Relabeling) {

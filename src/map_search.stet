@@ -42,6 +42,12 @@ fn FieldMap.position_of(self, village: Str, corner: Id) -> Point? {
   @field(village, try @fields_at(village, corner).first()).boundary.position_of(corner)
 }
 
+fn FieldMap.has_edge(self, village: Str, first: Id, second: Id) -> Bool {
+  @fields_at(village, first).any(id => {
+    @fields.read((village, id), field => field.boundary.has_edge(first, second)) == true
+  })
+}
+
 // The ids of all fields that could clash with a boundary, and of some that are only near it.
 fn FieldMap.fields_near(self, village: Str, boundary: Boundary) -> Set<Text> {
   claim every id: Text {
