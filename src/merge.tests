@@ -1,8 +1,8 @@
 // Edits that would fit the map, but are stale or repeat one another.
 import server/scenarios
-import ./actions { add_corner, move_corners, two_fields }
+import ./actions { add_corner, join, move_corners, new_field, two_fields }
 import ./names { Id }
-import ./scenes { TestVillage, accept, accept_instead, new_village, with_server }
+import ./scenes { TestVillage, accept, accept_instead, column, new_village, with_server }
 
 // West is the seller's, and east is the buyer's.
 fn surveyed_village() -> (TestVillage, Id, Id) {
@@ -80,5 +80,70 @@ test "a move is merged if its edges are all there, and else names the first that
 
     expect village.outcome("move", move_corners(east_move, "a-b b-c c-d e-b f-c")) == "applied"
     expect village.areas() == "11000 9000"
+  })
+}
+
+fn village_after_sale() -> (TestVillage, Id, Id) {
+  (village, seller, buyer) = surveyed_village()
+  from = action.Label { name: "Plot west", farmer: seller }
+  sale = action.Relabeling { field: "west", from, to: action.Label { ..from, farmer: buyer } }
+  expect village.outcome("sale", :relabel_field(sale)) == "applied"
+  (village, seller, buyer)
+}
+
+fn TestVillage.farmer_of(self, field: Str) -> Text {
+  @adviser.client.get("{@path}/fields/{field}").text_at("farmer")
+}
+
+fn divide_west(left_farmer: Id?, seen: Id) -> Action {
+  :divide_field(action.Dividing {
+    field: "west",
+    from: "a",
+    to: "c",
+    left: action.NewField { ..new_field("left"), farmer: left_farmer },
+    right: new_field("right"),
+    seen_farmers: [seen],
+  })
+}
+
+test "a division doesn't return land to its seller, unless its author knew of the sale"
+    with scenarios {
+  with_server(() => {
+    (village, seller, buyer) = village_after_sale()
+    expect village.outcome("stale", divide_west(seller, seen: seller)) == "label_changed [west]"
+    expect village.refusal("stale-0") == "label_changed [west]"
+    expect village.outcome("knowing", divide_west(seller, seen: buyer)) == "applied"
+    expect village.farmer_of("left") == seller and village.farmer_of("right") == buyer
+  })
+}
+
+test "a division that missed a sale is merged if it leaves the land with the buyer" with scenarios {
+  names_buyer = each(false, true)
+  with_server(() => {
+    (village, seller, buyer) = village_after_sale()
+    stale = divide_west(if names_buyer { buyer } else { none }, seen: seller)
+    expect village.outcome("stale", stale) == "applied"
+    expect village.farmer_of("left") == buyer and village.farmer_of("right") == buyer
+  })
+}
+
+test "a join that missed a sale is held unless it leaves the land with the buyer" with scenarios {
+  with_server(() => {
+    (village, seller, buyer) = village_after_sale()
+    stale: List<([Id?; 2], Text)> = [
+      ([seller, buyer], "west"),
+      ([none, buyer], "west"),
+      ([none, none], "west"),
+      ([buyer, seller], "east"),
+    ]
+    for at, (seen, first) in stale {
+      step = join("west", "east", "whole", seller, seen)
+      expect village.outcome("stale{at}", step) == "label_changed [{first}]"
+    }
+
+    expect village.outcome("join", join("west", "east", "whole", buyer, [seller, buyer]))
+      == "applied"
+    expect village.farmer_of("whole") == buyer
+    expect column(village.map(), "fields", "area_m2") == "20000.00000"
   })
 }
