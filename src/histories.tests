@@ -97,6 +97,8 @@ fn expect_same_reason_unseen(map: FieldMap, step: Action, found: Conflict) {
   match edit unseen {
     :add_corner(new) => new.seen = none
     :move_corners(moving) => moving.edges = none
+    :divide_field(dividing) => dividing.seen_farmers = none
+    :join_fields(joining) => joining.seen_farmers = none
     else => return
   }
 

@@ -166,6 +166,15 @@ fn FieldMap.divide(edit self, village: Str, dividing: action.Dividing) {
       or ((old self).is_unused(village, id) and (id == dividing.left.id or id == dividing.right.id))
   }
 
+  // A farmer whom the author hadn't seen keeps all of the land.
+  claim if succeeds
+      and dividing.seen_farmers is some(seen)
+      and (old self).current(village, dividing.field) is some(field)
+      and field.farmer != seen[0] {
+    @current(village, dividing.left.id)?.farmer == field.farmer
+      and @current(village, dividing.right.id)?.farmer == field.farmer
+  }
+
   whole = @current_field(village, dividing.field)
   (left, right) = whole.boundary.divided(dividing.from, dividing.to) catch reason {
     fail reason.about(dividing.field)
@@ -207,6 +216,16 @@ fn FieldMap.join(edit self, village: Str, joining: action.Joining) {
       or id == joining.fields.0
       or id == joining.fields.1
       or ((old self).is_unused(village, id) and id == joining.into.id)
+  }
+
+  // A farmer whom the author hadn't seen keeps all of their land.
+  claim if succeeds
+      and joining.seen_farmers is some(seen)
+      and (old self).current(village, joining.fields.0) is some(one)
+      and (old self).current(village, joining.fields.1) is some(other)
+      and @current(village, joining.into.id) is some(whole) {
+    (one.farmer == seen[0] or whole.farmer == one.farmer)
+      and (other.farmer == seen[1] or whole.farmer == other.farmer)
   }
 
   (first_id, second_id) = joining.fields

@@ -117,7 +117,7 @@ fn PlainMap.relabeled(self, relabeling: action.Relabeling) -> PlainMap? {
 }
 
 fn PlainMap.divided(self, dividing: action.Dividing) -> PlainMap? {
-  action.Dividing { field: id, from, to, left, right, seen_farmers: _ } = dividing
+  action.Dividing { field: id, from, to, left, right, seen_farmers } = dividing
   whole = try @fields.get(id)
   var next = copy self
   for (new, first, last) in [(left, to, from), (right, from, to)] {
@@ -128,6 +128,7 @@ fn PlainMap.divided(self, dividing: action.Dividing) -> PlainMap? {
   }
 
   next.retire([id], [left.id, right.id])
+  if seen_farmers is some(seen) and next.took_unseen(whole, seen[0]) { return none }
   next
 }
 
@@ -146,7 +147,18 @@ fn PlainMap.joined(self, joining: action.Joining) -> PlainMap? {
 
   if not next.add(joining.into, corners, first.label.farmer) { return none }
   next.retire([first_id, second_id], [joining.into.id])
+  if joining.seen_farmers is some(seen) {
+    if next.took_unseen(first, seen[0]) or next.took_unseen(second, seen[1]) { return none }
+  }
+
   next
+}
+
+// Whether the latest division or join took land from a farmer whom its author hadn't seen.
+fn PlainMap.took_unseen(self, old_field: PlainField, seen: Id?) -> Bool {
+  farmer = old_field.label.farmer
+  new_fields = @lineage[@lineage.size - 1].new_fields
+  farmer != seen and new_fields.any((_, field) => field.label.farmer != farmer)
 }
 
 fn PlainMap.retire(edit self, old_ids: [Text], new_ids: [Text]) {

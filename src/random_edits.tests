@@ -55,11 +55,9 @@ pub fn Advisers.next_edit(edit self, views: [PlainMap]) -> Action {
       ).id,
       left: @new_field(""),
       right: @new_field("-right"),
+      seen_farmers: @may_say([field.label.farmer]),
     })
-    6..=8 => :join_fields(action.Joining {
-      fields: (id, @mostly(neighbors.keys(), view.fields.keys())),
-      into: @new_field(""),
-    })
+    6..=8 => @joining(view, id, @mostly(neighbors.keys(), view.fields.keys()))
     9 | 10 => @planting(id, field)
     11 => :relabel_field(action.Relabeling {
       field: id,
@@ -119,6 +117,14 @@ fn Advisers.drawing(edit self, first: Corner, second: Corner) -> Action {
   }
 
   :draw_field(action.Drawing { field: @new_field(""), corners })
+}
+
+fn Advisers.joining(edit self, view: PlainMap, first: Id, second: Id) -> Action {
+  :join_fields(action.Joining {
+    fields: (first, second),
+    into: @new_field(""),
+    seen_farmers: @may_say([view.fields[first].label.farmer, view.fields[second].label.farmer]),
+  })
 }
 
 fn Advisers.bending(edit self, first: Corner, second: Corner) -> Action {
