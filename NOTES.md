@@ -1,10 +1,6 @@
 # Notes
 
 ## Open questions
-- **Should a stale edit be held when it partly undoes somebody else's?** These are merged today,
-  without a warning. A division or a
-  join that names a farmer takes the land from one who was given it in the meantime. To hold them,
-  each action would have to say what its author saw, as a move and a relabeling do.
 - **Should an edit that undoes a held one be held too?** Today it counts as applied, since it changes
   nothing. So a supervisor can accept a move that its author had already taken back.
 - **Should a second record of the same crop and season on a field be held?** Today both are listed,
@@ -24,7 +20,8 @@
 6. My seed quantity is for the land that the crop has today.
 7. Only a village's advisers and its district's supervisors change its map, only those supervisors
    decide held edits, and a farmer sees only their own fields.
-8. An edit that says what I saw never bends an edge through a change that I hadn't seen.
+8. An edit that says what I saw never bends an edge or takes a farmer's land through a change that I
+   hadn't seen.
 
 ## Other rules
 - Any edit that can't be merged is held: one that would spoil the map, and also one that contradicts

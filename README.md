@@ -107,8 +107,8 @@ account's id and may be left out.
 | `draw_field` | A new `field`, and its `corners` in order, as `{"id", "at"}`. Leave out `at` to use a corner that's on the map |
 | `move_corners` | `moves`, as `{"corner", "from", "to"}`, which happen together, and optionally `edges` |
 | `add_corner` | The two corners that it goes `between`, the new `corner`, and optionally `seen`. Use it to divide or to adjoin partway along an edge |
-| `divide_field` | The `field`, the corners to cut `from` and `to`, and the new fields `left` and `right` of the cut |
-| `join_fields` | The two `fields`, and the new field that they go `into` |
+| `divide_field` | The `field`, the corners to cut `from` and `to`, the new fields `left` and `right` of the cut, and optionally `seen_farmers` |
+| `join_fields` | The two `fields`, the new field that they go `into`, and optionally `seen_farmers` |
 | `relabel_field` | The `field`, and its `{"name", "farmer"}` to change `from` and `to` |
 | `record_planting` | `id`, `field`, `crop`, `season`, `seed_kg_per_hectare`, and the field's points as `seen` on the device |
 | `withdraw_planting` | The `planting` that was recorded by mistake |
@@ -120,6 +120,9 @@ edits queued. An edit that was sent without one has to be sent again without it.
 |-|-|-|-|
 | A new corner's `seen` | The two points where the `between` corners were, in order | As `corner_moved`, about the first that's elsewhere | A corner that's put where an edge used to be bends the moved edge back |
 | A move's `edges` | The edges at the moved corners, as pairs of corner ids, either way round | As `unknown_edge`, about the first pair that isn't an edge now, unless the move changes nothing | A corner that was added to a moved edge is left behind, which puts a kink in it |
+| A division's or a join's `seen_farmers` | An account's id or null for each old field, in order | As `label_changed`, about the first field whose farmer isn't the one seen and whose land would change hands | An edit that names a farmer takes the land from whoever was given it in the meantime |
+
+A `seen` or `seen_farmers` of the wrong length gets 400.
 
 ## What's proved, and what isn't
 

@@ -49,7 +49,13 @@ pub fn divide(field: Str, from: Str, to: Str, left: Str, right: Str) -> Action {
   :divide_field(action.Dividing { field, from, to, left: new_field(left), right: new_field(right) })
 }
 
-pub fn join(first: Str, second: Str, into: Str, farmer: Str? = none, seen_farmers: [Id?; 2]? = none) -> Action {
+pub fn join(
+  first: Str,
+  second: Str,
+  into: Str,
+  farmer: Str? = none,
+  seen_farmers: [Id?; 2]? = none,
+) -> Action {
   :join_fields(action.Joining {
     fields: (first, second),
     into: NewField { ..new_field(into), farmer },

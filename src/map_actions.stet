@@ -142,12 +142,16 @@ fn FieldMap.relabel(edit self, village: Str, relabeling: action.Relabeling) {
 }
 
 fn FieldMap.divide(edit self, village: Str, dividing: action.Dividing) {
-  // A good cut can only be held for a clash between fields.
+  // A good cut can only be held for a clash between fields, or for a farmer who wasn't seen.
   claim if (old self).current(village, dividing.field) is some(field)
       and field.boundary.divided(dividing.from, dividing.to) returns _
       and (old self).is_unused(village, dividing.left.id)
       and (old self).is_unused(village, dividing.right.id)
-      and dividing.left.id != dividing.right.id {
+      and dividing.left.id != dividing.right.id
+      and not (dividing.seen_farmers is some(seen)
+        and field.farmer != seen[0]
+        and ((dividing.left.farmer else field.farmer) != field.farmer
+          or (dividing.right.farmer else field.farmer) != field.farmer)) {
     succeeds or fails Conflict { reason: :overlap | :unshared_corner, .. }
   }
 
@@ -189,16 +193,27 @@ fn FieldMap.divide(edit self, village: Str, dividing: action.Dividing) {
     right: Parcel { field: dividing.right.id, outline: right.outline },
   }
 
-  @replace(village, :division(division), changes)
+  unseen = if dividing.seen_farmers is some(seen) {
+    whole.unseen_farmer(dividing.field, seen[0], dividing.left)
+      else whole.unseen_farmer(dividing.field, seen[0], dividing.right)
+  } else {
+    none
+  }
+
+  @replace(village, :division(division), changes, unseen)
 }
 
 fn FieldMap.join(edit self, village: Str, joining: action.Joining) {
-  // A good join can only be held for a clash between fields.
+  // A good join can only be held for a clash between fields, or for a farmer who wasn't seen.
   claim if (old self).current(village, joining.fields.0) is some(one)
       and (old self).current(village, joining.fields.1) is some(other)
       and one.boundary.joined(other.boundary) returns _
       and (old self).is_unused(village, joining.into.id)
-      and (one.farmer == other.farmer or joining.into.farmer is not none) {
+      and (one.farmer == other.farmer or joining.into.farmer is not none)
+      and not (joining.seen_farmers is some(seen)
+        and joining.into.farmer is some(named)
+        and ((one.farmer != seen[0] and one.farmer != named)
+          or (other.farmer != seen[1] and other.farmer != named))) {
     succeeds or fails Conflict { reason: :overlap | :unshared_corner, .. }
   }
 
@@ -244,14 +259,52 @@ fn FieldMap.join(edit self, village: Str, joining: action.Joining) {
     whole: joining.into.id,
   }
 
-  @replace(village, :join(join), changes)
+  unseen = if joining.seen_farmers is some(seen) {
+    first.unseen_farmer(first_id, seen[0], joining.into)
+      else second.unseen_farmer(second_id, seen[1], joining.into)
+  } else {
+    none
+  }
+
+  @replace(village, :join(join), changes, unseen)
+}
+
+// A new field mustn't take this one's land from a farmer whom the edit's author hadn't seen.
+fn Field.unseen_farmer(self, id: Str, seen: Id?, new: action.NewField) -> Conflict? {
+  changes_hands = new.farmer is not none and new.farmer != @farmer
+  if changes_hands and @farmer != seen { Reason.label_changed.about(id) } else { none }
 }
 
 // Takes the old fields off the map, and puts the new ones on it.
-fn FieldMap.replace(edit self, village: Str, replacement: Replacement, take new_fields: Changes) {
+fn FieldMap.replace(
+  edit self,
+  village: Str,
+  replacement: Replacement,
+  take new_fields: Changes,
+  unseen: Conflict?,
+) {
+  claim if fails { identical(self, old self) }
+  claim if unseen is none {
+    succeeds or fails Conflict { reason: :overlap | :unshared_corner, .. }
+  } else {
+    fails
+  }
+
+  claim if succeeds {
+    every id: Text {
+      if replacement.old_fields().has(id) {
+        @current(village, id) is none
+      } else if (old new_fields).get(id) is some(field) {
+        @fields.row((village, id)) == Field { ..field, revision: @revision(village) }
+      } else {
+        @fields.row((village, id)) == (old @fields).row((village, id))
+      }
+    }
+  }
+
   var changes = new_fields
   for id in replacement.old_fields() { changes[id] = Field { ..@field(village, id), replacement } }
-  @save(village, changes)
+  @save(village, changes, unseen)
   @carry_plantings(village, replacement)
 }
 
