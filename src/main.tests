@@ -30,6 +30,11 @@ test "of three advisers who move the same corner at once, one succeeds" with sce
   with_server(() => expect_one_winner(moves))
 }
 
+test "of three advisers who record the same crop at once, one succeeds" with scenarios {
+  plantings = List.filled_by(3, at => plant("wheat{at}", "west", west_as_drawn))
+  with_server(() => expect_one_winner(plantings))
+}
+
 test "of two decisions that are made at once, one stands" with scenarios {
   with_server(() => {
     village = new_village("khed")

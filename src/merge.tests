@@ -1,8 +1,12 @@
 // Edits that would fit the map, but are stale or repeat one another.
 import server/scenarios
-import ./actions { add_corner, join, move_corners, new_field, two_fields }
+import ./actions {
+  add_corner, divide, join, move_corners, new_field, plant, two_fields, west_as_drawn, withdraw,
+}
+import ./measures { SeedRate }
 import ./names { Id }
-import ./scenes { TestVillage, accept, accept_instead, column, new_village, with_server }
+import ./scenes { TestVillage, accept, accept_instead, column, new_village, statuses, with_server }
+import ./shapes { points }
 
 // West is the seller's, and east is the buyer's.
 fn surveyed_village() -> (TestVillage, Id, Id) {
@@ -145,5 +149,69 @@ test "a join that missed a sale is held unless it leaves the land with the buyer
       == "applied"
     expect village.farmer_of("whole") == buyer
     expect column(village.map(), "fields", "area_m2") == "20000.00000"
+  })
+}
+
+// A planting on west or east, as it was first drawn.
+fn sow(id: Str, field: Str, crop: Str, season: Str, rate: SeedRate = 100) -> Action {
+  seen =
+    points(if field == "west" { west_as_drawn } else { "10000,0 20000,0 20000,10000 10000,10000" })
+  :record_planting(action.NewPlanting { id, field, seen, crop, season, seed_kg_per_hectare: rate })
+}
+
+// The kilograms of each crop of a field, or of each part of a planting.
+fn TestVillage.seed(self, path: Str) -> Text {
+  column(@adviser.client.get("{@path}/{path}"), "crops", "seed_kg").replace(".000", "")
+}
+
+test "a second record of a crop is held until the first is withdrawn" with scenarios {
+  with_server(() => {
+    (village, _, _) = surveyed_village()
+    expect village.outcome("p1", sow("p1", "west", "wheat", "rabi 2026")) == "applied"
+    expect village.outcome("cut", divide("west", "a", "c", "left", "right")) == "applied"
+    again = sow("p2", "west", " Wheat", "Rabi 2026", 120)
+    expect village.outcome("p2", again) == "duplicate_planting [p1]"
+    expect village.seed("fields/left") == "50" and village.seed("fields/right") == "50"
+
+    expect village.outcome("p3", sow("p3", "east", " Wheat", "Rabi 2026")) == "applied"
+    expect village.outcome("p4", sow("p4", "west", "gram", "rabi 2026")) == "applied"
+    expect village.outcome("p5", sow("p5", "west", "wheat", "rabi 2027")) == "applied"
+
+    expect village.refusal("p2-0") == "duplicate_planting [p1]"
+    expect village.outcome("withdraw", withdraw("p1")) == "applied"
+    expect village.decide("p2-0", accept).status() == 200
+    expect village.seed("plantings/p2") == "60 60"
+  })
+}
+
+test "one crop may be on each half of a joined field, and a record of the whole names both"
+    with scenarios {
+  with_server(() => {
+    (village, _, _) = surveyed_village()
+    expect village.outcome("p2", sow("p2", "west", "गेहूँ", "rabi")) == "applied"
+    expect village.outcome("join", join("west", "east", "whole", village.farmer.id)) == "applied"
+    expect village.outcome("p1", sow("p1", "east", "गेहूँ", "rabi")) == "applied"
+
+    // The first part has only p2, and the second has both.
+    expect village.outcome("cut", divide("whole", "a", "c", "left", "right")) == "applied"
+    all_of_it = plant("p3", "whole", "0,0 20000,0 20000,10000 0,10000")
+    expect village.outcome("p3", all_of_it) == "duplicate_planting [p1,p2]"
+  })
+}
+
+test "a move may bring two records of a crop onto the same land, and both stay" with scenarios {
+  with_server(() => {
+    (village, _, _) = surveyed_village()
+
+    // Both are late, and what their authors saw overlaps only to the south of the field.
+    steps: List<Action> = [
+      plant("p1", "west", "0,-1000 6000,-1000 5000,0 5000,10000 0,10000"),
+      plant("p2", "west", "5000,-1000 10000,-1000 10000,10000 5000,10000"),
+      move_corners("a@0,0>0,-1000 b@10000,0>10000,-1000"),
+      divide("west", "a", "c", "left", "right"),
+      join("left", "right", "again"),
+    ]
+    expect statuses(village.send("trip", steps)) == "applied applied applied applied applied"
+    expect village.seed("fields/again") == "55.500 55"
   })
 }
