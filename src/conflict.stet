@@ -18,6 +18,7 @@ pub table Reason    | message: Str {
   different_farmers | "The fields have different farmers, and the edit doesn't say who gets the whole."
   no_land           | "None of the land that the planting's author saw is in that field or its successors."
   unknown_planting  | "The planting hasn't been recorded."
+  duplicate_planting | "The same crop is already recorded on some of that land for the season."
 }
 
 // `about` has the ids of the fields, corners, plantings or people that the reason speaks of.

@@ -10,10 +10,10 @@ import ./field_map { Cover, Field, FieldMap }
 import ./geometry { Outline }
 import ./names { Id }
 import ./plain_area
-import ./plain_crop { PlainCrop }
+import ./plain_crop { PlainCrop, speck }
 import ./plain_map { PlainField, PlainMap }
 import ./planting { Planting }
-import ./random_edits { Advisers, checkerboard, plain_checkerboard }
+import ./random_edits { Advisers, checkerboard, is_same_name, plain_checkerboard }
 
 // Each of a planting's plots is rounded by up to half a unit, of half a square centimeter.
 const rounding = 8.0
@@ -107,6 +107,23 @@ fn expect_same_reason_unseen(map: FieldMap, step: Action, found: Conflict) {
 
 type Crops = Map<Text, PlainCrop>
 
+// The ids of the records that a new one surely repeats, and of all that it may repeat.
+fn repeated_by(model: PlainMap, crops: Crops, new: action.NewPlanting) -> (Set<Text>, Set<Text>) {
+  crop = PlainCrop(model, new)
+  var sure = Set<Text>(), possible = Set<Text>()
+  for id, other in crops {
+    if not is_same_name(other.record.crop, new.crop) { continue }
+    if not is_same_name(other.record.season, new.season) { continue }
+    for field_id, field in model.fields {
+      (least, most) = crop.area_shared(other, field_id, field)
+      if least > speck { sure.add(id) }
+      if most > speck { possible.add(id) }
+    }
+  }
+
+  (sure, possible)
+}
+
 // Returns none where the rules leave that open.
 fn should_merge(model: PlainMap, crops: Crops, step: Action) -> Bool? {
   match step {
@@ -114,7 +131,9 @@ fn should_merge(model: PlainMap, crops: Crops, step: Action) -> Bool? {
       crop = PlainCrop(model, new)
       areas = model.fields.map((id, field) => crop.area_in(id, field))
       if crops.has(new.id) or areas.all(((_, most)) => most == 0.0) { return false }
-      if areas.any(((least, _)) => least > rounding) { true } else { none }
+      (sure, possible) = repeated_by(model, crops, new)
+      if not sure.is_empty() { return false }
+      if possible.is_empty() and areas.any(((least, _)) => least > rounding) { true } else { none }
     }
     :withdraw_planting(withdrawal) => crops.has(withdrawal.planting)
     else => model.after(step) is not none
@@ -165,7 +184,16 @@ test "the rules hold through any history of edits" (seed: u32, may_reshape: Bool
       expect should_merge(model, crops, step) != true
       expect map.fields.all().to_list() == before.fields.all().to_list()
       expect map.plantings.all().to_list() == before.plantings.all().to_list()
-      if step is :record_planting(new) { expect may_reshape or crops.has(new.id) }
+      if step is :record_planting(new) {
+        if found.reason is :duplicate_planting {
+          ((sure, possible), named) = (repeated_by(model, crops, new), Set.of(found.about))
+          expect not named.is_empty() and named.has_all(sure) and possible.has_all(named)
+          expect found.about == named.keys().sorted() and not crops.has(new.id)
+        } else {
+          expect may_reshape or crops.has(new.id)
+        }
+      }
+
       continue
     }
 

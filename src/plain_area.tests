@@ -7,15 +7,25 @@ data Spot { x: F64, y: F64 }
 // A convex piece, which runs counterclockwise. Its land is added or taken away, by its sign.
 data Piece { sign: F64, spots: List<Spot> }
 
-pub type Land { pieces: List<Piece> }
+// The land that's inside all of `rings`.
+pub type Land { pieces: List<Piece>, rings: List<List<Point>> }
 pub Land is Equal
 
-pub fn inside(ring: [Point]) -> Land { Land { pieces: fan(ring) } }
+pub fn inside(ring: [Point]) -> Land { Land { pieces: fan(ring), rings: [copy ring] } }
 
 pub fn Land.within(self, ring: [Point]) -> Land {
   triangles = fan(ring)
   pieces = @pieces.flat_map(piece => triangles.map(triangle => clipped(piece, triangle)))
-  Land { pieces: pieces.filter(piece => piece.spots.size >= 3) }
+  Land { pieces: pieces.filter(piece => piece.spots.size >= 3), rings: @rings + [copy ring] }
+}
+
+pub fn Land.shared_with(self, other: Land) -> Land {
+  var land = copy self
+  for ring in other.rings {
+    if not land.rings.has(ring) { land = land.within(ring) }
+  }
+
+  land
 }
 
 // In halves of a square centimeter.

@@ -9,7 +9,7 @@ import ./plain_area { Land, inside }
 import ./plain_map { PlainField, PlainMap, Replacement }
 
 // Anything smaller is an error of floating point.
-const speck = 0.01
+pub const speck = 0.01
 
 // In one field, a crop either follows the corners, or stays on patches of land.
 type Cover = whole | patches(List<Land>)
@@ -18,6 +18,7 @@ const nothing = Cover.patches([])
 
 // Both maps are by field.
 pub type PlainCrop {
+  pub readonly record: NewPlanting,
   pub readonly limit: List<Point>?,
   least: Map<Text, Cover>,
   most: Map<Text, Cover>,
@@ -32,16 +33,27 @@ pub fn PlainCrop.new(map: PlainMap, new: NewPlanting) -> PlainCrop {
 
   var start = Map<Text, Cover>()
   start[new.field] = :whole
-  var crop = PlainCrop { limit: if is_in_time { none } else { seen }, least: start, most: start }
+  var crop = PlainCrop { record: new, limit: if is_in_time { none } else { seen }, least: start, most: start }
   for replacement in map.lineage { crop.follow(replacement) }
   crop
 }
 
 // The least and the most that it covers in a field, in halves of a square centimeter.
 pub fn PlainCrop.area_in(self, id: Str, field: PlainField) -> (F64, F64) {
+  (least, most) = @land_in(id, field)
+  (total(least), total(most))
+}
+
+// The same, for the land that both crops cover.
+pub fn PlainCrop.area_shared(self, other: PlainCrop, id: Str, field: PlainField) -> (F64, F64) {
+  (own, theirs) = (@land_in(id, field), other.land_in(id, field))
+  (total(shared(own.0, theirs.0)), total(shared(own.1, theirs.1)))
+}
+
+fn PlainCrop.land_in(self, id: Str, field: PlainField) -> (List<Land>, List<Land>) {
   least = @limited((@least.get(id) else nothing).land_in(field))
   most = @limited((@most.get(id) else nothing).land_in(field))
-  (total(least), total(most))
+  (least, most)
 }
 
 pub fn PlainCrop.follow(edit self, replacement: Replacement) {
@@ -107,6 +119,10 @@ fn cut(patches: [Land], ring: [Point]) -> List<Land> {
     if rest.area() < speck { return none }
     if rest.area() > patch.area() - speck { patch } else { rest }
   })
+}
+
+fn shared(patches: [Land], others: [Land]) -> List<Land> {
+  patches.flat_map(patch => others.map(other => patch.shared_with(other)))
 }
 
 fn fill(patches: [Land], field: PlainField) -> Bool {

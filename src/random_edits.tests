@@ -27,6 +27,14 @@ pub fn plain_checkerboard(farmers: [Id]) -> PlainMap {
   map
 }
 
+// Each inner list has the spellings of one name.
+const crops: List<List<Text>> = [["wheat", " Wheat", "WHEAT  "], ["blé", "BLé"], ["BLÉ"]]
+const seasons: List<List<Text>> = [["rabi 2026", " Rabi 2026 "], ["rabi  2026"]]
+
+pub fn is_same_name(one: Text, other: Text) -> Bool {
+  (crops + seasons).any(spellings => spellings.has(one) and spellings.has(other))
+}
+
 pub data Advisers {
   rng: Rng,
   farmers: List<Id>,
@@ -154,8 +162,8 @@ fn Advisers.planting(edit self, id: Id, field: PlainField) -> Action {
     id: new_id,
     field: id,
     seen: if @rng.chance(0.5) { field.ring() } else { field.ring().reversed() },
-    crop: "wheat",
-    season: "rabi",
+    crop: @pick(@pick(crops)),
+    season: @pick(@pick(seasons)),
     seed_kg_per_hectare: 100,
   })
 }
