@@ -3,8 +3,6 @@
 ## Open questions
 - **Should an edit that undoes a held one be held too?** Today it counts as applied, since it changes
   nothing. So a supervisor can accept a move that its author had already taken back.
-- **Should a second record of the same crop and season on a field be held?** Today both are listed,
-  so a farmer is shown the seed twice.
 - **What should a device do after a restore from a backup?** Today a `since` from before the restore
   is answered as usual, so the device keeps fields that the server has lost. It has to be told to
   download the map afresh, and to send its edits again.
@@ -22,6 +20,7 @@
    decide held edits, and a farmer sees only their own fields.
 8. An edit that says what I saw never bends an edge or takes a farmer's land through a change that I
    hadn't seen.
+9. Recording a crop never gives the same land its seed twice in a season.
 
 ## Other rules
 - Any edit that can't be merged is held: one that would spoil the map, and also one that contradicts
@@ -49,7 +48,7 @@
   late.
 - A move never brings a planting into a neighboring field that it wasn't in. Land that a field lost
   in this way isn't part of a late planting either, even if the two fields have since been joined.
-- Plantings may share land, as in intercropping. Each has its own seed quantity.
+- Different crops may share land, as in intercropping. Each has its own seed quantity.
 - Nothing ends a season, for now. A planting is listed until it's withdrawn.
 - Advisers have no quota. README.md gives the limits on heavy edits.
 - A batch is refused whole if it's malformed (400), or reuses an edit's id for another action (409).

@@ -124,6 +124,12 @@ edits queued. An edit that was sent without one has to be sent again without it.
 
 A `seen` or `seen_farmers` of the wrong length gets 400.
 
+**A crop that's recorded twice** is held as `duplicate_planting`, if it would cover any land that other
+plantings of the same crop and season cover now. It's about their ids, sorted. Names are compared
+ignoring only outer spaces (with tabs and line breaks) and the case of A to Z. So " Wheat" repeats
+"wheat", but "गेहूँ" doesn't, and advisers have to agree on spellings. Duplicates that are already stored
+stay, and no other action is held for this, even a move that brings two records onto the same land.
+
 ## What's proved, and what isn't
 
 [NOTES.md](NOTES.md) has the rules, and our reading of the spec. The proofs take the store's library

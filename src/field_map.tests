@@ -166,7 +166,7 @@ test "a late planting stays off land that its field gained, even if the area is 
   map.run([
     plant("early", "west", "0,10000 10000,10000 10000,0 0,0"),
     move_corners("b@10000,0>14000,0 c@10000,10000>6000,10000"),
-    plant("late", "west", west_as_drawn),
+    plant("late", "west", west_as_drawn, "zaid"),
   ])
   expect map.spread("early") == "west=10000" and map.spread("late") == "west=9000"
 

@@ -54,9 +54,28 @@ fn FieldMap.plant(edit self, village: Str, new: action.NewPlanting) {
   var record = Planting(sowing, new.field, limit: if is_late { seen } else { none })
   while @next_replacement(village, record) is some(replacement) { record.follow(replacement) }
   if @covers_of_planting(village, new.id, record).is_empty() { fail Reason.no_land.about(new.id) }
+  about = @plantings_repeated_by(village, record)
+  if not about.is_empty() { fail Conflict { reason: :duplicate_planting, about } }
 
   @mark_changed(village, record.fields())
   @plantings.insert((village, new.id), record)
+}
+
+// The sorted ids of those of the same crop and season that cover any of a record's land.
+fn FieldMap.plantings_repeated_by(self, village: Str, record: Planting) -> List<Text> {
+  var ids = Set<Text>()
+  for field in record.fields() {
+    rivals = @plantings
+      .all_with_key(it => it.field, (village, field))
+      .filter(row => record.sowing.repeats(row.value().sowing))
+    if rivals.is_empty() { continue }
+    land = record.land_in(field, @field(village, field).boundary.outline)
+    for row in rivals {
+      if row.value().covers_any_of(field, land) { ids.add(row.key().1) }
+    }
+  }
+
+  ids.keys().sorted()
 }
 
 // The earliest division or join that a late planting has yet to catch up with.

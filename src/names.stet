@@ -18,3 +18,6 @@ test is_id {
   ""             => false
   "17/B"         => false
 }
+
+// It ignores outer spaces and the case of A to Z, and no other difference.
+pub fn is_same_name(one: Str, other: Str) -> Bool { one.trim().equals_no_case_ascii(other.trim()) }

@@ -33,7 +33,13 @@ pub fn PlainCrop.new(map: PlainMap, new: NewPlanting) -> PlainCrop {
 
   var start = Map<Text, Cover>()
   start[new.field] = :whole
-  var crop = PlainCrop { record: new, limit: if is_in_time { none } else { seen }, least: start, most: start }
+  var crop = PlainCrop {
+    record: new,
+    limit: if is_in_time { none } else { seen },
+    least: start,
+    most: start,
+  }
+
   for replacement in map.lineage { crop.follow(replacement) }
   crop
 }

@@ -8,10 +8,14 @@ import server/store
 import ./geometry { Outline }
 import ./lineage { Division, Join, Parcel, Replacement }
 import ./measures { SeedRate }
-import ./names { Name }
+import ./names { Name, is_same_name }
 import ./overlay { Patch }
 
 pub data Sowing { crop: Name, season: Name, rate: SeedRate }
+
+pub fn Sowing.repeats(self, other: Sowing) -> Bool {
+  is_same_name(@crop, other.crop) and is_same_name(@season, other.season)
+}
 
 // The part of a field, as that is now, which lies in `patch`. With none, it's the whole field. A
 // planting has at most one plot in each field.
@@ -50,6 +54,19 @@ pub fn Planting.area_in(self, field: Str, outline: Outline) -> Size {
 
   plot = @plot_in(field) else return 0
   @land(plot, outline).area()
+}
+
+pub fn Planting.land_in(self, field: Str, outline: Outline) -> Patch {
+  plot = @plot_in(field) else return Patch.empty()
+  @land(plot, outline)
+}
+
+// `ground` has to lie inside the field.
+pub fn Planting.covers_any_of(self, field: Str, ground: Patch) -> Bool {
+  plot = @plot_in(field) else return false
+  var land = plot.part_of(ground)
+  if @limit is some(seen) { land = land.within(Patch.of(seen)) }
+  not land.is_empty()
 }
 
 fn Planting.land(self, plot: Plot, field_outline: Outline) -> Patch {
