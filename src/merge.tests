@@ -215,3 +215,47 @@ test "a move may bring two records of a crop onto the same land, and both stay" 
     expect village.seed("fields/again") == "55.500 55"
   })
 }
+
+test "an undo of a held move is held too, until that move is decided" with scenarios {
+  with_server(() => {
+    (village, _, _) = surveyed_village()
+    undo = move_corners("b@21000,0>10000,0")
+    expect village.outcome("x1", move_corners("b@10000,0>21000,0")) == "bad_outline [east]"
+    scenarios.kill()
+    scenarios.start([])
+    expect village.outcome("x2", undo) == "undoes_held_edit [x1-0]"
+
+    as_colleague = TestVillage { ..village, adviser: village.enroll("colleague", "adviser") }
+    expect as_colleague.outcome("x3", undo) == "applied"
+
+    for ruling in [accept, accept_instead([undo])] {
+      expect village.refusal("x2-0", ruling) == "undoes_held_edit [x1-0]"
+    }
+
+    expect village.decide("x1-0", `{"verdict":"reject"}`).status() == 200
+    expect village.decide("x2-0", accept).status() == 200 and village.areas() == "10000 10000"
+  })
+}
+
+test "an edit that's sent again gets its old answer, though it would now be held" with scenarios {
+  with_server(() => {
+    (village, _, _) = surveyed_village()
+    trip: List<Action> = [
+      move_corners("b@21000,0>10000,0"),
+      move_corners("b@10000,0>21000,0"),
+      plant("p1", "west", west_as_drawn),
+    ]
+    first = village.send("trip", trip)
+    expect statuses(first) == "applied held applied"
+      and village.send("trip", trip).body == first.body
+  })
+}
+
+test "a held move to where its corner already was isn't its own undo" with scenarios {
+  with_server(() => {
+    (village, _, _) = surveyed_village()
+    expect village.outcome("early", move_corners("m@5000,0>5000,0")) == "unknown_corner [m]"
+    expect village.outcome("add", add_corner("a", "b", "m@5000,0")) == "applied"
+    expect village.decide("early-0", accept).status() == 200
+  })
+}
