@@ -1,8 +1,6 @@
 # Notes
 
 ## Open questions
-- **Should an edit that undoes a held one be held too?** Today it counts as applied, since it changes
-  nothing. So a supervisor can accept a move that its author had already taken back.
 - **What should a device do after a restore from a backup?** Today a `since` from before the restore
   is answered as usual, so the device keeps fields that the server has lost. It has to be told to
   download the map afresh, and to send its edits again.
@@ -33,7 +31,10 @@
 - Divisions and joins apply to the fields as they are now, even if their corners have moved since the
   author saw them. One that names a replaced field is held.
 - What an author saw is checked last, so an edit that would be held without it keeps that reason.
-- A move or a relabeling to just what's already there counts as applied.
+- A move or a relabeling to just what's already there counts as applied, unless it undoes a held move.
+- When an edit is accepted, it, or any correction of it, is compared with its own author's other held
+  moves, and not with the supervisor's.
+- A move can still be accepted while its undo is held. The supervisor sees both among the held edits.
 - A division or a join keeps the land's farmer unless it names one. A join of two farmers' fields
   that names nobody is held.
 - An edit that doesn't fit without a held one is held too. Nothing is tried again until a supervisor

@@ -91,6 +91,10 @@ that they don't collide.
 ids that it's `about`. Accepting it tries it again, or tries a list of actions given as `instead`.
 If any of those doesn't fit, the reply is 409 and nothing changes.
 
+**An undo of a held move** is held too, as `undoes_held_edit`, about the earliest such edit's id. That's
+a move which changes nothing, and has the same corners as a held move by the same author, in any order,
+with `from` and `to` swapped. To honor it, reject that move, and then accept the undo.
+
 **Heavy edits.** A batch is refused whole if it takes over 5 seconds to check (422) or 64 MiB to save
 (413), so send that in smaller parts. All other writers, in every village, wait while it's checked.
 With thousands of plantings on one large field, or thousands of fields descended from one, a single

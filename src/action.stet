@@ -30,6 +30,10 @@ pub data DrawnCorner { id: Id, at: Point? = none }
 pub data Moves { moves: MoveList, edges: List<(Id, Id)>? = none }
 pub data Move { corner: Id, from: Point, to: Point }
 
+// A move in a form that can be sorted and indexed.
+pub type MoveKey = (Text, Int, Int, Int, Int)
+pub fn Move.key(self) -> MoveKey { (@corner, @from.x, @from.y, @to.x, @to.y) }
+
 pub type MoveList = List<Move>
   where 1 <= it.size <= max_corners and Set.of(it.map(move => move.corner)).size == it.size,
     "must move 1 to 500 corners, each of them once"

@@ -1,7 +1,7 @@
 // Every edit that has reached the server, and what became of it.
 import json { Json }
 import server/store
-import ./action { Action }
+import ./action { Action, MoveKey }
 import ./conflict { Conflict }
 
 pub data Edit {
@@ -37,12 +37,21 @@ pub fn Edit.status(self) -> Status {
 }
 
 // Every key begins with the village, and ends with the sequence.
-pub data EditIndexes { arrival: store.Index<(Text, Int)>, status: store.Index<(Text, Text, Int)> }
+pub data EditIndexes {
+  arrival: store.Index<(Text, Int)>,
+  status: store.Index<(Text, Text, Int)>,
+  held_move: store.Index<(Text, Text, MoveKey, Int)>,  // By its author and the least of its moves.
+}
 
 pub EditIndexes is store.Indexes<(Text, Text), Edit> {
   fn add_keys(edit self, key: (Text, Text), row: Edit) {
     @arrival.add((key.0, row.sequence))
     @status.add((key.0, row.status().name, row.sequence))
+    if row.status() is :held
+        and row.action is :move_corners(moving)
+        and moving.moves.map(move => move.key()).min() is some(least) {
+      @held_move.add((key.0, row.author, least, row.sequence))
+    }
   }
 }
 

@@ -38,7 +38,7 @@ fn FieldMap.fields_at(self, village: Str, corner: Str) -> List<Text> {
   @fields.all_with_key(it => it.corner, (village, corner)).keys().map(((_, id)) => id)
 }
 
-fn FieldMap.position_of(self, village: Str, corner: Id) -> Point? {
+pub fn FieldMap.position_of(self, village: Str, corner: Id) -> Point? {
   @field(village, try @fields_at(village, corner).first()).boundary.position_of(corner)
 }
 

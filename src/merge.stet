@@ -1,6 +1,6 @@
 // Merging edits into a village's map, and holding those that don't fit.
 import error
-import ./action { Action }
+import ./action { Action, Move }
 import ./conflict { Conflict, Reason }
 import ./edit_log { Decision, Edit }
 import ./state { State }
@@ -33,7 +33,7 @@ pub fn receive(
   }
 
   sequence = state.edits.count_under(village)
-  found = try_action(edit state, village, step)
+  found = try_action(edit state, village, id, author, step)
   record = Edit { author, received: now, sequence, action: step, conflict: found }
   state.edits.insert((village, id), record)
   record
@@ -50,7 +50,7 @@ pub fn decide(edit state: State, village: Str, id: Str, take decision: Decision)
   if decision.verdict is :accept {
     steps: List<Action> = decision.instead else [record.action]
     for step in steps {
-      if try_action(edit state, village, step) is some(found) { fail found }
+      if try_action(edit state, village, id, record.author, step) is some(found) { fail found }
     }
   }
 
@@ -59,13 +59,35 @@ pub fn decide(edit state: State, village: Str, id: Str, take decision: Decision)
   record
 }
 
-// Returns none if the action was applied.
-fn try_action(edit state: State, village: Str, step: Action) -> Conflict? {
+// Returns none if the action was applied. It belongs to the edit `id`, or is a correction of it.
+fn try_action(edit state: State, village: Str, id: Str, author: Str, step: Action) -> Conflict? {
   for farmer in new_farmers(state, village, step) {
     if not state.people.has((village, farmer)) { return Reason.unknown_farmer.about(farmer) }
   }
 
+  if step is :move_corners(moving)
+      and undone_edit(state, village, id, author, moving.moves) is some(held) {
+    return Reason.undoes_held_edit.about(held)
+  }
+
   state.map.apply(village, step) catch found { return found }
+  none
+}
+
+// The author's earliest held edit that these moves take back, if they change nothing. Were they to
+// count as applied, a supervisor could accept that edit without knowing of them.
+fn undone_edit(state: State, village: Str, id: Str, author: Str, moves: [Move]) -> Text? {
+  if moves.any(move => state.map.position_of(village, move.corner) != move.to) { return none }
+  undone = moves.map(move => Move { ..move, from: move.to, to: move.from }.key()).sorted()
+  for row in state.edits.all_by(it => it.held_move).under((village, author, undone[0])) {
+    (_, held) = row.key()
+    if held != id
+        and row.value().action is :move_corners(moving)
+        and moving.moves.map(move => move.key()).sorted() == undone {
+      return held
+    }
+  }
+
   none
 }
 
