@@ -18,6 +18,23 @@ test "a device downloads the map in pages, and later only what has changed" with
   })
 }
 
+test "a device that's ahead of the village is told so, if it may see the map" with scenarios {
+  with_server(() => {
+    (village, other) = (new_village("khed"), new_village("wai"))
+    (adviser, path) = (village.adviser.client, "{village.path}/fields")
+    _ = village.send("survey", two_fields())
+    level = adviser.get("{path}?since=2")
+    expect level.status() == 200 and level.int_at("revision") == 2
+    expect level.int_at("fields.size") == 0
+
+    ahead = adviser.get("{path}?since=3")
+    expect ahead.status() == 409 and ahead.text_at("error") == "since_ahead"
+    expect village.farmer.client.get("{path}?since=3").status() == 403
+    expect other.adviser.client.get("{path}?since=3").status() == 404
+    expect other.adviser.client.get("{other.path}/fields?since=1").status() == 409
+  })
+}
+
 test "a farmer sees their own fields, and no others" with scenarios {
   with_server(() => {
     village = new_village("khed")
