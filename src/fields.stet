@@ -81,6 +81,9 @@ fn list_changes(
   query: Since,
   paging: Paging,
 ) -> MapPage {
+  // A device is never brought "up to date" with an older map than it has.
+  claim if succeeds { result.revision >= query.since }
+
   database.read(request, state => {
     access.permit(state, caller.id, village, :see_village)
     rows = state.map.fields.all_by(it => it.revision).under(village).after((village, query.since))
