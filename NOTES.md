@@ -1,10 +1,5 @@
 # Notes
 
-## Open questions
-- **What should a device do after a restore from a backup?** Today a `since` from before the restore
-  is answered as usual, so the device keeps fields that the server has lost. It has to be told to
-  download the map afresh, and to send its edits again.
-
 ## What must always hold
 1. No two fields of a village ever overlap, whatever an adviser or a supervisor sends.
 2. When an edge that I share with a neighbor moves, both of our fields change together.

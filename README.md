@@ -87,6 +87,10 @@ since a held edit changes no field, and so no download will undo it. An edit tha
 applied again. Devices make the ids of edits, fields, corners and plantings, and should use UUIDs so
 that they don't collide.
 
+**After a restore from a backup,** every device must download the map afresh, and send its edits again,
+including those that had arrived. A `since` above the village's revision gets 409 `since_ahead`. That
+can't catch every restore, since new edits raise the revision again, so tell the advisers.
+
 **A held edit** has a `conflict`, with a `reason` from [src/conflict.stet](src/conflict.stet) and the
 ids that it's `about`. Accepting it tries it again, or tries a list of actions given as `instead`.
 If any of those doesn't fit, the reply is 409 and nothing changes.

@@ -86,10 +86,18 @@ fn list_changes(
 
   database.read(request, state => {
     access.permit(state, caller.id, village, :see_village)
+    revision = state.map.revision(village)
+    if query.since > revision {
+      fail error.conflict(
+        "The map is older than `since`. Download it afresh, and send your edits again.",
+        code: "since_ahead",
+      )
+    }
+
     rows = state.map.fields.all_by(it => it.revision).under(village).after((village, query.since))
     page = rows.page(paging.from, paging.limit, (key, field) => field_view(state.map, key, field))
     MapPage {
-      revision: state.map.revision(village),
+      revision,
       fields: page.items.filter(view => view.replaced_by is none),
       replaced: page.items.filter(view => view.replaced_by is not none),
       next: page.next,
