@@ -1,4 +1,5 @@
 import random
+import tasks
 import ./geometry { Point }
 import ./plain_area
 import ./shapes { outline, random_outline, rectangle }
@@ -123,4 +124,15 @@ test "a cut leaves no trace once its parts are added up" {
   (west, east) = (outline("-1,-1 2,-1 7,10 -1,10"), outline("2,-1 10,-1 10,10 7,10"))
   again = patch.within(Patch.of(west)).plus(patch.within(Patch.of(east)))
   expect Set.of(again.border) == Set.of(patch.border)
+}
+
+test "a patch that has lost a side fails, and gives no area" {
+  var open = Patch.of(rectangle(0, 0, 10_000, 10_000))
+  open.border.retain(line => line.edge.from.x == 0 or line.edge.to.x == 0)
+  middle = Patch.of(rectangle(2_000, 2_000, 8_000, 8_000))
+  expect open.border.size == 3
+  expect tasks.isolated(() => open.within(middle).area()) fails tasks.StopReport {
+    reason: :panic,
+    ..,
+  }
 }
