@@ -136,3 +136,19 @@ test "a patch that has lost a side fails, and gives no area" {
     ..,
   }
 }
+
+test "no operation answers once an edge passes through a gap in a border" (seed: u32) {
+  var rng = random.new(seed)
+  var open = Patch.of(enlarged(random_outline(edit rng)))
+  Edge { from, to } = open.border.remove(rng.below(open.border.size)).edge
+
+  // A small triangle, whose first edge runs out through the middle of the gap.
+  (x, y) = ((from.x + to.x) / 2, (from.y + to.y) / 2)
+  (east, north) = ((to.x - from.x).sign(), (to.y - from.y).sign())
+  probe = Patch.of(outline("{x - north},{y + east} {x + north},{y - east} {x + east},{y + north}"))
+
+  (one, other) = if each(false, true) { (copy open, copy probe) } else { (copy probe, copy open) }
+  expect tasks.isolated(() => one.within(other)) fails tasks.StopReport { reason: :panic, .. }
+  expect tasks.isolated(() => one.plus(other)) fails tasks.StopReport { reason: :panic, .. }
+  expect tasks.isolated(() => open.covers(probe)) fails tasks.StopReport { reason: :panic, .. }
+}
