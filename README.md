@@ -188,6 +188,8 @@ sent depends on other people's fields, is only tested.
 **Checked at run time,** before any change is saved: no field is removed, and no planting is left on
 a replaced field. The rules on clashes, limits, edits and who may change what are checked there too.
 That check finds shared land in the same way as an edit does, so it's no second opinion on that.
+A request also fails if working out shared land or a crop's area runs into a border that isn't closed.
+Only the upgrade of stored plantings goes without that check.
 
 **The tests** compare the geometry with a separate, plain method on random outlines. They play random
 histories of stale edits against plain models, which say whether each edit is merged, which fields

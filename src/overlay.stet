@@ -19,11 +19,11 @@ pub spec fn are_apart(outlines: [Outline]) -> Bool {
   outlines is [first, second] and not first.extent().meets(second.extent())
 }
 
-pub fn common_land(outlines: [Outline]) -> Patch {
+pub fn common_land(outlines: [Outline], on_gap: OnGap = :stop) -> Patch {
   require not outlines.is_empty()
 
   var land = Patch.of(outlines[0])
-  for outline in outlines[1..] { land = land.within(Patch.of(outline)) }
+  for outline in outlines[1..] { land = land.within(Patch.of(outline), on_gap) }
   land
 }
 
@@ -35,6 +35,10 @@ pub Patch is Equal
 // A stretch of border, which has the land on its left.
 data Line { edge: Edge, stretch: Stretch }
 
+// What to do on finding that a border isn't closed, which only a bug can cause. Carrying on would
+// give wrong land, and is only for the upgrade of stored plantings, which isn't allowed to panic.
+pub type OnGap = stop | carry_on
+
 pub fn Patch.empty() -> Patch { Patch { border: [] } }
 
 pub fn Patch.of(outline: Outline) -> Patch {
@@ -45,22 +49,23 @@ pub fn Patch.is_empty(self) -> Bool { @border.is_empty() }
 
 // The land that's in both. Here and in `plus`, where the two borders run together, that stretch is
 // taken from the first alone.
-pub fn Patch.within(self, other: Patch) -> Patch {
-  own = other.with_land(:left, @border)
-  theirs = @with_land(:right, @with_land(:left, other.border))
+pub fn Patch.within(self, other: Patch, on_gap: OnGap = :stop) -> Patch {
+  own = other.with_land(:left, @border, on_gap)
+  theirs = @with_land(:right, @with_land(:left, other.border, on_gap), on_gap)
   Patch { border: own + theirs }
 }
 
 // The land that's in either. A cut through it leaves no trace once the parts are added up again.
-pub fn Patch.plus(self, other: Patch) -> Patch {
-  own = other.without_land(:right, @border)
-  theirs = @without_land(:left, @without_land(:right, other.border))
+pub fn Patch.plus(self, other: Patch, on_gap: OnGap = :stop) -> Patch {
+  own = other.without_land(:right, @border, on_gap)
+  theirs = @without_land(:left, @without_land(:right, other.border, on_gap), on_gap)
   Patch { border: mended(own + theirs) }
 }
 
 // Whether it has all of the other's land. Any that it lacked would have a border.
 pub fn Patch.covers(self, other: Patch) -> Bool {
-  @without_land(:left, other.border).is_empty() and other.with_land(:right, @border).is_empty()
+  @without_land(:left, other.border, :stop).is_empty()
+    and other.with_land(:right, @border, :stop).is_empty()
 }
 
 // To the nearest half of a square centimeter.
@@ -79,15 +84,15 @@ pub fn Patch.area(self) -> Size {
 type Side = left | right
 
 // The parts of the lines that have this patch's land just to one side.
-fn Patch.with_land(self, side: Side, lines: [Line]) -> List<Line> {
+fn Patch.with_land(self, side: Side, lines: [Line], on_gap: OnGap) -> List<Line> {
   extent = @extent()
-  lines.flat_map(line => line.parts_in(@beside_land(line.edge, side, extent)))
+  lines.flat_map(line => line.parts_in(@beside_land(line.edge, side, extent, on_gap)))
 }
 
 // The parts that don't.
-fn Patch.without_land(self, side: Side, lines: [Line]) -> List<Line> {
+fn Patch.without_land(self, side: Side, lines: [Line], on_gap: OnGap) -> List<Line> {
   extent = @extent()
-  lines.flat_map(line => line.parts_in(gaps_between(@beside_land(line.edge, side, extent))))
+  lines.flat_map(line => line.parts_in(gaps_between(@beside_land(line.edge, side, extent, on_gap))))
 }
 
 // It holds all of the land, and may be larger than it has to be.
@@ -99,7 +104,13 @@ fn Patch.extent(self) -> Extent? {
 
 // The stretches of an edge, in order, that have this land just to one side. They may reach past the
 // edge's ends.
-fn Patch.beside_land(self, edge: Edge, side: Side, extent: Extent?) -> List<Stretch> {
+fn Patch.beside_land(
+  self,
+  edge: Edge,
+  side: Side,
+  extent: Extent?,
+  on_gap: OnGap,
+) -> List<Stretch> {
   if extent?.meets(edge.extent()) != true { return [] }
   var crossings = List<Fraction>()
   for line in @border {
@@ -107,6 +118,7 @@ fn Patch.beside_land(self, edge: Edge, side: Side, extent: Extent?) -> List<Stre
   }
 
   // A border is closed, so the edge's line goes into the land at one crossing, and out at the next.
+  if on_gap is :stop and crossings.size % 2 == 1 { panic("a patch's border isn't closed") }
   crossings.sort_with((a, b) => a.is_before(b))
   List.filled_by(crossings.size / 2, at => Stretch {
     start: crossings[2 * at],

@@ -1,4 +1,5 @@
 import random
+import sim
 import tasks
 import ./geometry { Point }
 import ./plain_area
@@ -131,6 +132,7 @@ test "a patch that has lost a side fails, and gives no area" {
   open.border.retain(line => line.edge.from.x == 0 or line.edge.to.x == 0)
   middle = Patch.of(rectangle(2_000, 2_000, 8_000, 8_000))
   expect open.border.size == 3
+  sim.allow_panics(1)
   expect tasks.isolated(() => open.within(middle).area()) fails tasks.StopReport {
     reason: :panic,
     ..,
@@ -148,6 +150,7 @@ test "no operation answers once an edge passes through a gap in a border" (seed:
   probe = Patch.of(outline("{x - north},{y + east} {x + north},{y - east} {x + east},{y + north}"))
 
   (one, other) = if each(false, true) { (copy open, copy probe) } else { (copy probe, copy open) }
+  sim.allow_panics(3)
   expect tasks.isolated(() => one.within(other)) fails tasks.StopReport { reason: :panic, .. }
   expect tasks.isolated(() => one.plus(other)) fails tasks.StopReport { reason: :panic, .. }
   expect tasks.isolated(() => open.covers(probe)) fails tasks.StopReport { reason: :panic, .. }

@@ -18,7 +18,7 @@ fn PlantingV1.patch_in(self, field: Str) -> Patch? {
   for plot in @plots {
     if plot.field != field { continue }
     if plot.bounds.is_empty() { return none }
-    patch = patch.plus(overlay.common_land(plot.bounds))
+    patch = patch.plus(overlay.common_land(plot.bounds, :carry_on), :carry_on)
   }
 
   patch
