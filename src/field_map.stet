@@ -9,7 +9,7 @@ import ./geometry { Extent, Outline, Point }
 import ./lineage { Parcel, Replacement }
 import ./names { Id, Name }
 import ./planting { Planting, Sowing }
-import ./ring_shape { is_same_shape }
+import ./ring_shape { is_same_shape, next_in }
 
 pub data Field {
   name: Name,

@@ -37,6 +37,12 @@ fn FieldMap.located(self, village: Str, corner: action.DrawnCorner) -> Corner {
 }
 
 fn FieldMap.move_corners(edit self, village: Str, moving: action.Moves) {
+  // No corner moves unless each edge that the author saw is still one.
+  claim if succeeds and moving.edges is some(seen) {
+    (every move in moving.moves { (old self).position_of(village, move.corner) == move.to })
+      or every edge in seen { (old self).is_edge(village, edge.0, edge.1) }
+  }
+
   var targets = Map<Text, Point>()
   for move in moving.moves {
     at = @position_of(village, move.corner) else fail Reason.unknown_corner.about(move.corner)
@@ -51,6 +57,10 @@ fn FieldMap.move_corners(edit self, village: Str, moving: action.Moves) {
 
 // If an edge has gained a corner, moving its ends would leave that corner behind.
 fn FieldMap.missing_edge(self, village: Str, moving: action.Moves) -> Conflict? {
+  claim if result is none and moving.edges is some(seen) {
+    every edge in seen { @is_edge(village, edge.0, edge.1) }
+  }
+
   for (first, second) in try moving.edges {
     if not @has_edge(village, first, second) {
       return Conflict { reason: :unknown_edge, about: [first, second] }
@@ -102,6 +112,12 @@ fn FieldMap.moved_fields(self, village: Str, targets: Map<Text, Point>) -> Chang
 }
 
 fn FieldMap.add_corner(edit self, village: Str, new: action.NewCorner) {
+  // An edge is only bent if its ends are where the author saw them.
+  claim if succeeds and new.seen is some(seen) {
+    (old self).position_of(village, new.between.0) == seen.0
+      and (old self).position_of(village, new.between.1) == seen.1
+  }
+
   if @position_of(village, new.corner.id) is not none { fail Reason.id_taken.about(new.corner.id) }
   (first, second) = new.between
   var changes = Changes()

@@ -42,7 +42,19 @@ pub fn FieldMap.position_of(self, village: Str, corner: Id) -> Point? {
   @field(village, try @fields_at(village, corner).first()).boundary.position_of(corner)
 }
 
+// One corner follows the other in some field that's on the map.
+spec fn FieldMap.is_edge(self, village: Str, first: Id, second: Id) -> Bool {
+  any id: Text {
+    @current(village, id) is some(field) and any at, corner in field.boundary.corner_ids {
+      (corner == first and next_in(field.boundary.corner_ids, at) == second)
+        or (corner == second and next_in(field.boundary.corner_ids, at) == first)
+    }
+  }
+}
+
 fn FieldMap.has_edge(self, village: Str, first: Id, second: Id) -> Bool {
+  claim if result { @is_edge(village, first, second) }
+
   @fields_at(village, first).any(id => {
     @fields.read((village, id), field => field.boundary.has_edge(first, second)) == true
   })
