@@ -7,7 +7,7 @@ import ./boundary { Boundary, Corner }
 import ./conflict { Conflict, Reason }
 import ./geometry { Extent, Outline, Point }
 import ./lineage { Parcel, Replacement }
-import ./names { Id, Name }
+import ./names { Id, Name, name_key }
 import ./planting { Planting, Sowing }
 import ./ring_shape { is_same_shape, next_in }
 

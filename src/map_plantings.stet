@@ -1,11 +1,18 @@
 // The plantings on a map.
 part of field_map
 
-pub data PlantingIndexes { field: store.Index<(Text, Text)> }
+pub data PlantingIndexes { crop: store.Index<CropKey> }
+
+// The plantings of one crop and season in one field have the same key.
+pub type CropKey = (Text, Text, Text, Text)
+
+fn crop_key(village: Str, field: Str, sowing: Sowing) -> CropKey {
+  (village, field, name_key(sowing.crop), name_key(sowing.season))
+}
 
 pub PlantingIndexes is store.Indexes<(Text, Text), Planting> {
   fn add_keys(edit self, key: (Text, Text), record: Planting) {
-    for id in record.fields() { @field.add((key.0, id)) }
+    for id in record.fields() { @crop.add(crop_key(key.0, id, record.sowing)) }
   }
 }
 
@@ -13,8 +20,9 @@ pub PlantingIndexes is store.Indexes<(Text, Text), Planting> {
 pub data Cover { planting: Text, field: Text, sowing: Sowing, area: Size }
 
 pub fn FieldMap.covers_of_field(self, village: Str, field: Str) -> List<Cover> {
-  rows = @plantings.all_with_key(it => it.field, (village, field)).to_list()
-  rows.filter_map((((_, id), record)) => @cover(village, id, record, field))
+  rows = @plantings.all_by(it => it.crop).under((village, field)).to_list()
+  covers = rows.filter_map((((_, id), record)) => @cover(village, id, record, field))
+  covers.sorted_by(cover => cover.planting[..])
 }
 
 pub fn FieldMap.covers_of_planting(self, village: Str, id: Str, record: Planting) -> List<Cover> {
@@ -65,13 +73,12 @@ fn FieldMap.plant(edit self, village: Str, new: action.NewPlanting) {
 fn FieldMap.plantings_repeated_by(self, village: Str, record: Planting) -> List<Text> {
   var ids = Set<Text>()
   for field in record.fields() {
-    rivals = @plantings
-      .all_with_key(it => it.field, (village, field))
-      .filter(row => record.sowing.repeats(row.value().sowing))
+    rivals =
+      @plantings.all_with_key(it => it.crop, crop_key(village, field, record.sowing)).to_list()
     if rivals.is_empty() { continue }
     land = record.land_in(field, @field(village, field).boundary.outline)
-    for row in rivals {
-      if row.value().covers_any_of(field, land) { ids.add(row.key().1) }
+    for ((_, id), rival) in rivals {
+      if rival.covers_any_of(field, land) { ids.add(id) }
     }
   }
 
@@ -98,7 +105,7 @@ fn FieldMap.carry_plantings(edit self, village: Str, replacement: Replacement) {
   for field in replacement.old_fields() {
     invariant @keeps_plantings_of(old self, village)
 
-    for (_, id) in @plantings.all_with_key(it => it.field, (village, field)).keys() {
+    for (_, id) in @plantings.all_by(it => it.crop).under((village, field)).keys() {
       _ = @plantings.update((village, id), record => record.follow(replacement))
     }
   }

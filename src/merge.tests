@@ -176,6 +176,8 @@ test "a second record of a crop is held until the first is withdrawn" with scena
     expect village.outcome("p3", sow("p3", "east", " Wheat", "Rabi 2026")) == "applied"
     expect village.outcome("p4", sow("p4", "west", "gram", "rabi 2026")) == "applied"
     expect village.outcome("p5", sow("p5", "west", "wheat", "rabi 2027")) == "applied"
+    left = village.adviser.client.get("{village.path}/fields/left")
+    expect column(left, "crops", "planting") == "p1 p4 p5"
 
     expect village.refusal("p2-0") == "duplicate_planting [p1]"
     expect village.outcome("withdraw", withdraw("p1")) == "applied"

@@ -19,5 +19,5 @@ test is_id {
   "17/B"         => false
 }
 
-// It ignores outer spaces and the case of A to Z, and no other difference.
-pub fn is_same_name(one: Str, other: Str) -> Bool { one.trim().equals_no_case_ascii(other.trim()) }
+// Names are compared by this. It ignores outer spaces and the case of A to Z, and nothing else.
+pub fn name_key(name: Str) -> Text { name.trim().lower_ascii() }

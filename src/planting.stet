@@ -8,14 +8,10 @@ import server/store
 import ./geometry { Outline }
 import ./lineage { Division, Join, Parcel, Replacement }
 import ./measures { SeedRate }
-import ./names { Name, is_same_name }
+import ./names { Name }
 import ./overlay { Patch }
 
 pub data Sowing { crop: Name, season: Name, rate: SeedRate }
-
-pub fn Sowing.repeats(self, other: Sowing) -> Bool {
-  is_same_name(@crop, other.crop) and is_same_name(@season, other.season)
-}
 
 // The part of a field, as that is now, which lies in `patch`. With none, it's the whole field. A
 // planting has at most one plot in each field.

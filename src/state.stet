@@ -130,7 +130,7 @@ pub State is saved_state.Stored {
     }
 
     is_carried = map.fields.all_changes(before.map.fields, (key, _, row) => {
-      row?.replacement is none or map.plantings.count_by(it => it.field, key) == 0
+      row?.replacement is none or map.plantings.all_by(it => it.crop).under(key).count() == 0
     })
 
     tx.guard_rule("no planting is left on a replaced field", is_carried)
