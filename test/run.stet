@@ -1,5 +1,6 @@
 // Runs a village of 10,000 fields through the built server in the largest batches, along with the
-// largest field, the largest move and a long history, and reads it all back after a kill.
+// largest field, the largest move, a long history and each crop's duplicate, and reads it all back
+// after a kill.
 import exec
 import json { Json }
 import math { tau }
@@ -59,10 +60,10 @@ fn divide(field: Str, from: Point, to: Point, left: Str, right: Str) -> Text {
     .finish()
 }
 
-fn plant(field: Str, ring: [Point]) -> Text {
+fn plant(field: Str, ring: [Point], prefix: Str = "wheat") -> Text {
   json.object()
     .put("type", "record_planting")
-    .put("id", "wheat-{field}")
+    .put("id", "{prefix}-{field}")
     .put("field", field)
     .put("seen", copy ring)
     .put("crop", "wheat")
@@ -86,7 +87,11 @@ fn largest_move() -> Text {
     to: Point { x: from.x + 70, y: from.y - 90 },
   })
 
-  json.object().put("type", "move_corners").put("moves", moves).finish()
+  edges = moves.flat_map(move => [(1, 0), (0, 1), (-1, 0), (0, -1)].map(((east, north)) => {
+    (move.corner, Point { x: move.from.x + east * width, y: move.from.y + north * width }.id())
+  }))
+
+  json.object().put("type", "move_corners").put("moves", moves).put("edges", edges).finish()
 }
 
 // A circle that's 5 km across, to the west of the squares.
@@ -123,7 +128,7 @@ fn long_history() -> List<Text> {
   actions + [late]
 }
 
-fn send(api: web.Client, village: Str, name: Str, actions: [Text]) {
+fn send(api: web.Client, village: Str, name: Str, actions: [Text], status: Str = "applied") {
   edits = List.filled_by(
     actions.size,
     at => `{"id":"` + "{name}-{at}" + `","action":` + actions[at] + "}",
@@ -131,8 +136,8 @@ fn send(api: web.Client, village: Str, name: Str, actions: [Text]) {
   for batch in edits.chunks(largest) {
     body = json.parse(`{"edits":[` + batch.join(",") + "]}").root().json()
     receipts = api.post_json<Receipts>("/villages/{village}/edits", body)
-    if receipts.edits.count(receipt => receipt.status == "applied") != batch.size {
-      panic("an edit wasn't applied")
+    if receipts.edits.count(receipt => receipt.status == status) != batch.size {
+      panic("an edit has the wrong status")
     }
   }
 }
@@ -177,6 +182,7 @@ fn main() {
   send(api, village, "draw", squares().map(ring => draw(ring[0].id(), ring)))
   send(api, village, "move", [largest_move()])
   send(api, village, "plant", squares().map(ring => plant(ring[0].id(), ring)))
+  send(api, village, "again", squares().map(ring => plant(ring[0].id(), ring, "again")), "held")
   fields = download(api, village)
   if fields.sum(field => field.area_m2) != 9_000_000 { panic("the village's area has changed") }
   if not fields.all(field => field.crops is [crop] and 8 < crop.seed_kg <= 9) {
@@ -184,6 +190,7 @@ fn main() {
   }
 
   send(api, village, "large", [draw("large", largest_ring()), plant("large", largest_ring())])
+  send(api, village, "large-again", [plant("large", largest_ring(), "again")], "held")
   send(api, village, "history", long_history())
   saved = download(api, village)
   _ = exec.stop(server, :kill, 0s)
