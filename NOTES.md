@@ -1,5 +1,10 @@
 # Notes
 
+## Open questions
+- **Should a move say more of what its author saw?** Its `edges` are only ids, so rule 8 covers an edge
+  that's gone. A move is still merged if an edge's other end has moved, if a division has added an edge
+  at the moved corner, or if a field that it shrinks has a new farmer.
+
 ## What must always hold
 1. No two fields of a village ever overlap, whatever an adviser or a supervisor sends.
 2. When an edge that I share with a neighbor moves, both of our fields change together.

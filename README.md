@@ -161,9 +161,18 @@ the map while no other field changes.
 **Good edits are merged.** It's proved that a boundary is accepted just when it's a simple ring of
 distinct corners within the limits on size. If a division or a join makes such boundaries, from
 current fields and with unused ids, the only reason that the map can give for refusing it is a clash.
-(A join also needs one shared run of edges, and no doubt about its farmer.) The check for clashes
-only names two fields that do clash. That every edit which leaves a valid map is in fact merged,
-whatever its action, is only tested.
+(Neither may take land from a farmer who wasn't seen. A join also needs one shared run of edges, and no
+doubt about its farmer.) The check for clashes only names two fields that do clash. That every edit
+which leaves a valid map, and isn't stale or repeated, is in fact merged is only tested.
+
+**Stale edits.** It's proved that a division or a join with `seen_farmers` leaves a field's land with
+its farmer if that isn't the one seen, that a move with `edges` only moves a corner if each of them is
+still an edge, and that a new corner with `seen` only applies if its edge's ends are found there.
+Finding where a corner is, and the reason that's given, are only tested. So is holding a duplicate
+planting, or an undo of a held move.
+
+**Syncing.** It's proved that a page of changes never has a `revision` below the `since` that was asked
+for. The 409 is only tested.
 
 **Late plantings.** It's proved that a recorded planting is limited to the outline that its author
 saw just when its field has been reshaped or replaced. No route changes that limit or removes the
@@ -193,7 +202,8 @@ Only the upgrade of stored plantings goes without that check.
 
 **The tests** compare the geometry with a separate, plain method on random outlines. They play random
 histories of stale edits against plain models, which say whether each edit is merged, which fields
-result, and the least and the most land that each crop may have. Such histories also go through the
-server, where a device that syncs by `since` has to end with what a full download has. Others cover
-advisers who race, that a crop's record doesn't grow with its history, and, in the built server, a
-village of 10,000 fields and a planting that's 2,000 edits late.
+result, the least and the most land that each crop may have, and which records it repeats. Such
+histories also go through the server, where a device that syncs by `since` has to end with what a full
+download has. Others cover random undos and decisions, advisers who race, that a crop's record doesn't
+grow with its history, and, in the built server, a village of 10,000 fields and a planting that's 2,000
+edits late.
