@@ -300,6 +300,8 @@ fn FieldMap.replace(
   unseen: Conflict?,
 ) {
   claim if fails { identical(self, old self) }
+  claim if (old self).is_valid() { @is_valid() }
+  claim @keeps_plantings_of(old self, village) and @keeps_fields_outside(old self, village)
   claim if unseen is none {
     succeeds or fails Conflict { reason: :overlap | :unshared_corner, .. }
   } else {
