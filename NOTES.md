@@ -1,9 +1,7 @@
 # Notes
 
 ## Open questions
-- **Should a move say more of what its author saw?** Its `edges` are only ids, so rule 8 covers an edge
-  that's gone. A move is still merged if an edge's other end has moved, if a division has added an edge
-  at the moved corner, or if a field that it shrinks has a new farmer.
+None.
 
 ## What must always hold
 1. No two fields of a village ever overlap, whatever an adviser or a supervisor sends.
@@ -13,12 +11,15 @@
    outside the field that its author saw.
 5. No edit that I was told had arrived is lost or applied twice. It's on the map, or it's kept for
    the supervisor and has changed nothing.
-6. My seed quantity is for the land that the crop has today.
+6. In an open season, my seed quantity is for the land that the crop has today.
 7. Only a village's advisers and its district's supervisors change its map, only those supervisors
-   decide held edits, and a farmer sees only their own fields.
-8. An edit that says what I saw never bends an edge or takes a farmer's land through a change that I
-   hadn't seen.
+   decide held edits or close and reopen seasons, and a farmer sees only their own fields and lines.
+8. An edit that says what I saw is held if it would add a corner to an edge whose ends have moved, move
+   a corner when an edge that I saw is gone, or divide or join land away from a farmer I hadn't seen.
 9. Recording a crop never gives the same land its seed twice in a season.
+10. While a season is closed, its figures never change, whatever happens to the map.
+11. A total is exactly the sum of its lines, and a farmer's has nobody else's land in it.
+12. Closing and reopening a season loses no planting, and moves none.
 
 ## Other rules
 - Any edit that can't be merged is held: one that would spoil the map, and also one that contradicts
@@ -30,6 +31,9 @@
 - A join removes the corners inside the shared run of edges.
 - Divisions and joins apply to the fields as they are now, even if their corners have moved since the
   author saw them. One that names a replaced field is held.
+- A move says only which edges its author saw, by their ids. So it's still merged if an edge's other end
+  has moved, if a division has added an edge at the moved corner, or if a field that it shrinks has a new
+  farmer.
 - What an author saw is checked last, so an edit that would be held without it keeps that reason.
 - A move or a relabeling to just what's already there counts as applied, unless it undoes a held move.
 - When an edit is accepted, it, or any correction of it, is compared with its own author's other held
@@ -50,7 +54,12 @@
 - A move never brings a planting into a neighboring field that it wasn't in. Land that a field lost
   in this way isn't part of a late planting either, even if the two fields have since been joined.
 - Different crops may share land, as in intercropping. Each has its own seed quantity.
-- Nothing ends a season, for now. A planting is listed until it's withdrawn.
+- A held withdrawal stops a season from closing only once its planting has been recorded. Until then it
+  has no season.
+- A planting that was withdrawn before its season closed counts as closed too, and has no crops.
+- `farmer=ID` also narrows the list of seasons. It may name someone who has left the village, and an id
+  with no land gets an empty list.
+- Anyone in a village may learn whether a season is closed, even if they have no line in it.
 - Advisers have no quota. README.md gives the limits on heavy edits.
 - A batch is refused whole if it's malformed (400), or reuses an edit's id for another action (409).
 - A seed rate has at most three decimal places.
