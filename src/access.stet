@@ -34,6 +34,14 @@ pub fn permit(state: State, member: Str, village: Str, task: Task) {
   if not may(role, task) { fail error.forbidden(code: "not_allowed") }
 }
 
+// Returns whose lines of a season the member gets: one person's, or with none, everyone's.
+pub fn permit_lines(state: State, member: Str, village: Str, asked: Text?) -> Text? {
+  permit(state, member, village, :see_own_fields)
+  if state.role(member, village) is some(role) and may(role, :see_village) { return asked }
+  if asked is some(farmer) and farmer != member { fail error.forbidden(code: "not_allowed") }
+  member
+}
+
 pub fn permit_new_village(state: State, member: Str, district: Str) {
   if not state.supervisors.has((member, district)) { fail error.forbidden(code: "not_allowed") }
 }

@@ -1,6 +1,7 @@
 // The maps of all villages. Only this module changes them, and only through `FieldMap.apply`.
-part map_actions, map_plantings, map_search
+part map_actions, map_lines, map_plantings, map_search
 
+import system
 import server/store
 import ./action { Action }
 import ./boundary { Boundary, Corner }
@@ -10,6 +11,7 @@ import ./lineage { Parcel, Replacement }
 import ./names { Id, Name, name_key }
 import ./planting { Planting, Sowing }
 import ./ring_shape { is_same_shape, next_in }
+import ./season_lines { Cover, Line, LineKey, Share, before_all_lines }
 
 pub data Field {
   name: Name,
@@ -91,6 +93,10 @@ pub fn FieldMap.revision(self, village: Str) -> Int { @revisions.get(village) el
 // For an id that came from an index or another row.
 fn FieldMap.field(self, village: Str, id: Str) -> Field {
   @fields.get((village, id)) else panic("fields are never removed")
+}
+
+fn FieldMap.planting(self, village: Str, id: Str) -> Planting {
+  @plantings.get((village, id)) else panic("plantings are never removed")
 }
 
 // A field that's on the map, and not one that has been replaced.

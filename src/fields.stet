@@ -6,10 +6,11 @@ import server/http { Request, SignedIn }
 import server/verbs { Verbs }
 import ./access
 import ./boundary { Corner }
-import ./field_map { Cover, Field, FieldMap }
+import ./field_map { Field, FieldMap }
 import ./measures { Kilograms, SquareMeters, seed_for, square_meters }
 import ./names { Id }
 import ./paging { Paging }
+import ./season_lines { Cover }
 import ./state { database }
 
 pub fn add_routes(edit router: http.Router<Text>) {
@@ -19,7 +20,7 @@ pub fn add_routes(edit router: http.Router<Text>) {
   router.read("GET /villages/:village/plantings/:id", show_planting)
 }
 
-data CoverView is Json {
+pub data CoverView is Json {
   planting: Text,
   field: Text,
   crop: Text,
@@ -29,7 +30,7 @@ data CoverView is Json {
   seed_kg: Kilograms,
 }
 
-fn cover_view(cover: Cover) -> CoverView {
+pub fn cover_view(cover: Cover) -> CoverView {
   CoverView {
     planting: cover.planting,
     field: cover.field,

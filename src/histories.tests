@@ -6,7 +6,7 @@ import random { Rng }
 import ./action { Action, Label }
 import ./actions { divide, draw, join, plant }
 import ./conflict { Conflict }
-import ./field_map { Cover, Field, FieldMap }
+import ./field_map { Field, FieldMap }
 import ./geometry { Outline }
 import ./names { Id }
 import ./plain_area
@@ -14,6 +14,7 @@ import ./plain_crop { PlainCrop, speck }
 import ./plain_map { PlainField, PlainMap }
 import ./planting { Planting }
 import ./random_edits { Advisers, checkerboard, is_same_name, plain_checkerboard }
+import ./season_lines { Cover }
 
 // Each of a planting's plots is rounded by up to half a unit, of half a square centimeter.
 const rounding = 8.0

@@ -13,6 +13,7 @@ import ./accounts
 import ./districts
 import ./edits
 import ./fields
+import ./seasons
 import ./state { database, operator_role }
 import ./villages
 
@@ -22,6 +23,7 @@ fn add_routes(edit router: http.Router<Text>) {
   villages.add_routes(edit router)
   edits.add_routes(edit router)
   fields.add_routes(edit router)
+  seasons.add_routes(edit router)
   router.health("/healthz", () => true)
 }
 

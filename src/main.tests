@@ -70,6 +70,9 @@ test "whatever fails, a batch is saved whole or not at all, and can be sent agai
   })
 }
 
+const farmers_routes: List<Text> =
+  ["my-fields", "seasons/lines"].map(path => "/villages/:village/{path}")
+
 // A customer is a district with one village. The set-up passes through several kinds of edit, so
 // that the two tests below have working requests to vary.
 fn set_up_customer(name: Str) -> Customer {
@@ -91,6 +94,7 @@ fn set_up_customer(name: Str) -> Customer {
     ],
   )
   _ = farmer.get("{village.path}/my-fields")
+  _ = farmer.get("{village.path}/seasons/lines?season=rabi")
   _ = adviser.get("{village.path}/plantings/{name}-wheat")
 
   (spare, session) = (village.enroll("{name}-spare", "adviser"), log_in("{name}-adviser"))
@@ -109,7 +113,7 @@ fn set_up_customer(name: Str) -> Customer {
       (adviser, "POST /villages/:village/edits/:id/decision"),
       (adviser, "/districts/*"),
       (farmer, "/districts/*"),
-      (farmer, "/villages/:village/* except /villages/:village/my-fields"),
+      (farmer, "/villages/:village/* except {farmers_routes.join(" ")}"),
     ],
     leavers: [
       (spare.client, supervisor.new_request("DELETE", "{village.path}/people/{spare.id}", "")),

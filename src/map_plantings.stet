@@ -7,7 +7,7 @@ pub data PlantingIndexes { crop: store.Index<CropKey> }
 pub type CropKey = (Text, Text, Text, Text)
 
 fn crop_key(village: Str, field: Str, sowing: Sowing) -> CropKey {
-  (village, field, name_key(sowing.crop), name_key(sowing.season))
+  (village, field, name_key(sowing.season), name_key(sowing.crop))
 }
 
 pub PlantingIndexes is store.Indexes<(Text, Text), Planting> {
@@ -15,9 +15,6 @@ pub PlantingIndexes is store.Indexes<(Text, Text), Planting> {
     for id in record.fields() { @crop.add(crop_key(key.0, id, record.sowing)) }
   }
 }
-
-// How much of one field a planting covers today.
-pub data Cover { planting: Text, field: Text, sowing: Sowing, area: Size }
 
 pub fn FieldMap.covers_of_field(self, village: Str, field: Str) -> List<Cover> {
   rows = @plantings.all_by(it => it.crop).under((village, field)).to_list()
@@ -31,8 +28,16 @@ pub fn FieldMap.covers_of_planting(self, village: Str, id: Str, record: Planting
 
 // It's worked out on each read, so that there's no stored area to go stale.
 fn FieldMap.cover(self, village: Str, id: Str, record: Planting, field: Str) -> Cover? {
-  area = record.area_in(field, @field(village, field).boundary.outline)
-  if area > 0 { Cover { planting: id, field, sowing: record.sowing, area } } else { none }
+  cover_in(id, record, field, @field(village, field))
+}
+
+fn cover_in(id: Str, record: Planting, field_id: Str, field: Field) -> Cover? {
+  area = record.area_in(field_id, field.boundary.outline)
+  if area > 0 {
+    Cover { planting: id, field: field_id, sowing: record.sowing, area }
+  } else {
+    none
+  }
 }
 
 // The field is still on the map, and has this shape.

@@ -1,0 +1,35 @@
+// Reading a season's lines from a map.
+part of field_map
+
+// The first `limit` lines that come after a key, in order.
+pub fn FieldMap.lines(
+  self,
+  share: Share,
+  after: LineKey = before_all_lines,
+  limit: Size = system.no_limit,
+) -> List<Line> {
+  // A planting that has followed many divisions is large, and is in many fields, so it's read once.
+  var lines = List<Line>(), records = Map<Text, Planting>()
+  for (village, field_id) in @field_keys(share.village, share.farmer, from: after.0) {
+    keys = @plantings.all_by(it => it.crop).under((village, field_id, share.season)).keys()
+    if keys.is_empty() { continue }
+    field = @field(village, field_id)
+    for (_, id) in keys.sorted() {
+      if field_id == after.0 and id <= after.1 { continue }
+      if lines.size == limit { return lines }
+      edit record = records.get_or_insert_by(id, () => @planting(village, id))
+      cover = cover_in(id, record, field_id, field) else continue
+      lines.push(Line { cover, field_name: field.name, farmer: field.farmer })
+    }
+  }
+
+  lines
+}
+
+// Those of one farmer's fields, or with no farmer, of all that the village has had.
+fn FieldMap.field_keys(self, village: Str, farmer: Text?, from: Str) -> List<(Text, Text)> {
+  match farmer {
+    some(id) => @fields.all_with_key(it => it.farmer, (village, id)).from((village, from)).keys()
+    none => @fields.all().under(village).from((village, from)).keys()
+  }
+}

@@ -1,0 +1,140 @@
+import server/scenarios { Reply, TestClient }
+import ./action { Action }
+import ./actions { divide, draw, move_corners, west_as_drawn, withdraw }
+import ./measures { Kilograms, SeedRate, SquareMeters }
+import ./scenes { Account, TestVillage, new_village, statuses, with_server }
+import ./shapes { points }
+
+const rabi = "rabi 2026"
+const kharif = "kharif 2027"
+
+// A planting on W, E or N, as that was first drawn.
+fn sow(id: Str, field: Str, crop: Str, season: Str, rate: SeedRate = 100) -> Action {
+  seen = points(match field {
+    "W" => west_as_drawn
+    "E" => "10000,0 20000,0 20000,10000 10000,10000"
+    else => "0,10000 10000,10000 10000,15000 0,15000"
+  })
+
+  :record_planting(action.NewPlanting { id, field, seen, crop, season, seed_kg_per_hectare: rate })
+}
+
+fn TestVillage.apply(self, prefix: Str, steps: [Action]) {
+  expect statuses(@send(prefix, steps)).words().all(status => status == "applied")
+}
+
+// W is the seller's, and E is the buyer's.
+fn planted_village(name: Str = "khed") -> (TestVillage, Account, Account) {
+  village = new_village(name)
+  (seller, buyer) = (village.farmer, village.enroll("{name}-buyer", "farmer"))
+  village.apply("survey", [
+    draw("W", "a@0,0 b@10000,0 c@10000,10000 d@0,10000", seller.id),
+    draw("E", "b e@20000,0 f@20000,10000 c", buyer.id),
+  ])
+  village.apply("sowing", [
+    sow("p1", "W", "wheat", rabi),
+    sow("p2", "E", " Wheat", "Rabi 2026", 120),
+    sow("p3", "W", "gram", rabi, 7.001),
+    sow("p4", "W", "rice", kharif, 40),
+  ])
+  (village, seller, buyer)
+}
+
+fn TestVillage.get(self, path: Str, reader: Account? = none) -> Reply {
+  (reader else @adviser).client.get("{@path}/{path.replace(" ", "%20")}")
+}
+
+// Some members of each item of a list. It has to be the same when it's read one item to a page.
+fn TestVillage.listed(self, path: Str, reader: Account?, list: Str, members: [Str]) -> Text {
+  whole = @get(path, reader)
+  expect whole.status() == 200
+  var items = List<Text>(), next: Text? = ""
+  for at in 0..whole.int_at("{list}.size") {
+    page = @get("{path}&limit=1&from={next else panic("a page is missing")}", reader)
+    expect page.json_at(list) == "[{whole.json_at("{list}.{at}")}]"
+    next = json.parse(page.body).at("next").opt_text()
+    items.push(members.map(member => shown(page.json_at("{list}.0.{member}"))).join(" "))
+  }
+
+  expect items.is_empty() or next is none
+  items.join(", ")
+}
+
+fn shown(value: Str) -> Text {
+  if value.starts_with(`"`) { value.replace(`"`, "") } else { value.without_trailing_zeros() }
+}
+
+fn TestVillage.lines(self, season: Str, reader: Account? = none) -> Text {
+  @listed("seasons/lines?season={season}", reader, "lines", ["field", "planting", "seed_kg"])
+}
+
+test "a season has a line for each planting in each field that it covers today" with scenarios {
+  with_server(() => {
+    (village, _, buyer) = planted_village()
+    expect village.lines(" RABI 2026") == "E p2 120, W p1 100, W p3 7.001"
+    reply = village.get("seasons/lines?season= RABI 2026")
+    expect reply.text_at("season") == rabi and reply.json_at("is_closed") == "false"
+    crop = village.get("fields/E").json_at("crops.0").trim_suffix("}")
+    expect crop.contains(`"crop":" Wheat","season":"Rabi 2026"`)
+    expect reply.json_at("lines.0") == crop + `,"field_name":"Plot E","farmer":"` + buyer.id + `"}`
+
+    village.apply("cut", [divide("W", "a", "c", "R", "L")])
+    expect village.lines(rabi) == "E p2 120, L p1 50, L p3 3.501, R p1 50, R p3 3.501"
+  })
+}
+
+test "a field with no farmer has a line, and a withdrawn planting has none" with scenarios {
+  with_server(() => {
+    (village, seller, buyer) = planted_village()
+    village.apply("north", [
+      draw("N", "d c g@10000,15000 h@0,15000"),
+      sow("p5", "N", "wheat", rabi),
+    ])
+    village.apply("mistake", [withdraw("p3")])
+    expect village.lines(rabi) == "E p2 120, N p5 50, W p1 100"
+    expect not village.get("seasons/lines?season={rabi}").json_at("lines.1").contains("farmer")
+    expect village.lines(rabi, seller) == "W p1 100" and village.lines(rabi, buyer) == "E p2 120"
+  })
+}
+
+test "a farmer gets only their own share, and an adviser may ask for anyone's" with scenarios {
+  with_server(() => {
+    (village, seller, buyer) = planted_village()
+    for reader in [buyer, village.adviser, village.supervisor] {
+      expect village.lines("{rabi}&farmer={buyer.id}", reader) == "E p2 120"
+    }
+
+    expect village.lines("{rabi}&farmer=nobody") == ""
+    outsider = new_village("wai").supervisor
+    for path in ["seasons/lines?season={rabi}"] {
+      expect village.get("{path}&farmer={seller.id}", buyer).status() == 403
+      expect village.get(path, outsider).status() == 404
+    }
+  })
+}
+
+test "an unknown season is open and empty, and a blank one is refused" with scenarios {
+  with_server(() => {
+    (village, _, _) = planted_village()
+    for season in ["zaid 2027", "rabi", "rabi  2026", "z".repeat(9_000)] {
+      expect village.lines(season) == ""
+      expect village.get("seasons/lines?season={season}").json_at("is_closed") == "false"
+    }
+
+    for query in ["", "?season=", "?season= %09"] {
+      expect village.get("seasons/lines{query}").status() == 400
+    }
+  })
+}
+
+test "a page of lines carries on after its cursor's field has been replaced" with scenarios {
+  with_server(() => {
+    (village, _, _) = planted_village()
+    path = "seasons/lines?season={rabi}&limit=1"
+    first = village.get(path)
+    expect village.get("{path}&from=nonsense").body == first.body
+
+    village.apply("cut", [divide("E", "b", "f", "A", "B")])
+    expect village.get("{path}&from={first.text_at("next")}").text_at("lines.0.planting") == "p1"
+  })
+}
