@@ -7,7 +7,7 @@ import server/verbs { Verbs }
 import ./access
 import ./boundary { Corner }
 import ./field_map { Field, FieldMap }
-import ./measures { Kilograms, SquareMeters, seed_for, square_meters }
+import ./measures { Kilograms, SquareMeters, square_meters }
 import ./names { Id }
 import ./paging { Paging }
 import ./season_lines { Cover }
@@ -36,9 +36,9 @@ pub fn cover_view(cover: Cover) -> CoverView {
     field: cover.field,
     crop: cover.sowing.crop,
     season: cover.sowing.season,
-    area_m2: square_meters(cover.area),
+    area_m2: cover.area_m2(),
     seed_kg_per_hectare: cover.sowing.rate,
-    seed_kg: seed_for(cover.area, cover.sowing.rate),
+    seed_kg: cover.seed_kg(),
   }
 }
 

@@ -71,7 +71,7 @@ test "whatever fails, a batch is saved whole or not at all, and can be sent agai
 }
 
 const farmers_routes: List<Text> =
-  ["my-fields", "seasons/lines"].map(path => "/villages/:village/{path}")
+  ["my-fields", "seasons/lines", "seasons/totals"].map(path => "/villages/:village/{path}")
 
 // A customer is a district with one village. The set-up passes through several kinds of edit, so
 // that the two tests below have working requests to vary.
@@ -94,7 +94,7 @@ fn set_up_customer(name: Str) -> Customer {
     ],
   )
   _ = farmer.get("{village.path}/my-fields")
-  _ = farmer.get("{village.path}/seasons/lines?season=rabi")
+  for list in ["lines", "totals"] { _ = farmer.get("{village.path}/seasons/{list}?season=rabi") }
   _ = adviser.get("{village.path}/plantings/{name}-wheat")
 
   (spare, session) = (village.enroll("{name}-spare", "adviser"), log_in("{name}-adviser"))

@@ -7,11 +7,12 @@ import ./access
 import ./fields { CoverView, cover_view }
 import ./names { Id, name_key }
 import ./paging { Paging }
-import ./season_lines { Line, LineKey, Share, before_all_lines }
+import ./season_lines { Line, LineKey, Share, Total, before_all_lines, totals }
 import ./state { database, State }
 
 pub fn add_routes(edit router: http.Router<Text>) {
   router.read("GET /villages/:village/seasons/lines", list_lines)
+  router.read("GET /villages/:village/seasons/totals", list_totals)
 }
 
 // It may be too long for any planting to have, and is then just an unknown season.
@@ -49,5 +50,21 @@ fn list_lines(
       lines: page.items.map(line => line_view(line)),
       next: page.next,
     }
+  })
+}
+
+data Totals is Json { season: Text, is_closed: Bool, crops: List<Total>, next: Text? }
+
+fn list_totals(
+  caller: SignedIn<Text>,
+  request: Request,
+  village: Id,
+  selection: Selection,
+  paging: Paging,
+) -> Totals {
+  database.read(request, state => {
+    share = selection.share_for(state, caller.id, village)
+    page = paging.page(totals(state.map.lines(share)), total => total.crop)
+    Totals { season: share.season, is_closed: false, crops: page.items, next: page.next }
   })
 }

@@ -68,6 +68,10 @@ fn TestVillage.lines(self, season: Str, reader: Account? = none) -> Text {
   @listed("seasons/lines?season={season}", reader, "lines", ["field", "planting", "seed_kg"])
 }
 
+fn TestVillage.totals(self, season: Str, reader: Account? = none) -> Text {
+  @listed("seasons/totals?season={season}", reader, "crops", ["crop", "area_m2", "seed_kg"])
+}
+
 test "a season has a line for each planting in each field that it covers today" with scenarios {
   with_server(() => {
     (village, _, buyer) = planted_village()
@@ -83,6 +87,27 @@ test "a season has a line for each planting in each field that it covers today" 
   })
 }
 
+test "a crop's total is the sum of each field's rounded seed" with scenarios {
+  with_server(() => {
+    (village, _, _) = planted_village()
+    expect village.totals(" RABI 2026") == "gram 10000 7.001, wheat 20000 220"
+    reply = village.get("seasons/totals?season= RABI 2026")
+    expect reply.text_at("season") == rabi and reply.json_at("is_closed") == "false"
+
+    village.apply("cut", [divide("W", "a", "c", "L", "R")])
+    expect village.totals(rabi) == "gram 10000 7.002, wheat 20000 220"
+  })
+}
+
+test "crops in any script are totaled in the order of their bytes" with scenarios {
+  with_server(() => {
+    (village, _, _) = planted_village()
+    crops = ["गेहूँ", "BLé", "BLÉ", "Z & a+b", "z"]
+    village.apply("more", List.filled_by(crops.size, at => sow("q{at}", "E", crops[at], "zaid")))
+    expect village.totals("zaid").replace(" 10000 100", "") == "blÉ, blé, z, z & a+b, गेहूँ"
+  })
+}
+
 test "a field with no farmer has a line, and a withdrawn planting has none" with scenarios {
   with_server(() => {
     (village, seller, buyer) = planted_village()
@@ -94,6 +119,9 @@ test "a field with no farmer has a line, and a withdrawn planting has none" with
     expect village.lines(rabi) == "E p2 120, N p5 50, W p1 100"
     expect not village.get("seasons/lines?season={rabi}").json_at("lines.1").contains("farmer")
     expect village.lines(rabi, seller) == "W p1 100" and village.lines(rabi, buyer) == "E p2 120"
+    expect village.totals(rabi) == "wheat 25000 270"
+    expect village.totals(rabi, seller) == "wheat 10000 100"
+    expect village.totals(rabi, buyer) == "wheat 10000 120"
   })
 }
 
@@ -102,11 +130,12 @@ test "a farmer gets only their own share, and an adviser may ask for anyone's" w
     (village, seller, buyer) = planted_village()
     for reader in [buyer, village.adviser, village.supervisor] {
       expect village.lines("{rabi}&farmer={buyer.id}", reader) == "E p2 120"
+      expect village.totals("{rabi}&farmer={buyer.id}", reader) == "wheat 10000 120"
     }
 
     expect village.lines("{rabi}&farmer=nobody") == ""
     outsider = new_village("wai").supervisor
-    for path in ["seasons/lines?season={rabi}"] {
+    for path in ["seasons/lines?season={rabi}", "seasons/totals?season={rabi}"] {
       expect village.get("{path}&farmer={seller.id}", buyer).status() == 403
       expect village.get(path, outsider).status() == 404
     }
@@ -117,12 +146,13 @@ test "an unknown season is open and empty, and a blank one is refused" with scen
   with_server(() => {
     (village, _, _) = planted_village()
     for season in ["zaid 2027", "rabi", "rabi  2026", "z".repeat(9_000)] {
-      expect village.lines(season) == ""
+      expect village.lines(season) == "" and village.totals(season) == ""
       expect village.get("seasons/lines?season={season}").json_at("is_closed") == "false"
     }
 
     for query in ["", "?season=", "?season= %09"] {
       expect village.get("seasons/lines{query}").status() == 400
+      expect village.get("seasons/totals{query}").status() == 400
     }
   })
 }
