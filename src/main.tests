@@ -70,8 +70,9 @@ test "whatever fails, a batch is saved whole or not at all, and can be sent agai
   })
 }
 
-const farmers_routes: List<Text> =
-  ["my-fields", "seasons/lines", "seasons/totals"].map(path => "/villages/:village/{path}")
+const farmers_routes: List<Text> = ["my-fields", "seasons", "seasons/lines", "seasons/totals"].map(
+  path => "/villages/:village/{path}"
+)
 
 // A customer is a district with one village. The set-up passes through several kinds of edit, so
 // that the two tests below have working requests to vary.

@@ -33,3 +33,40 @@ fn FieldMap.field_keys(self, village: Str, farmer: Text?, from: Str) -> List<(Te
     none => @fields.all().under(village).from((village, from)).keys()
   }
 }
+
+// The sorted names of the seasons in which a farmer has a line, or with no farmer, the village
+// does.
+pub fn FieldMap.seasons(self, village: Str, farmer: Text?) -> List<Text> {
+  match farmer {
+    some(id) => @seasons_on_land_of(village, id).sorted()
+    none => @seasons_on_any_land(village)
+  }
+}
+
+fn FieldMap.seasons_on_land_of(self, village: Str, farmer: Str) -> List<Text> {
+  var seasons = Set<Text>()
+  for (_, field) in @field_keys(village, farmer, from: "") {
+    for row in @plantings.all_by(it => it.crop).under((village, field)) {
+      ((_, id), (_, _, season, _)) = (row.key(), row.walk_key())
+      if seasons.has(season) { continue }
+      if @cover(village, id, row.value(), field) is not none { seasons.add(season) }
+    }
+  }
+
+  seasons.keys()
+}
+
+// It skips from one season to the next, so it usually reads just one planting of each.
+fn FieldMap.seasons_on_any_land(self, village: Str) -> List<Text> {
+  var seasons = List<Text>(), season: Text = ""
+  while @plantings.all_by(it => it.season).under(village).after((village, season)).first()
+      is some(next) {
+    season = next.walk_key().1
+    rows = @plantings.all_with_key(it => it.season, (village, season))
+    if rows.any(row => not @covers_of_planting(village, row.key().1, row.value()).is_empty()) {
+      seasons.push(season)
+    }
+  }
+
+  seasons
+}

@@ -1,7 +1,7 @@
 // The plantings on a map.
 part of field_map
 
-pub data PlantingIndexes { crop: store.Index<CropKey> }
+pub data PlantingIndexes { crop: store.Index<CropKey>, season: store.Index<(Text, Text)> }
 
 // The plantings of one crop and season in one field have the same key.
 pub type CropKey = (Text, Text, Text, Text)
@@ -13,6 +13,7 @@ fn crop_key(village: Str, field: Str, sowing: Sowing) -> CropKey {
 pub PlantingIndexes is store.Indexes<(Text, Text), Planting> {
   fn add_keys(edit self, key: (Text, Text), record: Planting) {
     for id in record.fields() { @crop.add(crop_key(key.0, id, record.sowing)) }
+    @season.add((key.0, name_key(record.sowing.season)))
   }
 }
 

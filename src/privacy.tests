@@ -35,6 +35,10 @@ fn edits_elsewhere(seed: u32, farmers: [Id], farmer: Id) -> List<Action> {
 // The ids n1 to n9 are those that the first random edits may give to fields and plantings.
 fn replies(farmer: TestClient, village_path: Str) -> List<Text> {
   var paths: List<Text> = ["my-fields", "my-fields?limit=1", "fields", "edits", "edits/trip-0"]
+  for list in ["seasons", "seasons/lines", "seasons/totals"] {
+    paths.append(["{list}?season=rabi%202026", "{list}?season=rabi%202026&limit=1"])
+  }
+
   for number in 1..10 { paths.append(["fields/n{number}", "plantings/n{number}"]) }
   paths.map(path => {
     reply = farmer.get("{village_path}/{path}")
@@ -46,7 +50,7 @@ test "no history of other fields changes what a farmer is sent" (seed: u32) with
   with_server(() => {
     village = new_village("khed")
     farmers: List<Id> = [village.farmer.id, village.enroll("uma", "farmer").id]
-    wheat = plant("wheat", "f-1_0", "-20000,0 0,0 0,20000 -20000,20000")
+    wheat = plant("wheat", "f-1_0", "-20000,0 0,0 0,20000 -20000,20000", "rabi 2026")
     _ = village.send("survey", checkerboard(farmers) + [wheat])
     before = replies(village.farmer.client, village.path)
     expect before[0].contains("wheat")

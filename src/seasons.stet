@@ -11,8 +11,30 @@ import ./season_lines { Line, LineKey, Share, Total, before_all_lines, totals }
 import ./state { database, State }
 
 pub fn add_routes(edit router: http.Router<Text>) {
+  router.read("GET /villages/:village/seasons", list)
   router.read("GET /villages/:village/seasons/lines", list_lines)
   router.read("GET /villages/:village/seasons/totals", list_totals)
+}
+
+data Filter is http.Query { farmer: Id? }
+data SeasonView is Json { season: Text, is_closed: Bool }
+data Seasons is Json { seasons: List<SeasonView>, next: Text? }
+
+fn list(
+  caller: SignedIn<Text>,
+  request: Request,
+  village: Id,
+  filter: Filter,
+  paging: Paging,
+) -> Seasons {
+  database.read(request, state => {
+    farmer = access.permit_lines(state, caller.id, village, asked: filter.farmer)
+    page = paging.page(state.map.seasons(village, farmer), season => season)
+    Seasons {
+      seasons: page.items.map(season => SeasonView { season, is_closed: false }),
+      next: page.next,
+    }
+  })
 }
 
 // It may be too long for any planting to have, and is then just an unknown season.

@@ -1,6 +1,6 @@
 import server/scenarios { Reply, TestClient }
 import ./action { Action }
-import ./actions { divide, draw, move_corners, west_as_drawn, withdraw }
+import ./actions { divide, draw, move_corners, plant, west_as_drawn, withdraw }
 import ./measures { Kilograms, SeedRate, SquareMeters }
 import ./scenes { Account, TestVillage, new_village, statuses, with_server }
 import ./shapes { points }
@@ -72,6 +72,12 @@ fn TestVillage.totals(self, season: Str, reader: Account? = none) -> Text {
   @listed("seasons/totals?season={season}", reader, "crops", ["crop", "area_m2", "seed_kg"])
 }
 
+fn TestVillage.seasons(self, reader: Account? = none, query: Str = "") -> Text {
+  @listed("seasons?{query}", reader, "seasons", ["season", "is_closed"])
+    .replace(" false", "")
+    .replace(" true", " closed")
+}
+
 test "a season has a line for each planting in each field that it covers today" with scenarios {
   with_server(() => {
     (village, _, buyer) = planted_village()
@@ -125,6 +131,36 @@ test "a field with no farmer has a line, and a withdrawn planting has none" with
   })
 }
 
+test "a season is listed for those who may see a line in it" with scenarios {
+  with_server(() => {
+    (village, seller, buyer) = planted_village()
+    expect village.seasons() == "{kharif}, {rabi}" and village.seasons(seller) == village.seasons()
+    expect village.seasons(buyer) == rabi and village.seasons(query: "farmer={buyer.id}") == rabi
+
+    village.apply("mistake", [withdraw("p4")])
+    expect village.seasons() == rabi and village.seasons(seller) == rabi
+  })
+}
+
+// A late planting on the strip of E that `widen_west` takes away.
+fn sow_strip(id: Str, season: Str) -> Action {
+  plant(id, "E", "10000,0 11000,0 11000,10000 10000,10000", season)
+}
+
+const widen_west = move_corners("b@10000,0>11000,0 c@10000,10000>11000,10000")
+
+test "a planting that a move has left with no land has no line" with scenarios {
+  with_server(() => {
+    (village, _, buyer) = planted_village()
+    village.apply("strip", [sow_strip("p5", "zaid")])
+    expect village.lines("zaid") == "E p5 10" and village.seasons(buyer) == "{rabi}, zaid"
+
+    village.apply("move", [widen_west])
+    expect village.lines("zaid") == "" and village.totals("zaid") == ""
+    expect village.seasons() == "{kharif}, {rabi}" and village.seasons(buyer) == rabi
+  })
+}
+
 test "a farmer gets only their own share, and an adviser may ask for anyone's" with scenarios {
   with_server(() => {
     (village, seller, buyer) = planted_village()
@@ -135,7 +171,7 @@ test "a farmer gets only their own share, and an adviser may ask for anyone's" w
 
     expect village.lines("{rabi}&farmer=nobody") == ""
     outsider = new_village("wai").supervisor
-    for path in ["seasons/lines?season={rabi}", "seasons/totals?season={rabi}"] {
+    for path in ["seasons?", "seasons/lines?season={rabi}", "seasons/totals?season={rabi}"] {
       expect village.get("{path}&farmer={seller.id}", buyer).status() == 403
       expect village.get(path, outsider).status() == 404
     }
