@@ -9,6 +9,7 @@ pub type Task =
   | enroll_farmers
   | enroll_advisers
   | decide_edits
+  | close_seasons  // And reopen them.
 
 table may(role: Role, task: Task) -> Bool {
   :supervisor | _               => true
@@ -23,7 +24,7 @@ pub fn permit(state: State, member: Str, village: Str, task: Task) {
     and state.supervisors.row((member, place.district)) is not none
   spec enrolled_as = state.people.row((village, member))?.role
   spec is_entitled = match task {
-    :decide_edits | :enroll_advisers => supervises
+    :decide_edits | :close_seasons | :enroll_advisers => supervises
     :see_village | :send_edits | :enroll_farmers => supervises or enrolled_as == :adviser
     :see_own_fields => supervises or enrolled_as is not none
   }

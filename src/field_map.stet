@@ -1,10 +1,11 @@
-// The maps of all villages. Only this module changes them, and only through `FieldMap.apply`.
-part map_actions, map_lines, map_plantings, map_search
+// The maps of all villages. Only this module changes them, through `apply`, `close` and `reopen`.
+part map_actions, map_closing, map_lines, map_plantings, map_search
 
 import system
 import server/store
 import ./action { Action }
 import ./boundary { Boundary, Corner }
+import ./closed_seasons { ClosedSeasons }
 import ./conflict { Conflict, Reason }
 import ./geometry { Extent, Outline, Point }
 import ./lineage { Parcel, Replacement }
@@ -80,6 +81,7 @@ pub type FieldMap {
     store.Table(),
   pub readonly plantings: store.Table<(Text, Text), Planting, store.InMemory, PlantingIndexes> =
     store.Table(),
+  pub readonly closed: ClosedSeasons = ClosedSeasons(),
   revisions: store.Table<Text, Int> = store.Table(),
 }
 

@@ -88,14 +88,21 @@ fn set_up_customer(name: Str) -> Customer {
       draw("{name}-adrift", "a c d"),
       draw("{name}-garden", "d c g@0,15000", village.supervisor.id),
       plant("{name}-wheat", "west", west_as_drawn),
+      plant("{name}-past", "west", west_as_drawn, "zaid"),
       move_corners("b@10000,0>12000,0"),
       add_corner("a", "b", "m@5000,-10"),
       divide("west", "a", "c", "{name}-upper", "lower"),
       join("lower", "east", "{name}-wide"),
     ],
   )
+  _ = [village.close("rabi"), village.reopen("rabi"), village.close("zaid")]
   _ = farmer.get("{village.path}/my-fields")
-  for list in ["lines", "totals"] { _ = farmer.get("{village.path}/seasons/{list}?season=rabi") }
+  for list in ["lines", "totals"] {
+    for season in ["rabi", "zaid"] {
+      _ = farmer.get("{village.path}/seasons/{list}?season={season}")
+    }
+  }
+
   _ = adviser.get("{village.path}/plantings/{name}-wheat")
 
   (spare, session) = (village.enroll("{name}-spare", "adviser"), log_in("{name}-adviser"))
@@ -112,6 +119,7 @@ fn set_up_customer(name: Str) -> Customer {
     staff_only: ["/districts/:district/supervisors/*"],
     refused: [
       (adviser, "POST /villages/:village/edits/:id/decision"),
+      (adviser, "POST /villages/:village/seasons/*"),
       (adviser, "/districts/*"),
       (farmer, "/districts/*"),
       (farmer, "/villages/:village/* except {farmers_routes.join(" ")}"),

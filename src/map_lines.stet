@@ -8,6 +8,14 @@ pub fn FieldMap.lines(
   after: LineKey = before_all_lines,
   limit: Size = system.no_limit,
 ) -> List<Line> {
+  if @closed.has(share.village, share.season) {
+    @closed.lines(share, after, limit)
+  } else {
+    @lines_today(share, after, limit)
+  }
+}
+
+fn FieldMap.lines_today(self, share: Share, after: LineKey, limit: Size) -> List<Line> {
   // A planting that has followed many divisions is large, and is in many fields, so it's read once.
   var lines = List<Line>(), records = Map<Text, Planting>()
   for (village, field_id) in @field_keys(share.village, share.farmer, from: after.0) {
@@ -37,10 +45,13 @@ fn FieldMap.field_keys(self, village: Str, farmer: Text?, from: Str) -> List<(Te
 // The sorted names of the seasons in which a farmer has a line, or with no farmer, the village
 // does.
 pub fn FieldMap.seasons(self, village: Str, farmer: Text?) -> List<Text> {
-  match farmer {
-    some(id) => @seasons_on_land_of(village, id).sorted()
+  today = match farmer {
+    some(id) => @seasons_on_land_of(village, id)
     none => @seasons_on_any_land(village)
   }
+
+  open = today.filter(season => not @closed.has(village, season))
+  (open + @closed.names(village, farmer)).sorted()
 }
 
 fn FieldMap.seasons_on_land_of(self, village: Str, farmer: Str) -> List<Text> {

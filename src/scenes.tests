@@ -80,3 +80,10 @@ pub fn TestVillage.decide(self, id: Str, ruling: Str) -> Reply {
 }
 
 pub fn TestVillage.map(self) -> Reply { @adviser.client.get("{@path}/fields") }
+
+pub fn TestVillage.close(self, season: Str) -> Reply { @post_season("close", season) }
+pub fn TestVillage.reopen(self, season: Str) -> Reply { @post_season("reopen", season) }
+
+fn TestVillage.post_season(self, verb: Str, season: Str) -> Reply {
+  @supervisor.client.post("{@path}/seasons/{verb}", json.object().put("season", season).finish())
+}

@@ -1,9 +1,11 @@
-// The routes that show a season's seed.
+// The routes that show a season's seed, and close and reopen the season.
+import error
 import format { Flat }
 import json { Json }
-import server/http { Request, SignedIn }
+import server/http { Request, Response, SignedIn }
 import server/verbs { Verbs }
 import ./access
+import ./field_map { EmptySeason }
 import ./fields { CoverView, cover_view }
 import ./names { Id, name_key }
 import ./paging { Paging }
@@ -14,6 +16,8 @@ pub fn add_routes(edit router: http.Router<Text>) {
   router.read("GET /villages/:village/seasons", list)
   router.read("GET /villages/:village/seasons/lines", list_lines)
   router.read("GET /villages/:village/seasons/totals", list_totals)
+  router.write("POST /villages/:village/seasons/close", close)
+  router.write("POST /villages/:village/seasons/reopen", reopen)
 }
 
 data Filter is http.Query { farmer: Id? }
@@ -31,7 +35,10 @@ fn list(
     farmer = access.permit_lines(state, caller.id, village, asked: filter.farmer)
     page = paging.page(state.map.seasons(village, farmer), season => season)
     Seasons {
-      seasons: page.items.map(season => SeasonView { season, is_closed: false }),
+      seasons: page.items.map(season => SeasonView {
+        season,
+        is_closed: state.map.closed.has(village, season),
+      }),
       next: page.next,
     }
   })
@@ -68,7 +75,7 @@ fn list_lines(
     page = paging.page(state.map.lines(share, after, paging.limit + 1), line => line.key())
     Lines {
       season: share.season,
-      is_closed: false,
+      is_closed: state.map.closed.has(village, share.season),
       lines: page.items.map(line => line_view(line)),
       next: page.next,
     }
@@ -87,6 +94,34 @@ fn list_totals(
   database.read(request, state => {
     share = selection.share_for(state, caller.id, village)
     page = paging.page(totals(state.map.lines(share)), total => total.crop)
-    Totals { season: share.season, is_closed: false, crops: page.items, next: page.next }
+    Totals {
+      season: share.season,
+      is_closed: state.map.closed.has(village, share.season),
+      crops: page.items,
+      next: page.next,
+    }
+  })
+}
+
+data Named is Json { season: SeasonName }
+
+fn close(caller: SignedIn<Text>, request: Request, village: Id, named: Named) -> Response {
+  season = name_key(named.season)
+  database.write(request, caller, (state, tx) => {
+    access.permit(state, tx.user_id, village, :close_seasons)
+    state.map.close(village, season) catch EmptySeason(_) {
+      fail error.conflict("The season has no lines.", code: "empty_season")
+    }
+
+    http.json_of(200, SeasonView { season, is_closed: true })
+  })
+}
+
+fn reopen(caller: SignedIn<Text>, request: Request, village: Id, named: Named) -> Response {
+  season = name_key(named.season)
+  database.write(request, caller, (state, tx) => {
+    access.permit(state, tx.user_id, village, :close_seasons)
+    state.map.reopen(village, season)
+    http.json_of(200, SeasonView { season, is_closed: false })
   })
 }

@@ -1,7 +1,7 @@
-import server/scenarios { Reply, TestClient }
+import server/scenarios { Reply, kill, start }
 import ./action { Action }
 import ./actions { divide, draw, move_corners, plant, west_as_drawn, withdraw }
-import ./measures { Kilograms, SeedRate, SquareMeters }
+import ./measures { SeedRate }
 import ./scenes { Account, TestVillage, new_village, statuses, with_server }
 import ./shapes { points }
 
@@ -202,5 +202,98 @@ test "a page of lines carries on after its cursor's field has been replaced" wit
 
     village.apply("cut", [divide("E", "b", "f", "A", "B")])
     expect village.get("{path}&from={first.text_at("next")}").text_at("lines.0.planting") == "p1"
+  })
+}
+
+const rabi_closed = `{"season":"rabi 2026","is_closed":true}`
+const rabi_open = `{"season":"rabi 2026","is_closed":false}`
+
+test "only a supervisor closes or reopens a season, and only in that village" with scenarios {
+  with_server(() => {
+    ((village, seller, _), (other, _, _)) = (planted_village(), planted_village("wai"))
+    for (caller, status) in [(village.adviser, 403), (seller, 403), (other.supervisor, 404)] {
+      as_caller = TestVillage { ..village, supervisor: caller }
+      expect as_caller.close(rabi).status() == status and as_caller.reopen(rabi).status() == status
+    }
+
+    expect village.close(" RABI 2026").body == rabi_closed
+    expect village.seasons() == "{kharif}, {rabi} closed" and other.seasons() == "{kharif}, {rabi}"
+    expect other.reopen(rabi).body == rabi_open and village.seasons() == "{kharif}, {rabi} closed"
+    expect village.reopen("Rabi 2026 ").body == rabi_open and village.seasons() == other.seasons()
+  })
+}
+
+test "a season with no lines can't be closed" with scenarios {
+  with_server(() => {
+    (village, _, _) = planted_village()
+    village.apply("trip", [withdraw("p4"), sow_strip("p5", "landless"), widen_west])
+    for season in ["zaid 2027", kharif, "landless", "z".repeat(60_000)] {
+      refused = village.close(season)
+      expect refused.status() == 409 and refused.text_at("error") == "empty_season"
+      expect village.reopen(season).status() == 200
+    }
+
+    expect village.close(" ").status() == 400 and village.reopen("").status() == 400
+    expect village.supervisor.client.post("{village.path}/seasons/close", `{}`).status() == 400
+    expect village.seasons() == rabi
+  })
+}
+
+// W grows by a tenth, goes to the buyer, and is divided into L and R.
+fn sale(seller: Account, buyer: Account) -> List<Action> {
+  from = action.Label { name: "Plot W", farmer: seller.id }
+  to = action.Label { name: "Sold", farmer: buyer.id }
+  [
+    widen_west,
+    :relabel_field(action.Relabeling { field: "W", from, to }),
+    divide("W", "a", "c", "L", "R"),
+  ]
+}
+
+test "a closed season keeps its lines through a move, a sale, a division and a restart"
+    with scenarios {
+  with_server(() => {
+    (village, seller, buyer) = planted_village()
+    open = village.get("seasons/lines?season={rabi}")
+    expect village.close(rabi).status() == 200
+    village.apply("sale", sale(seller, buyer))
+    kill()
+    start([])
+
+    expect village.close(rabi).body == rabi_closed
+    closed = village.get("seasons/lines?season={rabi}")
+    expect closed.json_at("lines") == open.json_at("lines")
+      and closed.json_at("is_closed") == "true"
+    expect village.get("seasons/totals?season={rabi}").json_at("is_closed") == "true"
+    expect village.lines(rabi) == "E p2 120, W p1 100, W p3 7.001"
+    expect village.lines(rabi, seller) == "W p1 100, W p3 7.001"
+    expect village.totals(rabi, seller) == "gram 10000 7.001, wheat 10000 100"
+    expect village.totals(rabi, buyer) == "wheat 10000 120"
+    expect village.totals(kharif, buyer) == "rice 11000 44" and village.totals(kharif, seller) == ""
+    expect village.seasons(seller) == "{rabi} closed"
+  })
+}
+
+test "a buyer doesn't see a season that closed before the sale" with scenarios {
+  with_server(() => {
+    (village, seller, buyer) = planted_village()
+    expect village.close(kharif).status() == 200
+    village.apply("sale", sale(seller, buyer))
+    expect village.seasons(buyer) == rabi and village.lines(kharif, buyer) == ""
+  })
+}
+
+test "a reopened season has followed its land, and closes again as it is now" with scenarios {
+  with_server(() => {
+    (village, seller, buyer) = planted_village()
+    expect village.close(rabi).status() == 200
+    village.apply("sale", sale(seller, buyer))
+    expect village.reopen(rabi).status() == 200
+
+    lines = "E p2 108, L p1 55, L p3 3.851, R p1 55, R p3 3.851"
+    expect village.lines(rabi) == lines
+    expect village.totals(rabi) == "gram 11000 7.702, wheat 20000 218"
+    expect village.lines(rabi, seller) == "" and village.seasons(seller) == ""
+    expect village.close(rabi).status() == 200 and village.lines(rabi) == lines
   })
 }
