@@ -1,17 +1,21 @@
 // The seasons that are closed, and the lines that they had at closing. Nothing here can see a map.
 import server/store
-import ./season_lines { Line, LineKey, Share }
+import ./season_lines { Cover, Line, LineKey, Share }
 
 pub data Closed {}
 
 // A village and a season, followed by a LineKey.
 pub type KeptKey = (Text, Text, Text, Text)
 
-pub data LineIndexes { farmer: store.Index<(Text, Text, Text)> }
+pub data LineIndexes {
+  farmer: store.Index<(Text, Text, Text)>,
+  planting: store.Index<(Text, Text, Int)>,
+}
 
 pub LineIndexes is store.Indexes<KeptKey, Line> {
   fn add_keys(edit self, key: KeptKey, line: Line) {
     if line.farmer is some(farmer) { @farmer.add((key.0, key.1, farmer)) }
+    @planting.add((key.0, line.cover.planting, line.rank))
   }
 }
 
@@ -52,9 +56,12 @@ pub fn ClosedSeasons.lines(self, share: Share, after: LineKey, limit: Size) -> L
   }
 }
 
-// Of those in which a farmer has a line, or with no farmer, of all the village's.
-pub fn ClosedSeasons.names(self, village: Str, farmer: Text?) -> List<Text> {
+pub fn ClosedSeasons.covers_of_planting(self, village: Str, id: Str) -> List<Cover> {
+  @kept.all_by(it => it.planting).under((village, id)).values().map(line => line.cover)
+}
+
+// Those in which a farmer has a line.
+pub fn ClosedSeasons.seasons_of(self, village: Str, farmer: Str) -> List<Text> {
   names = @seasons.all().under(village).keys().map(((_, season)) => season)
-  id = farmer else return names
-  names.filter(season => @kept.count_by(it => it.farmer, (village, season, id)) > 0)
+  names.filter(season => @kept.count_by(it => it.farmer, (village, season, farmer)) > 0)
 }

@@ -137,13 +137,25 @@ fn fields_of(map: FieldMap, village: Str, farmer: Str, paging: Paging) -> OwnFie
   }
 }
 
-data PlantingView is Json { id: Text, is_late: Bool, is_withdrawn: Bool, crops: List<CoverView> }
+data PlantingView is Json {
+  id: Text,
+  is_late: Bool,
+  is_withdrawn: Bool,
+  is_closed: Bool,
+  crops: List<CoverView>,
+}
 
 fn show_planting(caller: SignedIn<Text>, request: Request, village: Id, id: Id) -> PlantingView {
   database.read(request, state => {
     access.permit(state, caller.id, village, :see_village)
     record = error.found(state.map.plantings.get((village, id)))
     crops = state.map.covers_of_planting(village, id, record).map(cover => cover_view(cover))
-    PlantingView { id, is_late: record.limit is not none, is_withdrawn: record.is_withdrawn, crops }
+    PlantingView {
+      id,
+      is_late: record.limit is not none,
+      is_withdrawn: record.is_withdrawn,
+      is_closed: state.map.is_closed(village, record),
+      crops,
+    }
   })
 }

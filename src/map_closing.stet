@@ -9,9 +9,13 @@ pub fn FieldMap.close(edit self, village: Str, season: Str) {
   lines = @lines(Share { village, season })
   if lines.is_empty() { fail EmptySeason {} }
   @closed.add(village, season, lines)
+  @mark_changed(village, fields_of(lines))
 }
 
 pub fn FieldMap.reopen(edit self, village: Str, season: Str) {
   if not @closed.has(village, season) { return }
   @closed.remove(village, season)
+  @mark_changed(village, fields_of(@lines(Share { village, season })))
 }
+
+fn fields_of(lines: [Line]) -> List<Text> { Set.of(lines.map(line => line.cover.field)).keys() }

@@ -27,7 +27,8 @@ fn FieldMap.lines_today(self, share: Share, after: LineKey, limit: Size) -> List
       if lines.size == limit { return lines }
       edit record = records.get_or_insert_by(id, () => @planting(village, id))
       cover = cover_in(id, record, field_id, field) else continue
-      lines.push(Line { cover, field_name: field.name, farmer: field.farmer })
+      rank = record.rank_of(field_id)
+      lines.push(Line { cover, field_name: field.name, farmer: field.farmer, rank })
     }
   }
 
@@ -45,21 +46,18 @@ fn FieldMap.field_keys(self, village: Str, farmer: Text?, from: Str) -> List<(Te
 // The sorted names of the seasons in which a farmer has a line, or with no farmer, the village
 // does.
 pub fn FieldMap.seasons(self, village: Str, farmer: Text?) -> List<Text> {
-  today = match farmer {
-    some(id) => @seasons_on_land_of(village, id)
-    none => @seasons_on_any_land(village)
+  match farmer {
+    some(id) => (@open_seasons_of(village, id) + @closed.seasons_of(village, id)).sorted()
+    none => @all_seasons(village)
   }
-
-  open = today.filter(season => not @closed.has(village, season))
-  (open + @closed.names(village, farmer)).sorted()
 }
 
-fn FieldMap.seasons_on_land_of(self, village: Str, farmer: Str) -> List<Text> {
+fn FieldMap.open_seasons_of(self, village: Str, farmer: Str) -> List<Text> {
   var seasons = Set<Text>()
   for (_, field) in @field_keys(village, farmer, from: "") {
     for row in @plantings.all_by(it => it.crop).under((village, field)) {
       ((_, id), (_, _, season, _)) = (row.key(), row.walk_key())
-      if seasons.has(season) { continue }
+      if seasons.has(season) or @closed.has(village, season) { continue }
       if @cover(village, id, row.value(), field) is not none { seasons.add(season) }
     }
   }
@@ -68,7 +66,7 @@ fn FieldMap.seasons_on_land_of(self, village: Str, farmer: Str) -> List<Text> {
 }
 
 // It skips from one season to the next, so it usually reads just one planting of each.
-fn FieldMap.seasons_on_any_land(self, village: Str) -> List<Text> {
+fn FieldMap.all_seasons(self, village: Str) -> List<Text> {
   var seasons = List<Text>(), season: Text = ""
   while @plantings.all_by(it => it.season).under(village).after((village, season)).first()
       is some(next) {

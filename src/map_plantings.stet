@@ -17,13 +17,23 @@ pub PlantingIndexes is store.Indexes<(Text, Text), Planting> {
   }
 }
 
+pub fn FieldMap.is_closed(self, village: Str, record: Planting) -> Bool {
+  @closed.has(village, name_key(record.sowing.season))
+}
+
+// Only those of open seasons.
 pub fn FieldMap.covers_of_field(self, village: Str, field: Str) -> List<Cover> {
   rows = @plantings.all_by(it => it.crop).under((village, field)).to_list()
-  covers = rows.filter_map((((_, id), record)) => @cover(village, id, record, field))
+  covers = rows.filter_map((((_, id), record)) => {
+    if @is_closed(village, record) { none } else { @cover(village, id, record, field) }
+  })
+
   covers.sorted_by(cover => cover.planting[..])
 }
 
+// As they are today, or as they were when its season closed.
 pub fn FieldMap.covers_of_planting(self, village: Str, id: Str, record: Planting) -> List<Cover> {
+  if @is_closed(village, record) { return @closed.covers_of_planting(village, id) }
   record.fields().filter_map(field => @cover(village, id, record, field))
 }
 

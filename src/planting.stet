@@ -40,6 +40,11 @@ pub fn Planting.new(take sowing: Sowing, field: Str, take limit: Outline?) -> Pl
 
 pub fn Planting.fields(self) -> List<Text> { @plots.map(plot => plot.field) }
 
+// The place of one of its `fields` in that list.
+pub fn Planting.rank_of(self, field: Str) -> Size {
+  @plots.find_where(plot => plot.field == field) else panic("the planting isn't in that field")
+}
+
 // The area that it covers in a field that now has this outline.
 pub fn Planting.area_in(self, field: Str, outline: Outline) -> Size {
   claim before overlay.common_land(measured) {

@@ -9,7 +9,12 @@ pub data Cover { planting: Text, field: Text, sowing: Sowing, area: Size }
 pub fn Cover.area_m2(self) -> SquareMeters { square_meters(@area) }
 pub fn Cover.seed_kg(self) -> Kilograms { seed_for(@area, @sowing.rate) }
 
-pub data Line { cover: Cover, field_name: Name, farmer: Id? }
+pub data Line {
+  cover: Cover,
+  field_name: Name,
+  farmer: Id?,
+  rank: Size,  // Its place among its planting's own crops, which aren't sorted.
+}
 
 // Lines are listed by field, and then by planting.
 pub type LineKey = (Text, Text)

@@ -2,7 +2,7 @@ import server/scenarios { Reply, kill, start }
 import ./action { Action }
 import ./actions { divide, draw, move_corners, plant, west_as_drawn, withdraw }
 import ./measures { SeedRate }
-import ./scenes { Account, TestVillage, new_village, statuses, with_server }
+import ./scenes { Account, TestVillage, column, new_village, statuses, with_server }
 import ./shapes { points }
 
 const rabi = "rabi 2026"
@@ -295,5 +295,61 @@ test "a reopened season has followed its land, and closes again as it is now" wi
     expect village.totals(rabi) == "gram 11000 7.702, wheat 20000 218"
     expect village.lines(rabi, seller) == "" and village.seasons(seller) == ""
     expect village.close(rabi).status() == 200 and village.lines(rabi) == lines
+  })
+}
+
+fn TestVillage.revision(self) -> Int { @map().int_at("revision") }
+
+// Each field in a list, with the ids of its plantings.
+fn TestVillage.crops(self, path: Str, reader: Account? = none) -> Text {
+  reply = @get(path, reader)
+  fields = List.filled_by(reply.int_at("fields.size"), at => {
+    "{reply.text_at("fields.{at}.id")} [{column(reply, "fields.{at}.crops", "planting")}]"
+  })
+
+  fields.join(", ")
+}
+
+test "a closed season leaves the fields' crops, and devices are sent those fields" with scenarios {
+  with_server(() => {
+    (village, seller, _) = planted_village()
+    before = village.revision()
+    expect village.reopen(rabi).body == rabi_open and village.revision() == before
+    expect village.close(rabi).status() == 200
+    expect village.crops("fields?since={before}") == "E [], W [p4]"
+    expect village.crops("my-fields", seller) == "W [p4]"
+    expect column(village.get("fields/W"), "crops", "planting") == "p4"
+
+    after = village.revision()
+    expect village.close("Rabi 2026").body == rabi_closed and village.revision() == after
+    expect village.close(kharif).status() == 200 and village.crops("fields?since={after}") == "W []"
+  })
+}
+
+test "devices are sent the fields to which a reopened season comes back" with scenarios {
+  with_server(() => {
+    (village, seller, buyer) = planted_village()
+    expect village.close(rabi).status() == 200
+    village.apply("sale", sale(seller, buyer))
+    changes = "fields?since={village.revision()}"
+    expect village.reopen(rabi).status() == 200
+    expect village.crops(changes) == "E [p2], L [p1 p3 p4], R [p1 p3 p4]"
+    expect village.get(changes).int_at("replaced.size") == 0
+  })
+}
+
+test "a closed planting has the crops that it had at closing, in the same order" with scenarios {
+  with_server(() => {
+    (village, _, _) = planted_village()
+    expect village.close(rabi).status() == 200
+    village.apply("cut", [divide("W", "a", "c", "R", "L")])
+    (wheat, rice) = (village.get("plantings/p1"), village.get("plantings/p4"))
+    expect wheat.json_at("is_closed") == "true" and rice.json_at("is_closed") == "false"
+    expect column(wheat, "crops", "field") == "W" and column(wheat, "crops", "seed_kg") == "100.000"
+    expect column(rice, "crops", "field") == "R L"
+
+    expect village.close(kharif).status() == 200
+    village.apply("move", [widen_west])
+    expect village.get("plantings/p4").json_at("crops") == rice.json_at("crops")
   })
 }
