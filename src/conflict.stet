@@ -20,6 +20,7 @@ pub table Reason     | message: Str {
   unknown_planting   | "The planting hasn't been recorded."
   duplicate_planting | "The same crop is already recorded on some of that land for the season."
   undoes_held_edit   | "The move takes back one of its author's that's still held."
+  season_closed      | "The planting's season is closed."
 }
 
 // `about` has the ids of the fields, corners, plantings or people that the reason speaks of.

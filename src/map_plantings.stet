@@ -67,6 +67,7 @@ fn FieldMap.plant(edit self, village: Str, new: action.NewPlanting) {
     }
   }
 
+  if @closed.has(village, name_key(new.season)) { fail Reason.season_closed.about(new.id) }
   if @plantings.has((village, new.id)) { fail Reason.id_taken.about(new.id) }
   field = @fields.get((village, new.field)) else fail Reason.unknown_field.about(new.field)
   seen = Outline.of(new.seen)
@@ -110,6 +111,7 @@ fn FieldMap.next_replacement(self, village: Str, record: Planting) -> Replacemen
 
 fn FieldMap.withdraw(edit self, village: Str, id: Str) {
   var record = @plantings.get((village, id)) else fail Reason.unknown_planting.about(id)
+  if @is_closed(village, record) { fail Reason.season_closed.about(id) }
   @mark_changed(village, record.fields())
   record.withdraw()
   @plantings.put((village, id), record)

@@ -3,6 +3,7 @@ import error
 import ./action { Action, Move }
 import ./conflict { Conflict, Reason }
 import ./edit_log { Decision, Edit }
+import ./names { name_key }
 import ./state { State }
 
 // Applies an edit or holds it. One that has been sent before is left as it is, so a device that
@@ -96,4 +97,29 @@ fn new_farmers(state: State, village: Str, step: Action) -> List<Text> {
   keeps_farmer = step is :relabel_field(relabeling)
     and state.map.fields.get((village, relabeling.field))?.farmer == relabeling.to.farmer
   if keeps_farmer { [] } else { step.farmers() }
+}
+
+// The id of the earliest held edit that would record or withdraw a planting of a season.
+pub fn first_held_in(state: State, village: Str, season: Str) -> Text? {
+  for row in state.edits.all_by(it => it.status).under((village, edit_log.Status.held.name)) {
+    if season_of(state, village, row.value().action) == season { return row.key().1 }
+  }
+
+  none
+}
+
+fn season_of(state: State, village: Str, step: Action) -> Text? {
+  match step {
+    :record_planting(new) => name_key(new.season)
+    :withdraw_planting(withdrawal) => state.map.plantings.read(
+      (village, withdrawal.planting),
+      record => name_key(record.sowing.season),
+    )
+    :draw_field(_)
+      | :move_corners(_)
+      | :add_corner(_)
+      | :relabel_field(_)
+      | :divide_field(_)
+      | :join_fields(_) => none
+  }
 }

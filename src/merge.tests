@@ -16,23 +16,6 @@ fn surveyed_village() -> (TestVillage, Id, Id) {
   (village, seller, buyer)
 }
 
-// Sends one edit, whose id is the prefix and "-0". Returns its status, or why it's held.
-fn TestVillage.outcome(self, prefix: Str, step: Action) -> Text {
-  (before, sent) = (@map().body, @send(prefix, [step]))
-  status = sent.text_at("edits.0.status")
-  if status != "held" { return status }
-  expect @map().body == before
-  about = sent.json_at("edits.0.conflict.about").replace(`"`, "")
-  "{sent.text_at("edits.0.conflict.reason")} {about}"
-}
-
-// Why a supervisor can't accept an edit.
-fn TestVillage.refusal(self, id: Str, ruling: Str = accept) -> Text {
-  refused = @decide(id, ruling)
-  expect refused.status() == 409
-  "{refused.text_at("error")} {refused.json_at("about").replace(`"`, "")}"
-}
-
 // Those of west and east, in square meters.
 fn TestVillage.areas(self) -> Text {
   areas = ["west", "east"].map(id => @adviser.client.get("{@path}/fields/{id}").json_at("area_m2"))

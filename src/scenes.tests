@@ -87,3 +87,20 @@ pub fn TestVillage.reopen(self, season: Str) -> Reply { @post_season("reopen", s
 fn TestVillage.post_season(self, verb: Str, season: Str) -> Reply {
   @supervisor.client.post("{@path}/seasons/{verb}", json.object().put("season", season).finish())
 }
+
+// Sends one edit, whose id is the prefix and "-0". Returns its status, or why it's held.
+pub fn TestVillage.outcome(self, prefix: Str, step: Action) -> Text {
+  (before, sent) = (@map().body, @send(prefix, [step]))
+  status = sent.text_at("edits.0.status")
+  if status != "held" { return status }
+  expect @map().body == before
+  about = sent.json_at("edits.0.conflict.about").replace(`"`, "")
+  "{sent.text_at("edits.0.conflict.reason")} {about}"
+}
+
+// Why a supervisor can't accept an edit.
+pub fn TestVillage.refusal(self, id: Str, ruling: Str = accept) -> Text {
+  refused = @decide(id, ruling)
+  expect refused.status() == 409
+  "{refused.text_at("error")} {refused.json_at("about").replace(`"`, "")}"
+}

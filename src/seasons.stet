@@ -7,6 +7,7 @@ import server/verbs { Verbs }
 import ./access
 import ./field_map { EmptySeason }
 import ./fields { CoverView, cover_view }
+import ./merge
 import ./names { Id, name_key }
 import ./paging { Paging }
 import ./season_lines { Line, LineKey, Share, Total, before_all_lines, totals }
@@ -109,12 +110,24 @@ fn close(caller: SignedIn<Text>, request: Request, village: Id, named: Named) ->
   season = name_key(named.season)
   database.write(request, caller, (state, tx) => {
     access.permit(state, tx.user_id, village, :close_seasons)
+    if not state.map.closed.has(village, season)
+        and merge.first_held_in(state, village, season) is some(held) {
+      return refuse_for_held(held)
+    }
+
     state.map.close(village, season) catch EmptySeason(_) {
       fail error.conflict("The season has no lines.", code: "empty_season")
     }
 
     http.json_of(200, SeasonView { season, is_closed: true })
   })
+}
+
+data Refusal is Json { error: Text, message: Text, about: List<Text> }
+
+fn refuse_for_held(edit_id: Str) -> Response {
+  message = "A held edit would record or withdraw one of the season's plantings. Decide it first."
+  http.json(409, json.encode(Refusal { error: "edits_held", message, about: [edit_id] }))
 }
 
 fn reopen(caller: SignedIn<Text>, request: Request, village: Id, named: Named) -> Response {

@@ -2,7 +2,9 @@ import server/scenarios { Reply, kill, start }
 import ./action { Action }
 import ./actions { divide, draw, move_corners, plant, west_as_drawn, withdraw }
 import ./measures { SeedRate }
-import ./scenes { Account, TestVillage, column, new_village, statuses, with_server }
+import ./scenes {
+  Account, TestVillage, accept, accept_instead, column, new_village, statuses, with_server,
+}
 import ./shapes { points }
 
 const rabi = "rabi 2026"
@@ -351,5 +353,71 @@ test "a closed planting has the crops that it had at closing, in the same order"
     expect village.close(kharif).status() == 200
     village.apply("move", [widen_west])
     expect village.get("plantings/p4").json_at("crops") == rice.json_at("crops")
+  })
+}
+
+const reject = `{"verdict":"reject"}`
+
+fn TestVillage.refusal_to_close(self, season: Str) -> Text {
+  refused = @close(season)
+  expect refused.status() == 409
+  "{refused.text_at("error")} {refused.json_at("about").replace(`"`, "")}"
+}
+
+test "a closed season's plantings wait until it's reopened, and are decided before it closes again"
+    with scenarios {
+  with_server(() => {
+    (village, _, _) = planted_village()
+    expect village.close(rabi).status() == 200
+    expect village.outcome("x1", sow("p5", "E", "mustard", "Rabi 2026", 5)) == "season_closed [p5]"
+    expect village.outcome("x2", withdraw("p1")) == "season_closed [p1]"
+    expect village.refusal("x1-0") == "season_closed [p5]"
+    expect village.refusal("x2-0") == "season_closed [p1]"
+    correction = accept_instead([withdraw("p4"), withdraw("p2")])
+    expect village.refusal("x2-0", correction) == "season_closed [p2]"
+    expect village.close(rabi).body == rabi_closed and village.lines(kharif) == "W p4 40"
+    expect village.outcome("sowing", sow("p1", "W", "wheat", rabi)) == "applied"
+
+    expect village.reopen(rabi).status() == 200
+    expect village.refusal_to_close(rabi) == "edits_held [x1-0]"
+    expect village.decide("x1-0", accept).status() == 200
+    expect village.refusal_to_close(rabi) == "edits_held [x2-0]"
+    expect village.decide("x2-0", reject).status() == 200 and village.close(rabi).status() == 200
+    expect village.totals(rabi) == "gram 10000 7.001, mustard 10000 5, wheat 20000 220"
+  })
+}
+
+test "a closed season comes ahead of any other reason for holding an edit" with scenarios {
+  with_server(() => {
+    (village, _, _) = planted_village()
+    village.apply("north", [
+      draw("N", "d c g@10000,15000 h@0,15000"),
+      sow("p5", "N", "wheat", rabi),
+      withdraw("p3"),
+    ])
+    expect village.close(rabi).status() == 200
+    expect village.outcome("duplicate", sow("p6", "N", "wheat", rabi)) == "season_closed [p6]"
+    expect village.outcome("taken", sow("p4", "E", "gram", rabi)) == "season_closed [p4]"
+    expect village.outcome("nowhere", plant("p7", "Q", "0,0 1,1 2,2", rabi)) == "season_closed [p7]"
+    expect village.outcome("twice", withdraw("p3")) == "season_closed [p3]"
+    withdrawn = village.get("plantings/p3")
+    expect withdrawn.json_at("is_closed") == "true" and withdrawn.int_at("crops.size") == 0
+
+    expect village.outcome("reused", sow("p1", "E", "gram", kharif)) == "id_taken [p1]"
+    village.apply("open", [sow("p8", "W", "wheat", kharif), withdraw("p4")])
+  })
+}
+
+test "only held edits of its own plantings stop a season from closing" with scenarios {
+  with_server(() => {
+    (village, _, _) = planted_village()
+    expect village.outcome("x9", withdraw("p5")) == "unknown_planting [p5]"
+    expect village.outcome("x8", draw("stray", "a b c")) == "overlap [stray,W]"
+    expect village.outcome("x7", sow("p6", "N", "gram", " Zaid")) == "unknown_field [N]"
+    expect village.refusal_to_close("zaid") == "edits_held [x7-0]"  // Though it's empty too.
+    expect village.close(rabi).status() == 200
+
+    village.apply("more", [sow("p5", "E", "gram", "ZAID")])
+    expect village.refusal_to_close("zaid") == "edits_held [x9-0]"
   })
 }
