@@ -23,6 +23,10 @@ pub data Field {
   replacement: Replacement? = none,
 }
 
+pub fn Field.differs_only_in_revision(self, other: Field) -> Bool {
+  Field { ..self, revision: other.revision } == other
+}
+
 // Every key begins with the village. A replaced field is only found by its revision.
 pub data FieldIndexes {
   revision: store.Index<(Text, Int)>,

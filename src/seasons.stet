@@ -16,9 +16,16 @@ import ./state { database, State }
 pub fn add_routes(edit router: http.Router<Text>) {
   router.read("GET /villages/:village/seasons", list)
   router.read("GET /villages/:village/seasons/lines", list_lines)
-  router.read("GET /villages/:village/seasons/totals", list_totals)
-  router.write("POST /villages/:village/seasons/close", close)
-  router.write("POST /villages/:village/seasons/reopen", reopen)
+  router.with(http.Options { cpu: 5s }, group => {
+    group.read("GET /villages/:village/seasons/totals", list_totals)
+  })
+
+  // Unlike a batch of edits, these can't be sent in smaller parts, so they get all of a request's
+  // time.
+  router.with(http.Options { cpu: 30s }, group => {
+    group.write("POST /villages/:village/seasons/close", close)
+    group.write("POST /villages/:village/seasons/reopen", reopen)
+  })
 }
 
 data Filter is http.Query { farmer: Id? }

@@ -1,6 +1,6 @@
 // Runs a village of 10,000 fields through the built server in the largest batches, along with the
 // largest field, the largest move, a long history and each crop's duplicate, and reads it all back
-// after a kill.
+// after a kill. On the way, it totals, closes and reopens the season.
 import exec
 import json { Json }
 import math { tau }
@@ -11,7 +11,7 @@ import web
 
 const password = "a long password"
 const side = 100     // In fields.
-const width = 3_000  // Of each field, in centimeters.
+const width = 6_000  // Of each field, in centimeters.
 const largest = 500  // Edits in a batch, corners of a field, and corners in a move.
 
 type Kilograms = Decimal(3)
@@ -24,6 +24,10 @@ data Receipts is Json { edits: List<Receipt> }
 data Crop { seed_kg: Kilograms }
 data Field { area_m2: SquareMeters, crops: List<Crop> }
 data MapPage is Json { fields: List<Field>, next: Text? }
+data Line { field: Text, area_m2: SquareMeters, seed_kg: Kilograms }
+data LinePage is Json { lines: List<Line>, next: Text? }
+data Total { area_m2: SquareMeters, seed_kg: Kilograms }
+data Totals is Json { crops: List<Total> }
 data Point is Json { x: Int, y: Int }
 data Corner is Json { id: Text, at: Point }
 data Move is Json { corner: Text, from: Point, to: Point }
@@ -152,6 +156,40 @@ fn download(api: web.Client, village: Str) -> List<Field> {
   fields
 }
 
+fn check_season(api: web.Client, village: Str) {
+  var lines = List<Line>(), next: Text? = ""
+  while next is some(from) {
+    page = api.get_json<LinePage>("/villages/{village}/seasons/lines?season=rabi&from={from}")
+    lines.extend(page.lines)
+    next = page.next
+  }
+
+  ids = squares().map(ring => ring[0].id()).sorted()
+  if lines != ids.map(field => Line { field, area_m2: 3_600, seed_kg: 36 }) {
+    panic("a line is wrong")
+  }
+
+  totals = api.get_json<Totals>("/villages/{village}/seasons/totals?season=rabi")
+  if totals.crops != [Total { area_m2: 36_000_000, seed_kg: 360_000 }] {
+    panic("the total is wrong")
+  }
+}
+
+// This village has just the squares, each with its wheat.
+fn run_season(api: web.Client) {
+  village = api.post_json<Village>("/districts/pune/villages", `{"name":"Wai"}`).id
+  send(api, village, "draw", squares().map(ring => draw(ring[0].id(), ring)))
+  send(api, village, "plant", squares().map(ring => plant(ring[0].id(), ring)))
+  check_season(api, village)
+  for (verb, crops) in [("close", 0), ("reopen", 1)] {
+    _ = api.post_json<json.RawJson>("/villages/{village}/seasons/{verb}", `{"season":"rabi"}`)
+    check_season(api, village)
+    if download(api, village).count(field => field.crops.size == crops) != side * side {
+      panic("a field has the wrong crops")
+    }
+  }
+}
+
 // Starts the server, and waits until it says that it's ready.
 fn start() -> exec.Child {
   program = settings.program("PROGRAM") else panic("PROGRAM isn't set")
@@ -184,14 +222,15 @@ fn main() {
   send(api, village, "plant", squares().map(ring => plant(ring[0].id(), ring)))
   send(api, village, "again", squares().map(ring => plant(ring[0].id(), ring, "again")), "held")
   fields = download(api, village)
-  if fields.sum(field => field.area_m2) != 9_000_000 { panic("the village's area has changed") }
-  if not fields.all(field => field.crops is [crop] and 8 < crop.seed_kg <= 9) {
-    panic("a planting is missing, or has spread beyond the 900 square meters that were seen")
+  if fields.sum(field => field.area_m2) != 36_000_000 { panic("the village's area has changed") }
+  if not fields.all(field => field.crops is [crop] and 35 < crop.seed_kg <= 36) {
+    panic("a planting is missing, or has spread beyond the 3,600 square meters that were seen")
   }
 
   send(api, village, "large", [draw("large", largest_ring()), plant("large", largest_ring())])
   send(api, village, "large-again", [plant("large", largest_ring(), "again")], "held")
   send(api, village, "history", long_history())
+  run_season(api)
   saved = download(api, village)
   _ = exec.stop(server, :kill, 0s)
   server = start()
