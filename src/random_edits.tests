@@ -28,7 +28,7 @@ pub fn plain_checkerboard(farmers: [Id]) -> PlainMap {
 }
 
 // Each inner list has the spellings of one name.
-const crops: List<List<Text>> = [["wheat", " Wheat", "WHEAT  "], ["blé", "BLé"], ["BLÉ"]]
+const crops: List<List<Text>> = [["wheat", " Wheat", "WHEAT  "], ["blé", "BLé"], ["blÉ", "BLÉ"]]
 const seasons: List<List<Text>> = [["rabi 2026", " Rabi 2026 "], ["rabi  2026"]]
 
 pub fn is_same_name(one: Text, other: Text) -> Bool {

@@ -69,6 +69,7 @@ pub fn column(reply: Reply, list: Str, name: Str) -> Text {
 pub fn statuses(reply: Reply) -> Text { column(reply, "edits", "status") }
 
 pub const accept = `{"verdict":"accept"}`
+pub const reject = `{"verdict":"reject"}`
 
 pub fn accept_instead(steps: [Action]) -> Text {
   json.object().put("verdict", "accept").put("instead", copy steps).finish()

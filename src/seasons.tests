@@ -1,9 +1,10 @@
+import tasks
 import server/scenarios { Reply, kill, start }
 import ./action { Action }
 import ./actions { divide, draw, move_corners, plant, west_as_drawn, withdraw }
 import ./measures { SeedRate }
 import ./scenes {
-  Account, TestVillage, accept, accept_instead, column, new_village, statuses, with_server,
+  Account, TestVillage, accept, accept_instead, column, new_village, reject, statuses, with_server,
 }
 import ./shapes { points }
 
@@ -356,8 +357,6 @@ test "a closed planting has the crops that it had at closing, in the same order"
   })
 }
 
-const reject = `{"verdict":"reject"}`
-
 fn TestVillage.refusal_to_close(self, season: Str) -> Text {
   refused = @close(season)
   expect refused.status() == 409
@@ -419,5 +418,37 @@ test "only held edits of its own plantings stop a season from closing" with scen
 
     village.apply("more", [sow("p5", "E", "gram", "ZAID")])
     expect village.refusal_to_close("zaid") == "edits_held [x9-0]"
+  })
+}
+
+test "edits that race a closing are either in its lines, or come after it" with scenarios {
+  with_server(() => {
+    (village, _, _) = planted_village()
+    trip: List<Action> = [sow("p5", "E", "mustard", rabi, 5), widen_west]
+    outcomes = simulate(only: [], () => tasks.map_index(3, at => {
+      if at == 0 { statuses(village.send("trip", trip)) } else { village.close(rabi).body }
+    }))
+
+    expect outcomes[1] == rabi_closed and outcomes[2] == rabi_closed
+    expect (outcomes[0][..], village.lines(rabi)[..]) is (
+      "applied applied",
+      "E p2 108, E p5 4.5, W p1 110, W p3 7.702",
+    ) | ("held applied", "E p2 120, W p1 100, W p3 7.001")
+  })
+}
+
+test "whatever fails, a season is closed or reopened whole or not at all" with scenarios {
+  is_closing = each(true, false)
+  with_server(() => {
+    (village, _, _) = planted_village()
+    if not is_closing { expect village.close(rabi).status() == 200 }
+    changes = "fields?since={village.revision()}"
+    reply = simulate(() => if is_closing { village.close(rabi) } else { village.reopen(rabi) })
+
+    is_done = village.seasons().ends_with("closed") == is_closing
+    expect is_done or reply.end is not :status(200)
+    expect village.lines(rabi) == "E p2 120, W p1 100, W p3 7.001"
+    expect village.crops(changes)
+      == if not is_done { "" } else if is_closing { "E [], W [p4]" } else { "E [p2], W [p1 p3 p4]" }
   })
 }

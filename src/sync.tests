@@ -10,7 +10,7 @@ import ./names { Id, Name }
 import ./plain_area
 import ./plain_map { PlainField, PlainMap }
 import ./random_edits { Advisers, checkerboard, plain_checkerboard }
-import ./scenes { new_village, statuses, with_server }
+import ./scenes { TestVillage, new_village, reject, statuses, with_server }
 
 const trips = 30
 
@@ -75,6 +75,17 @@ fn note_outcome(edit views: List<PlainMap>, step: Action, is_merged: Bool) {
   if next is some(map) { views.push(map) }
 }
 
+// Rejects any held edits that are in the way.
+fn close_season(village: TestVillage, season: Str, edit held: List<(Text, Action)>) {
+  loop {
+    reply = village.close(season)
+    if reply.status() == 200 or reply.text_at("error") == "empty_season" { return }
+    first = reply.text_at("about.0")
+    expect village.decide(first, reject).status() == 200
+    held.retain(((id, _)) => id != first)
+  }
+}
+
 test "a device that only asks for changes, and each farmer, see what a full download has" (
   seed: u32,
 ) with scenarios {
@@ -102,6 +113,8 @@ test "a device that only asks for changes, and each farmer, see what a full down
         note_outcome(edit views, step, decided == 200)
       }
 
+      if trip % 8 == 4 { close_season(village, "rabi 2026", edit held) }
+      if trip % 8 == 6 { expect village.reopen("rabi 2026").status() == 200 }
       if rng.chance(0.05) {
         kill()
         start([])
