@@ -7,6 +7,7 @@ pub fn FieldMap.apply(edit self, village: Str, step: Action) {
   claim if (old self).is_valid() { @is_valid() }
   claim @keeps_plantings_of(old self, village)
   claim @keeps_fields_outside(old self, village)
+  claim identical(@closed, old @closed)
 
   match step {
     :draw_field(drawing) => @draw(village, drawing)

@@ -5,6 +5,11 @@ part of field_map
 pub data EmptySeason {}
 
 pub fn FieldMap.close(edit self, village: Str, season: Str) {
+  claim @keeps_land_of(old self, village)
+  claim if (old self).is_valid() { @is_valid() }
+  claim if succeeds { @closed.has(village, season) }
+  claim if fails or (old @closed).has(village, season) { identical(self, old self) }
+
   if @closed.has(village, season) { return }
   lines = @lines(Share { village, season })
   if lines.is_empty() { fail EmptySeason {} }
@@ -13,9 +18,26 @@ pub fn FieldMap.close(edit self, village: Str, season: Str) {
 }
 
 pub fn FieldMap.reopen(edit self, village: Str, season: Str) {
+  claim @keeps_land_of(old self, village)
+  claim if (old self).is_valid() { @is_valid() }
+  claim not @closed.has(village, season)
+  claim if not (old @closed).has(village, season) { identical(self, old self) }
+
   if not @closed.has(village, season) { return }
   @closed.remove(village, season)
   @mark_changed(village, fields_of(@lines(Share { village, season })))
+}
+
+// Every planting is as it was, and so is every field, apart from revisions in this village.
+spec fn FieldMap.keeps_land_of(self, before: FieldMap, village: Str) -> Bool {
+  identical(@plantings, before.plantings)
+    and @keeps_fields_outside(before, village)
+    and every key: (Text, Text) {
+      match (before.fields.row(key), @fields.row(key)) {
+        (some(earlier), some(now)) => now == Field { ..earlier, revision: now.revision }
+        (earlier, now) => earlier is none and now is none
+      }
+    }
 }
 
 fn fields_of(lines: [Line]) -> List<Text> { Set.of(lines.map(line => line.cover.field)).keys() }

@@ -172,5 +172,23 @@ pub State is saved_state.Stored {
 
     kept_decisions = tx.keeps_rule("only a supervisor decides an edit", is_decided_by_supervisor)
     proved require kept_decisions
+
+    closed = map.closed
+    was_closed = before.map.closed
+    is_closed_by_supervisor = closed.seasons.all_changes(was_closed.seasons, (key, _, _) => {
+      before.role(tx.user_id, key.0) == :supervisor
+    })
+
+    kept_closers =
+      tx.keeps_rule("only a supervisor closes or reopens a season", is_closed_by_supervisor)
+    proved require kept_closers
+
+    is_frozen = closed.kept.all_changes(was_closed.kept, ((village, season, _, _), _, _) => {
+      closed.has(village, season) != was_closed.has(village, season)
+    })
+
+    kept_lines =
+      tx.keeps_rule("a season's kept lines change only as it's closed or reopened", is_frozen)
+    proved require kept_lines
   }
 }

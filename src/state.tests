@@ -1,10 +1,12 @@
 // These tests break each rule in `State.rules` on purpose. The routes never do, so nothing else
 // would notice if a rule were weakened or removed.
-import ./actions { draw }
+import ./action { Action }
+import ./actions { draw, move_corners, plant }
 import ./edit_log { Decision }
 import ./merge
 
-// Sita supervises Pune. In its village of Khed, Asha is an adviser and Ravi a farmer.
+// Sita supervises Pune. In its village of Khed, Asha is an adviser and Ravi a farmer. Rabi is
+// open, and zaid is closed.
 fn sample_state() -> State {
   var state = State {}
   appoint(edit state, "sita")
@@ -13,6 +15,11 @@ fn sample_state() -> State {
   enroll(edit state, "ravi", :farmer)
   send(edit state, "first", "a@0,0 b@90,0 c@0,90")
   send(edit state, "held", "a b c")
+  for season in ["rabi", "zaid"] {
+    apply(edit state, plant(season, "first", "0,0 90,0 0,90", season))
+  }
+
+  close(edit state, "zaid")
   state
 }
 
@@ -41,6 +48,14 @@ fn send(edit state: State, id: Str, corners: Str) {
   _ = merge.receive(edit state, "khed", id, draw(id, corners), "asha", Moment.epoch()) catch _ {
     panic("the id is new")
   }
+}
+
+fn apply(edit state: State, step: Action) {
+  state.map.apply("khed", step) catch _ { panic("the action fits") }
+}
+
+fn close(edit state: State, season: Str) {
+  state.map.close("khed", season) catch _ { panic("the season has a line") }
 }
 
 test "only the operator appoints supervisors" {
@@ -97,4 +112,20 @@ test "only a supervisor decides an edit, and only a held one" {
   expect is_allowed("sita", state => reject(edit state, "held"))
   expect not is_allowed("asha", state => reject(edit state, "held"))
   expect not is_allowed("sita", state => reject(edit state, "first"))
+}
+
+test "only a supervisor closes or reopens a season" {
+  user = each("sita", "asha", "ravi", "operator")
+  expect is_allowed(user, state => close(edit state, "rabi")) == (user == "sita")
+  expect is_allowed(user, state => state.map.reopen("khed", "zaid")) == (user == "sita")
+}
+
+test "a season that stays closed can't get other lines" {
+  widen = move_corners("b@90,0>99,0")
+  expect is_allowed("sita", state => apply(edit state, widen))
+  expect not is_allowed("sita", state => {
+    apply(edit state, widen)
+    state.map.reopen("khed", "zaid")
+    close(edit state, "zaid")
+  })
 }
