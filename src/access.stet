@@ -37,6 +37,13 @@ pub fn permit(state: State, member: Str, village: Str, task: Task) {
 
 // Returns whose lines of a season the member gets: one person's, or with none, everyone's.
 pub fn permit_lines(state: State, member: Str, village: Str, asked: Text?) -> Text? {
+  spec sees_all = state.role(member, village) is some(:adviser | :supervisor)
+  spec asks_for_own = state.role(member, village) == :farmer and (asked is none or asked == member)
+  claim succeeds == (sees_all or asks_for_own)
+  claim if succeeds {
+    if sees_all { result == asked } else { result == member }
+  }
+
   permit(state, member, village, :see_own_fields)
   if state.role(member, village) is some(role) and may(role, :see_village) { return asked }
   if asked is some(farmer) and farmer != member { fail error.forbidden(code: "not_allowed") }

@@ -8,6 +8,11 @@ pub fn FieldMap.lines(
   after: LineKey = before_all_lines,
   limit: Size = system.no_limit,
 ) -> List<Line> {
+  // A farmer's share has nobody else's land in it.
+  claim if share.farmer is some(farmer) {
+    every line in result { line.is_for(farmer) }
+  }
+
   if @closed.has(share.village, share.season) {
     @closed.lines(share, after, limit)
   } else {
@@ -16,6 +21,14 @@ pub fn FieldMap.lines(
 }
 
 fn FieldMap.lines_today(self, share: Share, after: LineKey, limit: Size) -> List<Line> {
+  claim if share.farmer is some(farmer) {
+    every line in result { line.is_for(farmer) }
+  }
+
+  claim every line in result {
+    @fields.row((share.village, line.cover.field)) is some(field) and field.farmer == line.farmer
+  }
+
   // A planting that has followed many divisions is large, and is in many fields, so it's read once.
   var lines = List<Line>(), records = Map<Text, Planting>()
   for (village, field_id) in @field_keys(share.village, share.farmer, from: after.0) {

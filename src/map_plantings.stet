@@ -67,6 +67,10 @@ fn FieldMap.plant(edit self, village: Str, new: action.NewPlanting) {
     }
   }
 
+  claim if (old @closed).has(village, name_key(new.season)) {
+    fails Conflict { reason: :season_closed, .. }
+  }
+
   if @closed.has(village, name_key(new.season)) { fail Reason.season_closed.about(new.id) }
   if @plantings.has((village, new.id)) { fail Reason.id_taken.about(new.id) }
   field = @fields.get((village, new.field)) else fail Reason.unknown_field.about(new.field)
@@ -110,6 +114,11 @@ fn FieldMap.next_replacement(self, village: Str, record: Planting) -> Replacemen
 }
 
 fn FieldMap.withdraw(edit self, village: Str, id: Str) {
+  claim if (old @plantings).row((village, id)) is some(sown)
+      and (old self).is_closed(village, sown) {
+    fails Conflict { reason: :season_closed, .. }
+  }
+
   var record = @plantings.get((village, id)) else fail Reason.unknown_planting.about(id)
   if @is_closed(village, record) { fail Reason.season_closed.about(id) }
   @mark_changed(village, record.fields())
