@@ -72,9 +72,7 @@ fn total_of(crop: Str, lines: [Line]) -> Total {
   claim result.crop == crop and result.is_sum_of(lines)
 
   var total = Total { crop, area_m2: 0, seed_kg: 0 }
-  for done, line in lines {
-    invariant total.is_sum_of(lines[..done])
-
+  for line in lines {
     total.area_m2 += line.cover.area_m2()
     total.seed_kg += line.cover.seed_kg()
   }
