@@ -3,7 +3,8 @@
 An HTTP service for village maps in which neighboring fields share corners and edges. Crop advisers
 edit a copy of the map offline, and send their edits later. Those that fit are merged, and the rest
 are held for a district supervisor. Plantings follow their land through divisions and joins, and
-farmers fetch their fields with the seed that each crop needs.
+farmers fetch their fields with the seed that each crop needs. A season's seed is totaled for the
+village's order, and closing the season keeps those figures as they were.
 
 ## Running it
 
@@ -58,6 +59,16 @@ call "$ravi" GET "$khed/my-fields" | jq -r '.fields[] | "\(.name): \(.crops[0].s
 # 17/B: 50 kg
 ```
 
+Sita closes the season, and reads its order:
+
+```sh
+call "$sita" POST "$khed/seasons/close" '{"season": "Rabi 2026"}' | jq -c .
+# {"season":"rabi 2026","is_closed":true}
+
+call "$sita" GET "$khed/seasons/totals?season=rabi%202026" | jq -r '.crops[] | "\(.crop): \(.seed_kg + 0) kg"'
+# wheat: 100 kg
+```
+
 ## Routes
 
 Send the `token` from `POST /join` or `POST /login` as a bearer token. `POST /logout` ends a session,
@@ -72,11 +83,15 @@ Send the `token` from `POST /join` or `POST /login` as a bearer token. `POST /lo
 | `GET …/people` | adviser | Lists its advisers and farmers |
 | `PUT`, `DELETE …/people/:member` | adviser | Gives or ends the `role` of `farmer`, or for a supervisor, `adviser` too |
 | `GET …/fields?since=REVISION` | adviser | Lists the `fields` that changed since then, and those that were `replaced` |
-| `GET …/fields/:id`, `GET …/plantings/:id` | adviser | Shows a field, or where a planting is now |
+| `GET …/fields/:id`, `GET …/plantings/:id` | adviser | Shows a field, or where a planting is and whether its season `is_closed` |
 | `POST …/edits` | adviser | Takes `edits` in order, and says whether each was applied or held |
 | `GET …/edits?status=held`, `GET …/edits/:id` | adviser | Shows edits. The other statuses are `applied`, `accepted` and `rejected` |
 | `POST …/edits/:id/decision` | supervisor | Gives a `verdict` of `accept` or `reject`, with an optional `note` |
 | `GET …/my-fields` | farmer | Lists the caller's fields, with `area_m2`, and `seed_kg` for each crop |
+| `GET …/seasons` | farmer | Lists the `seasons` in which the caller may see a line |
+| `GET …/seasons/lines?season=NAME` | farmer | Lists a season's `lines`, by field id and then planting id |
+| `GET …/seasons/totals?season=NAME` | farmer | Lists a season's `crops` by name, each with its `area_m2` and `seed_kg` |
+| `POST …/seasons/close`, `POST …/seasons/reopen` | supervisor | Closes or reopens a `season` |
 
 A village's lists come in pages of `limit` items (50, and at most 200). Pass a page's `next` as
 `from`. A refusal has an `error` code and a `message`.
@@ -89,7 +104,8 @@ that they don't collide.
 
 **After a restore from a backup,** every device must download the map afresh, and send its edits again,
 including those that had arrived. A `since` above the village's revision gets 409 `since_ahead`. That
-can't catch every restore, since new edits raise the revision again, so tell the advisers.
+can't catch every restore, since new edits raise the revision again, so tell the advisers. Any closing or
+reopening since the backup has to be done again too.
 
 **A held edit** has a `conflict`, with a `reason` from [src/conflict.stet](src/conflict.stet) and the
 ids that it's `about`. Accepting it tries it again, or tries a list of actions given as `instead`.
@@ -138,6 +154,38 @@ ignoring only outer spaces (with tabs and line breaks) and the case of A to Z. S
 "wheat", but "गेहूँ" doesn't, and advisers have to agree on spellings. Duplicates that are already stored
 stay, and no other action is held for this, even a move that brings two records onto the same land.
 
+## Seasons
+
+A season has a line for each planting in each field that it covers. That's an item of the field's
+`crops`, with the `field_name` and any `farmer`. A total is the exact sum of a crop's lines, so it covers
+every field's rounded seed. Advisers and supervisors get the whole village, or one person's share with
+`farmer=ID`. A farmer gets only their own, and 403 for another's id.
+
+Seasons and crops are compared as for `duplicate_planting`. A line keeps the recorded spelling, and
+elsewhere these routes give names trimmed, with A to Z in lower case. Each `season` comes with
+`is_closed`. An unknown one is open and empty, and a missing or blank one gets 400.
+
+**Closing** gets 409 `edits_held` if a held edit would record or withdraw one of the season's plantings.
+That's `about` the earliest such edit's id. Failing that, a season with no lines gets 409 `empty_season`.
+While a season is closed:
+- Its lines keep the fields, names, farmers and areas that they had at closing. So a seller still sees
+  theirs, and the buyer doesn't.
+- Its plantings are in no field's `crops`. `…/plantings/:id` gives those that one had at closing.
+- Recording or withdrawing one of its plantings is held as `season_closed`, ahead of any other reason,
+  and can't be accepted.
+
+**Reopening** puts the plantings just where they'd be had the season never closed. Held edits still wait
+for a decision. Closing a closed season, or reopening an open one, succeeds and changes nothing. A device
+that syncs gets each field whose `crops` were changed by either.
+
+> **Reopening drops the kept lines for good.** Closing again takes the map as it is then, with every
+> move, division, join and sale since. If you need the old figures, download the lines first.
+
+**Large villages.** Closing or reopening a season of 10,000 fields takes about a second or less, and all
+other writers wait for it. It saves each of those fields again in one change, and is refused whole if
+that's too large (413) or takes over 30 seconds. 10,000 fields of 120 corners each, with ids as long as
+UUIDs, are within that, and 10,000 of 240 corners aren't.
+
 ## What's proved, and what isn't
 
 [NOTES.md](NOTES.md) has the rules, and our reading of the spec. The proofs take the store's library
@@ -172,7 +220,7 @@ Finding where a corner is, and the reason that's given, are only tested. So is h
 planting, or an undo of a held move.
 
 **Syncing.** It's proved that a page of changes never has a `revision` below the `since` that was asked
-for. The 409 is only tested.
+for. The 409 is only tested, and so is which fields are sent after a closing or a reopening.
 
 **Late plantings.** It's proved that a recorded planting is limited to the outline that its author
 saw just when its field has been reshaped or replaced. No route changes that limit or removes the
@@ -186,24 +234,37 @@ or alters it other than by its one decision. That a rejection, or a correction w
 leaves the map alone, and that edits outlast crashes and disk faults, is only tested.
 
 **Seed.** It's proved that seed is an area times the rate, rounded up to a gram. That replies use
-the crop's area today is only tested.
+the crop's area today, in an open season, is only tested.
+
+**Totals.** It's proved that adding up a list of lines gives one total for each of their crops, with
+exactly the sum of that crop's areas and rounded seed. It's also proved that each line in a farmer's share
+names that farmer, who in an open season has its field today. That no line is missed, that the route adds
+up the same lines as it lists, how names are compared, and paging are only tested.
+
+**Closed seasons.** It's proved that no route changes the kept lines of a season that stays closed, and
+that the map refuses to record or withdraw its plantings. It's also proved that closing and reopening
+change no planting, and nothing of a field but its revision. That the kept lines are those of the moment
+of closing, that replies use them, that plantings follow their land meanwhile, and when a closing is
+refused are only tested.
 
 **Roles.** It's proved that no route lets the wrong role edit a map, decide an edit, enroll someone,
-add a village or appoint a supervisor. For reads, it's proved that the permission check lets in just
-the right roles, and that a farmer's list has only that farmer's current fields. That each read asks
-the check and passes on its real caller, that the list misses no field, and that nothing a farmer is
-sent depends on other people's fields, is only tested.
+close or reopen a season, add a village or appoint a supervisor. For reads, it's proved that the
+permission check lets in just the right roles, that it gives a farmer only their own share of a season,
+and that a farmer's list has only that farmer's current fields. That each read asks the check and passes
+on its real caller, that the list misses no field, and that nothing a farmer is sent depends on other
+people's fields (apart from whether a season is closed), is only tested.
 
 **Checked at run time,** before any change is saved: no field is removed, and no planting is left on
-a replaced field. The rules on clashes, limits, edits and who may change what are checked there too.
-That check finds shared land in the same way as an edit does, so it's no second opinion on that.
-A request also fails if working out shared land or a crop's area runs into a border that isn't closed.
-Only the upgrade of stored plantings goes without that check.
+a replaced field. The rules on clashes, limits, edits, kept lines and who may change what are checked
+there too. That check finds shared land in the same way as an edit does, so it's no second opinion on
+that. A request also fails if working out shared land or a crop's area runs into a border that isn't
+closed. Only the upgrade of stored plantings goes without that check.
 
 **The tests** compare the geometry with a separate, plain method on random outlines. They play random
 histories of stale edits against plain models, which say whether each edit is merged, which fields
 result, the least and the most land that each crop may have, and which records it repeats. Such
 histories also go through the server, where a device that syncs by `since` has to end with what a full
-download has. Others cover random undos and decisions, advisers who race, that a crop's record doesn't
-grow with its history, and, in the built server, a village of 10,000 fields and a planting that's 2,000
-edits late.
+download has. A map whose seasons close and reopen at random is compared with a twin whose seasons never
+do. Others cover random undos and decisions, advisers who race each other or a closing, a closing under
+crashes and disk faults, that a crop's record doesn't grow with its history, and, in the built server, a
+village of 10,000 fields with its season, and a planting that's 2,000 edits late.
