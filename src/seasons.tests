@@ -226,6 +226,23 @@ test "only a supervisor closes or reopens a season, and only in that village" wi
   })
 }
 
+test "seasons whose names begin alike are kept apart" with scenarios {
+  with_server(() => {
+    (village, _, buyer) = planted_village()
+    village.apply("more", [
+      sow("p5", "E", "wheat", "rabi", 5),
+      sow("p6", "E", "wheat", "rabi\u{0}E", 6),
+    ])
+    for season in ["rabi", "rabi\u{0}E", rabi] { expect village.close(season).status() == 200 }
+    expect village.lines("rabi") == "E p5 5" and village.reopen("rabi").status() == 200
+
+    expect village.seasons(buyer) == `rabi, rabi\u0000e closed, rabi 2026 closed`
+    expect village.seasons() == "{kharif}, {village.seasons(buyer)}"
+    expect village.lines("rabi") == "E p5 5" and village.lines(rabi, buyer) == "E p2 120"
+    expect village.lines("rabi%00E") == "E p6 6"
+  })
+}
+
 test "a season with no lines can't be closed" with scenarios {
   with_server(() => {
     (village, _, _) = planted_village()
