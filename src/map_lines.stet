@@ -20,22 +20,28 @@ pub fn FieldMap.lines(
   }
 }
 
-fn FieldMap.lines_today(self, share: Share, after: LineKey, limit: Size) -> List<Line> {
-  claim if share.farmer is some(farmer) {
-    every line in result { line.is_for(farmer) }
-  }
+// The line names the farmer that its field has today, who is the share's if that has one.
+spec fn FieldMap.is_in_share(self, line: Line, share: Share) -> Bool {
+  @fields.row((share.village, line.cover.field)) is some(field)
+    and field.farmer == line.farmer
+    and if share.farmer is some(farmer) { line.is_for(farmer) }
+}
 
-  claim every line in result {
-    @fields.row((share.village, line.cover.field)) is some(field) and field.farmer == line.farmer
-  }
+fn FieldMap.lines_today(self, share: Share, after: LineKey, limit: Size) -> List<Line> {
+  claim every line in result { @is_in_share(line, share) }
 
   // A planting that has followed many divisions is large, and is in many fields, so it's read once.
   var lines = List<Line>(), records = Map<Text, Planting>()
   for (village, field_id) in @field_keys(share.village, share.farmer, from: after.0) {
+    // Without these two invariants, the proof takes a long search.
+    invariant every line in lines { @is_in_share(line, share) }
+
     keys = @plantings.all_by(it => it.crop).under((village, field_id, share.season)).keys()
     if keys.is_empty() { continue }
     field = @field(village, field_id)
     for (_, id) in keys.sorted() {
+      invariant every line in lines { @is_in_share(line, share) }
+
       if field_id == after.0 and id <= after.1 { continue }
       if lines.size == limit { return lines }
       edit record = records.get_or_insert_by(id, () => @planting(village, id))
