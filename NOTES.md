@@ -1,7 +1,9 @@
 # Notes
 
 ## Open questions
-None.
+- The ticket for amendments doesn't mention closed seasons or duplicates. We let rules 9 and 10 outrank
+  it, and hold just the amendments that would break them. We also let a held amendment stop a closing, as
+  the withdrawal and new record that it replaces would. Is that what you want?
 
 ## What must always hold
 1. No two fields of a village ever overlap, whatever an adviser or a supervisor sends.
@@ -16,10 +18,12 @@ None.
    decide held edits or close and reopen seasons, and a farmer sees only their own fields and lines.
 8. An edit that says what I saw is held if it would add a corner to an edge whose ends have moved, move
    a corner when an edge that I saw is gone, or divide or join land away from a farmer I hadn't seen.
-9. Recording a crop never gives the same land its seed twice in a season.
+9. Recording or amending a crop never gives the same land its seed twice in a season.
 10. While a season is closed, its figures never change, whatever happens to the map.
 11. A total is exactly the sum of its lines, and a farmer's has nobody else's land in it.
 12. Closing and reopening a season loses no planting, and moves none.
+13. An amendment never changes which land a planting covers.
+14. An amendment never overwrites a crop, season or rate that its author hadn't seen.
 
 ## Other rules
 - Any edit that can't be merged is held: one that would spoil the map, and also one that contradicts
@@ -54,6 +58,13 @@ None.
 - A move never brings a planting into a neighboring field that it wasn't in. Land that a field lost
   in this way isn't part of a late planting either, even if the two fields have since been joined.
 - Different crops may share land, as in intercropping. Each has its own seed quantity.
+- An amendment is checked in this order: an unknown or withdrawn planting is held; one that already has
+  the values in `to` counts as applied, even in a closed season; and then it's held if the planting lacks
+  those in `from`, if its old or new season is closed, or if it would become a duplicate.
+- Against an amendment's `from` and `to`, names are compared exactly as spelled, and rates by value.
+- A planting that's a duplicate already can still have its rate, capitals or outer spaces amended.
+- A held amendment stops two seasons from closing: the one that its planting is in now, if it has been
+  recorded, and the one in `to`.
 - A held withdrawal stops a season from closing only once its planting has been recorded. Until then it
   has no season.
 - A planting that was withdrawn before its season closed counts as closed too, and has no crops.
