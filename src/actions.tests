@@ -1,5 +1,6 @@
 // Short ways to write actions in tests.
 import ./action { Action, Drawing, DrawnCorner, NewField }
+import ./measures { SeedRate }
 import ./names { Id }
 import ./shapes { corner, point, points }
 
@@ -89,3 +90,24 @@ pub fn two_fields(west_farmer: Str? = none, east_farmer: Str? = none) -> List<Ac
     draw("east", "b e@20000,0 f@20000,10000 c", east_farmer),
   ]
 }
+
+pub const rabi = "rabi 2026"
+pub const kharif = "kharif 2027"
+
+// A planting on W, E or N, as that was first drawn.
+pub fn sow(id: Str, field: Str, crop: Str, season: Str, rate: SeedRate = 100) -> Action {
+  seen = points(match field {
+    "W" => west_as_drawn
+    "E" => "10000,0 20000,0 20000,10000 10000,10000"
+    else => "0,10000 10000,10000 10000,15000 0,15000"
+  })
+
+  :record_planting(action.NewPlanting { id, field, seen, crop, season, seed_kg_per_hectare: rate })
+}
+
+// A late planting on the strip of E that `widen_west` takes away.
+pub fn sow_strip(id: Str, season: Str) -> Action {
+  plant(id, "E", "10000,0 11000,0 11000,10000 10000,10000", season)
+}
+
+pub const widen_west = move_corners("b@10000,0>11000,0 c@10000,10000>11000,10000")

@@ -105,3 +105,63 @@ pub fn TestVillage.refusal(self, id: Str, ruling: Str = accept) -> Text {
   expect refused.status() == 409
   "{refused.text_at("error")} {refused.json_at("about").replace(`"`, "")}"
 }
+
+pub fn TestVillage.apply(self, prefix: Str, steps: [Action]) {
+  expect statuses(@send(prefix, steps)).words().all(status => status == "applied")
+}
+
+pub fn TestVillage.get(self, path: Str, reader: Account? = none) -> Reply {
+  (reader else @adviser).client.get("{@path}/{path.replace(" ", "%20")}")
+}
+
+// Some members of each item of a list. It has to be the same when it's read one item to a page.
+fn TestVillage.listed(self, path: Str, reader: Account?, list: Str, members: [Str]) -> Text {
+  whole = @get(path, reader)
+  expect whole.status() == 200
+  var items = List<Text>(), next: Text? = ""
+  for at in 0..whole.int_at("{list}.size") {
+    page = @get("{path}&limit=1&from={next else panic("a page is missing")}", reader)
+    expect page.json_at(list) == "[{whole.json_at("{list}.{at}")}]"
+    next = json.parse(page.body).at("next").opt_text()
+    items.push(members.map(member => shown(page.json_at("{list}.0.{member}"))).join(" "))
+  }
+
+  expect items.is_empty() or next is none
+  items.join(", ")
+}
+
+fn shown(value: Str) -> Text {
+  if value.starts_with(`"`) { value.replace(`"`, "") } else { value.without_trailing_zeros() }
+}
+
+pub fn TestVillage.lines(self, season: Str, reader: Account? = none) -> Text {
+  @listed("seasons/lines?season={season}", reader, "lines", ["field", "planting", "seed_kg"])
+}
+
+pub fn TestVillage.totals(self, season: Str, reader: Account? = none) -> Text {
+  @listed("seasons/totals?season={season}", reader, "crops", ["crop", "area_m2", "seed_kg"])
+}
+
+pub fn TestVillage.seasons(self, reader: Account? = none, query: Str = "") -> Text {
+  @listed("seasons?{query}", reader, "seasons", ["season", "is_closed"])
+    .replace(" false", "")
+    .replace(" true", " closed")
+}
+
+pub fn TestVillage.revision(self) -> Int { @map().int_at("revision") }
+
+// Each field in a list, with the ids of its plantings.
+pub fn TestVillage.crops(self, path: Str, reader: Account? = none) -> Text {
+  reply = @get(path, reader)
+  fields = List.filled_by(reply.int_at("fields.size"), at => {
+    "{reply.text_at("fields.{at}.id")} [{column(reply, "fields.{at}.crops", "planting")}]"
+  })
+
+  fields.join(", ")
+}
+
+pub fn TestVillage.refusal_to_close(self, season: Str) -> Text {
+  refused = @close(season)
+  expect refused.status() == 409
+  "{refused.text_at("error")} {refused.json_at("about").replace(`"`, "")}"
+}

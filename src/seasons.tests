@@ -1,29 +1,9 @@
 import tasks
-import server/scenarios { Reply, kill, start }
+import server/scenarios { kill, start }
 import ./action { Action }
-import ./actions { divide, draw, move_corners, plant, west_as_drawn, withdraw }
-import ./measures { SeedRate }
+import ./actions { divide, draw, kharif, plant, rabi, sow, sow_strip, widen_west, withdraw }
 import ./scenes {
   Account, TestVillage, accept, accept_instead, column, new_village, reject, statuses, with_server,
-}
-import ./shapes { points }
-
-const rabi = "rabi 2026"
-const kharif = "kharif 2027"
-
-// A planting on W, E or N, as that was first drawn.
-fn sow(id: Str, field: Str, crop: Str, season: Str, rate: SeedRate = 100) -> Action {
-  seen = points(match field {
-    "W" => west_as_drawn
-    "E" => "10000,0 20000,0 20000,10000 10000,10000"
-    else => "0,10000 10000,10000 10000,15000 0,15000"
-  })
-
-  :record_planting(action.NewPlanting { id, field, seen, crop, season, seed_kg_per_hectare: rate })
-}
-
-fn TestVillage.apply(self, prefix: Str, steps: [Action]) {
-  expect statuses(@send(prefix, steps)).words().all(status => status == "applied")
 }
 
 // W is the seller's, and E is the buyer's.
@@ -41,44 +21,6 @@ fn planted_village(name: Str = "khed") -> (TestVillage, Account, Account) {
     sow("p4", "W", "rice", kharif, 40),
   ])
   (village, seller, buyer)
-}
-
-fn TestVillage.get(self, path: Str, reader: Account? = none) -> Reply {
-  (reader else @adviser).client.get("{@path}/{path.replace(" ", "%20")}")
-}
-
-// Some members of each item of a list. It has to be the same when it's read one item to a page.
-fn TestVillage.listed(self, path: Str, reader: Account?, list: Str, members: [Str]) -> Text {
-  whole = @get(path, reader)
-  expect whole.status() == 200
-  var items = List<Text>(), next: Text? = ""
-  for at in 0..whole.int_at("{list}.size") {
-    page = @get("{path}&limit=1&from={next else panic("a page is missing")}", reader)
-    expect page.json_at(list) == "[{whole.json_at("{list}.{at}")}]"
-    next = json.parse(page.body).at("next").opt_text()
-    items.push(members.map(member => shown(page.json_at("{list}.0.{member}"))).join(" "))
-  }
-
-  expect items.is_empty() or next is none
-  items.join(", ")
-}
-
-fn shown(value: Str) -> Text {
-  if value.starts_with(`"`) { value.replace(`"`, "") } else { value.without_trailing_zeros() }
-}
-
-fn TestVillage.lines(self, season: Str, reader: Account? = none) -> Text {
-  @listed("seasons/lines?season={season}", reader, "lines", ["field", "planting", "seed_kg"])
-}
-
-fn TestVillage.totals(self, season: Str, reader: Account? = none) -> Text {
-  @listed("seasons/totals?season={season}", reader, "crops", ["crop", "area_m2", "seed_kg"])
-}
-
-fn TestVillage.seasons(self, reader: Account? = none, query: Str = "") -> Text {
-  @listed("seasons?{query}", reader, "seasons", ["season", "is_closed"])
-    .replace(" false", "")
-    .replace(" true", " closed")
 }
 
 test "a season has a line for each planting in each field that it covers today" with scenarios {
@@ -144,13 +86,6 @@ test "a season is listed for those who may see a line in it" with scenarios {
     expect village.seasons() == rabi and village.seasons(seller) == rabi
   })
 }
-
-// A late planting on the strip of E that `widen_west` takes away.
-fn sow_strip(id: Str, season: Str) -> Action {
-  plant(id, "E", "10000,0 11000,0 11000,10000 10000,10000", season)
-}
-
-const widen_west = move_corners("b@10000,0>11000,0 c@10000,10000>11000,10000")
 
 test "a planting that a move has left with no land has no line" with scenarios {
   with_server(() => {
@@ -318,18 +253,6 @@ test "a reopened season has followed its land, and closes again as it is now" wi
   })
 }
 
-fn TestVillage.revision(self) -> Int { @map().int_at("revision") }
-
-// Each field in a list, with the ids of its plantings.
-fn TestVillage.crops(self, path: Str, reader: Account? = none) -> Text {
-  reply = @get(path, reader)
-  fields = List.filled_by(reply.int_at("fields.size"), at => {
-    "{reply.text_at("fields.{at}.id")} [{column(reply, "fields.{at}.crops", "planting")}]"
-  })
-
-  fields.join(", ")
-}
-
 test "a closed season leaves the fields' crops, and devices are sent those fields" with scenarios {
   with_server(() => {
     (village, seller, _) = planted_village()
@@ -372,12 +295,6 @@ test "a closed planting has the crops that it had at closing, in the same order"
     village.apply("move", [widen_west])
     expect village.get("plantings/p4").json_at("crops") == rice.json_at("crops")
   })
-}
-
-fn TestVillage.refusal_to_close(self, season: Str) -> Text {
-  refused = @close(season)
-  expect refused.status() == 409
-  "{refused.text_at("error")} {refused.json_at("about").replace(`"`, "")}"
 }
 
 test "a closed season's plantings wait until it's reopened, and are decided before it closes again"
