@@ -4,6 +4,7 @@ import ./boundary { Corner, max_corners }
 import ./geometry { Point }
 import ./measures { SeedRate }
 import ./names { Id, Name }
+import ./planting { Sowing }
 
 pub type Action =
   | draw_field(Drawing)
@@ -14,6 +15,7 @@ pub type Action =
   | join_fields(Joining)
   | record_planting(NewPlanting)
   | withdraw_planting(Withdrawal)
+  | amend_planting(Amendment)
 
 pub Action is Json { tag = :member("type") }
 
@@ -73,6 +75,9 @@ pub type Ring = List<Point> where 3 <= it.size <= max_corners
 
 pub data Withdrawal { planting: Id }
 
+// `from` has the values that the author saw.
+pub data Amendment { planting: Id, from: Sowing, to: Sowing }
+
 // The people to whom an action gives a field.
 pub fn Action.farmers(self) -> List<Text> {
   named: List<Id?> = match self {
@@ -80,7 +85,11 @@ pub fn Action.farmers(self) -> List<Text> {
     :relabel_field(relabeling) => [relabeling.to.farmer]
     :divide_field(dividing) => [dividing.left.farmer, dividing.right.farmer]
     :join_fields(joining) => [joining.into.farmer]
-    :move_corners(_) | :add_corner(_) | :record_planting(_) | :withdraw_planting(_) => []
+    :move_corners(_)
+      | :add_corner(_)
+      | :record_planting(_)
+      | :withdraw_planting(_)
+      | :amend_planting(_) => []
   }
 
   named.filter_map(farmer => farmer)

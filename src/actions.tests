@@ -2,6 +2,7 @@
 import ./action { Action, Drawing, DrawnCorner, NewField }
 import ./measures { SeedRate }
 import ./names { Id }
+import ./planting { Sowing }
 import ./shapes { corner, point, points }
 
 pub fn new_field(id: Str) -> NewField { NewField { id, name: "Plot {id}" } }
@@ -77,6 +78,10 @@ pub fn plant(id: Str, field: Str, seen: Str, season: Str = "rabi") -> Action {
 }
 
 pub fn withdraw(planting: Str) -> Action { :withdraw_planting(action.Withdrawal { planting }) }
+
+pub fn amend(id: Str, from: Sowing, to: Sowing) -> Action {
+  :amend_planting(action.Amendment { planting: id, from, to })
+}
 
 pub const west_as_drawn = "0,0 10000,0 10000,10000 0,10000"
 

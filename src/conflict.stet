@@ -21,6 +21,8 @@ pub table Reason     | message: Str {
   duplicate_planting | "The same crop is already recorded on some of that land for the season."
   undoes_held_edit   | "The move takes back one of its author's that's still held."
   season_closed      | "The planting's season is closed."
+  planting_withdrawn | "The planting has been withdrawn."
+  planting_changed   | "The planting's crop, season or seed rate isn't the one that the edit's author saw."
 }
 
 // `about` has the ids of the fields, corners, plantings or people that the reason speaks of.

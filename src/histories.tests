@@ -113,8 +113,8 @@ fn repeated_by(model: PlainMap, crops: Crops, new: action.NewPlanting) -> (Set<T
   crop = PlainCrop(model, new)
   var sure = Set<Text>(), possible = Set<Text>()
   for id, other in crops {
-    if not is_same_name(other.record.crop, new.crop) { continue }
-    if not is_same_name(other.record.season, new.season) { continue }
+    if not is_same_name(other.sowing.crop, new.crop) { continue }
+    if not is_same_name(other.sowing.season, new.season) { continue }
     for field_id, field in model.fields {
       (least, most) = crop.area_shared(other, field_id, field)
       if least > speck { sure.add(id) }
@@ -146,6 +146,7 @@ fn update_crops(edit crops: Crops, model: PlainMap, step: Action) {
   match step {
     :record_planting(new) => crops[new.id] = PlainCrop(model, new)
     :withdraw_planting(withdrawal) => crops[withdrawal.planting].withdraw()
+    :amend_planting(amendment) => crops[amendment.planting].sowing = amendment.to
     :divide_field(_) | :join_fields(_) => for _, edit crop in crops {
       crop.follow(model.lineage[model.lineage.size - 1])
     }

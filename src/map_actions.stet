@@ -18,6 +18,7 @@ pub fn FieldMap.apply(edit self, village: Str, step: Action) {
     :join_fields(joining) => @join(village, joining)
     :record_planting(new) => @plant(village, new)
     :withdraw_planting(withdrawal) => @withdraw(village, withdrawal.planting)
+    :amend_planting(amendment) => @amend(village, amendment)
   }
 }
 

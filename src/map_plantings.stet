@@ -126,6 +126,18 @@ fn FieldMap.withdraw(edit self, village: Str, id: Str) {
   @plantings.put((village, id), record)
 }
 
+fn FieldMap.amend(edit self, village: Str, amendment: action.Amendment) {
+  action.Amendment { planting: id, from, to } = amendment
+  var record = @plantings.get((village, id)) else fail Reason.unknown_planting.about(id)
+  if record.is_withdrawn { fail Reason.planting_withdrawn.about(id) }
+  if record.sowing == to { return }  // Two advisers who agree aren't in conflict.
+  if record.sowing != from { fail Reason.planting_changed.about(id) }
+
+  record.amend(to)
+  @mark_changed(village, record.fields())
+  @plantings.put((village, id), record)
+}
+
 fn FieldMap.carry_plantings(edit self, village: Str, replacement: Replacement) {
   claim @keeps_plantings_of(old self, village)
 

@@ -120,6 +120,7 @@ fn season_of(state: State, village: Str, step: Action) -> Text? {
       | :add_corner(_)
       | :relabel_field(_)
       | :divide_field(_)
-      | :join_fields(_) => none
+      | :join_fields(_)
+      | :amend_planting(_) => none
   }
 }

@@ -7,6 +7,7 @@ import ./action { NewPlanting }
 import ./geometry { Point }
 import ./plain_area { Land, inside }
 import ./plain_map { PlainField, PlainMap, Replacement }
+import ./planting { Sowing }
 
 // Anything smaller is an error of floating point.
 pub const speck = 0.01
@@ -18,7 +19,7 @@ const nothing = Cover.patches([])
 
 // Both maps are by field.
 pub type PlainCrop {
-  pub readonly record: NewPlanting,
+  pub sowing: Sowing,
   pub readonly limit: List<Point>?,
   least: Map<Text, Cover>,
   most: Map<Text, Cover>,
@@ -34,7 +35,7 @@ pub fn PlainCrop.new(map: PlainMap, new: NewPlanting) -> PlainCrop {
   var start = Map<Text, Cover>()
   start[new.field] = :whole
   var crop = PlainCrop {
-    record: new,
+    sowing: Sowing { crop: new.crop, season: new.season, rate: new.seed_kg_per_hectare },
     limit: if is_in_time { none } else { seen },
     least: start,
     most: start,

@@ -32,7 +32,7 @@ pub fn PlainMap.after(self, step: Action) -> PlainMap? {
     :relabel_field(relabeling) => @relabeled(relabeling)
     :divide_field(dividing) => @divided(dividing)
     :join_fields(joining) => @joined(joining)
-    :record_planting(_) | :withdraw_planting(_) => some(copy self)
+    :record_planting(_) | :withdraw_planting(_) | :amend_planting(_) => some(copy self)
   }
 
   changed = next.fields.filter((id, field) => @fields.get(id) != field)

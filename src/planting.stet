@@ -4,6 +4,7 @@
 // can make it creep, and what's kept depends on its shape and not on how it came about.
 part planting_v1
 
+import json { Json }
 import server/store
 import ./geometry { Outline }
 import ./lineage { Division, Join, Parcel, Replacement }
@@ -12,6 +13,7 @@ import ./names { Name }
 import ./overlay { Patch }
 
 pub data Sowing { crop: Name, season: Name, rate: SeedRate }
+pub Sowing is Json { rate as "seed_kg_per_hectare" }
 
 // The part of a field, as that is now, which lies in `patch`. With none, it's the whole field. A
 // planting has at most one plot in each field.
@@ -24,7 +26,7 @@ pub type Planting {
   pub readonly is_withdrawn: Bool = false,
   plots: List<Plot>,
 }
-  claim every method { @limit == old @limit and @sowing == old @sowing }
+  claim every method { @limit == old @limit }
 
 pub Planting is Equal
 
@@ -80,13 +82,19 @@ fn Plot.part_of(self, ground: Patch) -> Patch {
   if @patch is some(patch) { patch.within(ground) } else { copy ground }
 }
 
+pub fn Planting.amend(edit self, take sowing: Sowing) { @sowing = sowing }
+
 pub fn Planting.withdraw(edit self) {
+  claim @sowing == old @sowing
+
   @is_withdrawn = true
   @plots.clear()
 }
 
 // Moves it from the old fields to the new ones, on exactly the land that it had.
 pub fn Planting.follow(edit self, replacement: Replacement) {
+  claim @sowing == old @sowing
+
   old_fields = replacement.old_fields()
   moved = match replacement {
     :division(division) => @plots_after_division(division)

@@ -1,0 +1,202 @@
+import tasks
+import server/scenarios { kill, start }
+import ./action { Action }
+import ./actions { amend, divide, draw, join, kharif, rabi, sow, widen_west, withdraw }
+import ./measures { SeedRate }
+import ./planting { Sowing }
+import ./scenes {
+  Account, TestVillage, accept, accept_instead, batch, column, new_village, statuses, with_server,
+}
+
+const wheat = Sowing { crop: "wheat", season: rabi, rate: 1000 }
+const gehun = Sowing { crop: "gehun", season: rabi, rate: 120 }
+const gram = Sowing { crop: "gram", season: rabi, rate: 10 }
+
+fn amend_rate(id: Str, from: Sowing, rate: SeedRate) -> Action {
+  amend(id, from, Sowing { ..from, rate })
+}
+
+fn amend_crop(id: Str, from: Sowing, crop: Str) -> Action {
+  amend(id, from, Sowing { ..from, crop })
+}
+
+fn amend_season(id: Str, from: Sowing, season: Str) -> Action {
+  amend(id, from, Sowing { ..from, season })
+}
+
+// p1 is wheat on W, and p2 is gehun on E. It also returns E's farmer.
+fn planted_village() -> (TestVillage, Account) {
+  village = new_village("khed")
+  neighbor = village.enroll("uma", "farmer")
+  village.apply("survey", [
+    draw("W", "a@0,0 b@10000,0 c@10000,10000 d@0,10000", village.farmer.id),
+    draw("E", "b e@20000,0 f@20000,10000 c", neighbor.id),
+  ])
+  village.apply("sowing", [sow("p1", "W", "wheat", rabi, 1000), sow("p2", "E", "gehun", rabi, 120)])
+  (village, neighbor)
+}
+
+test "an amended rate reaches each field of the planting, and its first record stays as sent"
+    with scenarios {
+  with_server(() => {
+    (village, _) = planted_village()
+    village.apply("cut", [divide("W", "a", "c", "L", "R")])
+    changes = "fields?since={village.revision()}"
+    village.apply("x", [amend_rate("p1", wheat, 100)])
+    for (path, reader) in [(changes[..], village.adviser), ("my-fields", village.farmer)] {
+      expect village.crops(path, reader) == "L [p1], R [p1]"
+      expect column(village.get(path, reader), "fields", "crops.0.seed_kg") == "50.000 50.000"
+    }
+
+    expect village.get("edits/sowing-0").json_at("action.seed_kg_per_hectare") == "1000.000"
+    expect village.outcome("sowing", sow("p1", "W", "wheat", rabi, 1000)) == "applied"
+    kill()
+    start([])
+    expect village.lines(rabi) == "E p2 120, L p1 50, R p1 50"
+  })
+}
+
+test "an amended crop joins its new total, and keeps its new spelling" with scenarios {
+  with_server(() => {
+    (village, _) = planted_village()
+    village.apply("x1", [amend_crop("p2", gehun, "wheat")])
+    expect village.totals(rabi) == "wheat 20000 1120"
+
+    village.apply("x2", [amend_crop("p2", Sowing { ..gehun, crop: "wheat" }, "Wheat")])
+    expect village.get("seasons/lines?season={rabi}").text_at("lines.0.crop") == "Wheat"
+    expect village.totals(rabi) == "wheat 20000 1120"
+  })
+}
+
+test "an amendment takes a planting from one season to another" with scenarios {
+  with_server(() => {
+    (village, neighbor) = planted_village()
+    village.apply("x", [amend_season("p2", gehun, kharif)])
+    expect village.lines(rabi) == "W p1 1000" and village.totals(kharif) == "gehun 10000 120"
+    expect village.seasons(neighbor) == kharif and village.seasons() == "{kharif}, {rabi}"
+  })
+}
+
+test "an amendment doesn't spread a planting over the field that it was joined to" with scenarios {
+  with_server(() => {
+    (village, _) = planted_village()
+    village.apply("x", [join("W", "E", "H", village.farmer.id), amend_rate("p1", wheat, 100)])
+    expect village.get("fields/H").json_at("area_m2") == "20000.00000"
+    expect village.lines(rabi) == "H p1 100, H p2 120"
+    expect village.totals(rabi) == "gehun 10000 120, wheat 10000 100"
+  })
+}
+
+test "an amended planting is no more or less late than it was" with scenarios {
+  with_server(() => {
+    (village, _) = planted_village()
+    village.apply("x1", [amend_rate("p1", wheat, 100), widen_west])
+    village.apply("x2", [sow("p3", "W", "gram", rabi, 10), amend_rate("p3", gram, 20)])
+    expect village.totals(rabi, village.farmer) == "gram 10000 20, wheat 11000 110"
+    expect village.get("plantings/p1").json_at("is_late") == "false"
+    expect village.get("plantings/p3").json_at("is_late") == "true"
+  })
+}
+
+const wheat_json = `{"crop":"wheat","season":"rabi 2026","seed_kg_per_hectare":1000}`
+
+// An edit that amends p1, with these members.
+fn edit_json(id: Str, members: Str) -> Text {
+  `{"id":"` + id + `","action":{"type":"amend_planting","planting":"p1",` + members + "}}"
+}
+
+fn from_wheat_to(values: Str) -> Text { `"from":` + wheat_json + `,"to":` + values }
+
+fn send_json(village: TestVillage, edits: [Text]) -> scenarios.Reply {
+  village.adviser.client.post("{village.path}/edits", `{"edits":[` + edits.join(",") + "]}")
+}
+
+test "a second amendment is held, unless it agrees with the first" with scenarios {
+  with_server(() => {
+    (village, _) = planted_village()
+    expect village.outcome("x1", amend_rate("p1", wheat, 100)) == "applied"
+    revision = village.revision()
+    expect village.outcome("x2", amend_rate("p1", wheat, 110)) == "planting_changed [p1]"
+    agreeing = edit_json("x3", from_wheat_to(wheat_json.replace("1000", "100.0")))
+    expect statuses(send_json(village, [agreeing])) == "applied" and village.revision() == revision
+
+    expect village.refusal("x2-0") == "planting_changed [p1]"
+    correction = accept_instead([amend_rate("p1", Sowing { ..wheat, rate: 100 }, 110)])
+    expect village.decide("x2-0", correction).status() == 200
+    expect village.lines(rabi) == "E p2 120, W p1 110"
+  })
+}
+
+test "each value in `from` has to match exactly, even one that isn't being amended" with scenarios {
+  with_server(() => {
+    (village, _) = planted_village()
+    stale: List<Action> = [
+      amend_rate("p1", Sowing { ..wheat, crop: "Wheat" }, 100),
+      amend_rate("p1", Sowing { ..wheat, season: "{rabi} " }, 100),
+      amend_crop("p1", Sowing { ..wheat, rate: 1000.001 }, "barley"),
+    ]
+    for at, step in stale {
+      expect village.outcome("x{at}", step) == "planting_changed [p1]"
+    }
+  })
+}
+
+test "an unknown or withdrawn planting can't be amended" with scenarios {
+  with_server(() => {
+    (village, _) = planted_village()
+    expect village.outcome("x1", amend_rate("p9", gram, 20)) == "unknown_planting [p9]"
+    village.apply("mistake", [withdraw("p2")])
+    expect village.outcome("x2", amend_rate("p2", gehun, 100)) == "planting_withdrawn [p2]"
+    expect village.outcome("x3", amend("p2", gram, gehun)) == "planting_withdrawn [p2]"
+    expect village.get("fields/E").int_at("crops.size") == 0
+
+    village.apply("more", [sow("p9", "W", "gram", rabi, 10)])
+    expect village.decide("x1-0", accept).status() == 200
+    expect village.lines(rabi) == "W p1 1000, W p9 20"
+  })
+}
+
+test "a batch with a malformed amendment is refused whole, and so is a farmer's" with scenarios {
+  with_server(() => {
+    (village, _) = planted_village()
+    (log, map) = (village.get("edits").body, village.map().body)
+    good = edit_json("good", from_wheat_to(wheat_json.replace("1000", "100")))
+    flaws = [
+      (`"crop":"wheat",`, ""),
+      (`"season":"rabi 2026",`, ""),
+      (`,"seed_kg_per_hectare":1000`, ""),
+      ("wheat", " "),
+      ("1000", "0"),
+      ("1000", "0.0001"),
+      ("1000", "100000.001"),
+    ]
+    var malformed = flaws.map(((right, wrong)) => from_wheat_to(wheat_json.replace(right, wrong)))
+    malformed.push(from_wheat_to(wheat_json.replace(rabi, "z".repeat(301))))
+    malformed.append([`"from":` + wheat_json, `"to":` + wheat_json])
+    for members in malformed {
+      expect send_json(village, [good, edit_json("bad", members)]).status() == 400
+    }
+
+    as_farmer = TestVillage { ..village, adviser: village.farmer }
+    expect send_json(as_farmer, [good]).status() == 403
+    expect village.get("edits").body == log and village.map().body == map
+
+    expect statuses(send_json(village, [good])) == "applied"
+    expect village.get("edits/good").json_at("action.to") == wheat_json.replace("1000", "100.000")
+  })
+}
+
+test "of three advisers who amend a planting at once, one succeeds" with scenarios {
+  with_server(() => {
+    (village, _) = planted_village()
+    advisers = List.filled_by(3, at => village.enroll("rival{at}", "adviser").client)
+    outcomes = simulate(only: [], () => tasks.map_index(3, at => {
+      body = batch("rival{at}", [amend_crop("p1", wheat, "crop {at}")])
+      statuses(advisers[at].post("{village.path}/edits", body))
+    }))
+
+    expect outcomes.sorted() == ["applied", "held", "held"]
+    winner = outcomes.find("applied") else panic("one was applied")
+    expect village.totals(rabi, village.farmer) == "crop {winner} 10000 1000"
+  })
+}
