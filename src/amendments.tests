@@ -1,7 +1,10 @@
 import tasks
 import server/scenarios { kill, start }
 import ./action { Action }
-import ./actions { amend, divide, draw, join, kharif, rabi, sow, widen_west, withdraw }
+import ./actions {
+  amend, divide, draw, join, kharif, move_corners, plant, rabi, sow, sow_strip, widen_west,
+  withdraw,
+}
 import ./measures { SeedRate }
 import ./planting { Sowing }
 import ./scenes {
@@ -198,5 +201,89 @@ test "of three advisers who amend a planting at once, one succeeds" with scenari
     expect outcomes.sorted() == ["applied", "held", "held"]
     winner = outcomes.find("applied") else panic("one was applied")
     expect village.totals(rabi, village.farmer) == "crop {winner} 10000 1000"
+  })
+}
+
+test "an amendment in, out of or into a closed season waits until that's reopened" with scenarios {
+  with_server(() => {
+    (village, _) = planted_village()
+    village.apply("more", [sow("p3", "W", "gram", kharif, 10)])
+    expect village.close(rabi).status() == 200
+    steps: List<Action> = [
+      amend_rate("p1", wheat, 100),
+      amend_season("p2", gehun, kharif),
+      amend_season("p3", Sowing { ..gram, season: kharif }, " Rabi 2026"),
+    ]
+    for at, step in steps {
+      expect village.outcome("x{at}", step) == "season_closed [p{at + 1}]"
+      expect village.refusal("x{at}-0") == "season_closed [p{at + 1}]"
+    }
+
+    expect village.lines(rabi) == "E p2 120, W p1 1000" and village.lines(kharif) == "W p3 10"
+    expect village.reopen(rabi).status() == 200
+    for at in 0..steps.size { expect village.decide("x{at}-0", accept).status() == 200 }
+    expect village.lines(rabi) == "W p1 100, W p3 10" and village.lines(kharif) == "E p2 120"
+  })
+}
+
+test "a closed season only holds an amendment that would change a planting" with scenarios {
+  with_server(() => {
+    (village, _) = planted_village()
+    village.apply("more", [withdraw("p2"), sow("p3", "W", "gram", rabi, 10)])
+    expect village.close(rabi).status() == 200
+    revision = village.revision()
+    expect village.outcome("x1", amend_rate("p9", wheat, 100)) == "unknown_planting [p9]"
+    expect village.outcome("x2", amend_rate("p2", gehun, 100)) == "planting_withdrawn [p2]"
+    expect village.outcome("x3", amend("p1", gram, wheat)) == "applied"
+    expect village.outcome("x4", amend_rate("p1", gram, 100)) == "planting_changed [p1]"
+    expect village.outcome("x5", amend("p3", gram, wheat)) == "season_closed [p3]"
+    expect village.revision() == revision
+  })
+}
+
+test "an amendment can't give land its seed twice, by its crop or by its season" with scenarios {
+  with_server(() => {
+    (village, _) = planted_village()
+    village.apply("more", [sow("p3", "W", "gram", rabi, 10), sow("p4", "W", "gram", kharif, 10)])
+    expect village.outcome("x1", amend_crop("p3", gram, " Wheat")) == "duplicate_planting [p1]"
+    expect village.outcome("x2", amend_season("p3", gram, kharif)) == "duplicate_planting [p4]"
+    expect village.refusal("x1-0") == "duplicate_planting [p1]"
+
+    village.apply("mistake", [withdraw("p1")])
+    expect village.decide("x1-0", accept).status() == 200
+    expect village.outcome("x3", sow("p5", "W", "wheat", rabi)) == "duplicate_planting [p3]"
+    expect village.outcome("x4", sow("p6", "W", "gram", rabi)) == "applied"
+  })
+}
+
+test "two plantings in one field may become the same crop if they share no land" with scenarios {
+  with_server(() => {
+    (village, _) = planted_village()
+    village.apply("x", [join("W", "E", "H", village.farmer.id), amend_crop("p2", gehun, "wheat")])
+    expect village.totals(rabi) == "wheat 20000 1120"
+  })
+}
+
+const strip = Sowing { crop: "गेहूँ", season: "zaid", rate: 100 }
+const narrow_west = move_corners("b@11000,0>10000,0 c@11000,10000>10000,10000")
+
+test "a planting that a move made a duplicate can still have its rate and capitals amended"
+    with scenarios {
+  with_server(() => {
+    (village, _) = planted_village()
+    narrowed = plant("p4", "E", "11000,0 20000,0 20000,10000 11000,10000", "zaid")
+    village.apply("trip", [sow_strip("p3", "zaid"), widen_west, narrowed, narrow_west])
+    expect village.lines("zaid") == "E p3 10, E p4 100"
+
+    village.apply("x", [amend("p3", strip, Sowing { ..strip, season: "Zaid ", rate: 50 })])
+    expect village.lines("zaid") == "E p3 5, E p4 100"
+  })
+}
+
+test "a planting that has no land for now can be amended" with scenarios {
+  with_server(() => {
+    (village, _) = planted_village()
+    village.apply("x", [sow_strip("p3", "zaid"), widen_west, amend("p3", strip, gram), narrow_west])
+    expect village.lines(rabi) == "E p2 120, E p3 1, W p1 1000"
   })
 }

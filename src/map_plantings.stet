@@ -132,8 +132,18 @@ fn FieldMap.amend(edit self, village: Str, amendment: action.Amendment) {
   if record.is_withdrawn { fail Reason.planting_withdrawn.about(id) }
   if record.sowing == to { return }  // Two advisers who agree aren't in conflict.
   if record.sowing != from { fail Reason.planting_changed.about(id) }
+  if @is_closed(village, record) or @closed.has(village, name_key(to.season)) {
+    fail Reason.season_closed.about(id)
+  }
 
   record.amend(to)
+
+  // With the same names it would repeat itself, and any duplicate that it already has may stay.
+  if name_key(to.crop) != name_key(from.crop) or name_key(to.season) != name_key(from.season) {
+    about = @plantings_repeated_by(village, record)
+    if not about.is_empty() { fail Conflict { reason: :duplicate_planting, about } }
+  }
+
   @mark_changed(village, record.fields())
   @plantings.put((village, id), record)
 }
