@@ -8,7 +8,8 @@ import ./actions {
 import ./measures { SeedRate }
 import ./planting { Sowing }
 import ./scenes {
-  Account, TestVillage, accept, accept_instead, batch, column, new_village, statuses, with_server,
+  Account, TestVillage, accept, accept_instead, batch, column, new_village, reject, statuses,
+  with_server,
 }
 
 const wheat = Sowing { crop: "wheat", season: rabi, rate: 1000 }
@@ -285,5 +286,55 @@ test "a planting that has no land for now can be amended" with scenarios {
     (village, _) = planted_village()
     village.apply("x", [sow_strip("p3", "zaid"), widen_west, amend("p3", strip, gram), narrow_west])
     expect village.lines(rabi) == "E p2 120, E p3 1, W p1 1000"
+  })
+}
+
+test "a held amendment stops its planting's season, and the one in `to`, from closing"
+    with scenarios {
+  with_server(() => {
+    (village, _) = planted_village()
+    village.apply("more", [sow("p3", "W", "gram", kharif), sow("p4", "W", "gram", "zaid")])
+    stale = amend_season("p1", Sowing { ..wheat, season: "zaid" }, "Kharif 2027")
+    expect village.outcome("x", stale) == "planting_changed [p1]"
+    for season in [rabi, kharif] {
+      expect village.refusal_to_close(season) == "edits_held [x-0]"
+    }
+
+    expect village.close("zaid").status() == 200
+
+    expect village.decide("x-0", reject).status() == 200
+    for season in [rabi, kharif] { expect village.close(season).status() == 200 }
+  })
+}
+
+test "a held amendment or withdrawal counts for the season that its planting is in now"
+    with scenarios {
+  early = each(amend_season("p3", gram, "zaid"), withdraw("p3"))
+  with_server(() => {
+    (village, _) = planted_village()
+    expect village.outcome("x", early) == "unknown_planting [p3]"
+    expect village.close(rabi).status() == 200 and village.reopen(rabi).status() == 200
+
+    village.apply("more", [sow("p3", "W", "gram", rabi, 10)])
+    expect village.refusal_to_close(rabi) == "edits_held [x-0]"
+    village.apply("mistake", [amend_season("p3", gram, kharif)])
+    expect village.refusal_to_close(kharif) == "edits_held [x-0]"
+    expect village.close(rabi).status() == 200
+  })
+}
+
+test "an amendment that races a closing is either in its lines, or held" with scenarios {
+  with_server(() => {
+    (village, _) = planted_village()
+    trip: List<Action> = [amend_rate("p1", wheat, 100)]
+    replies = simulate(only: [], () => tasks.map_index(2, at => {
+      if at == 0 { village.send("trip", trip) } else { village.close(rabi) }
+    }))
+
+    expect replies[1].status() == 200
+    expect (statuses(replies[0])[..], village.lines(rabi, village.farmer)[..]) is (
+      "applied",
+      "W p1 100",
+    ) | ("held", "W p1 1000")
   })
 }

@@ -99,28 +99,30 @@ fn new_farmers(state: State, village: Str, step: Action) -> List<Text> {
   if keeps_farmer { [] } else { step.farmers() }
 }
 
-// The id of the earliest held edit that would record or withdraw a planting of a season.
+// The id of the earliest held edit that would record, amend or withdraw a planting of a season.
 pub fn first_held_in(state: State, village: Str, season: Str) -> Text? {
   for row in state.edits.all_by(it => it.status).under((village, edit_log.Status.held.name)) {
-    if season_of(state, village, row.value().action) == season { return row.key().1 }
+    if touches(state, village, row.value().action, season) { return row.key().1 }
   }
 
   none
 }
 
-fn season_of(state: State, village: Str, step: Action) -> Text? {
+fn touches(state: State, village: Str, step: Action, season: Str) -> Bool {
   match step {
-    :record_planting(new) => name_key(new.season)
-    :withdraw_planting(withdrawal) => state.map.plantings.read(
-      (village, withdrawal.planting),
-      record => name_key(record.sowing.season),
-    )
+    :record_planting(new) => name_key(new.season) == season
+    :withdraw_planting(withdrawal) => season_of(state, village, withdrawal.planting) == season
+    :amend_planting(amendment) => name_key(amendment.to.season) == season
+      or season_of(state, village, amendment.planting) == season
     :draw_field(_)
       | :move_corners(_)
       | :add_corner(_)
       | :relabel_field(_)
       | :divide_field(_)
-      | :join_fields(_)
-      | :amend_planting(_) => none
+      | :join_fields(_) => false
   }
+}
+
+fn season_of(state: State, village: Str, planting: Str) -> Text? {
+  state.map.plantings.read((village, planting), record => name_key(record.sowing.season))
 }

@@ -133,7 +133,8 @@ fn close(caller: SignedIn<Text>, request: Request, village: Id, named: Named) ->
 data Refusal is Json { error: Text, message: Text, about: List<Text> }
 
 fn refuse_for_held(edit_id: Str) -> Response {
-  message = "A held edit would record or withdraw one of the season's plantings. Decide it first."
+  message =
+    "A held edit would record, amend or withdraw one of the season's plantings. Decide it first."
   http.json(409, json.encode(Refusal { error: "edits_held", message, about: [edit_id] }))
 }
 
