@@ -12,7 +12,7 @@ import ./names { Id }
 import ./plain_area
 import ./plain_crop { PlainCrop, speck }
 import ./plain_map { PlainField, PlainMap }
-import ./planting { Planting }
+import ./planting { Planting, Sowing }
 import ./random_edits { Advisers, checkerboard, is_same_name, plain_checkerboard }
 import ./season_lines { Cover }
 
@@ -34,6 +34,10 @@ fn plain_fields(map: FieldMap) -> Map<Text, PlainField> {
 
 fn all_covers(map: FieldMap) -> List<Cover> {
   current_fields(map).flat_map(((id, _)) => map.covers_of_field("khed", id))
+}
+
+fn planted_land(map: FieldMap) -> List<(Text, Text, Size)> {
+  all_covers(map).map(cover => (cover.planting, cover.field, cover.area))
 }
 
 fn planted_area(covers: [Cover], planting: Str) -> F64 {
@@ -108,13 +112,26 @@ fn expect_same_reason_unseen(map: FieldMap, step: Action, found: Conflict) {
 
 type Crops = Map<Text, PlainCrop>
 
-// The ids of the records that a new one surely repeats, and of all that it may repeat.
-fn repeated_by(model: PlainMap, crops: Crops, new: action.NewPlanting) -> (Set<Text>, Set<Text>) {
-  crop = PlainCrop(model, new)
+fn is_same_seed(one: Sowing, other: Sowing) -> Bool {
+  is_same_name(one.crop, other.crop) and is_same_name(one.season, other.season)
+}
+
+// The planting that a step would record, or would give another crop or season.
+fn newly_sown(model: PlainMap, crops: Crops, step: Action) -> PlainCrop? {
+  if step is :record_planting(new) { return PlainCrop(model, new) }
+  :amend_planting(amendment) = step else return none
+  var crop = copy try crops.get(amendment.planting)
+  if is_same_seed(crop.sowing, amendment.to) { return none }
+  crop.sowing = amendment.to
+  crop
+}
+
+// The ids of the records that a step surely repeats, and of all that it may repeat.
+fn repeated_by(model: PlainMap, crops: Crops, step: Action) -> (Set<Text>, Set<Text>) {
   var sure = Set<Text>(), possible = Set<Text>()
+  crop = newly_sown(model, crops, step) else return (sure, possible)
   for id, other in crops {
-    if not is_same_name(other.sowing.crop, new.crop) { continue }
-    if not is_same_name(other.sowing.season, new.season) { continue }
+    if not is_same_seed(other.sowing, crop.sowing) { continue }
     for field_id, field in model.fields {
       (least, most) = crop.area_shared(other, field_id, field)
       if least > speck { sure.add(id) }
@@ -132,11 +149,18 @@ fn should_merge(model: PlainMap, crops: Crops, step: Action) -> Bool? {
       crop = PlainCrop(model, new)
       areas = model.fields.map((id, field) => crop.area_in(id, field))
       if crops.has(new.id) or areas.all(((_, most)) => most == 0.0) { return false }
-      (sure, possible) = repeated_by(model, crops, new)
+      (sure, possible) = repeated_by(model, crops, step)
       if not sure.is_empty() { return false }
       if possible.is_empty() and areas.any(((least, _)) => least > rounding) { true } else { none }
     }
     :withdraw_planting(withdrawal) => crops.has(withdrawal.planting)
+    :amend_planting(amendment) => {
+      crop = crops.get(amendment.planting) else return false
+      if crop.is_withdrawn or not [amendment.from, amendment.to].has(crop.sowing) { return false }
+      (sure, possible) = repeated_by(model, crops, step)
+      if not sure.is_empty() { return false }
+      if possible.is_empty() { true } else { none }
+    }
     else => model.after(step) is not none
   }
 }
@@ -165,6 +189,7 @@ fn expect_same_crops(map: FieldMap, model: PlainMap, crops: Crops) {
 
   for id, crop in crops {
     expect (map.plantings.get(("khed", id))?.limit)?.points == crop.limit
+    expect map.plantings.get(("khed", id))?.sowing == crop.sowing
   }
 }
 
@@ -186,14 +211,13 @@ test "the rules hold through any history of edits" (seed: u32, may_reshape: Bool
       expect should_merge(model, crops, step) != true
       expect map.fields.all().to_list() == before.fields.all().to_list()
       expect map.plantings.all().to_list() == before.plantings.all().to_list()
-      if step is :record_planting(new) {
-        if found.reason is :duplicate_planting {
-          ((sure, possible), named) = (repeated_by(model, crops, new), Set.of(found.about))
-          expect not named.is_empty() and named.has_all(sure) and possible.has_all(named)
-          expect found.about == named.keys().sorted() and not crops.has(new.id)
-        } else {
-          expect may_reshape or crops.has(new.id)
-        }
+      if found.reason is :duplicate_planting {
+        ((sure, possible), named) = (repeated_by(model, crops, step), Set.of(found.about))
+        expect not named.is_empty() and named.has_all(sure) and possible.has_all(named)
+        expect found.about == named.keys().sorted()
+        if step is :record_planting(new) { expect not crops.has(new.id) }
+      } else if step is :record_planting(new) {
+        expect may_reshape or crops.has(new.id)
       }
 
       continue
@@ -214,6 +238,7 @@ test "the rules hold through any history of edits" (seed: u32, may_reshape: Bool
       expect_same_land(before, map, sightings.keys())
     }
 
+    if step is :amend_planting(_) { expect planted_land(map) == planted_land(before) }
     expect_plantings_in_place(map, sightings, may_reshape)
   }
 

@@ -21,6 +21,7 @@ const nothing = Cover.patches([])
 pub type PlainCrop {
   pub sowing: Sowing,
   pub readonly limit: List<Point>?,
+  pub readonly is_withdrawn: Bool = false,
   least: Map<Text, Cover>,
   most: Map<Text, Cover>,
 }
@@ -73,6 +74,7 @@ pub fn PlainCrop.follow(edit self, replacement: Replacement) {
 }
 
 pub fn PlainCrop.withdraw(edit self) {
+  @is_withdrawn = true
   @least.clear()
   @most.clear()
 }

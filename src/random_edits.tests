@@ -1,11 +1,13 @@
 // Makes up the edits of advisers whose copies of the map may be stale.
 import random { Rng }
 import ./action { Action, DrawnCorner, Label, NewField }
-import ./actions { draw, new_field, withdraw }
+import ./actions { amend, draw, new_field, withdraw }
 import ./boundary { Corner }
 import ./geometry { Point }
+import ./measures { SeedRate }
 import ./names { Id }
 import ./plain_map { PlainField, PlainMap, sides }
+import ./planting { Sowing }
 
 // Corners stay on a coarse lattice, so that they often land exactly on other corners and edges.
 const spacing = 5_000
@@ -31,6 +33,8 @@ pub fn plain_checkerboard(farmers: [Id]) -> PlainMap {
 const crops: List<List<Text>> = [["wheat", " Wheat", "WHEAT  "], ["blé", "BLé"], ["blÉ", "BLÉ"]]
 const seasons: List<List<Text>> = [["rabi 2026", " Rabi 2026 "], ["rabi  2026"]]
 
+const rates: List<SeedRate> = [100, 7.001, 1000]
+
 pub fn is_same_name(one: Text, other: Text) -> Bool {
   (crops + seasons).any(spellings => spellings.has(one) and spellings.has(other))
 }
@@ -41,7 +45,8 @@ pub data Advisers {
   may_reshape: Bool = true,
   edits_made: Int = 0,
   plantings: List<Id> = [],
-  last_view: Int = 0,  // Which of the views the latest edit was made on.
+  sowings: List<(Id, Sowing)> = [],  // What each record or amendment so far asked for.
+  last_view: Int = 0,                // Which of the views the latest edit was made on.
 }
 
 // `views` has each state of the map so far, with the latest last.
@@ -53,7 +58,7 @@ pub fn Advisers.next_edit(edit self, views: [PlainMap]) -> Action {
   field = view.fields[id]
   (first, second) = @pick(sides(field.corners))
   neighbors = view.fields.filter((other_id, other) => other_id != id and other.has(first.id))
-  match @rng.below(if @may_reshape { 21 } else { 15 }) {
+  match @rng.below(if @may_reshape { 23 } else { 17 }) {
     0..=5 => :divide_field(action.Dividing {
       field: id,
       from: first.id,
@@ -73,8 +78,9 @@ pub fn Advisers.next_edit(edit self, views: [PlainMap]) -> Action {
       to: Label { name: @pick([field.label.name, "Renamed"]), farmer: @farmer() },
     })
     12..=14 => @drawing(first, second)
-    15 => @bending(first, @mostly([second], field.corners))
-    16 => @moving(view, [first, second, @pick(@pick(view.fields.values()).corners)])
+    15 | 16 => @amending() else @planting(id, field)
+    17 => @bending(first, @mostly([second], field.corners))
+    18 => @moving(view, [first, second, @pick(@pick(view.fields.values()).corners)])
     else => @moving(view, [first])
   }
 }
@@ -157,13 +163,27 @@ fn Advisers.moving(edit self, view: PlainMap, corners: [Corner]) -> Action {
 fn Advisers.planting(edit self, id: Id, field: PlainField) -> Action {
   new_id = @new_id("")
   if @rng.chance(0.15) { return withdraw(@mostly(copy @plantings, [new_id])) }
+  sowing = Sowing { crop: @pick(@pick(crops)), season: @pick(@pick(seasons)), rate: 100 }
   @plantings.push(new_id)
+  @sowings.push((new_id, sowing))
   :record_planting(action.NewPlanting {
     id: new_id,
     field: id,
     seen: if @rng.chance(0.5) { field.ring() } else { field.ring().reversed() },
-    crop: @pick(@pick(crops)),
-    season: @pick(@pick(seasons)),
-    seed_kg_per_hectare: 100,
+    crop: sowing.crop,
+    season: sowing.season,
+    seed_kg_per_hectare: sowing.rate,
   })
+}
+
+// It starts from values that were asked for at some time, and changes any of them or none.
+fn Advisers.amending(edit self) -> Action? {
+  if @sowings.is_empty() { return none }
+  (id, from) = @pick(copy @sowings)
+  var to = copy from
+  if @rng.chance(0.5) { to.crop = @pick(@pick(crops)) }
+  if @rng.chance(0.5) { to.season = @pick(@pick(seasons)) }
+  if @rng.chance(0.5) { to.rate = @pick(rates) }
+  @sowings.push((id, to))
+  amend(id, from, to)
 }

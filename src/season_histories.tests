@@ -57,6 +57,15 @@ fn Model.apply(edit self, step: Action) -> Conflict? {
     return Reason.season_closed.about(id)
   }
 
+  if step is :amend_planting(action.Amendment { planting: id, from, to })
+      and @twin.plantings.get(("khed", id)) is some(record)
+      and not record.is_withdrawn
+      and record.sowing == from
+      and from != to
+      and [from, to].any(sowing => @at_closing.has(season_named(sowing.season))) {
+    return Reason.season_closed.about(id)
+  }
+
   conflict_of(edit @twin, step)
 }
 
@@ -103,16 +112,12 @@ fn expect_same_lines(map: FieldMap, model: Model, farmer: Text?, edit rng: Rng) 
 
 fn expect_totals(lines: [Line]) {
   expected = crops.filter_map(crop => {
-    areas = lines
-      .filter(line => is_same_name(line.cover.sowing.crop, crop))
-      .map(line => Int(line.cover.area))
+    covers = lines.map(line => line.cover).filter(cover => is_same_name(cover.sowing.crop, crop))
+    if covers.is_empty() { return none }
 
-    // At 100 kg to the hectare, each 2,000 halves of a square centimeter take a gram.
-    if areas.is_empty() {
-      none
-    } else {
-      some((crop, 5 * areas.sum(), areas.sum(area => area.ceil_div(2_000))))
-    }
+    // A hectare has 200,000,000 halves of a square centimeter.
+    grams = covers.sum(cover => (cover.area * cover.sowing.rate.units).ceil_div(200_000_000))
+    some((crop, 5 * covers.sum(cover => Int(cover.area)), grams))
   })
 
   expect totals(lines).map(total => (total.crop, total.area_m2.units, total.seed_kg.units))

@@ -15,7 +15,12 @@ import ./scenes { TestVillage, new_village, reject, statuses, with_server }
 const trips = 30
 
 // `rest` keeps the other members, so that two downloads are compared in full.
-data Crop { area_m2: SquareMeters, seed_kg: Kilograms, rest: json.Unknown }
+data Crop {
+  area_m2: SquareMeters,
+  seed_kg_per_hectare: Kilograms,
+  seed_kg: Kilograms,
+  rest: json.Unknown,
+}
 
 data Field {
   id: Text,
@@ -60,16 +65,17 @@ fn expect_as_modeled(fields: Map<Text, Field>, model: PlainMap) {
     expect model.fields.get(id) == plain
     expect F64(field.area_m2.units) == 5.0 * plain_area.inside(plain.ring()).area()
 
-    // At 100 kg to the hectare, each tenth of a square meter takes a gram.
+    // A hectare has 1,000,000,000 of an area's units.
     for crop in field.crops {
-      expect crop.seed_kg.units == crop.area_m2.units.ceil_div(10_000)
+      expect crop.seed_kg.units
+        == (crop.area_m2.units * crop.seed_kg_per_hectare.units).ceil_div(1_000_000_000)
     }
   }
 }
 
 // Checks whether the server merged an edit, and adds the map that it left to `views`.
 fn note_outcome(edit views: List<PlainMap>, step: Action, is_merged: Bool) {
-  if step is :record_planting(_) | :withdraw_planting(_) { return }
+  if step is :record_planting(_) | :withdraw_planting(_) | :amend_planting(_) { return }
   next = views[views.size - 1].after(step)
   expect is_merged == (next is not none)
   if next is some(map) { views.push(map) }
