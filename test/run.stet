@@ -1,6 +1,7 @@
 // Runs a village of 10,000 fields through the built server in the largest batches, along with the
 // largest field, the largest move, a long history and each crop's duplicate, and reads it all back
-// after a kill. On the way, it totals, closes and reopens the season.
+// after a kill. On the way, it amends every planting of a season, and totals, closes and reopens
+// it.
 import exec
 import json { Json }
 import math { tau }
@@ -31,6 +32,15 @@ data Totals is Json { crops: List<Total> }
 data Point is Json { x: Int, y: Int }
 data Corner is Json { id: Text, at: Point }
 data Move is Json { corner: Text, from: Point, to: Point }
+data Sowing is Json { crop: Text, season: Text, seed_kg_per_hectare: Kilograms }
+
+const wheat = Sowing { crop: "wheat", season: "rabi", seed_kg_per_hectare: 100 }
+
+const largest_sowing = Sowing {
+  crop: "c".repeat(300),
+  season: "s".repeat(300),
+  seed_kg_per_hectare: 100_000,
+}
 
 fn Point.id(self) -> Text { "c{@x}_{@y}" }
 
@@ -73,6 +83,15 @@ fn plant(field: Str, ring: [Point], prefix: Str = "wheat") -> Text {
     .put("crop", "wheat")
     .put("season", "rabi")
     .put("seed_kg_per_hectare", 100)
+    .finish()
+}
+
+fn amend(field: Str, from: Sowing, to: Sowing) -> Text {
+  json.object()
+    .put("type", "amend_planting")
+    .put("planting", "wheat-{field}")
+    .put("from", from)
+    .put("to", to)
     .finish()
 }
 
@@ -175,11 +194,22 @@ fn check_season(api: web.Client, village: Str) {
   }
 }
 
+fn amend_and_restore(api: web.Client, village: Str) {
+  send(api, village, "amend", squares().map(ring => amend(ring[0].id(), wheat, largest_sowing)))
+  totals = api.get_json<Totals>("/villages/{village}/seasons/totals?season={largest_sowing.season}")
+  if totals.crops != [Total { area_m2: 36_000_000, seed_kg: 360_000_000 }] {
+    panic("the amended total is wrong")
+  }
+
+  send(api, village, "restore", squares().map(ring => amend(ring[0].id(), largest_sowing, wheat)))
+}
+
 // This village has just the squares, each with its wheat.
 fn run_season(api: web.Client) {
   village = api.post_json<Village>("/districts/pune/villages", `{"name":"Wai"}`).id
   send(api, village, "draw", squares().map(ring => draw(ring[0].id(), ring)))
   send(api, village, "plant", squares().map(ring => plant(ring[0].id(), ring)))
+  amend_and_restore(api, village)
   check_season(api, village)
   for (verb, crops) in [("close", 0), ("reopen", 1)] {
     _ = api.post_json<json.RawJson>("/villages/{village}/seasons/{verb}", `{"season":"rabi"}`)
@@ -229,6 +259,7 @@ fn main() {
 
   send(api, village, "large", [draw("large", largest_ring()), plant("large", largest_ring())])
   send(api, village, "large-again", [plant("large", largest_ring(), "again")], "held")
+  send(api, village, "large-amend", [amend("large", wheat, largest_sowing)])
   send(api, village, "history", long_history())
   run_season(api)
   saved = download(api, village)
