@@ -8,6 +8,7 @@ pub fn FieldMap.apply(edit self, village: Str, step: Action) {
   claim @keeps_plantings_of(old self, village)
   claim @keeps_fields_outside(old self, village)
   claim identical(@closed, old @closed)
+  claim if step is not :amend_planting(_) { @keeps_sowings_of(old self) }
 
   match step {
     :draw_field(drawing) => @draw(village, drawing)
@@ -304,6 +305,7 @@ fn FieldMap.replace(
   claim if fails { identical(self, old self) }
   claim if (old self).is_valid() { @is_valid() }
   claim @keeps_plantings_of(old self, village) and @keeps_fields_outside(old self, village)
+  claim @keeps_sowings_of(old self)
   claim if unseen is none {
     succeeds or fails Conflict { reason: :overlap | :unshared_corner, .. }
   } else {

@@ -30,14 +30,16 @@ pub fn FieldMap.reopen(edit self, village: Str, season: Str) {
 
 // Every planting is as it was, and so is every field, apart from revisions in this village.
 spec fn FieldMap.keeps_land_of(self, before: FieldMap, village: Str) -> Bool {
-  identical(@plantings, before.plantings)
-    and @keeps_fields_outside(before, village)
-    and every key: (Text, Text) {
-      match (before.fields.row(key), @fields.row(key)) {
-        (some(earlier), some(now)) => now == Field { ..earlier, revision: now.revision }
-        (earlier, now) => earlier is none and now is none
-      }
+  identical(@plantings, before.plantings) and @keeps_fields_of(before, village)
+}
+
+spec fn FieldMap.keeps_fields_of(self, before: FieldMap, village: Str) -> Bool {
+  @keeps_fields_outside(before, village) and every key: (Text, Text) {
+    match (before.fields.row(key), @fields.row(key)) {
+      (some(earlier), some(now)) => now == Field { ..earlier, revision: now.revision }
+      (earlier, now) => earlier is none and now is none
     }
+  }
 }
 
 fn fields_of(lines: [Line]) -> List<Text> { Set.of(lines.map(line => line.cover.field)).keys() }

@@ -127,6 +127,37 @@ fn FieldMap.withdraw(edit self, village: Str, id: Str) {
 }
 
 fn FieldMap.amend(edit self, village: Str, amendment: action.Amendment) {
+  spec earlier = (old @plantings).row((village, amendment.planting))
+
+  // No land changes: not this planting's, nor another's, nor a field's.
+  claim @keeps_fields_of(old self, village)
+  claim every key: (Text, Text) {
+    (key.0 == village and key.1 == amendment.planting)
+      or @plantings.row(key) == (old @plantings).row(key)
+  }
+
+  claim if succeeds {
+    earlier is some(was)
+      and @plantings.row((village, amendment.planting)) is some(now)
+      and now.sowing == amendment.to
+      and now.differs_only_in_sowing(was)
+  }
+
+  // It overwrites nothing that its author hadn't seen, and leaves closed seasons alone.
+  claim if earlier?.sowing != amendment.from { identical(self, old self) }
+  spec touches_closed = (old @closed).has(village, name_key(amendment.to.season))
+    or (earlier is some(was) and (old self).is_closed(village, was))
+  claim if touches_closed { identical(self, old self) }
+
+  claim match earlier {
+    none => fails Conflict { reason: :unknown_planting, .. }
+    some(was) if was.is_withdrawn => fails Conflict { reason: :planting_withdrawn, .. }
+    some(was) if was.sowing == amendment.to => succeeds and identical(self, old self)
+    some(was) if was.sowing != amendment.from => fails Conflict { reason: :planting_changed, .. }
+    some(_) if touches_closed => fails Conflict { reason: :season_closed, .. }
+    some(_) => succeeds or fails Conflict { reason: :duplicate_planting, .. }
+  }
+
   action.Amendment { planting: id, from, to } = amendment
   var record = @plantings.get((village, id)) else fail Reason.unknown_planting.about(id)
   if record.is_withdrawn { fail Reason.planting_withdrawn.about(id) }
@@ -149,10 +180,10 @@ fn FieldMap.amend(edit self, village: Str, amendment: action.Amendment) {
 }
 
 fn FieldMap.carry_plantings(edit self, village: Str, replacement: Replacement) {
-  claim @keeps_plantings_of(old self, village)
+  claim @keeps_plantings_of(old self, village) and @keeps_sowings_of(old self)
 
   for field in replacement.old_fields() {
-    invariant @keeps_plantings_of(old self, village)
+    invariant @keeps_plantings_of(old self, village) and @keeps_sowings_of(old self)
 
     for (_, id) in @plantings.all_by(it => it.crop).under((village, field)).keys() {
       _ = @plantings.update((village, id), record => record.follow(replacement))
@@ -169,6 +200,12 @@ pub spec fn FieldMap.keeps_plantings_of(self, before: FieldMap, village: Str) ->
     } else if before.plantings.row(key) is some(earlier) {
       @plantings.row(key) is some(record) and record.limit == earlier.limit
     }
+  }
+}
+
+spec fn FieldMap.keeps_sowings_of(self, before: FieldMap) -> Bool {
+  every key: (Text, Text) {
+    if before.plantings.row(key) is some(earlier) { @plantings.row(key)?.sowing == earlier.sowing }
   }
 }
 

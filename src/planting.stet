@@ -84,6 +84,11 @@ fn Plot.part_of(self, ground: Patch) -> Patch {
 
 pub fn Planting.amend(edit self, take sowing: Sowing) { @sowing = sowing }
 
+// It has the same plots and limit, and is withdrawn just if the other is.
+pub spec fn Planting.differs_only_in_sowing(self, other: Planting) -> Bool {
+  identical(Planting { ..self, sowing: other.sowing }, other)
+}
+
 pub fn Planting.withdraw(edit self) {
   claim @sowing == old @sowing
 
