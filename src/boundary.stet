@@ -174,6 +174,8 @@ fn Boundary.shared_run(self, other: Boundary) -> (Int, Int)? {
     size,
     at => other.find_edge(@corner_ids[(at + 1) % size], @corner_ids[at]) is not none,
   )
+
+  // This ties the list to the term that the claims use.
   prove every at in 0..size { is_shared[at] == @shares_edge(other, at) }
   var starts = List<Int>(), ends = List<Int>()
   for at in 0..size {
