@@ -136,6 +136,7 @@ account's id and may be left out.
 | `relabel_field` | The `field`, and its `{"name", "farmer"}` to change `from` and `to` |
 | `record_planting` | `id`, `field`, `crop`, `season`, `seed_kg_per_hectare`, and the field's points as `seen` on the device |
 | `withdraw_planting` | The `planting` that was recorded by mistake |
+| `amend_planting` | The `planting`, and its `{"crop", "season", "seed_kg_per_hectare"}` to change `from` and `to`. Each needs all three |
 
 **Devices should say what their user saw.** These members are optional only because older devices have
 edits queued. An edit that was sent without one has to be sent again without it.
@@ -152,7 +153,23 @@ A `seen` or `seen_farmers` of the wrong length gets 400.
 plantings of the same crop and season cover now. It's about their ids, sorted. Names are compared
 ignoring only outer spaces (with tabs and line breaks) and the case of A to Z. So " Wheat" repeats
 "wheat", but "गेहूँ" doesn't, and advisers have to agree on spellings. Duplicates that are already stored
-stay, and no other action is held for this, even a move that brings two records onto the same land.
+stay. Only a record or an amendment is held for this, and not a move that brings two records onto the
+same land.
+
+**To correct a planting,** amend it, since withdrawing it and recording it again can change its land. It
+keeps its id and its land, is no more or less late, and follows its fields as before. The edit that
+recorded it stays in the log as it was sent. Against `from` and `to`, names are compared exactly as
+spelled, and rates by value. The first of these that fits decides:
+
+| If | The amendment is |
+|-|-|
+| The planting hasn't been recorded | Held as `unknown_planting` |
+| It has been withdrawn | Held as `planting_withdrawn` |
+| It already has the values in `to` | Applied, and changes nothing |
+| It doesn't have those in `from` | Held as `planting_changed` |
+| Its season, or the one in `to`, is closed | Held as `season_closed` |
+| It would get another crop or season, and then repeat other plantings | Held as `duplicate_planting`, about their ids |
+| Otherwise | Applied, and devices that sync get the planting's fields |
 
 ## Seasons
 
@@ -165,14 +182,16 @@ Seasons and crops are compared as for `duplicate_planting`. A line keeps the rec
 elsewhere these routes give names trimmed, with A to Z in lower case. Each `season` comes with
 `is_closed`. An unknown one is open and empty, and a missing or blank one gets 400.
 
-**Closing** gets 409 `edits_held` if a held edit would record or withdraw one of the season's plantings.
-That's `about` the earliest such edit's id. Failing that, a season with no lines gets 409 `empty_season`.
-While a season is closed:
+**Closing** gets 409 `edits_held` if a held edit would record, amend or withdraw one of the season's
+plantings, or amend one into the season. That's `about` the earliest such edit's id. Failing that, a season
+with no lines gets 409 `empty_season`. While a season is closed:
 - Its lines keep the fields, names, farmers and areas that they had at closing. So a seller still sees
   theirs, and the buyer doesn't.
 - Its plantings are in no field's `crops`. `…/plantings/:id` gives those that one had at closing.
 - Recording or withdrawing one of its plantings is held as `season_closed`, ahead of any other reason,
   and can't be accepted.
+- An amendment that would change one of its plantings, or bring one into it, is held as `season_closed`
+  too, in the order given under Actions.
 
 **Reopening** puts the plantings just where they'd be had the season never closed. Held edits still wait
 for a decision. Closing a closed season, or reopening an open one, succeeds and changes nothing. A device
@@ -220,13 +239,20 @@ Finding where a corner is, and the reason that's given, are only tested. So is h
 planting, or an undo of a held move.
 
 **Syncing.** It's proved that a page of changes never has a `revision` below the `since` that was asked
-for. The 409 is only tested, and so is which fields are sent after a closing or a reopening.
+for. The 409 is only tested, and so is which fields are sent after an amendment, a closing or a reopening.
 
 **Late plantings.** It's proved that a recorded planting is limited to the outline that its author
 saw just when its field has been reshaped or replaced. No route changes that limit or removes the
 record, and the limit and the field's outline both go into working out its area. That the area
 really stays inside them, to the nearest half of a square centimeter, is only tested. So is which
 land a planting follows through divisions and joins.
+
+**Amendments.** It's proved that an applied amendment leaves its planting with the values in `to`, and
+changes nothing else of it, so not its land or its lateness. It changes no other planting, and nothing of
+a field but its revision. It leaves the map as it was if the planting lacks the values in `from`, or if
+either season is closed. It's also proved that the map's reasons for holding one come in the order above,
+and that no other action changes a planting's crop, season or rate. Which amendments make a duplicate,
+and that replies show the new values, are only tested.
 
 **Edits.** It's proved that a new edit is put in the log with its action, that one which is held on
 arrival leaves the map as it was, and that a repeated one changes nothing. No route removes an edit,
@@ -267,4 +293,5 @@ histories also go through the server, where a device that syncs by `since` has t
 download has. A map whose seasons close and reopen at random is compared with a twin whose seasons never
 do. Others cover random undos and decisions, advisers who race each other or a closing, a closing under
 crashes and disk faults, that a crop's record doesn't grow with its history, and, in the built server, a
-village of 10,000 fields with its season, and a planting that's 2,000 edits late.
+village of 10,000 fields with its season, an amendment of each of its plantings, and a planting that's
+2,000 edits late.
