@@ -211,6 +211,13 @@ UUIDs, are within that, and 10,000 of 240 corners aren't.
 on trust. They don't rule out a panic, or a request that's stopped for taking too long, either of
 which fails and saves nothing.
 
+Two gaps are shared by several of the rules below:
+- **A rule that says "no route" is proved of the whole server. Most others are proved of one step,** such
+  as dividing a field, amending a planting or adding up lines. That a request reaches that step just as it
+  was sent, and that the reply shows what the step did, is only tested.
+- **Matching names is only tested.** That covers which spellings count as one crop or one season, and
+  telling whether a planting's season is one of the closed ones.
+
 **No overlaps.** It's proved that, starting from an empty store, no route leaves two fields of a
 village that clash, and that the search for neighbors misses none. Two fields clash if they share
 land, put one corner in two places, or have a corner on the other's boundary that isn't shared.
@@ -226,15 +233,15 @@ the whole of a join has exactly that of its two fields, and that these take the 
 the map while no other field changes.
 
 **Good edits are merged.** It's proved that a boundary is accepted just when it's a simple ring of
-distinct corners within the limits on size. If a division or a join makes such boundaries, from
-current fields and with unused ids, the only reason that the map can give for refusing it is a clash.
-(Neither may take land from a farmer who wasn't seen. A join also needs one shared run of edges, and no
-doubt about its farmer.) The check for clashes only names two fields that do clash. That every edit
-which leaves a valid map, and isn't stale or repeated, is in fact merged is only tested.
+distinct corners within the limits on size. It's also proved that a good division or join can only be
+refused for a clash, and that the two fields which are named for a clash do clash. A good one starts from
+current fields, makes such boundaries with unused ids, and takes no land from a farmer who wasn't seen. A
+good join also has one shared run of edges, and no doubt about its farmer. That every edit which leaves a
+valid map, and isn't stale or repeated, is in fact merged is only tested.
 
-**Stale edits.** It's proved that a division or a join with `seen_farmers` leaves a field's land with
-its farmer if that isn't the one seen, that a move with `edges` only moves a corner if each of them is
-still an edge, and that a new corner with `seen` only applies if its edge's ends are found there.
+**Stale edits.** It's proved that a division or a join with `seen_farmers` takes no land from a farmer
+whom its author hadn't seen, that a move with `edges` only moves a corner if each of them is still an
+edge, and that a new corner with `seen` only applies if its edge's ends are where its author saw them.
 Finding where a corner is, and the reason that's given, are only tested. So is holding a duplicate
 planting, or an undo of a held move.
 
@@ -242,17 +249,18 @@ planting, or an undo of a held move.
 for. The 409 is only tested, and so is which fields are sent after an amendment, a closing or a reopening.
 
 **Late plantings.** It's proved that a recorded planting is limited to the outline that its author
-saw just when its field has been reshaped or replaced. No route changes that limit or removes the
-record, and the limit and the field's outline both go into working out its area. That the area
-really stays inside them, to the nearest half of a square centimeter, is only tested. So is which
-land a planting follows through divisions and joins.
+saw just when its field has another shape, or has been replaced. That's judged when the record is
+applied, so one that came in time can become late while it's held. It's also proved that no route changes
+that limit or removes the record, and that the limit and the field's outline both go into working out its
+area. That the area really stays inside them, to the nearest half of a square centimeter, is only tested.
+So is which land a planting follows through divisions and joins.
 
 **Amendments.** It's proved that an applied amendment leaves its planting with the values in `to`, and
 changes nothing else of it, so not its land or its lateness. It changes no other planting, and nothing of
 a field but its revision. It leaves the map as it was if the planting lacks the values in `from`, or if
-either season is closed. It's also proved that the map's reasons for holding one come in the order above,
-and that no other action changes a planting's crop, season or rate. Which amendments make a duplicate,
-and that replies show the new values, are only tested.
+its old or new season is closed. It's also proved that the reasons for holding one come in the order given
+under Actions, and that no other action changes a planting's crop, season or rate. Which amendments make a
+duplicate is only tested.
 
 **Edits.** It's proved that a new edit is put in the log with its action, that one which is held on
 arrival leaves the map as it was, and that a repeated one changes nothing. No route removes an edit,
@@ -265,7 +273,7 @@ the crop's area today, in an open season, is only tested.
 **Totals.** It's proved that adding up a list of lines gives one total for each of their crops, with
 exactly the sum of that crop's areas and rounded seed. It's also proved that each line in a farmer's share
 names that farmer, who in an open season has its field today. That no line is missed, that the route adds
-up the same lines as it lists, how names are compared, and paging are only tested.
+up the same lines as it lists, and paging are only tested.
 
 **Closed seasons.** It's proved that no route changes the kept lines of a season that stays closed, and
 that the map refuses to record or withdraw its plantings. It's also proved that closing and reopening
