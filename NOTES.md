@@ -1,9 +1,7 @@
 # Notes
 
 ## Open questions
-- The ticket for amendments doesn't mention closed seasons or duplicates. We let rules 9 and 10 outrank
-  it, and hold just the amendments that would break them. We also let a held amendment stop a closing, as
-  the withdrawal and new record that it replaces would. Is that what you want?
+None.
 
 ## What must always hold
 1. No two fields of a village ever overlap, whatever an adviser or a supervisor sends.
@@ -47,8 +45,9 @@
   that names nobody is held.
 - An edit that doesn't fit without a held one is held too. Nothing is tried again until a supervisor
   accepts it.
-- A planting that came in time grows with its field. A late one, whose field had been reshaped or
-  replaced by the time it arrived, stays inside the outline that its author saw, for good.
+- A planting that's in time grows with its field. A late one, whose field has been reshaped or replaced
+  by the time its record is applied, stays inside the outline that its author saw, for good. So a record can
+  become late while it's held.
 - A crop on part of a field may or may not regain land that it once had (for a late one, land that its
   author saw), and gains no other.
 - A new corner in a straight edge doesn't reshape a field, and so doesn't make a planting late.
