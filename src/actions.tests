@@ -1,5 +1,5 @@
 // Short ways to write actions in tests.
-import ./action { Action, Drawing, DrawnCorner, NewField }
+import ./action { Action, Drawing, DrawnCorner, Label, NewField }
 import ./measures { SeedRate }
 import ./names { Id }
 import ./planting { Sowing }
@@ -45,6 +45,10 @@ pub fn add_corner(first: Str, second: Str, new: Str, seen: Str? = none) -> Actio
     corner: corner(new),
     seen: seen.map(text => (points(text)[0], points(text)[1])),
   })
+}
+
+pub fn relabel(field: Str, from: Label, to: Label) -> Action {
+  :relabel_field(action.Relabeling { field, from, to })
 }
 
 pub fn divide(field: Str, from: Str, to: Str, left: Str, right: Str) -> Action {

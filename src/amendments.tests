@@ -242,6 +242,28 @@ test "a closed season only holds an amendment that would change a planting" with
   })
 }
 
+test "an undo of a held amendment is held too, until that amendment is decided" with scenarios {
+  with_server(() => {
+    (village, _) = planted_village()
+    right = Sowing { ..wheat, rate: 100 }
+    village.apply("right", [amend("p1", wheat, right)])
+    expect village.close(rabi).status() == 200
+    expect village.outcome("x1", amend("p1", right, wheat)) == "season_closed [p1]"
+    undo = edit_json("x2", from_wheat_to(wheat_json.replace("1000", "100.0")))
+    expect statuses(send_json(village, [undo])) == "held"
+    expect column(village.get("edits?status=held"), "edits", "conflict.about") == "[p1] [x1-0]"
+
+    as_colleague = TestVillage { ..village, adviser: village.enroll("colleague", "adviser") }
+    expect as_colleague.outcome("x3", amend("p1", wheat, right)) == "applied"
+
+    expect village.reopen(rabi).status() == 200
+    expect village.refusal("x2") == "undoes_held_edit [x1-0]"
+    expect village.decide("x1-0", reject).status() == 200
+    expect village.decide("x2", accept).status() == 200
+    expect village.totals(rabi, village.farmer) == "wheat 10000 100"
+  })
+}
+
 test "an amendment can't give land its seed twice, by its crop or by its season" with scenarios {
   with_server(() => {
     (village, _) = planted_village()

@@ -1,7 +1,8 @@
 // Edits that would fit the map, but are stale or repeat one another.
 import server/scenarios
 import ./actions {
-  add_corner, divide, join, move_corners, new_field, plant, two_fields, west_as_drawn, withdraw,
+  add_corner, divide, join, move_corners, new_field, plant, relabel, two_fields, west_as_drawn,
+  withdraw,
 }
 import ./measures { SeedRate }
 import ./names { Id }
@@ -219,6 +220,25 @@ test "an undo of a held move is held too, until that move is decided" with scena
 
     expect village.decide("x1-0", `{"verdict":"reject"}`).status() == 200
     expect village.decide("x2-0", accept).status() == 200 and village.areas() == "10000 10000"
+  })
+}
+
+test "an undo of a held relabeling is held too, and both can be accepted in turn" with scenarios {
+  with_server(() => {
+    (village, seller, _) = surveyed_village()
+    stranger = scenes.sign_up("stranger").id
+    own = action.Label { name: "Plot west", farmer: seller }
+    sold = action.Label { ..own, farmer: stranger }
+    expect village.outcome("x1", relabel("west", own, sold)) == "unknown_farmer [{stranger}]"
+    expect village.outcome("x2", relabel("west", sold, own)) == "undoes_held_edit [x1-0]"
+    scenarios.kill()
+    scenarios.start([])
+    expect column(village.get("edits?status=held"), "edits", "id") == "x1-0 x2-0"
+
+    enrolled = village.adviser.client.put("{village.path}/people/{stranger}", `{"role":"farmer"}`)
+    expect enrolled.status() == 204
+    expect village.decide("x1-0", accept).status() == 200 and village.farmer_of("west") == stranger
+    expect village.decide("x2-0", accept).status() == 200 and village.farmer_of("west") == seller
   })
 }
 
