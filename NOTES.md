@@ -22,6 +22,8 @@ None.
 12. Closing and reopening a season loses no planting, and moves none.
 13. An amendment never changes which land a planting covers.
 14. An amendment never overwrites a crop, season or rate that its author hadn't seen.
+15. If I exactly take back a held move, amendment or relabeling, my undo never passes unseen as an edit
+    that changes nothing.
 
 ## Other rules
 - Any edit that can't be merged is held: one that would spoil the map, and also one that contradicts
@@ -37,10 +39,11 @@ None.
   has moved, if a division has added an edge at the moved corner, or if a field that it shrinks has a new
   farmer.
 - What an author saw is checked last, so an edit that would be held without it keeps that reason.
-- A move or a relabeling to just what's already there counts as applied, unless it undoes a held move.
+- A move, a relabeling or an amendment to just what's already there counts as applied, unless it undoes a
+  held one.
 - When an edit is accepted, it, or any correction of it, is compared with its own author's other held
-  moves, and not with the supervisor's.
-- A move can still be accepted while its undo is held. The supervisor sees both among the held edits.
+  edits, and not with the supervisor's.
+- An edit can still be accepted while its undo is held. The supervisor sees both among the held edits.
 - A division or a join keeps the land's farmer unless it names one. A join of two farmers' fields
   that names nobody is held.
 - An edit that doesn't fit without a held one is held too. Nothing is tried again until a supervisor
@@ -58,8 +61,8 @@ None.
   in this way isn't part of a late planting either, even if the two fields have since been joined.
 - Different crops may share land, as in intercropping. Each has its own seed quantity.
 - An amendment is checked in this order: an unknown or withdrawn planting is held; one that already has
-  the values in `to` counts as applied, even in a closed season; and then it's held if the planting lacks
-  those in `from`, if its old or new season is closed, or if it would become a duplicate.
+  the values in `to` counts as applied, even in a closed season, unless that's an undo; and then it's held if
+  the planting lacks those in `from`, if its old or new season is closed, or if it would become a duplicate.
 - Against an amendment's `from` and `to`, names are compared exactly as spelled, and rates by value.
 - A planting that's a duplicate already can still have its rate, capitals or outer spaces amended.
 - A held amendment stops two seasons from closing: the one that its planting is in now, if it has been

@@ -111,9 +111,10 @@ reopening since the backup has to be done again too.
 ids that it's `about`. Accepting it tries it again, or tries a list of actions given as `instead`.
 If any of those doesn't fit, the reply is 409 and nothing changes.
 
-**An undo of a held move** is held too, as `undoes_held_edit`, about the earliest such edit's id. That's
-a move which changes nothing, and has the same corners as a held move by the same author, in any order,
-with `from` and `to` swapped. To honor it, reject that move, and then accept the undo.
+**An undo of a held move, relabeling or amendment** is held too, as `undoes_held_edit`, about the earliest
+such edit's id. That's an edit which would count as applied and change nothing, and which has the same
+corners (in any order), field or planting as a held one by the same author, with `from` and `to` swapped. To
+honor it, reject that edit, and then accept the undo.
 
 **Heavy edits.** A batch is refused whole if it takes over 5 seconds to check (422) or 64 MiB to save
 (413), so send that in smaller parts. All other writers, in every village, wait while it's checked.
@@ -165,7 +166,7 @@ spelled, and rates by value. The first of these that fits decides:
 |-|-|
 | The planting hasn't been recorded | Held as `unknown_planting` |
 | It has been withdrawn | Held as `planting_withdrawn` |
-| It already has the values in `to` | Applied, and changes nothing |
+| It already has the values in `to` | Applied, and changes nothing, unless it's held as `undoes_held_edit` |
 | It doesn't have those in `from` | Held as `planting_changed` |
 | Its season, or the one in `to`, is closed | Held as `season_closed` |
 | It would get another crop or season, and then repeat other plantings | Held as `duplicate_planting`, about their ids |
@@ -243,7 +244,7 @@ valid map, and isn't stale or repeated, is in fact merged is only tested.
 whom its author hadn't seen, that a move with `edges` only moves a corner if each of them is still an
 edge, and that a new corner with `seen` only applies if its edge's ends are where its author saw them.
 Finding where a corner is, and the reason that's given, are only tested. So is holding a duplicate
-planting, or an undo of a held move.
+planting, or an undo of a held edit.
 
 **Syncing.** It's proved that a page of changes never has a `revision` below the `since` that was asked
 for. The 409 is only tested, and so is which fields are sent after an amendment, a closing or a reopening.

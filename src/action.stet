@@ -46,6 +46,13 @@ pub data NewCorner { between: (Id, Id), corner: Corner, seen: (Point, Point)? = 
 pub data Relabeling { field: Id, from: Label, to: Label }
 pub data Label { name: Name, farmer: Id? = none }
 
+// No id is empty, so "" stands for no farmer.
+pub type RelabelingKey = (Text, Text, Text, Text, Text)
+
+pub fn Relabeling.key(self) -> RelabelingKey {
+  (@field, @from.name, @from.farmer else "", @to.name, @to.farmer else "")
+}
+
 // Left and right are as seen when walking the cut from one corner to the other. Here and in a join,
 // a new field that names no farmer keeps the one that its land had, and `seen_farmers` has the
 // farmer that the author saw on each old field.
@@ -77,6 +84,12 @@ pub data Withdrawal { planting: Id }
 
 // `from` has the values that the author saw.
 pub data Amendment { planting: Id, from: Sowing, to: Sowing }
+
+pub type AmendmentKey = (Text, (Text, Text, Int), (Text, Text, Int))
+
+pub fn Amendment.key(self) -> AmendmentKey {
+  (@planting, (@from.crop, @from.season, @from.rate.units), (@to.crop, @to.season, @to.rate.units))
+}
 
 // The people to whom an action gives a field.
 pub fn Action.farmers(self) -> List<Text> {

@@ -19,7 +19,7 @@ pub table Reason     | message: Str {
   no_land            | "None of the land that the planting's author saw is in that field or its successors."
   unknown_planting   | "The planting hasn't been recorded."
   duplicate_planting | "The same crop is already recorded on some of that land for the season."
-  undoes_held_edit   | "The move takes back one of its author's that's still held."
+  undoes_held_edit   | "The edit takes back one of its author's that's still held."
   season_closed      | "The planting's season is closed."
   planting_withdrawn | "The planting has been withdrawn."
   planting_changed   | "The planting's crop, season or seed rate isn't the one that the edit's author saw."

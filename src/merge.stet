@@ -1,6 +1,6 @@
 // Merging edits into a village's map, and holding those that don't fit.
 import error
-import ./action { Action, Move }
+import ./action { Action, Amendment, Label, Move, Relabeling }
 import ./conflict { Conflict, Reason }
 import ./edit_log { Decision, Edit }
 import ./names { name_key }
@@ -66,8 +66,7 @@ fn try_action(edit state: State, village: Str, id: Str, author: Str, step: Actio
     if not state.people.has((village, farmer)) { return Reason.unknown_farmer.about(farmer) }
   }
 
-  if step is :move_corners(moving)
-      and undone_edit(state, village, id, author, moving.moves) is some(held) {
+  if undone_edit(state, village, id, author, step) is some(held) {
     return Reason.undoes_held_edit.about(held)
   }
 
@@ -75,9 +74,23 @@ fn try_action(edit state: State, village: Str, id: Str, author: Str, step: Actio
   none
 }
 
-// The author's earliest held edit that these moves take back, if they change nothing. Were they to
-// count as applied, a supervisor could accept that edit without knowing of them.
-fn undone_edit(state: State, village: Str, id: Str, author: Str, moves: [Move]) -> Text? {
+// The author's earliest held edit that an action takes back, if it changes nothing. Were it to
+// count as applied, a supervisor could accept that edit without knowing of it.
+fn undone_edit(state: State, village: Str, id: Str, author: Str, step: Action) -> Text? {
+  match step {
+    :move_corners(moving) => undone_move(state, village, id, author, moving.moves)
+    :relabel_field(relabeling) => undone_relabeling(state, village, id, author, relabeling)
+    :amend_planting(amendment) => undone_amendment(state, village, id, author, amendment)
+    :draw_field(_)
+      | :add_corner(_)
+      | :divide_field(_)
+      | :join_fields(_)
+      | :record_planting(_)
+      | :withdraw_planting(_) => none
+  }
+}
+
+fn undone_move(state: State, village: Str, id: Str, author: Str, moves: [Move]) -> Text? {
   if moves.any(move => state.map.position_of(village, move.corner) != move.to) { return none }
   undone = moves.map(move => Move { ..move, from: move.to, to: move.from }.key()).sorted()
   for row in state.edits.all_by(it => it.held_move).under((village, author, undone[0])) {
@@ -90,6 +103,23 @@ fn undone_edit(state: State, village: Str, id: Str, author: Str, moves: [Move]) 
   }
 
   none
+}
+
+fn undone_relabeling(state: State, village: Str, id: Str, author: Str, undo: Relabeling) -> Text? {
+  field = try state.map.fields.get((village, undo.field))
+  label = Label { name: field.name, farmer: field.farmer }
+  if field.replacement is not none or label != undo.to { return none }
+  undone = Relabeling { ..undo, from: undo.to, to: undo.from }
+  rows = state.edits.all_by(it => it.held_relabeling).under((village, author, undone.key()))
+  rows.first_where(row => row.key().1 != id)?.key().1
+}
+
+fn undone_amendment(state: State, village: Str, id: Str, author: Str, undo: Amendment) -> Text? {
+  record = try state.map.plantings.get((village, undo.planting))
+  if record.is_withdrawn or record.sowing != undo.to { return none }
+  undone = Amendment { ..undo, from: undo.to, to: undo.from }
+  rows = state.edits.all_by(it => it.held_amendment).under((village, author, undone.key()))
+  rows.first_where(row => row.key().1 != id)?.key().1
 }
 
 // A field keeps a farmer who has left the village, and that mustn't stop it from being renamed.
