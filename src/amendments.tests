@@ -360,3 +360,28 @@ test "an amendment that races a closing is either in its lines, or held" with sc
     ) | ("held", "W p1 1000")
   })
 }
+
+fn withdrawal_json(id: Str, seen: Str) -> Text {
+  edit_json(id, `"seen":` + seen).replace("amend_planting", "withdraw_planting")
+}
+
+test "a withdrawal is held if its planting has been amended since its author saw it"
+    with scenarios {
+  with_server(() => {
+    (village, _) = planted_village()
+    village.apply("x1", [amend_season("p1", wheat, kharif)])
+    as_colleague = TestVillage { ..village, adviser: village.enroll("colleague", "adviser") }
+    stale = send_json(as_colleague, [withdrawal_json("x2", wheat_json)])
+    expect stale.status() == 200 and statuses(stale) == "held"
+    expect stale.text_at("edits.0.conflict.reason") == "planting_changed"
+    kill()
+    start([])
+    expect village.refusal("x2") == "planting_changed [p1]"
+    expect village.totals(kharif) == "wheat 10000 1000"
+
+    seen = wheat_json.replace(rabi, kharif).replace("1000", "1000.0")
+    expect statuses(send_json(village, [withdrawal_json("x3", seen)])) == "applied"
+    expect village.get("fields/W").int_at("crops.size") == 0
+    expect village.decide("x2", accept).status() == 200
+  })
+}
