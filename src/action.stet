@@ -80,7 +80,8 @@ pub data NewPlanting {
 
 pub type Ring = List<Point> where 3 <= it.size <= max_corners
 
-pub data Withdrawal { planting: Id }
+// `seen` has the values that the author saw.
+pub data Withdrawal { planting: Id, seen: Sowing? = none }
 
 // `from` has the values that the author saw.
 pub data Amendment { planting: Id, from: Sowing, to: Sowing }

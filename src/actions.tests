@@ -81,7 +81,9 @@ pub fn plant(id: Str, field: Str, seen: Str, season: Str = "rabi") -> Action {
   })
 }
 
-pub fn withdraw(planting: Str) -> Action { :withdraw_planting(action.Withdrawal { planting }) }
+pub fn withdraw(id: Str, seen: Sowing? = none) -> Action {
+  :withdraw_planting(action.Withdrawal { planting: id, seen })
+}
 
 pub fn amend(id: Str, from: Sowing, to: Sowing) -> Action {
   :amend_planting(action.Amendment { planting: id, from, to })

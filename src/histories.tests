@@ -104,6 +104,7 @@ fn expect_same_reason_unseen(map: FieldMap, step: Action, found: Conflict) {
     :move_corners(moving) => moving.edges = none
     :divide_field(dividing) => dividing.seen_farmers = none
     :join_fields(joining) => joining.seen_farmers = none
+    :withdraw_planting(withdrawal) => withdrawal.seen = none
     else => return
   }
 
@@ -153,7 +154,10 @@ fn should_merge(model: PlainMap, crops: Crops, step: Action) -> Bool? {
       if not sure.is_empty() { return false }
       if possible.is_empty() and areas.any(((least, _)) => least > rounding) { true } else { none }
     }
-    :withdraw_planting(withdrawal) => crops.has(withdrawal.planting)
+    :withdraw_planting(withdrawal) => {
+      crop = crops.get(withdrawal.planting) else return false
+      crop.is_withdrawn or withdrawal.seen is none or withdrawal.seen == crop.sowing
+    }
     :amend_planting(amendment) => {
       crop = crops.get(amendment.planting) else return false
       if crop.is_withdrawn or not [amendment.from, amendment.to].has(crop.sowing) { return false }

@@ -10,6 +10,15 @@ pub fn FieldMap.apply(edit self, village: Str, step: Action) {
   claim identical(@closed, old @closed)
   claim if step is not :amend_planting(_) { @keeps_sowings_of(old self) }
 
+  // A withdrawal that says what its author saw leaves a planting with other values as it is.
+  claim if step is :withdraw_planting(withdrawal)
+      and withdrawal.seen is some(seen)
+      and (old @plantings).row((village, withdrawal.planting)) is some(sown)
+      and not sown.is_withdrawn
+      and sown.sowing != seen {
+    identical(self, old self)
+  }
+
   match step {
     :draw_field(drawing) => @draw(village, drawing)
     :move_corners(moving) => @move_corners(village, moving)

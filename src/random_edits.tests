@@ -176,7 +176,8 @@ fn Advisers.planting(edit self, id: Id, field: PlainField) -> Action {
   })
 }
 
-// It starts from values that were asked for at some time, and changes any of them or none.
+// It starts from values that were asked for at some time, and changes any of them or none. Now
+// and then it withdraws the planting instead, and says that it saw the old values or the new.
 fn Advisers.amending(edit self) -> Action? {
   if @sowings.is_empty() { return none }
   (id, from) = @pick(copy @sowings)
@@ -184,6 +185,7 @@ fn Advisers.amending(edit self) -> Action? {
   if @rng.chance(0.5) { to.crop = @pick(@pick(crops)) }
   if @rng.chance(0.5) { to.season = @pick(@pick(seasons)) }
   if @rng.chance(0.5) { to.rate = @pick(rates) }
+  if @rng.chance(0.15) { return withdraw(id, seen: @pick([from, to])) }
   @sowings.push((id, to))
   amend(id, from, to)
 }
