@@ -24,6 +24,7 @@ None.
 14. An amendment never overwrites a crop, season or rate that its author hadn't seen.
 15. If I exactly take back a held move, amendment or relabeling, my undo never passes unseen as an edit
     that changes nothing.
+16. A withdrawal that says what I saw never removes a planting that now has other values.
 
 ## Other rules
 - Any edit that can't be merged is held: one that would spoil the map, and also one that contradicts
@@ -68,7 +69,7 @@ None.
 - A held amendment stops two seasons from closing: the one that its planting is in now, if it has been
   recorded, and the one in `to`.
 - A held withdrawal stops a season from closing only once its planting has been recorded. Until then it
-  has no season.
+  has no season, whatever its `seen` says.
 - A planting that was withdrawn before its season closed counts as closed too, and has no crops.
 - `farmer=ID` also narrows the list of seasons. It may name someone who has left the village, and an id
   with no land gets an empty list.

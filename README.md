@@ -136,7 +136,7 @@ account's id and may be left out.
 | `join_fields` | The two `fields`, the new field that they go `into`, and optionally `seen_farmers` |
 | `relabel_field` | The `field`, and its `{"name", "farmer"}` to change `from` and `to` |
 | `record_planting` | `id`, `field`, `crop`, `season`, `seed_kg_per_hectare`, and the field's points as `seen` on the device |
-| `withdraw_planting` | The `planting` that was recorded by mistake |
+| `withdraw_planting` | The `planting` that was recorded by mistake, and optionally `seen` |
 | `amend_planting` | The `planting`, and its `{"crop", "season", "seed_kg_per_hectare"}` to change `from` and `to`. Each needs all three |
 
 **Devices should say what their user saw.** These members are optional only because older devices have
@@ -147,8 +147,9 @@ edits queued. An edit that was sent without one has to be sent again without it.
 | A new corner's `seen` | The two points where the `between` corners were, in order | As `corner_moved`, about the first that's elsewhere | A corner that's put where an edge used to be bends the moved edge back |
 | A move's `edges` | The edges at the moved corners, as pairs of corner ids, either way round | As `unknown_edge`, about the first pair that isn't an edge now, unless the move changes nothing | A corner that was added to a moved edge is left behind, which puts a kink in it |
 | A division's or a join's `seen_farmers` | An account's id or null for each old field, in order | As `label_changed`, about the first field whose farmer isn't the one seen and whose land would change hands | An edit that names a farmer takes the land from whoever was given it in the meantime |
+| A withdrawal's `seen` | The planting's values, written and compared like an amendment's `from` | As `planting_changed`, about the planting, if that has other values and isn't withdrawn already | A planting that somebody has corrected in the meantime is removed |
 
-A `seen` or `seen_farmers` of the wrong length gets 400.
+A `seen` or `seen_farmers` of the wrong length, or with a member missing, gets 400.
 
 **A crop that's recorded twice** is held as `duplicate_planting`, if it would cover any land that other
 plantings of the same crop and season cover now. It's about their ids, sorted. Names are compared
@@ -245,6 +246,10 @@ whom its author hadn't seen, that a move with `edges` only moves a corner if eac
 edge, and that a new corner with `seen` only applies if its edge's ends are where its author saw them.
 Finding where a corner is, and the reason that's given, are only tested. So is holding a duplicate
 planting, or an undo of a held edit.
+
+**Withdrawals.** It's proved that a withdrawal with `seen` leaves the map as it was if its planting still
+stands and has other values, and that the map takes any other withdrawal of a recorded planting in an open
+season.
 
 **Syncing.** It's proved that a page of changes never has a `revision` below the `since` that was asked
 for. The 409 is only tested, and so is which fields are sent after an amendment, a closing or a reopening.

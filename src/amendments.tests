@@ -385,3 +385,23 @@ test "a withdrawal is held if its planting has been amended since its author saw
     expect village.decide("x2", accept).status() == 200
   })
 }
+
+test "what a withdrawal's author saw is checked last, and has to match exactly" with scenarios {
+  with_server(() => {
+    (village, _) = planted_village()
+    expect village.outcome("x1", withdraw("p9", gram)) == "unknown_planting [p9]"
+    expect village.close(rabi).status() == 200
+    expect village.outcome("x2", withdraw("p1", gram)) == "season_closed [p1]"
+    partial = withdrawal_json("x3", wheat_json.replace(`"season":"rabi 2026",`, ""))
+    expect send_json(village, [partial]).status() == 400
+
+    expect village.reopen(rabi).status() == 200
+    for at, seen in [Sowing { ..wheat, crop: "Wheat" }, Sowing { ..wheat, season: "{rabi} " }] {
+      expect village.outcome("near{at}", withdraw("p1", seen)) == "planting_changed [p1]"
+    }
+
+    village.apply("x4", [amend_rate("p1", wheat, 110)])
+    expect village.outcome("x5", withdraw("p1", wheat)) == "planting_changed [p1]"
+    expect village.outcome("x6", withdraw("p1")) == "applied"
+  })
+}

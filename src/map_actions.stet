@@ -27,7 +27,7 @@ pub fn FieldMap.apply(edit self, village: Str, step: Action) {
     :divide_field(dividing) => @divide(village, dividing)
     :join_fields(joining) => @join(village, joining)
     :record_planting(new) => @plant(village, new)
-    :withdraw_planting(withdrawal) => @withdraw(village, withdrawal.planting)
+    :withdraw_planting(withdrawal) => @withdraw(village, withdrawal.planting, withdrawal.seen)
     :amend_planting(amendment) => @amend(village, amendment)
   }
 }

@@ -113,14 +113,21 @@ fn FieldMap.next_replacement(self, village: Str, record: Planting) -> Replacemen
   (try replaced.min_by(field => field.revision)).replacement
 }
 
-fn FieldMap.withdraw(edit self, village: Str, id: Str) {
-  claim if (old @plantings).row((village, id)) is some(sown)
-      and (old self).is_closed(village, sown) {
-    fails Conflict { reason: :season_closed, .. }
+fn FieldMap.withdraw(edit self, village: Str, id: Str, seen: Sowing?) {
+  claim match (old @plantings).row((village, id)) {
+    none => fails Conflict { reason: :unknown_planting, .. }
+    some(was) if (old self).is_closed(village, was) => fails Conflict { reason: :season_closed, .. }
+    some(was) if was.is_withdrawn or seen is none or seen == was.sowing =>
+      succeeds and @plantings.row((village, id))?.is_withdrawn == true
+    some(_) => fails Conflict { reason: :planting_changed, .. }
   }
 
   var record = @plantings.get((village, id)) else fail Reason.unknown_planting.about(id)
   if @is_closed(village, record) { fail Reason.season_closed.about(id) }
+  if not record.is_withdrawn and seen is some(values) and record.sowing != values {
+    fail Reason.planting_changed.about(id)
+  }
+
   @mark_changed(village, record.fields())
   record.withdraw()
   @plantings.put((village, id), record)
