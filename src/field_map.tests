@@ -241,3 +241,55 @@ test "the store itself refuses to lift a late planting's limit" {
   broken = rule_broken_by(map, after => after.plantings.put(("khed", "wheat"), unlimited))
   expect broken == "a planting keeps the limit that it arrived with"
 }
+
+// Stores a closing as earlier releases did, which only ignored ASCII's capitals and outer spaces.
+fn FieldMap.close_by_old_rule(edit self, season: Str) {
+  share = Share { village: "khed", season: name_key(season) }
+  lines = @lines_today(share, before_all_lines, system.no_limit)
+    .filter(line => line.cover.sowing.season.trim().lower_ascii() == season)
+  @closed.add("khed", season, lines)
+}
+
+test "stored seasons that match are one, with just the lines that they kept until it's reopened" {
+  spellings = ["rabi 2026", "rabi 2026\u{a0}", "rabi  2026"]
+  were_closed = [each(false, true), each(false, true), each(false, true)]
+  var map = FieldMap()
+  map.run(two_fields("ravi", "uma"))
+  for at, season in spellings {
+    :record_planting(new) =
+      plant("p{at}", "west", west_as_drawn, season) else panic("it's a record")
+    map.run([:record_planting(action.NewPlanting { ..new, crop: "crop {at}" })])
+  }
+
+  map.run([divide("west", "a", "c", "left", "right")])
+  share = Share { village: "khed", season: "rabi 2026", farmer: each(none, "ravi") }
+  all_lines = map.lines(share)
+  expect all_lines.size == 6
+  for at, season in spellings {
+    if were_closed[at] { map.close_by_old_rule(season) }
+  }
+
+  is_closed = were_closed.has(true)
+  var shown = List<Text>()
+  for at, was_closed in were_closed {
+    covers = map.covers_of_planting("khed", "p{at}", map.planting("khed", "p{at}"))
+    expect covers.size == if was_closed or not is_closed { 2 } else { 0 }
+    if not covers.is_empty() { shown.push("p{at}") }
+  }
+
+  lines = all_lines.filter(line => shown.has(line.cover.planting))
+  expect map.closed.has("khed", "rabi 2026") == is_closed and map.lines(share) == lines
+  for at, line in lines {
+    expect map.lines(share, line.key(), 2) == lines[at + 1..].first_items(2)
+  }
+
+  expect map.seasons("khed", share.farmer) == ["rabi 2026"] and map.seasons("khed", "uma") == []
+  expect map.covers_of_field("khed", "left").size == if is_closed { 0 } else { 3 }
+  expect map.refusal(withdraw("p0")) == if is_closed { "season_closed p0" } else { "none" }
+
+  revision = map.revision("khed")
+  map.reopen("khed", "rabi 2026")
+  expect map.lines(share) == all_lines and map.covers_of_field("khed", "left").size == 3
+  expect map.closed.seasons.size() == 0 and map.closed.kept.size() == 0
+  expect (map.revision("khed") > revision) == is_closed
+}

@@ -30,8 +30,16 @@ pub fn plain_checkerboard(farmers: [Id]) -> PlainMap {
 }
 
 // Each inner list has the spellings of one name.
-const crops: List<List<Text>> = [["wheat", " Wheat", "WHEAT  "], ["blé", "BLé"], ["blÉ", "BLÉ"]]
-const seasons: List<List<Text>> = [["rabi 2026", " Rabi 2026 "], ["rabi  2026"]]
+const crops: List<List<Text>> = [
+  ["wheat", " Wheat", "WHEAT  ", "wheat\u{a0}", "WHE\u{200b}AT"],
+  ["blé", "BLé", "blÉ", "BLE\u{301}"],
+  ["ble", "BLE"],
+]
+
+const seasons: List<List<Text>> = [
+  ["rabi 2026", " Rabi 2026 ", "rabi  2026", "\u{feff}rabi\u{a0}2026"],
+  ["rabi2026", "rabi\u{200b}2026"],
+]
 
 const rates: List<SeedRate> = [100, 7.001, 1000]
 

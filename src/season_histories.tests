@@ -14,8 +14,8 @@ import ./season_lines { Cover, Line, Share, totals }
 const farmers: List<Id> = ["ravi", "uma"]
 
 // The names that random_edits uses, as replies give and sort them.
-const seasons: List<Text> = ["rabi  2026", "rabi 2026"]
-const crops: List<Text> = ["blÉ", "blé", "wheat"]
+const seasons: List<Text> = ["rabi 2026", "rabi2026"]
+const crops: List<Text> = ["ble", "blé", "wheat"]
 
 data PlainLine { cover: Cover, field_name: Text, farmer: Text? }
 

@@ -53,9 +53,9 @@ test "a crop's total is the sum of each field's rounded seed" with scenarios {
 test "crops in any script are totaled in the order of their bytes" with scenarios {
   with_server(() => {
     (village, _, _) = planted_village()
-    crops = ["गेहूँ", "BLé", "BLÉ", "Z & a+b", "z"]
+    crops = ["गेहूँ", "BLÉ", "BLE", "Z & a+b", "z"]
     village.apply("more", List.filled_by(crops.size, at => sow("q{at}", "E", crops[at], "zaid")))
-    expect village.totals("zaid").replace(" 10000 100", "") == "blÉ, blé, z, z & a+b, गेहूँ"
+    expect village.totals("zaid").replace(" 10000 100", "") == "ble, blé, z, z & a+b, गेहूँ"
   })
 }
 
@@ -119,7 +119,7 @@ test "a farmer gets only their own share, and an adviser may ask for anyone's" w
 test "an unknown season is open and empty, and a blank one is refused" with scenarios {
   with_server(() => {
     (village, _, _) = planted_village()
-    for season in ["zaid 2027", "rabi", "rabi  2026", "z".repeat(9_000)] {
+    for season in ["zaid 2027", "rabi", "rabi2026", "z".repeat(9_000)] {
       expect village.lines(season) == "" and village.totals(season) == ""
       expect village.get("seasons/lines?season={season}").json_at("is_closed") == "false"
     }
