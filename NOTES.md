@@ -25,6 +25,7 @@ None.
 15. If I exactly take back a held move, amendment or relabeling, my undo never passes unseen as an edit
     that changes nothing.
 16. A withdrawal that says what I saw never removes a planting that now has other values.
+17. Two spellings that match are one crop, or one season, everywhere.
 
 ## Other rules
 - Any edit that can't be merged is held: one that would spoil the map, and also one that contradicts
@@ -65,7 +66,10 @@ None.
   the values in `to` counts as applied, even in a closed season, unless that's an undo; and then it's held if
   the planting lacks those in `from`, if its old or new season is closed, or if it would become a duplicate.
 - Against an amendment's `from` and `to`, names are compared exactly as spelled, and rates by value.
-- A planting that's a duplicate already can still have its rate, capitals or outer spaces amended.
+- A planting that's a duplicate already can still have its rate amended, or get other spellings that match.
+- Case follows Unicode's default folding, so "ß" matches "ss", and the Turkish "ı" doesn't match "I".
+- A planting that's in a closed season only because stored seasons became one counts as closed, and has no
+  crops until that's reopened.
 - A held amendment stops two seasons from closing: the one that its planting is in now, if it has been
   recorded, and the one in `to`.
 - A held withdrawal stops a season from closing only once its planting has been recorded. Until then it

@@ -152,11 +152,17 @@ edits queued. An edit that was sent without one has to be sent again without it.
 A `seen` or `seen_farmers` of the wrong length, or with a member missing, gets 400.
 
 **A crop that's recorded twice** is held as `duplicate_planting`, if it would cover any land that other
-plantings of the same crop and season cover now. It's about their ids, sorted. Names are compared
-ignoring only outer spaces (with tabs and line breaks) and the case of A to Z. So " Wheat" repeats
-"wheat", but "गेहूँ" doesn't, and advisers have to agree on spellings. Duplicates that are already stored
-stay. Only a record or an amendment is held for this, and not a move that brings two records onto the
-same land.
+plantings of the same crop and season cover now. It's about their ids, sorted. Duplicates that are
+already stored stay. Only a record or an amendment is held for this, and not a move that brings two records
+onto the same land.
+
+**Names of crops and seasons match** if they differ only in:
+- case, in any script, or whether a letter with a mark is typed as one character or several;
+- white space of any kind at either end, or its kind and amount between words;
+- U+200B, U+200C, U+200D and U+FEFF, anywhere.
+
+So " Wheat" repeats "wheat", but "गेहूँ" doesn't, and advisers have to agree on words. A name with only white
+space and those four gets 400.
 
 **To correct a planting,** amend it, since withdrawing it and recording it again can change its land. It
 keeps its id and its land, is no more or less late, and follows its fields as before. The edit that
@@ -180,9 +186,12 @@ A season has a line for each planting in each field that it covers. That's an it
 every field's rounded seed. Advisers and supervisors get the whole village, or one person's share with
 `farmer=ID`. A farmer gets only their own, and 403 for another's id.
 
-Seasons and crops are compared as for `duplicate_planting`. A line keeps the recorded spelling, and
-elsewhere these routes give names trimmed, with A to Z in lower case. Each `season` comes with
-`is_closed`. An unknown one is open and empty, and a missing or blank one gets 400.
+A line keeps the recorded spelling. Elsewhere these routes give one spelling for all names that match, with
+its case folded, single spaces between its words, and its letters in Unicode's form NFC. Each `season` comes
+with `is_closed`. An unknown one is open and empty, and a missing or blank one gets 400.
+
+Seasons that an earlier release stored apart are one if their names match. It's closed if any of them was,
+with just the lines that they kept, and its other plantings show when it's reopened.
 
 **Closing** gets 409 `edits_held` if a held edit would record, amend or withdraw one of the season's
 plantings, or amend one into the season. That's `about` the earliest such edit's id. Failing that, a season

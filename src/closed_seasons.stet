@@ -1,10 +1,17 @@
 // The seasons that are closed, and the lines that they had at closing. Nothing here can see a map.
 import server/store
+import ./names { name_key }
 import ./season_lines { Cover, Line, LineKey, Share }
 
 pub data Closed {}
 
-// A village and a season, followed by a LineKey.
+pub data SeasonIndexes { name: store.Index<(Text, Text)> }
+
+pub SeasonIndexes is store.Indexes<(Text, Text), Closed> {
+  fn add_keys(edit self, key: (Text, Text), _row: Closed) { @name.add((key.0, name_key(key.1))) }
+}
+
+// A key of `seasons`, followed by a LineKey.
 pub type KeptKey = (Text, Text, Text, Text)
 
 pub data LineIndexes {
@@ -20,8 +27,10 @@ pub LineIndexes is store.Indexes<KeptKey, Line> {
 }
 
 pub type ClosedSeasons {
-  // By village and the season's `name_key`.
-  pub readonly seasons: store.Table<(Text, Text), Closed> = store.Table(),
+  // By village and spelling, which is the season's `name_key` as that was at closing. Earlier
+  // releases matched fewer names, so one season may be stored under several spellings.
+  pub readonly seasons: store.Table<(Text, Text), Closed, store.InMemory, SeasonIndexes> =
+    store.Table(),
   pub readonly kept: store.Table<KeptKey, Line, store.InMemory, LineIndexes> = store.Table(),
 }
 
@@ -29,8 +38,13 @@ pub ClosedSeasons is store.Tables
 
 pub fn ClosedSeasons.new() -> ClosedSeasons { ClosedSeasons {} }
 
+fn ClosedSeasons.spellings(self, village: Str, season: Str) -> List<Text> {
+  keys = @seasons.all_with_key(it => it.name, (village, name_key(season))).keys()
+  keys.map(((_, spelling)) => spelling)
+}
+
 pub fn ClosedSeasons.has(self, village: Str, season: Str) -> Bool {
-  @seasons.has((village, season))
+  not @spellings(village, season).is_empty()
 }
 
 pub fn ClosedSeasons.add(edit self, village: Str, season: Str, lines: [Line]) {
@@ -41,12 +55,23 @@ pub fn ClosedSeasons.add(edit self, village: Str, season: Str, lines: [Line]) {
 }
 
 pub fn ClosedSeasons.remove(edit self, village: Str, season: Str) {
-  @seasons.remove((village, season))
-  _ = @kept.remove_range(:under((village, season)))
+  for spelling in @spellings(village, season) {
+    @seasons.remove((village, spelling))
+    _ = @kept.remove_range(:under((village, spelling)))
+  }
 }
 
 // The first `limit` lines that come after a key, in order.
 pub fn ClosedSeasons.lines(self, share: Share, after: LineKey, limit: Size) -> List<Line> {
+  var lines = @spellings(share.village, share.season)
+    .flat_map(season => { @lines_as_spelled(Share { ..share, season }, after, limit) })
+
+  lines.sort_by(line => (line.cover.field[..], line.cover.planting[..]))
+  lines.truncate(limit)
+  lines
+}
+
+fn ClosedSeasons.lines_as_spelled(self, share: Share, after: LineKey, limit: Size) -> List<Line> {
   Share { village, season, farmer } = share
   start = (village, season, after.0, after.1)
   match farmer {
@@ -62,6 +87,7 @@ pub fn ClosedSeasons.covers_of_planting(self, village: Str, id: Str) -> List<Cov
 
 // Those in which a farmer has a line.
 pub fn ClosedSeasons.seasons_of(self, village: Str, farmer: Str) -> List<Text> {
-  names = @seasons.all().under(village).keys().map(((_, season)) => season)
-  names.filter(season => @kept.count_by(it => it.farmer, (village, season, farmer)) > 0)
+  spellings = @seasons.all().under(village).keys().map(((_, spelling)) => spelling)
+  own = spellings.filter(season => @kept.count_by(it => it.farmer, (village, season, farmer)) > 0)
+  Set.of(own.map(spelling => name_key(spelling))).keys()
 }

@@ -18,7 +18,7 @@ pub PlantingIndexes is store.Indexes<(Text, Text), Planting> {
 }
 
 pub fn FieldMap.is_closed(self, village: Str, record: Planting) -> Bool {
-  @closed.has(village, name_key(record.sowing.season))
+  @closed.has(village, record.sowing.season)
 }
 
 // Only those of open seasons.
@@ -67,11 +67,9 @@ fn FieldMap.plant(edit self, village: Str, new: action.NewPlanting) {
     }
   }
 
-  claim if (old @closed).has(village, name_key(new.season)) {
-    fails Conflict { reason: :season_closed, .. }
-  }
+  claim if (old @closed).has(village, new.season) { fails Conflict { reason: :season_closed, .. } }
 
-  if @closed.has(village, name_key(new.season)) { fail Reason.season_closed.about(new.id) }
+  if @closed.has(village, new.season) { fail Reason.season_closed.about(new.id) }
   if @plantings.has((village, new.id)) { fail Reason.id_taken.about(new.id) }
   field = @fields.get((village, new.field)) else fail Reason.unknown_field.about(new.field)
   seen = Outline.of(new.seen)
@@ -152,7 +150,7 @@ fn FieldMap.amend(edit self, village: Str, amendment: action.Amendment) {
 
   // It overwrites nothing that its author hadn't seen, and leaves closed seasons alone.
   claim if earlier?.sowing != amendment.from { identical(self, old self) }
-  spec touches_closed = (old @closed).has(village, name_key(amendment.to.season))
+  spec touches_closed = (old @closed).has(village, amendment.to.season)
     or (earlier is some(was) and (old self).is_closed(village, was))
   claim if touches_closed { identical(self, old self) }
 
@@ -170,7 +168,7 @@ fn FieldMap.amend(edit self, village: Str, amendment: action.Amendment) {
   if record.is_withdrawn { fail Reason.planting_withdrawn.about(id) }
   if record.sowing == to { return }  // Two advisers who agree aren't in conflict.
   if record.sowing != from { fail Reason.planting_changed.about(id) }
-  if @is_closed(village, record) or @closed.has(village, name_key(to.season)) {
+  if @is_closed(village, record) or @closed.has(village, to.season) {
     fail Reason.season_closed.about(id)
   }
 

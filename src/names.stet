@@ -1,4 +1,5 @@
 // The ids and names that clients choose.
+import unicode
 
 // A device makes its own ids, so that it can refer to a new field before the server has seen it.
 pub type Id = Text where is_id(it), "must be 1 to 64 letters, digits, hyphens or underscores"
@@ -19,5 +20,14 @@ test is_id {
   "17/B"         => false
 }
 
-// Names are compared by this. It ignores outer spaces and the case of A to Z, and nothing else.
-pub fn name_key(name: Str) -> Text { name.trim().lower_ascii() }
+// Crops and seasons are compared by this. It ignores case, how a letter's marks were typed, white
+// space other than that there's some between words, and four characters of no width.
+pub fn name_key(name: Str) -> Text {
+  // These go first, since one may stand between two spaces, or between a letter and its mark.
+  var visible: Text = ""
+  for char in name.chars {
+    if char is not '\u{200b}'..='\u{200d}' | '\u{feff}' { visible.push_char(char) }
+  }
+
+  unicode.name_key(unicode.words(visible).join(" "))
+}
