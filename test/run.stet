@@ -6,22 +6,14 @@ import exec
 import json { Json }
 import math { tau }
 import random
-import settings
 import unix
 import web
+import ./built_server { Corner, Kilograms, Point, SquareMeters, log_in, new_village, send, start }
 
-const password = "a long password"
 const side = 100     // In fields.
 const width = 6_000  // Of each field, in centimeters.
-const largest = 500  // Edits in a batch, corners of a field, and corners in a move.
+const largest = 500  // Corners of a field, and corners in a move.
 
-type Kilograms = Decimal(3)
-type SquareMeters = Decimal(5)
-
-data Session is Json { id: Text, token: Text }
-data Village is Json { id: Text }
-data Receipt { status: Text }
-data Receipts is Json { edits: List<Receipt> }
 data Crop { seed_kg: Kilograms }
 data Field { area_m2: SquareMeters, crops: List<Crop> }
 data MapPage is Json { fields: List<Field>, next: Text? }
@@ -29,8 +21,6 @@ data Line { field: Text, area_m2: SquareMeters, seed_kg: Kilograms }
 data LinePage is Json { lines: List<Line>, next: Text? }
 data Total { area_m2: SquareMeters, seed_kg: Kilograms }
 data Totals is Json { crops: List<Total> }
-data Point is Json { x: Int, y: Int }
-data Corner is Json { id: Text, at: Point }
 data Move is Json { corner: Text, from: Point, to: Point }
 data Sowing is Json { crop: Text, season: Text, seed_kg_per_hectare: Kilograms }
 
@@ -41,8 +31,6 @@ const largest_sowing = Sowing {
   season: "s".repeat(300),
   seed_kg_per_hectare: 100_000,
 }
-
-fn Point.id(self) -> Text { "c{@x}_{@y}" }
 
 fn new_field(id: Str) -> json.Writer { json.object().put("id", id).put("name", id) }
 
@@ -151,20 +139,6 @@ fn long_history() -> List<Text> {
   actions + [late]
 }
 
-fn send(api: web.Client, village: Str, name: Str, actions: [Text], status: Str = "applied") {
-  edits = List.filled_by(
-    actions.size,
-    at => `{"id":"` + "{name}-{at}" + `","action":` + actions[at] + "}",
-  )
-  for batch in edits.chunks(largest) {
-    body = json.parse(`{"edits":[` + batch.join(",") + "]}").root().json()
-    receipts = api.post_json<Receipts>("/villages/{village}/edits", body)
-    if receipts.edits.count(receipt => receipt.status == status) != batch.size {
-      panic("an edit has the wrong status")
-    }
-  }
-}
-
 fn download(api: web.Client, village: Str) -> List<Field> {
   var page = api.get_json<MapPage>("/villages/{village}/fields?limit=200"), fields = page.fields
   while page.next is some(next) {
@@ -206,7 +180,7 @@ fn amend_and_restore(api: web.Client, village: Str) {
 
 // This village has just the squares, each with its wheat.
 fn run_season(api: web.Client) {
-  village = api.post_json<Village>("/districts/pune/villages", `{"name":"Wai"}`).id
+  village = new_village(api, "Wai")
   send(api, village, "draw", squares().map(ring => draw(ring[0].id(), ring)))
   send(api, village, "plant", squares().map(ring => plant(ring[0].id(), ring)))
   amend_and_restore(api, village)
@@ -220,32 +194,10 @@ fn run_season(api: web.Client) {
   }
 }
 
-// Starts the server, and waits until it says that it's ready.
-fn start() -> exec.Child {
-  program = settings.program("PROGRAM") else panic("PROGRAM isn't set")
-  options = exec.Start {
-    output: :pipe,
-    error: :inherit,
-    env: [
-      exec.Variable { name: "OPERATOR_NAME", value: "operator" },
-      exec.Variable { name: "OPERATOR_PASSWORD", value: password },
-    ],
-    overrides: exec.any_environment(),
-  }
-
-  :started(server) = exec.start(program, options) else panic("the server didn't start")
-  if Exec.stream(server, :output)?.next() is none { panic("the server didn't start") }
-  server
-}
-
 fn main() {
-  url = settings.url("URL") else panic("URL isn't set")
-  var api = web.Client { site: web.site(url) }, server = start()
-  login = json.object().put("name", "operator").put("password", password).finish()
-  session = api.post_json<Session>("/login", login)
-  api.auth = web.bearer_from_secret(copy session.token, url)
-  _ = api.request("/districts/pune/supervisors/{session.id}", web.Request { method: "PUT" })
-  village = api.post_json<Village>("/districts/pune/villages", `{"name":"Khed"}`).id
+  var server = start()
+  (api, _) = log_in()
+  village = new_village(api, "Khed")
 
   send(api, village, "draw", squares().map(ring => draw(ring[0].id(), ring)))
   send(api, village, "move", [largest_move()])
