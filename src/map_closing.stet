@@ -5,7 +5,7 @@ part of field_map
 pub data EmptySeason {}
 
 pub fn FieldMap.close(edit self, village: Str, season: Str) {
-  claim @keeps_land_of(old self, village)
+  claim @keeps_land_of(old self)
   claim if (old self).is_valid() { @is_valid() }
   claim if succeeds { @closed.has(village, season) }
   claim if fails or (old @closed).has(village, season) { identical(self, old self) }
@@ -18,7 +18,7 @@ pub fn FieldMap.close(edit self, village: Str, season: Str) {
 }
 
 pub fn FieldMap.reopen(edit self, village: Str, season: Str) {
-  claim @keeps_land_of(old self, village)
+  claim @keeps_land_of(old self)
   claim if (old self).is_valid() { @is_valid() }
   claim not @closed.has(village, season)
   claim if not (old @closed).has(village, season) { identical(self, old self) }
@@ -28,9 +28,10 @@ pub fn FieldMap.reopen(edit self, village: Str, season: Str) {
   @mark_changed(village, fields_of(@lines(Share { village, season })))
 }
 
-// Every planting is as it was, and so is every field, apart from revisions in this village.
-spec fn FieldMap.keeps_land_of(self, before: FieldMap, village: Str) -> Bool {
-  identical(@plantings, before.plantings) and @keeps_fields_of(before, village)
+// No field's row changes, nor any planting's. Those hold outlines, and a change that saved them
+// again for a whole season could be too large to make.
+spec fn FieldMap.keeps_land_of(self, before: FieldMap) -> Bool {
+  identical(@plantings, before.plantings) and identical(@fields, before.fields)
 }
 
 spec fn FieldMap.keeps_fields_of(self, before: FieldMap, village: Str) -> Bool {

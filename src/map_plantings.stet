@@ -217,7 +217,7 @@ spec fn FieldMap.keeps_sowings_of(self, before: FieldMap) -> Bool {
 // Devices get a field's plantings along with the field, so they have to fetch it again.
 fn FieldMap.mark_changed(edit self, village: Str, ids: [Text]) {
   claim if (old self).is_valid() { @is_valid() }
-  claim @keeps_land_of(old self, village)
+  claim @keeps_land_of(old self)
 
   changes = Map.of(ids, id => (id, @field(village, id)))
   prove every id, field in changes { @fields.row((village, id)) == field }
