@@ -1,5 +1,5 @@
 // The maps of all villages. Only this module changes them, through `apply`, `close` and `reopen`.
-part map_actions, map_closing, map_lines, map_plantings, map_search
+part map_actions, map_closing, map_lines, map_plantings, map_revisions, map_search
 
 import system
 import server/store
@@ -18,18 +18,13 @@ pub data Field {
   name: Name,
   farmer: Id?,
   boundary: Boundary,
-  revision: Int = 0,  // The village's revision when this field last changed.
+  revision: Int = 0,  // The village's revision when this row last changed.
   // A replaced field is off the map. It's kept, as it last was, for plantings that arrive late.
   replacement: Replacement? = none,
 }
 
-pub fn Field.differs_only_in_revision(self, other: Field) -> Bool {
-  Field { ..self, revision: other.revision } == other
-}
-
-// Every key begins with the village. A replaced field is only found by its revision.
+// Every key begins with the village. A replaced field has none.
 pub data FieldIndexes {
-  revision: store.Index<(Text, Int)>,
   farmer: store.Index<(Text, Text)>,
   corner: store.Index<(Text, Text)>,
   cell: store.Index<(Text, Int, Int)>,
@@ -61,7 +56,6 @@ pub FieldIndexes is store.Indexes<(Text, Text), Field> {
     }
 
     village = key.0
-    @revision.add((village, field.revision))
     if field.replacement is not none { return }
     if field.farmer is some(farmer) { @farmer.add((village, farmer)) }
     for id in field.boundary.corner_ids { @corner.add((village, id)) }
@@ -85,6 +79,10 @@ pub type FieldMap {
     store.Table(),
   pub readonly plantings: store.Table<(Text, Text), Planting, store.InMemory, PlantingIndexes> =
     store.Table(),
+  // The village's revision when each field, or its crops, last changed. It's apart from the field,
+  // so that closing a season doesn't save thousands of boundaries again.
+  pub readonly changed: store.Table<(Text, Text), Int, store.InMemory, RevisionIndexes> =
+    store.Table(),
   pub readonly closed: ClosedSeasons = ClosedSeasons(),
   revisions: store.Table<Text, Int> = store.Table(),
 }
@@ -93,11 +91,8 @@ pub FieldMap is store.Tables
 
 pub fn FieldMap.new() -> FieldMap { FieldMap {} }
 
-// How many times a village's fields have changed.
-pub fn FieldMap.revision(self, village: Str) -> Int { @revisions.get(village) else 0 }
-
 // For an id that came from an index or another row.
-fn FieldMap.field(self, village: Str, id: Str) -> Field {
+pub fn FieldMap.field(self, village: Str, id: Str) -> Field {
   @fields.get((village, id)) else panic("fields are never removed")
 }
 
@@ -247,8 +242,8 @@ fn FieldMap.write(edit self, village: Str, changes: Changes) {
   claim @follows(old self, village, changes)
   claim @revision(village) == (old self).revision(village) + 1
 
-  revision = @revision(village) + 1
-  @revisions.put(village, revision)
+  @mark_changed(village, changes.keys())
+  revision = @revision(village)
   for id, field in changes {
     invariant every key: (Text, Text) {
       if key.0 == village and not _rest.has(key.1) and changes.get(key.1) is some(done) {

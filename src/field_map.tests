@@ -293,3 +293,16 @@ test "stored seasons that match are one, with just the lines that they kept unti
   expect map.closed.seasons.size() == 0 and map.closed.kept.size() == 0
   expect (map.revision("khed") > revision) == is_closed
 }
+
+test "a village that an earlier release saved is upgraded once, and keeps its revisions" {
+  var map = sample_map()
+  map.run([divide("west", "a", "c", "left", "right")])
+  changed = map.changed.all().to_list()
+  map.changed.clear()
+  for step in two_fields() { map.apply("wai", step) }
+  expect map.villages_to_upgrade() == ["khed"]
+
+  map.upgrade("khed")
+  expect map.changed.all().under("khed").to_list() == changed and map.revision("khed") == 3
+  expect map.villages_to_upgrade().is_empty()
+}

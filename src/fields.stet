@@ -95,8 +95,11 @@ fn list_changes(
       )
     }
 
-    rows = state.map.fields.all_by(it => it.revision).under(village).after((village, query.since))
-    page = rows.page(paging.from, paging.limit, (key, field) => field_view(state.map, key, field))
+    rows = state.map.changed.all_by(it => it.revision).under(village).after((village, query.since))
+    page = rows.page(paging.from, paging.limit, (key, _) => {
+      field_view(state.map, key, state.map.field(key.0, key.1))
+    })
+
     MapPage {
       revision,
       fields: page.items.filter(view => view.replaced_by is none),

@@ -214,6 +214,7 @@ test "the rules hold through any history of edits" (seed: u32, may_reshape: Bool
       expect_same_reason_unseen(before, step, found)
       expect should_merge(model, crops, step) != true
       expect map.fields.all().to_list() == before.fields.all().to_list()
+      expect map.changed.all().to_list() == before.changed.all().to_list()
       expect map.plantings.all().to_list() == before.plantings.all().to_list()
       if found.reason is :duplicate_planting {
         ((sure, possible), named) = (repeated_by(model, crops, step), Set.of(found.about))

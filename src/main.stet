@@ -8,6 +8,7 @@ import server/auth
 import server/config
 import server/http
 import server/members
+import server/rules
 import server/saved_state
 import ./accounts
 import ./districts
@@ -46,6 +47,10 @@ pub fn main() {
   http_config.validate(host)
   with saved_state.Store = database.open() {
     members.add_admin_from_env("OPERATOR_NAME", "OPERATOR_PASSWORD", database, operator_role)
+    for village in database.state().map.villages_to_upgrade() {
+      database.change(rules.no_caller(), (state, _) => state.map.upgrade(village))
+    }
+
     cores.each(config.core_count(port), _ => {
       http.serve(
         host,

@@ -34,13 +34,4 @@ spec fn FieldMap.keeps_land_of(self, before: FieldMap) -> Bool {
   identical(@plantings, before.plantings) and identical(@fields, before.fields)
 }
 
-spec fn FieldMap.keeps_fields_of(self, before: FieldMap, village: Str) -> Bool {
-  @keeps_fields_outside(before, village) and every key: (Text, Text) {
-    match (before.fields.row(key), @fields.row(key)) {
-      (some(earlier), some(now)) => now == Field { ..earlier, revision: now.revision }
-      (earlier, now) => earlier is none and now is none
-    }
-  }
-}
-
 fn fields_of(lines: [Line]) -> List<Text> { Set.of(lines.map(line => line.cover.field)).keys() }

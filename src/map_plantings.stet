@@ -135,7 +135,7 @@ fn FieldMap.amend(edit self, village: Str, amendment: action.Amendment) {
   spec earlier = (old @plantings).row((village, amendment.planting))
 
   // No land changes: not this planting's, nor another's, nor a field's.
-  claim @keeps_fields_of(old self, village)
+  claim identical(@fields, old @fields)
   claim every key: (Text, Text) {
     (key.0 == village and key.1 == amendment.planting)
       or @plantings.row(key) == (old @plantings).row(key)
@@ -211,19 +211,5 @@ pub spec fn FieldMap.keeps_plantings_of(self, before: FieldMap, village: Str) ->
 spec fn FieldMap.keeps_sowings_of(self, before: FieldMap) -> Bool {
   every key: (Text, Text) {
     if before.plantings.row(key) is some(earlier) { @plantings.row(key)?.sowing == earlier.sowing }
-  }
-}
-
-// Devices get a field's plantings along with the field, so they have to fetch it again.
-fn FieldMap.mark_changed(edit self, village: Str, ids: [Text]) {
-  claim if (old self).is_valid() { @is_valid() }
-  claim @keeps_land_of(old self)
-
-  changes = Map.of(ids, id => (id, @field(village, id)))
-  prove every id, field in changes { @fields.row((village, id)) == field }
-  @write(village, changes)
-  prove every key: (Text, Text) {
-    @fields.row(key)?.boundary == (old @fields).row(key)?.boundary
-      and @fields.row(key)?.replacement == (old @fields).row(key)?.replacement
   }
 }

@@ -86,8 +86,9 @@ fn close_or_reopen(edit map: FieldMap, edit model: Model, season: Text) {
   }
 
   // A device is sent just the fields whose crops changed.
-  for ((village, id), field) in map.fields.all().to_list() {
-    expect (field.revision > before.revision(village))
+  expect map.changed.all().keys() == map.fields.all().keys()
+  for ((village, id), revision) in map.changed.all().to_list() {
+    expect (revision > before.revision(village))
       == (map.covers_of_field(village, id) != before.covers_of_field(village, id))
   }
 }

@@ -120,10 +120,8 @@ pub State is saved_state.Stored {
       tx.keeps_rule("people are enrolled by someone with a higher role", is_enrolled_from_above)
     proved require kept_people
 
-    // Closing a season gives thousands of fields a new revision, which can't make two of them
-    // clash.
-    is_valid_map = map.fields.all_changes(before.map.fields, ((village, id), earlier, row) => {
-      row is some(now) and (earlier?.differs_only_in_revision(now) == true or map.fits(village, id))
+    is_valid_map = map.fields.all_changes(before.map.fields, ((village, id), _, row) => {
+      row is not none and map.fits(village, id)
     })
 
     tx.guard_rule("fields never overlap, and agree on the corners they share", is_valid_map)

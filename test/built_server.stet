@@ -52,7 +52,14 @@ pub fn new_village(api: web.Client, name: Str) -> Text {
   api.post_json<Village>("/districts/pune/villages", json.object().put("name", name).finish()).id
 }
 
-pub fn send(api: web.Client, village: Str, name: Str, actions: [Text], status: Str = "applied", batch_size: Int = 500) {
+pub fn send(
+  api: web.Client,
+  village: Str,
+  name: Str,
+  actions: [Text],
+  status: Str = "applied",
+  batch_size: Int = 500,
+) {
   edits = List.filled_by(
     actions.size,
     at => `{"id":"` + "{name}-{at}" + `","action":` + actions[at] + "}",
