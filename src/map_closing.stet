@@ -25,7 +25,20 @@ pub fn FieldMap.reopen(edit self, village: Str, season: Str) {
 
   if not @closed.has(village, season) { return }
   @closed.remove(village, season)
-  @mark_changed(village, fields_of(@lines(Share { village, season })))
+  @mark_changed(village, @fields_sown_in(village, season))
+}
+
+// It doesn't gather the season's lines, since divisions may have made far more than it closed with.
+fn FieldMap.fields_sown_in(self, village: Str, season: Str) -> List<Text> {
+  var sown = Set<Text>()
+  for row in @plantings.all_with_key(it => it.season, (village, season)) {
+    ((_, id), record) = (row.key(), row.value())
+    for field in record.fields() {
+      if not sown.has(field) and @cover(village, id, record, field) is not none { sown.add(field) }
+    }
+  }
+
+  sown.keys()
 }
 
 // No field's row changes, nor any planting's. Those hold outlines, and a change that saved them
