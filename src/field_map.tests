@@ -306,3 +306,19 @@ test "a village that an earlier release saved is upgraded once, and keeps its re
   expect map.changed.all().under("khed").to_list() == changed and map.revision("khed") == 3
   expect map.villages_to_upgrade().is_empty()
 }
+
+test "after an upgrade, devices are sent the fields whose crops have joined a closed season" {
+  (season, resent) = each(("rabi\u{a0}", "east"), ("zaid", ""), (" RABI", ""))
+  var map = sample_map()
+  map.run([
+    plant("p1", "west", west_as_drawn),
+    plant("p2", "east", "10000,0 20000,0 20000,10000 10000,10000", season),
+  ])
+  map.close_by_old_rule("rabi")
+  map.changed.clear()
+  since = map.revision("khed")
+
+  map.upgrade("khed")
+  rows = map.changed.all_by(it => it.revision).after(("khed", since))
+  expect rows.keys().map(((_, id)) => id).join(" ") == resent
+}

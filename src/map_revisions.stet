@@ -31,4 +31,15 @@ pub fn FieldMap.upgrade(edit self, village: Str) {
   claim @keeps_land_of(old self)
 
   for row in @fields.all().under(village) { @changed.put(row.key(), row.value().revision) }
+
+  // That release only ignored outer spaces and the case of A to Z, so devices may have crops whose
+  // season now matches a closed one.
+  var stale = List<Text>()
+  for row in @plantings.all().under(village) {
+    record = row.value()
+    was_closed = @closed.seasons.has((village, record.sowing.season.trim().lower_ascii()))
+    if @is_closed(village, record) and not was_closed { stale.append(record.fields()) }
+  }
+
+  if not stale.is_empty() { @mark_changed(village, stale) }
 }
