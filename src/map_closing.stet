@@ -7,7 +7,7 @@ pub data EmptySeason {}
 pub fn FieldMap.close(edit self, village: Str, season: Str) {
   claim @keeps_land_of(old self)
   claim if (old self).is_valid() { @is_valid() }
-  claim if succeeds { @closed.has(village, season) }
+  claim if succeeds { @closed.has_spelling_of(village, name_key(season)) }
   claim if fails or (old @closed).has(village, season) { identical(self, old self) }
 
   if @closed.has(village, season) { return }
