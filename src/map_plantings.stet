@@ -3,17 +3,14 @@ part of field_map
 
 pub data PlantingIndexes { crop: store.Index<CropKey>, season: store.Index<(Text, Text)> }
 
-// The plantings of one crop and season in one field have the same key.
+// A village, a field, and the `name_key` of a season and of a crop.
 pub type CropKey = (Text, Text, Text, Text)
-
-fn crop_key(village: Str, field: Str, sowing: Sowing) -> CropKey {
-  (village, field, name_key(sowing.season), name_key(sowing.crop))
-}
 
 pub PlantingIndexes is store.Indexes<(Text, Text), Planting> {
   fn add_keys(edit self, key: (Text, Text), record: Planting) {
-    for id in record.fields() { @crop.add(crop_key(key.0, id, record.sowing)) }
-    @season.add((key.0, name_key(record.sowing.season)))
+    (season, crop) = (name_key(record.sowing.season), name_key(record.sowing.crop))
+    for id in record.fields() { @crop.add((key.0, id, season, crop)) }
+    @season.add((key.0, season))
   }
 }
 
@@ -90,10 +87,10 @@ fn FieldMap.plant(edit self, village: Str, new: action.NewPlanting) {
 
 // The sorted ids of those of the same crop and season that cover any of a record's land.
 fn FieldMap.plantings_repeated_by(self, village: Str, record: Planting) -> List<Text> {
+  (season, crop) = (name_key(record.sowing.season), name_key(record.sowing.crop))
   var ids = Set<Text>()
   for field in record.fields() {
-    rivals =
-      @plantings.all_with_key(it => it.crop, crop_key(village, field, record.sowing)).to_list()
+    rivals = @plantings.all_with_key(it => it.crop, (village, field, season, crop)).to_list()
     if rivals.is_empty() { continue }
     land = record.land_in(field, @field(village, field).boundary.outline)
     for ((_, id), rival) in rivals {
