@@ -211,10 +211,22 @@ that syncs gets each field whose `crops` were changed by either.
 > **Reopening drops the kept lines for good.** Closing again takes the map as it is then, with every
 > move, division, join and sale since. If you need the old figures, download the lines first.
 
-**Large villages.** Closing or reopening a season of 10,000 fields takes about a second or less, and all
-other writers wait for it. It saves each of those fields again in one change, and is refused whole if
-that's too large (413) or takes over 30 seconds. 10,000 fields of 120 corners each, with ids as long as
-UUIDs, are within that, and 10,000 of 240 corners aren't.
+**Large villages.** Closing or reopening is one change, and all other writers wait for it. Its size depends on
+the number of lines and the length of their names, and not on corners. Its time depends on corners too, mostly
+for late plantings. These were measured on four cores, with 10,000 fields and UUIDs for ids. Names are up to
+36 bytes, and plantings are in time, unless a row says otherwise.
+
+| Corners of a field | Crops on each field | Closing or reopening takes about |
+|-|-|-|
+| 120 or 500 | 4 | 1 s |
+| 120 | 4, 8 or 12, late, with a `seen` of 4 points | 1, 2 or 3 s. Closing 14 gets 413 |
+| 120 | 4, late, with a `seen` of 120 points | 5 s |
+| 500 | 1, late, with a `seen` of 500 points | 16 s. Closing 2 gets 503 |
+| 4 | 4, with 300 bytes in every name | 1.5 s. Closing 5 gets 413 |
+
+Either is refused whole if it needs over 256 MiB of memory or 64 MiB to save (413), or takes over 30 seconds.
+Divisions while a season is closed add little to reopening it. With 13 crops, and every field divided, that took
+4 s.
 
 ## What's proved, and what isn't
 
@@ -227,7 +239,7 @@ Two gaps are shared by several of the rules below:
   as dividing a field, amending a planting or adding up lines. That a request reaches that step just as it
   was sent, and that the reply shows what the step did, is only tested.
 - **Matching names is only tested.** That covers which spellings count as one crop or one season, and
-  telling whether a planting's season is one of the closed ones.
+  the upgrade of what an earlier release stored.
 
 **No overlaps.** It's proved that, starting from an empty store, no route leaves two fields of a
 village that clash, and that the search for neighbors misses none. Two fields clash if they share
@@ -271,11 +283,10 @@ area. That the area really stays inside them, to the nearest half of a square ce
 So is which land a planting follows through divisions and joins.
 
 **Amendments.** It's proved that an applied amendment leaves its planting with the values in `to`, and
-changes nothing else of it, so not its land or its lateness. It changes no other planting, and nothing of
-a field but its revision. It leaves the map as it was if the planting lacks the values in `from`, or if
-its old or new season is closed. It's also proved that the reasons for holding one come in the order given
-under Actions, and that no other action changes a planting's crop, season or rate. Which amendments make a
-duplicate is only tested.
+changes nothing else of it, so not its land or its lateness. It changes no other planting, and no field. It
+leaves the map as it was if the planting lacks the values in `from`, or if its old or new season is closed.
+It's also proved that the reasons for holding one come in the order given under Actions, and that no other
+action changes a planting's crop, season or rate. Which amendments make a duplicate is only tested.
 
 **Edits.** It's proved that a new edit is put in the log with its action, that one which is held on
 arrival leaves the map as it was, and that a repeated one changes nothing. No route removes an edit,
@@ -290,11 +301,10 @@ exactly the sum of that crop's areas and rounded seed. It's also proved that eac
 names that farmer, who in an open season has its field today. That no line is missed, that the route adds
 up the same lines as it lists, and paging are only tested.
 
-**Closed seasons.** It's proved that no route changes the kept lines of a season that stays closed, and
-that the map refuses to record or withdraw its plantings. It's also proved that closing and reopening
-change no planting, and nothing of a field but its revision. That the kept lines are those of the moment
-of closing, that replies use them, that plantings follow their land meanwhile, and when a closing is
-refused are only tested.
+**Closed seasons.** It's proved that no route changes the kept lines of a season that stays closed, and that
+the map refuses to record or withdraw its plantings. It's also proved that closing and reopening change no
+planting and no field. That the kept lines are those of the moment of closing, that replies use them, that
+plantings follow their land meanwhile, and when a closing is refused are only tested.
 
 **Roles.** It's proved that no route lets the wrong role edit a map, decide an edit, enroll someone,
 close or reopen a season, add a village or appoint a supervisor. For reads, it's proved that the
@@ -310,11 +320,11 @@ that. A request also fails if working out shared land or a crop's area runs into
 closed. Only the upgrade of stored plantings goes without that check.
 
 **The tests** compare the geometry with a separate, plain method on random outlines. They play random
-histories of stale edits against plain models, which say whether each edit is merged, which fields
-result, the least and the most land that each crop may have, and which records it repeats. Such
-histories also go through the server, where a device that syncs by `since` has to end with what a full
-download has. A map whose seasons close and reopen at random is compared with a twin whose seasons never
-do. Others cover random undos and decisions, advisers who race each other or a closing, a closing under
-crashes and disk faults, that a crop's record doesn't grow with its history, and, in the built server, a
-village of 10,000 fields with its season, an amendment of each of its plantings, and a planting that's
-2,000 edits late.
+histories of stale edits against plain models, which say whether each edit is merged, which fields result,
+the least and the most land that each crop may have, and which records it repeats. Such histories also go
+through the server, where a device that syncs by `since` has to end with what a full download has. A map
+whose seasons close and reopen at random is compared with a twin whose seasons never do. Others cover random
+undos, decisions and spellings, advisers who race each other or a closing, a closing under crashes and disk
+faults, that a crop's record doesn't grow with its history, and, in the built server, a village of 10,000
+fields with its season, an amendment of each of its plantings, and a planting that's 2,000 edits late. A
+script in slow/ closes and reopens four crops on each of 10,000 fields of 120 corners.
