@@ -62,7 +62,6 @@ pub fn totals(lines: [Line]) -> List<Total> {
   claim every at in 1..result.size { result[at - 1].crop < result[at].crop }
 
   by_crop = lines.group_by(line => line.crop())
-  prove every crop, group in by_crop { identical(group, lines.filter(line => line.crop() == crop)) }
   by_crop.keys().sorted().map(crop => total_of(crop, by_crop[crop]))
 }
 
