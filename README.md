@@ -238,8 +238,8 @@ Two gaps are shared by several of the rules below:
 - **A rule that says "no route" is proved of the whole server. Most others are proved of one step,** such
   as dividing a field, amending a planting or adding up lines. That a request reaches that step just as it
   was sent, and that the reply shows what the step did, is only tested.
-- **Matching names is only tested.** That covers which spellings count as one crop or one season, and
-  the upgrade of what an earlier release stored.
+- **Matching names is only tested.** That covers which spellings count as one crop or one season, telling
+  whether a planting's season is one of the closed ones, and joining seasons that were stored apart.
 
 **No overlaps.** It's proved that, starting from an empty store, no route leaves two fields of a
 village that clash, and that the search for neighbors misses none. Two fields clash if they share
