@@ -285,8 +285,9 @@ So is which land a planting follows through divisions and joins.
 **Amendments.** It's proved that an applied amendment leaves its planting with the values in `to`, and
 changes nothing else of it, so not its land or its lateness. It changes no other planting, and no field. It
 leaves the map as it was if the planting lacks the values in `from`, or if its old or new season is closed.
-It's also proved that the reasons for holding one come in the order given under Actions, and that no other
-action changes a planting's crop, season or rate. Which amendments make a duplicate is only tested.
+It's also proved that the reasons for holding one, apart from an undo, come in the order given under Actions,
+and that no other action changes a planting's crop, season or rate. Which amendments make a duplicate, or are
+an undo, is only tested.
 
 **Edits.** It's proved that a new edit is put in the log with its action, that one which is held on
 arrival leaves the map as it was, and that a repeated one changes nothing. No route removes an edit,
