@@ -69,15 +69,25 @@ pub fn join(
   })
 }
 
-// Wheat, at 100 kg to the hectare.
-pub fn plant(id: Str, field: Str, seen: Str, season: Str = "rabi") -> Action {
+pub const rabi = "rabi 2026"
+pub const kharif = "kharif 2027"
+
+// Without `seen`, its author saw the field as that was first drawn.
+pub fn plant(
+  id: Str,
+  field: Str,
+  crop: Str = "गेहूँ",
+  season: Str = rabi,
+  rate: SeedRate = 100,
+  seen: Str? = none,
+) -> Action {
   :record_planting(action.NewPlanting {
     id,
     field,
-    seen: points(seen),
-    crop: "गेहूँ",
+    seen: points(seen else as_drawn(field)),
+    crop,
     season,
-    seed_kg_per_hectare: 100,
+    seed_kg_per_hectare: rate,
   })
 }
 
@@ -88,8 +98,6 @@ pub fn withdraw(id: Str, seen: Sowing? = none) -> Action {
 pub fn amend(id: Str, from: Sowing, to: Sowing) -> Action {
   :amend_planting(action.Amendment { planting: id, from, to })
 }
-
-pub const west_as_drawn = "0,0 10000,0 10000,10000 0,10000"
 
 // Two fields of a hectare each.
 //   d --- c --- f
@@ -102,23 +110,21 @@ pub fn two_fields(west_farmer: Str? = none, east_farmer: Str? = none) -> List<Ac
   ]
 }
 
-pub const rabi = "rabi 2026"
-pub const kharif = "kharif 2027"
+// Half a hectare beside west, with no farmer.
+pub const draw_north = draw("north", "d c g@10000,15000 h@0,15000")
 
-// A planting on W, E or N, as that was first drawn.
-pub fn sow(id: Str, field: Str, crop: Str, season: Str, rate: SeedRate = 100) -> Action {
-  seen = points(match field {
-    "W" => west_as_drawn
-    "E" => "10000,0 20000,0 20000,10000 10000,10000"
-    else => "0,10000 10000,10000 10000,15000 0,15000"
-  })
-
-  :record_planting(action.NewPlanting { id, field, seen, crop, season, seed_kg_per_hectare: rate })
+pub fn as_drawn(field: Str) -> Str {
+  match field {
+    "west" => "0,0 10000,0 10000,10000 0,10000"
+    "east" => "10000,0 20000,0 20000,10000 10000,10000"
+    "north" => "0,10000 10000,10000 10000,15000 0,15000"
+    else => panic("it isn't one of the usual fields")
+  }
 }
 
-// A late planting on the strip of E that `widen_west` takes away.
-pub fn sow_strip(id: Str, season: Str) -> Action {
-  plant(id, "E", "10000,0 11000,0 11000,10000 10000,10000", season)
+// A late planting on the strip of east that `widen_west` takes away.
+pub fn plant_strip(id: Str, season: Str) -> Action {
+  plant(id, "east", season: season, seen: "10000,0 11000,0 11000,10000 10000,10000")
 }
 
 pub const widen_west = move_corners("b@10000,0>11000,0 c@10000,10000>11000,10000")

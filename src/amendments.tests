@@ -2,8 +2,7 @@ import tasks
 import server/scenarios { kill, start }
 import ./action { Action }
 import ./actions {
-  amend, divide, draw, join, kharif, move_corners, plant, rabi, sow, sow_strip, widen_west,
-  withdraw,
+  amend, divide, draw, join, kharif, move_corners, plant, plant_strip, rabi, widen_west, withdraw,
 }
 import ./measures { SeedRate }
 import ./planting { Sowing }
@@ -28,15 +27,18 @@ fn amend_season(id: Str, from: Sowing, season: Str) -> Action {
   amend(id, from, Sowing { ..from, season })
 }
 
-// p1 is wheat on W, and p2 is gehun on E. It also returns E's farmer.
+// p1 is wheat on west, and p2 is gehun on east. It also returns east's farmer.
 fn planted_village() -> (TestVillage, Account) {
   village = new_village("khed")
   neighbor = village.enroll("uma", "farmer")
   village.apply("survey", [
-    draw("W", "a@0,0 b@10000,0 c@10000,10000 d@0,10000", village.farmer.id),
-    draw("E", "b e@20000,0 f@20000,10000 c", neighbor.id),
+    draw("west", "a@0,0 b@10000,0 c@10000,10000 d@0,10000", village.farmer.id),
+    draw("east", "b e@20000,0 f@20000,10000 c", neighbor.id),
   ])
-  village.apply("sowing", [sow("p1", "W", "wheat", rabi, 1000), sow("p2", "E", "gehun", rabi, 120)])
+  village.apply("sowing", [
+    plant("p1", "west", "wheat", rabi, 1000),
+    plant("p2", "east", "gehun", rabi, 120),
+  ])
   (village, neighbor)
 }
 
@@ -44,19 +46,19 @@ test "an amended rate reaches each field of the planting, and its first record s
     with scenarios {
   with_server(() => {
     (village, _) = planted_village()
-    village.apply("cut", [divide("W", "a", "c", "L", "R")])
+    village.apply("cut", [divide("west", "a", "c", "left", "right")])
     changes = "fields?since={village.revision()}"
     village.apply("x", [amend_rate("p1", wheat, 100)])
     for (path, reader) in [(changes[..], village.adviser), ("my-fields", village.farmer)] {
-      expect village.crops(path, reader) == "L [p1], R [p1]"
+      expect village.crops(path, reader) == "left [p1], right [p1]"
       expect column(village.get(path, reader), "fields", "crops.0.seed_kg") == "50.000 50.000"
     }
 
     expect village.get("edits/sowing-0").json_at("action.seed_kg_per_hectare") == "1000.000"
-    expect village.outcome("sowing", sow("p1", "W", "wheat", rabi, 1000)) == "applied"
+    expect village.outcome("sowing", plant("p1", "west", "wheat", rabi, 1000)) == "applied"
     kill()
     start([])
-    expect village.lines(rabi) == "E p2 120, L p1 50, R p1 50"
+    expect village.lines(rabi) == "east p2 120, left p1 50, right p1 50"
   })
 }
 
@@ -76,7 +78,7 @@ test "an amendment takes a planting from one season to another" with scenarios {
   with_server(() => {
     (village, neighbor) = planted_village()
     village.apply("x", [amend_season("p2", gehun, kharif)])
-    expect village.lines(rabi) == "W p1 1000" and village.totals(kharif) == "gehun 10000 120"
+    expect village.lines(rabi) == "west p1 1000" and village.totals(kharif) == "gehun 10000 120"
     expect village.seasons(neighbor) == kharif and village.seasons() == "{kharif}, {rabi}"
   })
 }
@@ -84,9 +86,12 @@ test "an amendment takes a planting from one season to another" with scenarios {
 test "an amendment doesn't spread a planting over the field that it was joined to" with scenarios {
   with_server(() => {
     (village, _) = planted_village()
-    village.apply("x", [join("W", "E", "H", village.farmer.id), amend_rate("p1", wheat, 100)])
-    expect village.get("fields/H").json_at("area_m2") == "20000.00000"
-    expect village.lines(rabi) == "H p1 100, H p2 120"
+    village.apply("x", [
+      join("west", "east", "whole", village.farmer.id),
+      amend_rate("p1", wheat, 100),
+    ])
+    expect village.get("fields/whole").json_at("area_m2") == "20000.00000"
+    expect village.lines(rabi) == "whole p1 100, whole p2 120"
     expect village.totals(rabi) == "gehun 10000 120, wheat 10000 100"
   })
 }
@@ -95,7 +100,7 @@ test "an amended planting is no more or less late than it was" with scenarios {
   with_server(() => {
     (village, _) = planted_village()
     village.apply("x1", [amend_rate("p1", wheat, 100), widen_west])
-    village.apply("x2", [sow("p3", "W", "gram", rabi, 10), amend_rate("p3", gram, 20)])
+    village.apply("x2", [plant("p3", "west", "gram", rabi, 10), amend_rate("p3", gram, 20)])
     expect village.totals(rabi, village.farmer) == "gram 10000 20, wheat 11000 110"
     expect village.get("plantings/p1").json_at("is_late") == "false"
     expect village.get("plantings/p3").json_at("is_late") == "true"
@@ -127,7 +132,7 @@ test "a second amendment is held, unless it agrees with the first" with scenario
     expect village.refusal("x2-0") == "planting_changed [p1]"
     correction = accept_instead([amend_rate("p1", Sowing { ..wheat, rate: 100 }, 110)])
     expect village.decide("x2-0", correction).status() == 200
-    expect village.lines(rabi) == "E p2 120, W p1 110"
+    expect village.lines(rabi) == "east p2 120, west p1 110"
   })
 }
 
@@ -152,11 +157,11 @@ test "an unknown or withdrawn planting can't be amended" with scenarios {
     village.apply("mistake", [withdraw("p2")])
     expect village.outcome("x2", amend_rate("p2", gehun, 100)) == "planting_withdrawn [p2]"
     expect village.outcome("x3", amend("p2", gram, gehun)) == "planting_withdrawn [p2]"
-    expect village.get("fields/E").int_at("crops.size") == 0
+    expect village.get("fields/east").int_at("crops.size") == 0
 
-    village.apply("more", [sow("p9", "W", "gram", rabi, 10)])
+    village.apply("more", [plant("p9", "west", "gram", rabi, 10)])
     expect village.decide("x1-0", accept).status() == 200
-    expect village.lines(rabi) == "W p1 1000, W p9 20"
+    expect village.lines(rabi) == "west p1 1000, west p9 20"
   })
 }
 
@@ -208,7 +213,7 @@ test "of three advisers who amend a planting at once, one succeeds" with scenari
 test "an amendment in, out of or into a closed season waits until that's reopened" with scenarios {
   with_server(() => {
     (village, _) = planted_village()
-    village.apply("more", [sow("p3", "W", "gram", kharif, 10)])
+    village.apply("more", [plant("p3", "west", "gram", kharif, 10)])
     expect village.close(rabi).status() == 200
     steps: List<Action> = [
       amend_rate("p1", wheat, 100),
@@ -220,17 +225,19 @@ test "an amendment in, out of or into a closed season waits until that's reopene
       expect village.refusal("x{at}-0") == "season_closed [p{at + 1}]"
     }
 
-    expect village.lines(rabi) == "E p2 120, W p1 1000" and village.lines(kharif) == "W p3 10"
+    expect village.lines(rabi) == "east p2 120, west p1 1000"
+      and village.lines(kharif) == "west p3 10"
     expect village.reopen(rabi).status() == 200
     for at in 0..steps.size { expect village.decide("x{at}-0", accept).status() == 200 }
-    expect village.lines(rabi) == "W p1 100, W p3 10" and village.lines(kharif) == "E p2 120"
+    expect village.lines(rabi) == "west p1 100, west p3 10"
+      and village.lines(kharif) == "east p2 120"
   })
 }
 
 test "a closed season only holds an amendment that would change a planting" with scenarios {
   with_server(() => {
     (village, _) = planted_village()
-    village.apply("more", [withdraw("p2"), sow("p3", "W", "gram", rabi, 10)])
+    village.apply("more", [withdraw("p2"), plant("p3", "west", "gram", rabi, 10)])
     expect village.close(rabi).status() == 200
     revision = village.revision()
     expect village.outcome("x1", amend_rate("p9", wheat, 100)) == "unknown_planting [p9]"
@@ -267,22 +274,28 @@ test "an undo of a held amendment is held too, until that amendment is decided" 
 test "an amendment can't give land its seed twice, by its crop or by its season" with scenarios {
   with_server(() => {
     (village, _) = planted_village()
-    village.apply("more", [sow("p3", "W", "gram", rabi, 10), sow("p4", "W", "gram", kharif, 10)])
+    village.apply("more", [
+      plant("p3", "west", "gram", rabi, 10),
+      plant("p4", "west", "gram", kharif, 10),
+    ])
     expect village.outcome("x1", amend_crop("p3", gram, " Wheat")) == "duplicate_planting [p1]"
     expect village.outcome("x2", amend_season("p3", gram, kharif)) == "duplicate_planting [p4]"
     expect village.refusal("x1-0") == "duplicate_planting [p1]"
 
     village.apply("mistake", [withdraw("p1")])
     expect village.decide("x1-0", accept).status() == 200
-    expect village.outcome("x3", sow("p5", "W", "wheat", rabi)) == "duplicate_planting [p3]"
-    expect village.outcome("x4", sow("p6", "W", "gram", rabi)) == "applied"
+    expect village.outcome("x3", plant("p5", "west", "wheat", rabi)) == "duplicate_planting [p3]"
+    expect village.outcome("x4", plant("p6", "west", "gram", rabi)) == "applied"
   })
 }
 
 test "two plantings in one field may become the same crop if they share no land" with scenarios {
   with_server(() => {
     (village, _) = planted_village()
-    village.apply("x", [join("W", "E", "H", village.farmer.id), amend_crop("p2", gehun, "wheat")])
+    village.apply("x", [
+      join("west", "east", "whole", village.farmer.id),
+      amend_crop("p2", gehun, "wheat"),
+    ])
     expect village.totals(rabi) == "wheat 20000 1120"
   })
 }
@@ -294,20 +307,25 @@ test "a planting that a move made a duplicate can still have its rate and capita
     with scenarios {
   with_server(() => {
     (village, _) = planted_village()
-    narrowed = plant("p4", "E", "11000,0 20000,0 20000,10000 11000,10000", "zaid")
-    village.apply("trip", [sow_strip("p3", "zaid"), widen_west, narrowed, narrow_west])
-    expect village.lines("zaid") == "E p3 10, E p4 100"
+    narrowed = plant("p4", "east", season: "zaid", seen: "11000,0 20000,0 20000,10000 11000,10000")
+    village.apply("trip", [plant_strip("p3", "zaid"), widen_west, narrowed, narrow_west])
+    expect village.lines("zaid") == "east p3 10, east p4 100"
 
     village.apply("x", [amend("p3", strip, Sowing { ..strip, season: "Zaid ", rate: 50 })])
-    expect village.lines("zaid") == "E p3 5, E p4 100"
+    expect village.lines("zaid") == "east p3 5, east p4 100"
   })
 }
 
 test "a planting that has no land for now can be amended" with scenarios {
   with_server(() => {
     (village, _) = planted_village()
-    village.apply("x", [sow_strip("p3", "zaid"), widen_west, amend("p3", strip, gram), narrow_west])
-    expect village.lines(rabi) == "E p2 120, E p3 1, W p1 1000"
+    village.apply("x", [
+      plant_strip("p3", "zaid"),
+      widen_west,
+      amend("p3", strip, gram),
+      narrow_west,
+    ])
+    expect village.lines(rabi) == "east p2 120, east p3 1, west p1 1000"
   })
 }
 
@@ -315,7 +333,10 @@ test "a held amendment stops its planting's season, and the one in `to`, from cl
     with scenarios {
   with_server(() => {
     (village, _) = planted_village()
-    village.apply("more", [sow("p3", "W", "gram", kharif), sow("p4", "W", "gram", "zaid")])
+    village.apply("more", [
+      plant("p3", "west", "gram", kharif),
+      plant("p4", "west", "gram", "zaid"),
+    ])
     stale = amend_season("p1", Sowing { ..wheat, season: "zaid" }, "Kharif 2027")
     expect village.outcome("x", stale) == "planting_changed [p1]"
     for season in [rabi, kharif] {
@@ -337,7 +358,7 @@ test "a held amendment or withdrawal counts for the season that its planting is 
     expect village.outcome("x", early) == "unknown_planting [p3]"
     expect village.close(rabi).status() == 200 and village.reopen(rabi).status() == 200
 
-    village.apply("more", [sow("p3", "W", "gram", rabi, 10)])
+    village.apply("more", [plant("p3", "west", "gram", rabi, 10)])
     expect village.refusal_to_close(rabi) == "edits_held [x-0]"
     village.apply("mistake", [amend_season("p3", gram, kharif)])
     expect village.refusal_to_close(kharif) == "edits_held [x-0]"
@@ -356,8 +377,8 @@ test "an amendment that races a closing is either in its lines, or held" with sc
     expect replies[1].status() == 200
     expect (statuses(replies[0])[..], village.lines(rabi, village.farmer)[..]) is (
       "applied",
-      "W p1 100",
-    ) | ("held", "W p1 1000")
+      "west p1 100",
+    ) | ("held", "west p1 1000")
   })
 }
 
@@ -381,7 +402,7 @@ test "a withdrawal is held if its planting has been amended since its author saw
 
     seen = wheat_json.replace(rabi, kharif).replace("1000", "1000.0")
     expect statuses(send_json(village, [withdrawal_json("x3", seen)])) == "applied"
-    expect village.get("fields/W").int_at("crops.size") == 0
+    expect village.get("fields/west").int_at("crops.size") == 0
     expect village.decide("x2", accept).status() == 200
   })
 }

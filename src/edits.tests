@@ -149,7 +149,7 @@ test "a supervisor corrects a held edit, and then accepts one that depended on i
     _ = village.send("survey", two_fields() + [divide("west", "a", "c", "upper", "lower")])
     trip: List<Action> = [
       divide("west", "b", "d", "near", "far"),
-      plant("wheat", "near", "0,0 10000,0 0,10000"),
+      plant("wheat", "near", seen: "0,0 10000,0 0,10000"),
     ]
     expect column(village.send("trip", trip), "edits", "conflict.reason")
       == "field_replaced unknown_field"

@@ -1,6 +1,6 @@
 import server/saved_state
 import ./actions {
-  add_corner, divide, draw, join, move_corners, plant, two_fields, west_as_drawn, withdraw,
+  add_corner, as_drawn, divide, draw, join, move_corners, plant, rabi, two_fields, withdraw,
 }
 import ./shapes { boundary_of }
 import ./state { State }
@@ -156,7 +156,7 @@ test "a planting reaches the same land whether it comes before joins and divisio
     join("upper", "wide", "whole"),
     divide("whole", "a", "f", "north", "south"),
   ]
-  steps.insert(each(0..5), plant("wheat", "west", west_as_drawn))
+  steps.insert(each(0..5), plant("wheat", "west"))
   map.run(steps)
   expect map.spread("wheat") == "north=7500 south=2500"
 }
@@ -164,9 +164,9 @@ test "a planting reaches the same land whether it comes before joins and divisio
 test "a late planting stays off land that its field gained, even if the area is the same" {
   var map = sample_map()
   map.run([
-    plant("early", "west", "0,10000 10000,10000 10000,0 0,0"),
+    plant("early", "west", seen: "0,10000 10000,10000 10000,0 0,0"),
     move_corners("b@10000,0>14000,0 c@10000,10000>6000,10000"),
-    plant("late", "west", west_as_drawn, "zaid"),
+    plant("late", "west", season: "zaid"),
   ])
   expect map.spread("early") == "west=10000" and map.spread("late") == "west=9000"
 
@@ -178,7 +178,7 @@ test "a new corner in a straight edge doesn't make a planting late" {
   var map = sample_map()
   map.run([
     add_corner("a", "b", "m@5000,0"),
-    plant("wheat", "west", west_as_drawn),
+    plant("wheat", "west"),
     move_corners("m@5000,0>5000,-2000"),
   ])
   expect map.spread("wheat") == "west=11000"
@@ -189,22 +189,22 @@ test "a late planting stays off land that its field's parts gained" {
   map.run([
     divide("west", "a", "c", "upper", "lower"),
     move_corners("b@10000,0>14000,0"),
-    plant("late", "west", west_as_drawn),
+    plant("late", "west"),
   ])
   expect map.spread("late") == "lower=5000 upper=5000"
 }
 
 test "a planting that can't be placed is refused" {
   map = sample_map()
-  expect map.refusal(plant("wheat", "east", west_as_drawn)) == "no_land wheat"
-  expect map.refusal(plant("wheat", "north", west_as_drawn)) == "unknown_field north"
-  expect map.refusal(plant("wheat", "west", "0,0 9,0 0,4 2,4")) == "bad_outline wheat"
+  expect map.refusal(plant("wheat", "east", seen: as_drawn("west"))) == "no_land wheat"
+  expect map.refusal(plant("wheat", "north", seen: as_drawn("west"))) == "unknown_field north"
+  expect map.refusal(plant("wheat", "west", seen: "0,0 9,0 0,4 2,4")) == "bad_outline wheat"
   expect map.refusal(withdraw("wheat")) == "unknown_planting wheat"
 }
 
 test "a withdrawn planting leaves all of its fields, and keeps its id" {
   var map = sample_map()
-  wheat = plant("wheat", "west", west_as_drawn)
+  wheat = plant("wheat", "west")
   map.run([wheat, divide("west", "a", "c", "upper", "lower"), withdraw("wheat")])
   expect map.spread("wheat") == "" and map.refusal(wheat) == "id_taken wheat"
 }
@@ -227,7 +227,7 @@ test "the store itself refuses an overlap, or an edge that moved for only one ne
 
 test "the store itself refuses to leave a planting behind" {
   var map = sample_map(), divided = sample_map()
-  map.run([plant("wheat", "west", west_as_drawn)])
+  map.run([plant("wheat", "west")])
   divided.run([divide("west", "a", "c", "upper", "lower")])
   replaced = divided.field("khed", "west")
   broken = rule_broken_by(map, after => after.fields.put(("khed", "west"), replaced))
@@ -236,8 +236,8 @@ test "the store itself refuses to leave a planting behind" {
 
 test "the store itself refuses to lift a late planting's limit" {
   var map = sample_map()
-  map.run([move_corners("b@10000,0>10001,0"), plant("wheat", "west", west_as_drawn)])
-  unlimited = Planting(Sowing { crop: "गेहूँ", season: "rabi", rate: 100 }, "west", limit: none)
+  map.run([move_corners("b@10000,0>10001,0"), plant("wheat", "west")])
+  unlimited = Planting(Sowing { crop: "गेहूँ", season: rabi, rate: 100 }, "west", limit: none)
   broken = rule_broken_by(map, after => after.plantings.put(("khed", "wheat"), unlimited))
   expect broken == "a planting keeps the limit that it arrived with"
 }
@@ -255,11 +255,7 @@ test "stored seasons that match are one, with just the lines that they kept unti
   were_closed = [each(false, true), each(false, true), each(false, true)]
   var map = FieldMap()
   map.run(two_fields("ravi", "uma"))
-  for at, season in spellings {
-    :record_planting(new) =
-      plant("p{at}", "west", west_as_drawn, season) else panic("it's a record")
-    map.run([:record_planting(action.NewPlanting { ..new, crop: "crop {at}" })])
-  }
+  for at, season in spellings { map.run([plant("p{at}", "west", "crop {at}", season)]) }
 
   map.run([divide("west", "a", "c", "left", "right")])
   share = Share { village: "khed", season: "rabi 2026", farmer: each(none, "ravi") }
@@ -308,13 +304,10 @@ test "a village that an earlier release saved is upgraded once, and keeps its re
 }
 
 test "after an upgrade, devices are sent the fields whose crops have joined a closed season" {
-  (season, resent) = each(("rabi\u{a0}", "east"), ("zaid", ""), (" RABI", ""))
+  (season, resent) = each(("{rabi}\u{a0}", "east"), ("zaid", ""), (" RABI 2026", ""))
   var map = sample_map()
-  map.run([
-    plant("p1", "west", west_as_drawn),
-    plant("p2", "east", "10000,0 20000,0 20000,10000 10000,10000", season),
-  ])
-  map.close_by_old_rule("rabi")
+  map.run([plant("p1", "west"), plant("p2", "east", season: season)])
+  map.close_by_old_rule(rabi)
   map.changed.clear()
   since = map.revision("khed")
 

@@ -1,5 +1,5 @@
 import server/scenarios
-import ./actions { divide, draw, move_corners, plant, two_fields, west_as_drawn, withdraw }
+import ./actions { divide, draw, move_corners, plant, rabi, two_fields, withdraw }
 import ./scenes { column, new_village, with_server }
 
 test "a device downloads the map in pages, and later only what has changed" with scenarios {
@@ -71,16 +71,13 @@ test "a farmer's seed goes by the land that each crop has today" with scenarios 
   with_server(() => {
     village = new_village("khed")
     (farmer, path) = (village.farmer.client, "{village.path}/my-fields")
-    _ = village.send(
-      "survey",
-      two_fields(village.farmer.id) + [plant("early", "west", west_as_drawn)],
-    )
+    _ = village.send("survey", two_fields(village.farmer.id) + [plant("early", "west")])
     expect column(farmer.get(path), "fields.0.crops", "seed_kg") == "100.000"
 
     widen = move_corners("b@10000,0>12000,0 c@10000,10000>12000,10000")
-    _ = village.send("trip", [widen, plant("late", "west", west_as_drawn, "zaid")])
+    _ = village.send("trip", [widen, plant("late", "west", season: "zaid")])
     own = farmer.get(path)
-    expect column(own, "fields.0.crops", "season") == "rabi zaid"
+    expect column(own, "fields.0.crops", "season") == "{rabi} zaid"
     expect column(own, "fields.0.crops", "area_m2") == "12000.00000 10000.00000"
     expect column(own, "fields.0.crops", "seed_kg") == "120.000 100.000"
     expect own.text_at("fields.0.crops.0.crop") == "गेहूँ"
@@ -97,7 +94,7 @@ test "a device is sent a field again when its crops change" with scenarios {
     village = new_village("khed")
     (adviser, path) = (village.adviser.client, "{village.path}/fields")
     _ = village.send("survey", two_fields())
-    for (step, crops) in [(plant("wheat", "west", west_as_drawn), 1), (withdraw("wheat"), 0)] {
+    for (step, crops) in [(plant("wheat", "west"), 1), (withdraw("wheat"), 0)] {
       revision = adviser.get(path).int_at("revision")
       _ = village.send("trip{crops}", [step])
       changed = adviser.get("{path}?since={revision}")

@@ -288,9 +288,9 @@ test "what's kept of a crop depends on its land, and not on how long its history
   (sown_id, sown) = current_fields(map).max_by(((_, field)) => field.boundary.outline.area())
     else panic("there are fields")
   seen = sown.boundary.outline.points.map(at => "{at.x},{at.y}").join(" ")
-  map.apply("khed", plant("early", sown_id, seen))
+  map.apply("khed", plant("early", sown_id, seen: seen))
   for _ in 0..200 { recut(edit map, edit rng, edit ids, most) }
-  map.apply("khed", plant("late", sown_id, seen, "zaid"))
+  map.apply("khed", plant("late", sown_id, season: "zaid", seen: seen))
 
   for id in ["early", "late"] {
     // In one field, the crop's sides are that field's or the sown one's. Allow 100 bytes for each.

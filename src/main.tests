@@ -5,7 +5,7 @@ import server/access_test { Customer }
 import server/request_search
 import server/scenarios { day, wait }
 import ./action { Action }
-import ./actions { add_corner, divide, draw, join, move_corners, plant, two_fields, west_as_drawn }
+import ./actions { add_corner, divide, draw, join, move_corners, plant, two_fields }
 import ./scenes { batch, column, log_in, new_village, sign_up, statuses, with_server }
 
 // Each edit fits the map by itself. They're sent at once by different advisers, in many orders.
@@ -31,7 +31,7 @@ test "of three advisers who move the same corner at once, one succeeds" with sce
 }
 
 test "of three advisers who record the same crop at once, one succeeds" with scenarios {
-  plantings = List.filled_by(3, at => plant("wheat{at}", "west", west_as_drawn))
+  plantings = List.filled_by(3, at => plant("wheat{at}", "west"))
   with_server(() => expect_one_winner(plantings))
 }
 
@@ -57,7 +57,7 @@ test "whatever fails, a batch is saved whole or not at all, and can be sent agai
     trip: List<Action> = [
       move_corners("b@10000,0>12000,0"),
       draw("stray", "a b c"),
-      plant("wheat", "west", west_as_drawn),
+      plant("wheat", "west"),
     ]
     reply = simulate(() => village.send("trip", trip))
 
@@ -87,8 +87,8 @@ fn set_up_customer(name: Str) -> Customer {
       draw("{name}-astray", "a b d"),
       draw("{name}-adrift", "a c d"),
       draw("{name}-garden", "d c g@0,15000", village.supervisor.id),
-      plant("{name}-wheat", "west", west_as_drawn),
-      plant("{name}-past", "west", west_as_drawn, "zaid"),
+      plant("{name}-wheat", "west", season: "rabi"),
+      plant("{name}-past", "west", season: "zaid"),
       move_corners("b@10000,0>12000,0"),
       add_corner("a", "b", "m@5000,-10"),
       divide("west", "a", "c", "{name}-upper", "lower"),

@@ -1,13 +1,10 @@
 // Edits that would fit the map, but are stale or repeat one another.
 import server/scenarios
 import ./actions {
-  add_corner, divide, join, move_corners, new_field, plant, relabel, two_fields, west_as_drawn,
-  withdraw,
+  add_corner, divide, join, move_corners, new_field, plant, relabel, two_fields, withdraw,
 }
-import ./measures { SeedRate }
 import ./names { Id }
 import ./scenes { TestVillage, accept, accept_instead, column, new_village, statuses, with_server }
-import ./shapes { points }
 
 // West is the seller's, and east is the buyer's.
 fn surveyed_village() -> (TestVillage, Id, Id) {
@@ -136,13 +133,6 @@ test "a join that missed a sale is held unless it leaves the land with the buyer
   })
 }
 
-// A planting on west or east, as it was first drawn.
-fn sow(id: Str, field: Str, crop: Str, season: Str, rate: SeedRate = 100) -> Action {
-  seen =
-    points(if field == "west" { west_as_drawn } else { "10000,0 20000,0 20000,10000 10000,10000" })
-  :record_planting(action.NewPlanting { id, field, seen, crop, season, seed_kg_per_hectare: rate })
-}
-
 // The kilograms of each crop of a field, or of each part of a planting.
 fn TestVillage.seed(self, path: Str) -> Text {
   column(@adviser.client.get("{@path}/{path}"), "crops", "seed_kg").replace(".000", "")
@@ -151,15 +141,15 @@ fn TestVillage.seed(self, path: Str) -> Text {
 test "a second record of a crop is held until the first is withdrawn" with scenarios {
   with_server(() => {
     (village, _, _) = surveyed_village()
-    expect village.outcome("p1", sow("p1", "west", "wheat", "rabi 2026")) == "applied"
+    expect village.outcome("p1", plant("p1", "west", "wheat", "rabi 2026")) == "applied"
     expect village.outcome("cut", divide("west", "a", "c", "left", "right")) == "applied"
-    again = sow("p2", "west", " Wheat", "Rabi 2026", 120)
+    again = plant("p2", "west", " Wheat", "Rabi 2026", 120)
     expect village.outcome("p2", again) == "duplicate_planting [p1]"
     expect village.seed("fields/left") == "50" and village.seed("fields/right") == "50"
 
-    expect village.outcome("p3", sow("p3", "east", " Wheat", "Rabi 2026")) == "applied"
-    expect village.outcome("p4", sow("p4", "west", "gram", "rabi 2026")) == "applied"
-    expect village.outcome("p5", sow("p5", "west", "wheat", "rabi 2027")) == "applied"
+    expect village.outcome("p3", plant("p3", "east", " Wheat", "Rabi 2026")) == "applied"
+    expect village.outcome("p4", plant("p4", "west", "gram", "rabi 2026")) == "applied"
+    expect village.outcome("p5", plant("p5", "west", "wheat", "rabi 2027")) == "applied"
     left = village.adviser.client.get("{village.path}/fields/left")
     expect column(left, "crops", "planting") == "p1 p4 p5"
 
@@ -174,13 +164,13 @@ test "one crop may be on each half of a joined field, and a record of the whole 
     with scenarios {
   with_server(() => {
     (village, _, _) = surveyed_village()
-    expect village.outcome("p2", sow("p2", "west", "गेहूँ", "rabi")) == "applied"
+    expect village.outcome("p2", plant("p2", "west")) == "applied"
     expect village.outcome("join", join("west", "east", "whole", village.farmer.id)) == "applied"
-    expect village.outcome("p1", sow("p1", "east", "गेहूँ", "rabi")) == "applied"
+    expect village.outcome("p1", plant("p1", "east")) == "applied"
 
     // The first part has only p2, and the second has both.
     expect village.outcome("cut", divide("whole", "a", "c", "left", "right")) == "applied"
-    all_of_it = plant("p3", "whole", "0,0 20000,0 20000,10000 0,10000")
+    all_of_it = plant("p3", "whole", seen: "0,0 20000,0 20000,10000 0,10000")
     expect village.outcome("p3", all_of_it) == "duplicate_planting [p1,p2]"
   })
 }
@@ -191,8 +181,8 @@ test "a move may bring two records of a crop onto the same land, and both stay" 
 
     // Both are late, and what their authors saw overlaps only to the south of the field.
     steps: List<Action> = [
-      plant("p1", "west", "0,-1000 6000,-1000 5000,0 5000,10000 0,10000"),
-      plant("p2", "west", "5000,-1000 10000,-1000 10000,10000 5000,10000"),
+      plant("p1", "west", seen: "0,-1000 6000,-1000 5000,0 5000,10000 0,10000"),
+      plant("p2", "west", seen: "5000,-1000 10000,-1000 10000,10000 5000,10000"),
       move_corners("a@0,0>0,-1000 b@10000,0>10000,-1000"),
       divide("west", "a", "c", "left", "right"),
       join("left", "right", "again"),
@@ -248,7 +238,7 @@ test "an edit that's sent again gets its old answer, though it would now be held
     trip: List<Action> = [
       move_corners("b@21000,0>10000,0"),
       move_corners("b@10000,0>21000,0"),
-      plant("p1", "west", west_as_drawn),
+      plant("p1", "west"),
     ]
     first = village.send("trip", trip)
     expect statuses(first) == "applied held applied"

@@ -50,7 +50,7 @@ test "no history of other fields changes what a farmer is sent" (seed: u32) with
   with_server(() => {
     village = new_village("khed")
     farmers: List<Id> = [village.farmer.id, village.enroll("uma", "farmer").id]
-    wheat = plant("wheat", "f-1_0", "-20000,0 0,0 0,20000 -20000,20000", "rabi 2026")
+    wheat = plant("wheat", "f-1_0", seen: "-20000,0 0,0 0,20000 -20000,20000")
     _ = village.send("survey", checkerboard(farmers) + [wheat])
     before = replies(village.farmer.client, village.path)
     expect before[0].contains("wheat")
@@ -70,7 +70,7 @@ test "no route tells a farmer what has happened to a neighbor's fields" with sce
     _ = village.send("survey", two_fields(village.farmer.id, neighbor.id))
     trip: List<Action> = [
       divide("east", "b", "f", "upper", "lower"),
-      plant("wheat", "east", "10000,0 20000,0 20000,10000 10000,10000"),
+      plant("wheat", "east"),
       draw("stray", "a b c", village.farmer.id),  // It's held.
     ]
     _ = worlds.secretly(

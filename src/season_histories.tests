@@ -151,7 +151,7 @@ test "a closed season stays as it was, and a reopened one is as if it had never 
   }
 
   // The village next door has the same season, which has to stay open.
-  map.apply("wai", plant("n1", "f0_0", "0,0 20000,0 20000,20000 0,20000", "rabi 2026"))
+  map.apply("wai", plant("n1", "f0_0", seen: "0,0 20000,0 20000,20000 0,20000"))
   var model = Model { twin: copy map }
   for _ in 0..30 {
     for _ in 0..10 {

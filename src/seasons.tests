@@ -1,24 +1,26 @@
 import tasks
 import server/scenarios { kill, start }
 import ./action { Action }
-import ./actions { divide, draw, kharif, plant, rabi, sow, sow_strip, widen_west, withdraw }
+import ./actions {
+  divide, draw, draw_north, kharif, plant, plant_strip, rabi, widen_west, withdraw,
+}
 import ./scenes {
   Account, TestVillage, accept, accept_instead, column, new_village, reject, statuses, with_server,
 }
 
-// W is the seller's, and E is the buyer's.
+// West is the seller's, and east is the buyer's.
 fn planted_village(name: Str = "khed") -> (TestVillage, Account, Account) {
   village = new_village(name)
   (seller, buyer) = (village.farmer, village.enroll("{name}-buyer", "farmer"))
   village.apply("survey", [
-    draw("W", "a@0,0 b@10000,0 c@10000,10000 d@0,10000", seller.id),
-    draw("E", "b e@20000,0 f@20000,10000 c", buyer.id),
+    draw("west", "a@0,0 b@10000,0 c@10000,10000 d@0,10000", seller.id),
+    draw("east", "b e@20000,0 f@20000,10000 c", buyer.id),
   ])
   village.apply("sowing", [
-    sow("p1", "W", "wheat", rabi),
-    sow("p2", "E", " Wheat", "Rabi 2026", 120),
-    sow("p3", "W", "gram", rabi, 7.001),
-    sow("p4", "W", "rice", kharif, 40),
+    plant("p1", "west", "wheat", rabi),
+    plant("p2", "east", " Wheat", "Rabi 2026", 120),
+    plant("p3", "west", "gram", rabi, 7.001),
+    plant("p4", "west", "rice", kharif, 40),
   ])
   (village, seller, buyer)
 }
@@ -26,15 +28,17 @@ fn planted_village(name: Str = "khed") -> (TestVillage, Account, Account) {
 test "a season has a line for each planting in each field that it covers today" with scenarios {
   with_server(() => {
     (village, _, buyer) = planted_village()
-    expect village.lines(" RABI 2026") == "E p2 120, W p1 100, W p3 7.001"
+    expect village.lines(" RABI 2026") == "east p2 120, west p1 100, west p3 7.001"
     reply = village.get("seasons/lines?season= RABI 2026")
     expect reply.text_at("season") == rabi and reply.json_at("is_closed") == "false"
-    crop = village.get("fields/E").json_at("crops.0").trim_suffix("}")
+    crop = village.get("fields/east").json_at("crops.0").trim_suffix("}")
     expect crop.contains(`"crop":" Wheat","season":"Rabi 2026"`)
-    expect reply.json_at("lines.0") == crop + `,"field_name":"Plot E","farmer":"` + buyer.id + `"}`
+    expect reply.json_at("lines.0")
+      == crop + `,"field_name":"Plot east","farmer":"` + buyer.id + `"}`
 
-    village.apply("cut", [divide("W", "a", "c", "R", "L")])
-    expect village.lines(rabi) == "E p2 120, L p1 50, L p3 3.501, R p1 50, R p3 3.501"
+    village.apply("cut", [divide("west", "a", "c", "right", "left")])
+    expect village.lines(rabi)
+      == "east p2 120, left p1 50, left p3 3.501, right p1 50, right p3 3.501"
   })
 }
 
@@ -45,7 +49,7 @@ test "a crop's total is the sum of each field's rounded seed" with scenarios {
     reply = village.get("seasons/totals?season= RABI 2026")
     expect reply.text_at("season") == rabi and reply.json_at("is_closed") == "false"
 
-    village.apply("cut", [divide("W", "a", "c", "L", "R")])
+    village.apply("cut", [divide("west", "a", "c", "left", "right")])
     expect village.totals(rabi) == "gram 10000 7.002, wheat 20000 220"
   })
 }
@@ -54,7 +58,10 @@ test "crops in any script are totaled in the order of their bytes" with scenario
   with_server(() => {
     (village, _, _) = planted_village()
     crops = ["गेहूँ", "BLÉ", "BLE", "Z & a+b", "z"]
-    village.apply("more", List.filled_by(crops.size, at => sow("q{at}", "E", crops[at], "zaid")))
+    village.apply(
+      "more",
+      List.filled_by(crops.size, at => plant("q{at}", "east", crops[at], "zaid")),
+    )
     expect village.totals("zaid").replace(" 10000 100", "") == "ble, blé, z, z & a+b, गेहूँ"
   })
 }
@@ -62,14 +69,12 @@ test "crops in any script are totaled in the order of their bytes" with scenario
 test "a field with no farmer has a line, and a withdrawn planting has none" with scenarios {
   with_server(() => {
     (village, seller, buyer) = planted_village()
-    village.apply("north", [
-      draw("N", "d c g@10000,15000 h@0,15000"),
-      sow("p5", "N", "wheat", rabi),
-    ])
+    village.apply("north", [draw_north, plant("p5", "north", "wheat", rabi)])
     village.apply("mistake", [withdraw("p3")])
-    expect village.lines(rabi) == "E p2 120, N p5 50, W p1 100"
+    expect village.lines(rabi) == "east p2 120, north p5 50, west p1 100"
     expect not village.get("seasons/lines?season={rabi}").json_at("lines.1").contains("farmer")
-    expect village.lines(rabi, seller) == "W p1 100" and village.lines(rabi, buyer) == "E p2 120"
+    expect village.lines(rabi, seller) == "west p1 100"
+      and village.lines(rabi, buyer) == "east p2 120"
     expect village.totals(rabi) == "wheat 25000 270"
     expect village.totals(rabi, seller) == "wheat 10000 100"
     expect village.totals(rabi, buyer) == "wheat 10000 120"
@@ -90,8 +95,8 @@ test "a season is listed for those who may see a line in it" with scenarios {
 test "a planting that a move has left with no land has no line" with scenarios {
   with_server(() => {
     (village, _, buyer) = planted_village()
-    village.apply("strip", [sow_strip("p5", "zaid")])
-    expect village.lines("zaid") == "E p5 10" and village.seasons(buyer) == "{rabi}, zaid"
+    village.apply("strip", [plant_strip("p5", "zaid")])
+    expect village.lines("zaid") == "east p5 10" and village.seasons(buyer) == "{rabi}, zaid"
 
     village.apply("move", [widen_west])
     expect village.lines("zaid") == "" and village.totals("zaid") == ""
@@ -103,7 +108,7 @@ test "a farmer gets only their own share, and an adviser may ask for anyone's" w
   with_server(() => {
     (village, seller, buyer) = planted_village()
     for reader in [buyer, village.adviser, village.supervisor] {
-      expect village.lines("{rabi}&farmer={buyer.id}", reader) == "E p2 120"
+      expect village.lines("{rabi}&farmer={buyer.id}", reader) == "east p2 120"
       expect village.totals("{rabi}&farmer={buyer.id}", reader) == "wheat 10000 120"
     }
 
@@ -138,7 +143,7 @@ test "a page of lines carries on after its cursor's field has been replaced" wit
     first = village.get(path)
     expect village.get("{path}&from=nonsense").body == first.body
 
-    village.apply("cut", [divide("E", "b", "f", "A", "B")])
+    village.apply("cut", [divide("east", "b", "f", "A", "B")])
     expect village.get("{path}&from={first.text_at("next")}").text_at("lines.0.planting") == "p1"
   })
 }
@@ -165,23 +170,23 @@ test "seasons whose names begin alike are kept apart" with scenarios {
   with_server(() => {
     (village, _, buyer) = planted_village()
     village.apply("more", [
-      sow("p5", "E", "wheat", "rabi", 5),
-      sow("p6", "E", "wheat", "rabi\u{0}E", 6),
+      plant("p5", "east", "wheat", "rabi", 5),
+      plant("p6", "east", "wheat", "rabi\u{0}E", 6),
     ])
     for season in ["rabi", "rabi\u{0}E", rabi] { expect village.close(season).status() == 200 }
-    expect village.lines("rabi") == "E p5 5" and village.reopen("rabi").status() == 200
+    expect village.lines("rabi") == "east p5 5" and village.reopen("rabi").status() == 200
 
     expect village.seasons(buyer) == `rabi, rabi\u0000e closed, rabi 2026 closed`
     expect village.seasons() == "{kharif}, {village.seasons(buyer)}"
-    expect village.lines("rabi") == "E p5 5" and village.lines(rabi, buyer) == "E p2 120"
-    expect village.lines("rabi%00E") == "E p6 6"
+    expect village.lines("rabi") == "east p5 5" and village.lines(rabi, buyer) == "east p2 120"
+    expect village.lines("rabi%00E") == "east p6 6"
   })
 }
 
 test "a season with no lines can't be closed" with scenarios {
   with_server(() => {
     (village, _, _) = planted_village()
-    village.apply("trip", [withdraw("p4"), sow_strip("p5", "landless"), widen_west])
+    village.apply("trip", [withdraw("p4"), plant_strip("p5", "landless"), widen_west])
     for season in ["zaid 2027", kharif, "landless", "z".repeat(60_000)] {
       refused = village.close(season)
       expect refused.status() == 409 and refused.text_at("error") == "empty_season"
@@ -194,14 +199,14 @@ test "a season with no lines can't be closed" with scenarios {
   })
 }
 
-// W grows by a tenth, goes to the buyer, and is divided into L and R.
+// West grows by a tenth, goes to the buyer, and is divided into left and right.
 fn sale(seller: Account, buyer: Account) -> List<Action> {
-  from = action.Label { name: "Plot W", farmer: seller.id }
+  from = action.Label { name: "Plot west", farmer: seller.id }
   to = action.Label { name: "Sold", farmer: buyer.id }
   [
     widen_west,
-    :relabel_field(action.Relabeling { field: "W", from, to }),
-    divide("W", "a", "c", "L", "R"),
+    :relabel_field(action.Relabeling { field: "west", from, to }),
+    divide("west", "a", "c", "left", "right"),
   ]
 }
 
@@ -220,8 +225,8 @@ test "a closed season keeps its lines through a move, a sale, a division and a r
     expect closed.json_at("lines") == open.json_at("lines")
       and closed.json_at("is_closed") == "true"
     expect village.get("seasons/totals?season={rabi}").json_at("is_closed") == "true"
-    expect village.lines(rabi) == "E p2 120, W p1 100, W p3 7.001"
-    expect village.lines(rabi, seller) == "W p1 100, W p3 7.001"
+    expect village.lines(rabi) == "east p2 120, west p1 100, west p3 7.001"
+    expect village.lines(rabi, seller) == "west p1 100, west p3 7.001"
     expect village.totals(rabi, seller) == "gram 10000 7.001, wheat 10000 100"
     expect village.totals(rabi, buyer) == "wheat 10000 120"
     expect village.totals(kharif, buyer) == "rice 11000 44" and village.totals(kharif, seller) == ""
@@ -245,7 +250,7 @@ test "a reopened season has followed its land, and closes again as it is now" wi
     village.apply("sale", sale(seller, buyer))
     expect village.reopen(rabi).status() == 200
 
-    lines = "E p2 108, L p1 55, L p3 3.851, R p1 55, R p3 3.851"
+    lines = "east p2 108, left p1 55, left p3 3.851, right p1 55, right p3 3.851"
     expect village.lines(rabi) == lines
     expect village.totals(rabi) == "gram 11000 7.702, wheat 20000 218"
     expect village.lines(rabi, seller) == "" and village.seasons(seller) == ""
@@ -259,13 +264,14 @@ test "a closed season leaves the fields' crops, and devices are sent those field
     before = village.revision()
     expect village.reopen(rabi).body == rabi_open and village.revision() == before
     expect village.close(rabi).status() == 200
-    expect village.crops("fields?since={before}") == "E [], W [p4]"
-    expect village.crops("my-fields", seller) == "W [p4]"
-    expect column(village.get("fields/W"), "crops", "planting") == "p4"
+    expect village.crops("fields?since={before}") == "east [], west [p4]"
+    expect village.crops("my-fields", seller) == "west [p4]"
+    expect column(village.get("fields/west"), "crops", "planting") == "p4"
 
     after = village.revision()
     expect village.close("Rabi 2026").body == rabi_closed and village.revision() == after
-    expect village.close(kharif).status() == 200 and village.crops("fields?since={after}") == "W []"
+    expect village.close(kharif).status() == 200
+      and village.crops("fields?since={after}") == "west []"
   })
 }
 
@@ -276,7 +282,7 @@ test "devices are sent the fields to which a reopened season comes back" with sc
     village.apply("sale", sale(seller, buyer))
     changes = "fields?since={village.revision()}"
     expect village.reopen(rabi).status() == 200
-    expect village.crops(changes) == "E [p2], L [p1 p3 p4], R [p1 p3 p4]"
+    expect village.crops(changes) == "east [p2], left [p1 p3 p4], right [p1 p3 p4]"
     expect village.get(changes).int_at("replaced.size") == 0
   })
 }
@@ -285,11 +291,12 @@ test "a closed planting has the crops that it had at closing, in the same order"
   with_server(() => {
     (village, _, _) = planted_village()
     expect village.close(rabi).status() == 200
-    village.apply("cut", [divide("W", "a", "c", "R", "L")])
+    village.apply("cut", [divide("west", "a", "c", "right", "left")])
     (wheat, rice) = (village.get("plantings/p1"), village.get("plantings/p4"))
     expect wheat.json_at("is_closed") == "true" and rice.json_at("is_closed") == "false"
-    expect column(wheat, "crops", "field") == "W" and column(wheat, "crops", "seed_kg") == "100.000"
-    expect column(rice, "crops", "field") == "R L"
+    expect column(wheat, "crops", "field") == "west"
+      and column(wheat, "crops", "seed_kg") == "100.000"
+    expect column(rice, "crops", "field") == "right left"
 
     expect village.close(kharif).status() == 200
     village.apply("move", [widen_west])
@@ -302,14 +309,15 @@ test "a closed season's plantings wait until it's reopened, and are decided befo
   with_server(() => {
     (village, _, _) = planted_village()
     expect village.close(rabi).status() == 200
-    expect village.outcome("x1", sow("p5", "E", "mustard", "Rabi 2026", 5)) == "season_closed [p5]"
+    expect village.outcome("x1", plant("p5", "east", "mustard", "Rabi 2026", 5))
+      == "season_closed [p5]"
     expect village.outcome("x2", withdraw("p1")) == "season_closed [p1]"
     expect village.refusal("x1-0") == "season_closed [p5]"
     expect village.refusal("x2-0") == "season_closed [p1]"
     correction = accept_instead([withdraw("p4"), withdraw("p2")])
     expect village.refusal("x2-0", correction) == "season_closed [p2]"
-    expect village.close(rabi).body == rabi_closed and village.lines(kharif) == "W p4 40"
-    expect village.outcome("sowing", sow("p1", "W", "wheat", rabi)) == "applied"
+    expect village.close(rabi).body == rabi_closed and village.lines(kharif) == "west p4 40"
+    expect village.outcome("sowing", plant("p1", "west", "wheat", rabi)) == "applied"
 
     expect village.reopen(rabi).status() == 200
     expect village.refusal_to_close(rabi) == "edits_held [x1-0]"
@@ -323,21 +331,18 @@ test "a closed season's plantings wait until it's reopened, and are decided befo
 test "a closed season comes ahead of any other reason for holding an edit" with scenarios {
   with_server(() => {
     (village, _, _) = planted_village()
-    village.apply("north", [
-      draw("N", "d c g@10000,15000 h@0,15000"),
-      sow("p5", "N", "wheat", rabi),
-      withdraw("p3"),
-    ])
+    village.apply("north", [draw_north, plant("p5", "north", "wheat", rabi), withdraw("p3")])
     expect village.close(rabi).status() == 200
-    expect village.outcome("duplicate", sow("p6", "N", "wheat", rabi)) == "season_closed [p6]"
-    expect village.outcome("taken", sow("p4", "E", "gram", rabi)) == "season_closed [p4]"
-    expect village.outcome("nowhere", plant("p7", "Q", "0,0 1,1 2,2", rabi)) == "season_closed [p7]"
+    expect village.outcome("duplicate", plant("p6", "north", "wheat", rabi)) == "season_closed [p6]"
+    expect village.outcome("taken", plant("p4", "east", "gram", rabi)) == "season_closed [p4]"
+    expect village.outcome("nowhere", plant("p7", "nowhere", seen: "0,0 1,1 2,2"))
+      == "season_closed [p7]"
     expect village.outcome("twice", withdraw("p3")) == "season_closed [p3]"
     withdrawn = village.get("plantings/p3")
     expect withdrawn.json_at("is_closed") == "true" and withdrawn.int_at("crops.size") == 0
 
-    expect village.outcome("reused", sow("p1", "E", "gram", kharif)) == "id_taken [p1]"
-    village.apply("open", [sow("p8", "W", "wheat", kharif), withdraw("p4")])
+    expect village.outcome("reused", plant("p1", "east", "gram", kharif)) == "id_taken [p1]"
+    village.apply("open", [plant("p8", "west", "wheat", kharif), withdraw("p4")])
   })
 }
 
@@ -345,12 +350,12 @@ test "only held edits of its own plantings stop a season from closing" with scen
   with_server(() => {
     (village, _, _) = planted_village()
     expect village.outcome("x9", withdraw("p5")) == "unknown_planting [p5]"
-    expect village.outcome("x8", draw("stray", "a b c")) == "overlap [stray,W]"
-    expect village.outcome("x7", sow("p6", "N", "gram", " Zaid")) == "unknown_field [N]"
+    expect village.outcome("x8", draw("stray", "a b c")) == "overlap [stray,west]"
+    expect village.outcome("x7", plant("p6", "north", "gram", " Zaid")) == "unknown_field [north]"
     expect village.refusal_to_close("zaid") == "edits_held [x7-0]"  // Though it's empty too.
     expect village.close(rabi).status() == 200
 
-    village.apply("more", [sow("p5", "E", "gram", "ZAID")])
+    village.apply("more", [plant("p5", "east", "gram", "ZAID")])
     expect village.refusal_to_close("zaid") == "edits_held [x9-0]"
   })
 }
@@ -358,7 +363,7 @@ test "only held edits of its own plantings stop a season from closing" with scen
 test "edits that race a closing are either in its lines, or come after it" with scenarios {
   with_server(() => {
     (village, _, _) = planted_village()
-    trip: List<Action> = [sow("p5", "E", "mustard", rabi, 5), widen_west]
+    trip: List<Action> = [plant("p5", "east", "mustard", rabi, 5), widen_west]
     outcomes = simulate(only: [], () => tasks.map_index(3, at => {
       if at == 0 { statuses(village.send("trip", trip)) } else { village.close(rabi).body }
     }))
@@ -366,8 +371,8 @@ test "edits that race a closing are either in its lines, or come after it" with 
     expect outcomes[1] == rabi_closed and outcomes[2] == rabi_closed
     expect (outcomes[0][..], village.lines(rabi)[..]) is (
       "applied applied",
-      "E p2 108, E p5 4.5, W p1 110, W p3 7.702",
-    ) | ("held applied", "E p2 120, W p1 100, W p3 7.001")
+      "east p2 108, east p5 4.5, west p1 110, west p3 7.702",
+    ) | ("held applied", "east p2 120, west p1 100, west p3 7.001")
   })
 }
 
@@ -381,8 +386,14 @@ test "whatever fails, a season is closed or reopened whole or not at all" with s
 
     is_done = village.seasons().ends_with("closed") == is_closing
     expect is_done or reply.end is not :status(200)
-    expect village.lines(rabi) == "E p2 120, W p1 100, W p3 7.001"
+    expect village.lines(rabi) == "east p2 120, west p1 100, west p3 7.001"
     expect village.crops(changes)
-      == if not is_done { "" } else if is_closing { "E [], W [p4]" } else { "E [p2], W [p1 p3 p4]" }
+      == if not is_done {
+        ""
+      } else if is_closing {
+        "east [], west [p4]"
+      } else {
+        "east [p2], west [p1 p3 p4]"
+      }
   })
 }

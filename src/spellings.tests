@@ -1,14 +1,14 @@
 // Names that are typed differently, and are one crop or one season.
 import server/scenarios
-import ./actions { draw, rabi, sow }
+import ./actions { draw, plant, rabi }
 import ./scenes { TestVillage, accept, batch, new_village, with_server }
 
 fn planted_village() -> TestVillage {
   village = new_village("khed")
   village.apply("survey", [
-    draw("W", "a@0,0 b@10000,0 c@10000,10000 d@0,10000", village.farmer.id),
-    draw("E", "b e@20000,0 f@20000,10000 c", village.farmer.id),
-    sow("p1", "W", "wheat", rabi),
+    draw("west", "a@0,0 b@10000,0 c@10000,10000 d@0,10000", village.farmer.id),
+    draw("east", "b e@20000,0 f@20000,10000 c", village.farmer.id),
+    plant("p1", "west", "wheat", rabi),
   ])
   village
 }
@@ -17,19 +17,23 @@ test "a crop that's typed another way doesn't get its seed twice" with scenarios
   with_server(() => {
     village = planted_village()
     for at, crop in ["wheat\u{a0}", "WHE\u{200b}AT"] {
-      expect village.outcome("w{at}", sow("w{at}", "W", crop, rabi)) == "duplicate_planting [p1]"
+      expect village.outcome("w{at}", plant("w{at}", "west", crop, rabi))
+        == "duplicate_planting [p1]"
     }
 
     cumin = "\u{91c}\u{93c}\u{940}\u{930}\u{93e}"
     pairs = [("\u{95b}\u{940}\u{930}\u{93e}", cumin), ("green gram", "green  gram"), ("blé", "BLÉ")]
     for at, (first, second) in pairs {
-      expect village.outcome("a{at}", sow("a{at}", "E", first, rabi)) == "applied"
-      expect village.outcome("b{at}", sow("b{at}", "E", second, rabi))
+      expect village.outcome("a{at}", plant("a{at}", "east", first, rabi)) == "applied"
+      expect village.outcome("b{at}", plant("b{at}", "east", second, rabi))
         == "duplicate_planting [a{at}]"
       expect village.get("seasons/lines?season={rabi}").text_at("lines.{at}.crop") == first
     }
 
-    village.apply("others", [sow("c1", "E", "greengram", rabi), sow("c2", "E", "ble", rabi)])
+    village.apply("others", [
+      plant("c1", "east", "greengram", rabi),
+      plant("c2", "east", "ble", rabi),
+    ])
     expect village.totals(rabi).replace(" 10000 100", "")
       == "ble, blé, green gram, greengram, wheat, {cumin}"
   })
@@ -39,7 +43,7 @@ test "a season that's typed another way is closed too" with scenarios {
   with_server(() => {
     village = planted_village()
     expect village.close(rabi).status() == 200
-    expect village.outcome("x", sow("p2", "E", "gram", "{rabi}\u{a0}")) == "season_closed [p2]"
+    expect village.outcome("x", plant("p2", "east", "gram", "{rabi}\u{a0}")) == "season_closed [p2]"
     expect village.get("seasons/totals?season={rabi}%C2%A0").json_at("is_closed") == "true"
     expect village.totals("{rabi}%C2%A0") == "wheat 10000 100"
 
@@ -56,7 +60,7 @@ test "a name with nothing but what's ignored is refused" with scenarios {
     village = planted_village()
     for name in ["\u{200b}", "\u{a0}\u{200c} \u{200d}\u{85}\u{feff}\u{3000}"] {
       for word in ["gram", rabi] {
-        body = batch("x", [sow("p2", "E", "gram", rabi)]).replace(word, name)
+        body = batch("x", [plant("p2", "east", "gram", rabi)]).replace(word, name)
         expect village.adviser.client.post("{village.path}/edits", body).status() == 400
       }
 

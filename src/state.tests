@@ -16,7 +16,7 @@ fn sample_state() -> State {
   send(edit state, "first", "a@0,0 b@90,0 c@0,90")
   send(edit state, "held", "a b c")
   for season in ["rabi", "zaid"] {
-    apply(edit state, plant(season, "first", "0,0 90,0 0,90", season))
+    apply(edit state, plant(season, "first", season: season, seen: "0,0 90,0 0,90"))
   }
 
   close(edit state, "zaid")

@@ -2,7 +2,7 @@
 // against a plain list of the edits that are held.
 import random { Rng }
 import ./action { Action, Label, Move }
-import ./actions { amend, divide, draw, plant, relabel, two_fields, west_as_drawn, withdraw }
+import ./actions { amend, divide, draw, plant, relabel, two_fields, withdraw }
 import ./conflict { Conflict }
 import ./edit_log { Decision, Verdict }
 import ./merge
@@ -88,13 +88,11 @@ fn taken_back(step: Action) -> Action {
 // The field "gone" is replaced, and the planting "gone" withdrawn. Each planting has its own
 // season.
 fn first_steps() -> List<Action> {
-  two_fields()
-    + ["west", "east", "gone"].map(id => plant(id, "west", west_as_drawn, season: id))
-    + [
-      withdraw("gone"),
-      draw("gone", "p@0,-900 q@90,-900 r@90,-800 s@0,-800"),
-      divide("gone", "p", "r", "left", "right"),
-    ]
+  two_fields() + ["west", "east", "gone"].map(id => plant(id, "west", season: id)) + [
+    withdraw("gone"),
+    draw("gone", "p@0,-900 q@90,-900 r@90,-800 s@0,-800"),
+    divide("gone", "p", "r", "left", "right"),
+  ]
 }
 
 // A planting starts with the first of these.
