@@ -2,12 +2,12 @@ import tasks
 import server/scenarios { kill, start }
 import ./action { Action }
 import ./actions {
-  amend, divide, draw, join, kharif, move_corners, plant, plant_strip, rabi, widen_west, withdraw,
+  amend, divide, join, kharif, move_corners, plant, plant_strip, rabi, widen_west, withdraw,
 }
 import ./measures { SeedRate }
 import ./planting { Sowing }
 import ./scenes {
-  Account, TestVillage, accept, accept_instead, batch, column, new_village, reject, statuses,
+  TestVillage, accept, accept_instead, batch, column, reject, statuses, surveyed_village,
   with_server,
 }
 
@@ -27,25 +27,15 @@ fn amend_season(id: Str, from: Sowing, season: Str) -> Action {
   amend(id, from, Sowing { ..from, season })
 }
 
-// p1 is wheat on west, and p2 is gehun on east. It also returns east's farmer.
-fn planted_village() -> (TestVillage, Account) {
-  village = new_village("khed")
-  neighbor = village.enroll("uma", "farmer")
-  village.apply("survey", [
-    draw("west", "a@0,0 b@10000,0 c@10000,10000 d@0,10000", village.farmer.id),
-    draw("east", "b e@20000,0 f@20000,10000 c", neighbor.id),
-  ])
-  village.apply("sowing", [
-    plant("p1", "west", "wheat", rabi, 1000),
-    plant("p2", "east", "gehun", rabi, 120),
-  ])
-  (village, neighbor)
-}
+const plantings: List<Action> = [
+  plant("p1", "west", "wheat", rabi, 1000),
+  plant("p2", "east", "gehun", rabi, 120),
+]
 
 test "an amended rate reaches each field of the planting, and its first record stays as sent"
     with scenarios {
   with_server(() => {
-    (village, _) = planted_village()
+    village = surveyed_village(plantings)
     village.apply("cut", [divide("west", "a", "c", "left", "right")])
     changes = "fields?since={village.revision()}"
     village.apply("x", [amend_rate("p1", wheat, 100)])
@@ -64,7 +54,7 @@ test "an amended rate reaches each field of the planting, and its first record s
 
 test "an amended crop joins its new total, and keeps its new spelling" with scenarios {
   with_server(() => {
-    (village, _) = planted_village()
+    village = surveyed_village(plantings)
     village.apply("x1", [amend_crop("p2", gehun, "wheat")])
     expect village.totals(rabi) == "wheat 20000 1120"
 
@@ -76,16 +66,16 @@ test "an amended crop joins its new total, and keeps its new spelling" with scen
 
 test "an amendment takes a planting from one season to another" with scenarios {
   with_server(() => {
-    (village, neighbor) = planted_village()
+    village = surveyed_village(plantings)
     village.apply("x", [amend_season("p2", gehun, kharif)])
     expect village.lines(rabi) == "west p1 1000" and village.totals(kharif) == "gehun 10000 120"
-    expect village.seasons(neighbor) == kharif and village.seasons() == "{kharif}, {rabi}"
+    expect village.seasons(village.neighbor) == kharif and village.seasons() == "{kharif}, {rabi}"
   })
 }
 
 test "an amendment doesn't spread a planting over the field that it was joined to" with scenarios {
   with_server(() => {
-    (village, _) = planted_village()
+    village = surveyed_village(plantings)
     village.apply("x", [
       join("west", "east", "whole", village.farmer.id),
       amend_rate("p1", wheat, 100),
@@ -98,7 +88,7 @@ test "an amendment doesn't spread a planting over the field that it was joined t
 
 test "an amended planting is no more or less late than it was" with scenarios {
   with_server(() => {
-    (village, _) = planted_village()
+    village = surveyed_village(plantings)
     village.apply("x1", [amend_rate("p1", wheat, 100), widen_west])
     village.apply("x2", [plant("p3", "west", "gram", rabi, 10), amend_rate("p3", gram, 20)])
     expect village.totals(rabi, village.farmer) == "gram 10000 20, wheat 11000 110"
@@ -122,7 +112,7 @@ fn send_json(village: TestVillage, edits: [Text]) -> scenarios.Reply {
 
 test "a second amendment is held, unless it agrees with the first" with scenarios {
   with_server(() => {
-    (village, _) = planted_village()
+    village = surveyed_village(plantings)
     expect village.outcome("x1", amend_rate("p1", wheat, 100)) == "applied"
     revision = village.revision()
     expect village.outcome("x2", amend_rate("p1", wheat, 110)) == "planting_changed [p1]"
@@ -138,7 +128,7 @@ test "a second amendment is held, unless it agrees with the first" with scenario
 
 test "each value in `from` has to match exactly, even one that isn't being amended" with scenarios {
   with_server(() => {
-    (village, _) = planted_village()
+    village = surveyed_village(plantings)
     stale: List<Action> = [
       amend_rate("p1", Sowing { ..wheat, crop: "Wheat" }, 100),
       amend_rate("p1", Sowing { ..wheat, season: "{rabi} " }, 100),
@@ -152,7 +142,7 @@ test "each value in `from` has to match exactly, even one that isn't being amend
 
 test "an unknown or withdrawn planting can't be amended" with scenarios {
   with_server(() => {
-    (village, _) = planted_village()
+    village = surveyed_village(plantings)
     expect village.outcome("x1", amend_rate("p9", gram, 20)) == "unknown_planting [p9]"
     village.apply("mistake", [withdraw("p2")])
     expect village.outcome("x2", amend_rate("p2", gehun, 100)) == "planting_withdrawn [p2]"
@@ -167,7 +157,7 @@ test "an unknown or withdrawn planting can't be amended" with scenarios {
 
 test "a batch with a malformed amendment is refused whole, and so is a farmer's" with scenarios {
   with_server(() => {
-    (village, _) = planted_village()
+    village = surveyed_village(plantings)
     (log, map) = (village.get("edits").body, village.map().body)
     good = edit_json("good", from_wheat_to(wheat_json.replace("1000", "100")))
     flaws = [
@@ -197,7 +187,7 @@ test "a batch with a malformed amendment is refused whole, and so is a farmer's"
 
 test "of three advisers who amend a planting at once, one succeeds" with scenarios {
   with_server(() => {
-    (village, _) = planted_village()
+    village = surveyed_village(plantings)
     advisers = List.filled_by(3, at => village.enroll("rival{at}", "adviser").client)
     outcomes = simulate(only: [], () => tasks.map_index(3, at => {
       body = batch("rival{at}", [amend_crop("p1", wheat, "crop {at}")])
@@ -212,7 +202,7 @@ test "of three advisers who amend a planting at once, one succeeds" with scenari
 
 test "an amendment in, out of or into a closed season waits until that's reopened" with scenarios {
   with_server(() => {
-    (village, _) = planted_village()
+    village = surveyed_village(plantings)
     village.apply("more", [plant("p3", "west", "gram", kharif, 10)])
     expect village.close(rabi).status() == 200
     steps: List<Action> = [
@@ -236,7 +226,7 @@ test "an amendment in, out of or into a closed season waits until that's reopene
 
 test "a closed season only holds an amendment that would change a planting" with scenarios {
   with_server(() => {
-    (village, _) = planted_village()
+    village = surveyed_village(plantings)
     village.apply("more", [withdraw("p2"), plant("p3", "west", "gram", rabi, 10)])
     expect village.close(rabi).status() == 200
     revision = village.revision()
@@ -251,7 +241,7 @@ test "a closed season only holds an amendment that would change a planting" with
 
 test "an undo of a held amendment is held too, until that amendment is decided" with scenarios {
   with_server(() => {
-    (village, _) = planted_village()
+    village = surveyed_village(plantings)
     right = Sowing { ..wheat, rate: 100 }
     village.apply("right", [amend("p1", wheat, right)])
     expect village.close(rabi).status() == 200
@@ -273,7 +263,7 @@ test "an undo of a held amendment is held too, until that amendment is decided" 
 
 test "an amendment can't give land its seed twice, by its crop or by its season" with scenarios {
   with_server(() => {
-    (village, _) = planted_village()
+    village = surveyed_village(plantings)
     village.apply("more", [
       plant("p3", "west", "gram", rabi, 10),
       plant("p4", "west", "gram", kharif, 10),
@@ -291,7 +281,7 @@ test "an amendment can't give land its seed twice, by its crop or by its season"
 
 test "two plantings in one field may become the same crop if they share no land" with scenarios {
   with_server(() => {
-    (village, _) = planted_village()
+    village = surveyed_village(plantings)
     village.apply("x", [
       join("west", "east", "whole", village.farmer.id),
       amend_crop("p2", gehun, "wheat"),
@@ -306,7 +296,7 @@ const narrow_west = move_corners("b@11000,0>10000,0 c@11000,10000>10000,10000")
 test "a planting that a move made a duplicate can still have its rate and capitals amended"
     with scenarios {
   with_server(() => {
-    (village, _) = planted_village()
+    village = surveyed_village(plantings)
     narrowed = plant("p4", "east", season: "zaid", seen: "11000,0 20000,0 20000,10000 11000,10000")
     village.apply("trip", [plant_strip("p3", "zaid"), widen_west, narrowed, narrow_west])
     expect village.lines("zaid") == "east p3 10, east p4 100"
@@ -318,7 +308,7 @@ test "a planting that a move made a duplicate can still have its rate and capita
 
 test "a planting that has no land for now can be amended" with scenarios {
   with_server(() => {
-    (village, _) = planted_village()
+    village = surveyed_village(plantings)
     village.apply("x", [
       plant_strip("p3", "zaid"),
       widen_west,
@@ -332,7 +322,7 @@ test "a planting that has no land for now can be amended" with scenarios {
 test "a held amendment stops its planting's season, and the one in `to`, from closing"
     with scenarios {
   with_server(() => {
-    (village, _) = planted_village()
+    village = surveyed_village(plantings)
     village.apply("more", [
       plant("p3", "west", "gram", kharif),
       plant("p4", "west", "gram", "zaid"),
@@ -354,7 +344,7 @@ test "a held amendment or withdrawal counts for the season that its planting is 
     with scenarios {
   early = each(amend_season("p3", gram, "zaid"), withdraw("p3"))
   with_server(() => {
-    (village, _) = planted_village()
+    village = surveyed_village(plantings)
     expect village.outcome("x", early) == "unknown_planting [p3]"
     expect village.close(rabi).status() == 200 and village.reopen(rabi).status() == 200
 
@@ -368,7 +358,7 @@ test "a held amendment or withdrawal counts for the season that its planting is 
 
 test "an amendment that races a closing is either in its lines, or held" with scenarios {
   with_server(() => {
-    (village, _) = planted_village()
+    village = surveyed_village(plantings)
     trip: List<Action> = [amend_rate("p1", wheat, 100)]
     replies = simulate(only: [], () => tasks.map_index(2, at => {
       if at == 0 { village.send("trip", trip) } else { village.close(rabi) }
@@ -389,7 +379,7 @@ fn withdrawal_json(id: Str, seen: Str) -> Text {
 test "a withdrawal is held if its planting has been amended since its author saw it"
     with scenarios {
   with_server(() => {
-    (village, _) = planted_village()
+    village = surveyed_village(plantings)
     village.apply("x1", [amend_season("p1", wheat, kharif)])
     as_colleague = TestVillage { ..village, adviser: village.enroll("colleague", "adviser") }
     stale = send_json(as_colleague, [withdrawal_json("x2", wheat_json)])
@@ -409,7 +399,7 @@ test "a withdrawal is held if its planting has been amended since its author saw
 
 test "what a withdrawal's author saw is checked last, and has to match exactly" with scenarios {
   with_server(() => {
-    (village, _) = planted_village()
+    village = surveyed_village(plantings)
     expect village.outcome("x1", withdraw("p9", gram)) == "unknown_planting [p9]"
     expect village.close(rabi).status() == 200
     expect village.outcome("x2", withdraw("p1", gram)) == "season_closed [p1]"

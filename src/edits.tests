@@ -1,6 +1,8 @@
 import server/scenarios
 import ./actions { add_corner, divide, draw, join, move_corners, plant, two_fields }
-import ./scenes { accept, accept_instead, column, new_village, statuses, with_server }
+import ./scenes {
+  accept, accept_instead, column, new_village, statuses, surveyed_village, with_server,
+}
 
 test "an edit that crosses a boundary is held, and the rest of its batch is merged" with scenarios {
   with_server(() => {
@@ -43,9 +45,8 @@ test "a field can only be given to someone who's enrolled in its village" with s
 test "a field whose farmer has left can be renamed, but they can't be given another"
     with scenarios {
   with_server(() => {
-    village = new_village("khed")
-    farmer: names.Id = village.farmer.id
-    _ = village.send("survey", two_fields(farmer))
+    village = surveyed_village()
+    farmer = village.farmer.id
     expect village.adviser.client.delete("{village.path}/people/{farmer}").status() == 204
 
     to = action.Label { name: "17", farmer }
@@ -145,8 +146,8 @@ test "a supervisor can't force an overlap, and a rejection is final" with scenar
 
 test "a supervisor corrects a held edit, and then accepts one that depended on it" with scenarios {
   with_server(() => {
-    village = new_village("khed")
-    _ = village.send("survey", two_fields() + [divide("west", "a", "c", "upper", "lower")])
+    village = surveyed_village()
+    village.apply("cut", [divide("west", "a", "c", "upper", "lower")])
     trip: List<Action> = [
       divide("west", "b", "d", "near", "far"),
       plant("wheat", "near", seen: "0,0 10000,0 0,10000"),

@@ -1,12 +1,11 @@
 import server/scenarios
-import ./actions { divide, draw, move_corners, plant, rabi, two_fields, withdraw }
-import ./scenes { column, new_village, with_server }
+import ./actions { divide, draw, move_corners, plant, rabi, withdraw }
+import ./scenes { column, new_village, surveyed_village, with_server }
 
 test "a device downloads the map in pages, and later only what has changed" with scenarios {
   with_server(() => {
-    village = new_village("khed")
+    village = surveyed_village()
     (adviser, path) = (village.adviser.client, "{village.path}/fields")
-    _ = village.send("survey", two_fields())
     first = adviser.get("{path}?limit=1")
     second = adviser.get("{path}?limit=1&from={first.text_at("next")}")
     expect column(first, "fields", "id") == "west" and column(second, "fields", "id") == "east"
@@ -20,9 +19,8 @@ test "a device downloads the map in pages, and later only what has changed" with
 
 test "a device that's ahead of the village is told so, if it may see the map" with scenarios {
   with_server(() => {
-    (village, other) = (new_village("khed"), new_village("wai"))
+    (village, other) = (surveyed_village(), new_village("wai"))
     (adviser, path) = (village.adviser.client, "{village.path}/fields")
-    _ = village.send("survey", two_fields())
     level = adviser.get("{path}?since=2")
     expect level.status() == 200 and level.int_at("revision") == 2
     expect level.int_at("fields.size") == 0
@@ -37,9 +35,7 @@ test "a device that's ahead of the village is told so, if it may see the map" wi
 
 test "a farmer sees their own fields, and no others" with scenarios {
   with_server(() => {
-    village = new_village("khed")
-    neighbor = village.enroll("uma", "farmer")
-    _ = village.send("survey", two_fields(village.farmer.id, neighbor.id))
+    village = surveyed_village()
     own = village.farmer.client.get("{village.path}/my-fields")
     expect column(own, "fields", "id") == "west"
     expect column(own, "fields", "area_m2") == "10000.00000"
@@ -51,9 +47,8 @@ test "a farmer sees their own fields, and no others" with scenarios {
 
 test "a field that's divided during a download comes again, as replaced" with scenarios {
   with_server(() => {
-    village = new_village("khed")
+    village = surveyed_village()
     (adviser, path) = (village.adviser.client, "{village.path}/fields")
-    _ = village.send("survey", two_fields(village.farmer.id))
     first = adviser.get("{path}?limit=1")
     _ = village.send("trip", [divide("west", "a", "c", "upper", "lower")])
 
@@ -69,9 +64,8 @@ test "a field that's divided during a download comes again, as replaced" with sc
 
 test "a farmer's seed goes by the land that each crop has today" with scenarios {
   with_server(() => {
-    village = new_village("khed")
+    village = surveyed_village([plant("early", "west")])
     (farmer, path) = (village.farmer.client, "{village.path}/my-fields")
-    _ = village.send("survey", two_fields(village.farmer.id) + [plant("early", "west")])
     expect column(farmer.get(path), "fields.0.crops", "seed_kg") == "100.000"
 
     widen = move_corners("b@10000,0>12000,0 c@10000,10000>12000,10000")
@@ -91,9 +85,8 @@ test "a farmer's seed goes by the land that each crop has today" with scenarios 
 
 test "a device is sent a field again when its crops change" with scenarios {
   with_server(() => {
-    village = new_village("khed")
+    village = surveyed_village()
     (adviser, path) = (village.adviser.client, "{village.path}/fields")
-    _ = village.send("survey", two_fields())
     for (step, crops) in [(plant("wheat", "west"), 1), (withdraw("wheat"), 0)] {
       revision = adviser.get(path).int_at("revision")
       _ = village.send("trip{crops}", [step])

@@ -6,12 +6,13 @@ import server/request_search
 import server/scenarios { day, wait }
 import ./action { Action }
 import ./actions { add_corner, divide, draw, join, move_corners, plant, two_fields }
-import ./scenes { batch, column, log_in, new_village, sign_up, statuses, with_server }
+import ./scenes {
+  batch, column, log_in, new_village, sign_up, statuses, surveyed_village, with_server,
+}
 
 // Each edit fits the map by itself. They're sent at once by different advisers, in many orders.
 fn expect_one_winner(rivals: [Action]) {
-  village = new_village("khed")
-  _ = village.send("survey", two_fields())
+  village = surveyed_village()
   advisers = List.filled_by(rivals.size, at => village.enroll("rival{at}", "adviser").client)
   outcomes = simulate(only: [], () => tasks.map_index(rivals.size, at => {
     statuses(advisers[at].post("{village.path}/edits", batch("rival{at}", [rivals[at]])))
@@ -52,8 +53,7 @@ test "of two decisions that are made at once, one stands" with scenarios {
 
 test "whatever fails, a batch is saved whole or not at all, and can be sent again" with scenarios {
   with_server(() => {
-    village = new_village("khed")
-    _ = village.send("survey", two_fields())
+    village = surveyed_village()
     trip: List<Action> = [
       move_corners("b@10000,0>12000,0"),
       draw("stray", "a b c"),

@@ -1,17 +1,9 @@
 // Edits that would fit the map, but are stale or repeat one another.
 import server/scenarios
-import ./actions {
-  add_corner, divide, join, move_corners, new_field, plant, relabel, two_fields, withdraw,
-}
+import ./actions { add_corner, divide, join, move_corners, new_field, plant, relabel, withdraw }
 import ./names { Id }
-import ./scenes { TestVillage, accept, accept_instead, column, new_village, statuses, with_server }
-
-// West is the seller's, and east is the buyer's.
-fn surveyed_village() -> (TestVillage, Id, Id) {
-  village = new_village("khed")
-  (seller, buyer) = (village.farmer.id, village.enroll("buyer", "farmer").id)
-  _ = village.send("survey", two_fields(seller, buyer))
-  (village, seller, buyer)
+import ./scenes {
+  TestVillage, accept, accept_instead, column, sign_up, statuses, surveyed_village, with_server,
 }
 
 // Those of west and east, in square meters.
@@ -31,7 +23,7 @@ test "a new corner is held if its edge has moved since its author saw it" with s
     (add_corner("b", "c", "m@11000,5000", "11000,0 11000,10000"), "applied", "11000 9000"),
   )
   with_server(() => {
-    (village, _, _) = surveyed_village()
+    village = surveyed_village()
     expect village.outcome("move", move_corners(east_move)) == "applied"
     expect village.outcome("add", step) == outcome
     expect village.areas() == areas
@@ -41,7 +33,7 @@ test "a new corner is held if its edge has moved since its author saw it" with s
 
 test "a move is held if one of its edges has gained a corner" with scenarios {
   with_server(() => {
-    (village, _, _) = surveyed_village()
+    village = surveyed_village()
     stale = move_corners(east_move, edges: "a-b b-c c-d e-b f-c")
     expect village.outcome("add", add_corner("b", "c", "m@10000,5000")) == "applied"
     expect village.outcome("move", stale) == "unknown_edge [b,c]"
@@ -58,7 +50,7 @@ test "a move is held if one of its edges has gained a corner" with scenarios {
 test "a move is merged if its edges are all there, and else names the first that isn't"
     with scenarios {
   with_server(() => {
-    (village, _, _) = surveyed_village()
+    village = surveyed_village()
     for (edges, first) in [("a-b d-b a-c", "d,b"), ("q-b", "q,b"), ("b-b", "b,b")] {
       expect village.outcome(first[..1], move_corners(east_move, edges)) == "unknown_edge [{first}]"
     }
@@ -68,12 +60,13 @@ test "a move is merged if its edges are all there, and else names the first that
   })
 }
 
-fn village_after_sale() -> (TestVillage, Id, Id) {
-  (village, seller, buyer) = surveyed_village()
-  from = action.Label { name: "Plot west", farmer: seller }
-  sale = action.Relabeling { field: "west", from, to: action.Label { ..from, farmer: buyer } }
-  expect village.outcome("sale", :relabel_field(sale)) == "applied"
-  (village, seller, buyer)
+// The farmer has sold west to the neighbor.
+fn village_after_sale() -> TestVillage {
+  village = surveyed_village()
+  from = action.Label { name: "Plot west", farmer: village.farmer.id }
+  sale = relabel("west", from, action.Label { ..from, farmer: village.neighbor.id })
+  village.apply("sale", [sale])
+  village
 }
 
 fn TestVillage.farmer_of(self, field: Str) -> Text {
@@ -94,7 +87,8 @@ fn divide_west(left_farmer: Id?, seen: Id) -> Action {
 test "a division doesn't return land to its seller, unless its author knew of the sale"
     with scenarios {
   with_server(() => {
-    (village, seller, buyer) = village_after_sale()
+    village = village_after_sale()
+    (seller, buyer) = (village.farmer.id, village.neighbor.id)
     expect village.outcome("stale", divide_west(seller, seen: seller)) == "label_changed [west]"
     expect village.refusal("stale-0") == "label_changed [west]"
     expect village.outcome("knowing", divide_west(seller, seen: buyer)) == "applied"
@@ -105,7 +99,8 @@ test "a division doesn't return land to its seller, unless its author knew of th
 test "a division that missed a sale is merged if it leaves the land with the buyer" with scenarios {
   names_buyer = each(false, true)
   with_server(() => {
-    (village, seller, buyer) = village_after_sale()
+    village = village_after_sale()
+    (seller, buyer) = (village.farmer.id, village.neighbor.id)
     stale = divide_west(if names_buyer { buyer } else { none }, seen: seller)
     expect village.outcome("stale", stale) == "applied"
     expect village.farmer_of("left") == buyer and village.farmer_of("right") == buyer
@@ -114,7 +109,8 @@ test "a division that missed a sale is merged if it leaves the land with the buy
 
 test "a join that missed a sale is held unless it leaves the land with the buyer" with scenarios {
   with_server(() => {
-    (village, seller, buyer) = village_after_sale()
+    village = village_after_sale()
+    (seller, buyer) = (village.farmer.id, village.neighbor.id)
     stale: List<([Id?; 2], Text)> = [
       ([seller, buyer], "west"),
       ([none, buyer], "west"),
@@ -140,7 +136,7 @@ fn TestVillage.seed(self, path: Str) -> Text {
 
 test "a second record of a crop is held until the first is withdrawn" with scenarios {
   with_server(() => {
-    (village, _, _) = surveyed_village()
+    village = surveyed_village()
     expect village.outcome("p1", plant("p1", "west", "wheat", "rabi 2026")) == "applied"
     expect village.outcome("cut", divide("west", "a", "c", "left", "right")) == "applied"
     again = plant("p2", "west", " Wheat", "Rabi 2026", 120)
@@ -163,7 +159,7 @@ test "a second record of a crop is held until the first is withdrawn" with scena
 test "one crop may be on each half of a joined field, and a record of the whole names both"
     with scenarios {
   with_server(() => {
-    (village, _, _) = surveyed_village()
+    village = surveyed_village()
     expect village.outcome("p2", plant("p2", "west")) == "applied"
     expect village.outcome("join", join("west", "east", "whole", village.farmer.id)) == "applied"
     expect village.outcome("p1", plant("p1", "east")) == "applied"
@@ -177,7 +173,7 @@ test "one crop may be on each half of a joined field, and a record of the whole 
 
 test "a move may bring two records of a crop onto the same land, and both stay" with scenarios {
   with_server(() => {
-    (village, _, _) = surveyed_village()
+    village = surveyed_village()
 
     // Both are late, and what their authors saw overlaps only to the south of the field.
     steps: List<Action> = [
@@ -194,7 +190,7 @@ test "a move may bring two records of a crop onto the same land, and both stay" 
 
 test "an undo of a held move is held too, until that move is decided" with scenarios {
   with_server(() => {
-    (village, _, _) = surveyed_village()
+    village = surveyed_village()
     undo = move_corners("b@21000,0>10000,0")
     expect village.outcome("x1", move_corners("b@10000,0>21000,0")) == "bad_outline [east]"
     scenarios.kill()
@@ -215,8 +211,8 @@ test "an undo of a held move is held too, until that move is decided" with scena
 
 test "an undo of a held relabeling is held too, and both can be accepted in turn" with scenarios {
   with_server(() => {
-    (village, seller, _) = surveyed_village()
-    stranger = scenes.sign_up("stranger").id
+    village = surveyed_village()
+    (seller, stranger) = (village.farmer.id, sign_up("stranger").id)
     own = action.Label { name: "Plot west", farmer: seller }
     sold = action.Label { ..own, farmer: stranger }
     expect village.outcome("x1", relabel("west", own, sold)) == "unknown_farmer [{stranger}]"
@@ -234,7 +230,7 @@ test "an undo of a held relabeling is held too, and both can be accepted in turn
 
 test "an edit that's sent again gets its old answer, though it would now be held" with scenarios {
   with_server(() => {
-    (village, _, _) = surveyed_village()
+    village = surveyed_village()
     trip: List<Action> = [
       move_corners("b@21000,0>10000,0"),
       move_corners("b@10000,0>21000,0"),
@@ -248,7 +244,7 @@ test "an edit that's sent again gets its old answer, though it would now be held
 
 test "a held move to where its corner already was isn't its own undo" with scenarios {
   with_server(() => {
-    (village, _, _) = surveyed_village()
+    village = surveyed_village()
     expect village.outcome("early", move_corners("m@5000,0>5000,0")) == "unknown_corner [m]"
     expect village.outcome("add", add_corner("a", "b", "m@5000,0")) == "applied"
     expect village.decide("early-0", accept).status() == 200

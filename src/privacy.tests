@@ -3,11 +3,11 @@ import random
 import server/scenarios { TestClient }
 import server/two_worlds
 import ./action { Action }
-import ./actions { divide, draw, plant, two_fields }
+import ./actions { divide, draw, plant }
 import ./names { Id }
 import ./plain_map { PlainField, PlainMap }
 import ./random_edits { Advisers, checkerboard, plain_checkerboard }
-import ./scenes { new_village, statuses, with_server }
+import ./scenes { new_village, statuses, surveyed_village, with_server }
 
 fn fields_of(map: PlainMap, farmer: Id) -> Map<Text, PlainField> {
   map.fields.filter((_, field) => field.label.farmer == farmer)
@@ -49,7 +49,7 @@ fn replies(farmer: TestClient, village_path: Str) -> List<Text> {
 test "no history of other fields changes what a farmer is sent" (seed: u32) with scenarios {
   with_server(() => {
     village = new_village("khed")
-    farmers: List<Id> = [village.farmer.id, village.enroll("uma", "farmer").id]
+    farmers: List<Id> = [village.farmer.id, village.neighbor.id]
     wheat = plant("wheat", "f-1_0", seen: "-20000,0 0,0 0,20000 -20000,20000")
     _ = village.send("survey", checkerboard(farmers) + [wheat])
     before = replies(village.farmer.client, village.path)
@@ -65,16 +65,14 @@ test "no history of other fields changes what a farmer is sent" (seed: u32) with
 test "no route tells a farmer what has happened to a neighbor's fields" with scenarios {
   set_time_limit(120s)
   two_worlds.run(with_server, worlds => {
-    village = new_village("khed")
-    neighbor = village.enroll("uma", "farmer")
-    _ = village.send("survey", two_fields(village.farmer.id, neighbor.id))
+    village = surveyed_village()
     trip: List<Action> = [
       divide("east", "b", "f", "upper", "lower"),
       plant("wheat", "east"),
       draw("stray", "a b c", village.farmer.id),  // It's held.
     ]
     _ = worlds.secretly(
-      owner: neighbor.client,
+      owner: village.neighbor.client,
       outsiders: [village.farmer.client],
       () => village.send("trip", trip),
     )

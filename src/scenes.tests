@@ -2,7 +2,9 @@
 import json
 import server/scenarios { Reply, TestClient, anonymous, as_user }
 import ./action { Action }
+import ./actions { two_fields }
 import ./main
+import ./names { Id }
 
 pub fn with_server(scene: fn()) {
   scenarios.run(
@@ -12,7 +14,7 @@ pub fn with_server(scene: fn()) {
   )
 }
 
-pub data Account { id: Text, client: TestClient }
+pub data Account { id: Id, client: TestClient }
 
 pub fn sign_up(name: Str) -> Account {
   joined = anonymous().post("/join", "name={name}&password={name}+password", :form)
@@ -24,9 +26,15 @@ pub fn log_in(name: Str) -> TestClient {
     .with_login(anonymous().post("/login", "name={name}&password={name}+password", :form))
 }
 
-pub data TestVillage { path: Text, supervisor: Account, adviser: Account, farmer: Account }
+pub data TestVillage {
+  path: Text,
+  supervisor: Account,
+  adviser: Account,
+  farmer: Account,
+  neighbor: Account,  // Another farmer.
+}
 
-// Makes a village with one person in each role, in a district of the same name.
+// Makes a village with no fields, in a district of the same name.
 pub fn new_village(name: Str) -> TestVillage {
   supervisor = sign_up("{name}-supervisor")
   expect log_in("operator").put("/districts/{name}/supervisors/{supervisor.id}", "").status() == 204
@@ -34,7 +42,16 @@ pub fn new_village(name: Str) -> TestVillage {
   path = "/villages/{supervisor.client.post("/districts/{name}/villages", body).text_at("id")}"
   adviser = enrolled(supervisor, path, "{name}-adviser", "adviser")
   farmer = enrolled(adviser, path, "{name}-farmer", "farmer")
-  TestVillage { path, supervisor, adviser, farmer }
+  neighbor = enrolled(supervisor, path, "{name}-neighbor", "farmer")
+  TestVillage { path, supervisor, adviser, farmer, neighbor }
+}
+
+// The farmer has west, and the neighbor has east. The batches are "survey" and "sowing".
+pub fn surveyed_village(plantings: [Action] = [], name: Str = "khed") -> TestVillage {
+  village = new_village(name)
+  village.apply("survey", two_fields(village.farmer.id, village.neighbor.id))
+  if not plantings.is_empty() { village.apply("sowing", plantings) }
+  village
 }
 
 pub fn TestVillage.enroll(self, name: Str, role: Str) -> Account {

@@ -5,36 +5,27 @@ import ./actions {
   divide, draw, draw_north, kharif, plant, plant_strip, rabi, widen_west, withdraw,
 }
 import ./scenes {
-  Account, TestVillage, accept, accept_instead, column, new_village, reject, statuses, with_server,
+  Account, TestVillage, accept, accept_instead, column, new_village, reject, statuses,
+  surveyed_village, with_server,
 }
 
-// West is the seller's, and east is the buyer's.
-fn planted_village(name: Str = "khed") -> (TestVillage, Account, Account) {
-  village = new_village(name)
-  (seller, buyer) = (village.farmer, village.enroll("{name}-buyer", "farmer"))
-  village.apply("survey", [
-    draw("west", "a@0,0 b@10000,0 c@10000,10000 d@0,10000", seller.id),
-    draw("east", "b e@20000,0 f@20000,10000 c", buyer.id),
-  ])
-  village.apply("sowing", [
-    plant("p1", "west", "wheat", rabi),
-    plant("p2", "east", " Wheat", "Rabi 2026", 120),
-    plant("p3", "west", "gram", rabi, 7.001),
-    plant("p4", "west", "rice", kharif, 40),
-  ])
-  (village, seller, buyer)
-}
+const plantings: List<Action> = [
+  plant("p1", "west", "wheat", rabi),
+  plant("p2", "east", " Wheat", "Rabi 2026", 120),
+  plant("p3", "west", "gram", rabi, 7.001),
+  plant("p4", "west", "rice", kharif, 40),
+]
 
 test "a season has a line for each planting in each field that it covers today" with scenarios {
   with_server(() => {
-    (village, _, buyer) = planted_village()
+    village = surveyed_village(plantings)
     expect village.lines(" RABI 2026") == "east p2 120, west p1 100, west p3 7.001"
     reply = village.get("seasons/lines?season= RABI 2026")
     expect reply.text_at("season") == rabi and reply.json_at("is_closed") == "false"
     crop = village.get("fields/east").json_at("crops.0").trim_suffix("}")
     expect crop.contains(`"crop":" Wheat","season":"Rabi 2026"`)
     expect reply.json_at("lines.0")
-      == crop + `,"field_name":"Plot east","farmer":"` + buyer.id + `"}`
+      == crop + `,"field_name":"Plot east","farmer":"` + village.neighbor.id + `"}`
 
     village.apply("cut", [divide("west", "a", "c", "right", "left")])
     expect village.lines(rabi)
@@ -44,7 +35,7 @@ test "a season has a line for each planting in each field that it covers today" 
 
 test "a crop's total is the sum of each field's rounded seed" with scenarios {
   with_server(() => {
-    (village, _, _) = planted_village()
+    village = surveyed_village(plantings)
     expect village.totals(" RABI 2026") == "gram 10000 7.001, wheat 20000 220"
     reply = village.get("seasons/totals?season= RABI 2026")
     expect reply.text_at("season") == rabi and reply.json_at("is_closed") == "false"
@@ -56,7 +47,7 @@ test "a crop's total is the sum of each field's rounded seed" with scenarios {
 
 test "crops in any script are totaled in the order of their bytes" with scenarios {
   with_server(() => {
-    (village, _, _) = planted_village()
+    village = surveyed_village(plantings)
     crops = ["गेहूँ", "BLÉ", "BLE", "Z & a+b", "z"]
     village.apply(
       "more",
@@ -68,54 +59,57 @@ test "crops in any script are totaled in the order of their bytes" with scenario
 
 test "a field with no farmer has a line, and a withdrawn planting has none" with scenarios {
   with_server(() => {
-    (village, seller, buyer) = planted_village()
+    village = surveyed_village(plantings)
     village.apply("north", [draw_north, plant("p5", "north", "wheat", rabi)])
     village.apply("mistake", [withdraw("p3")])
     expect village.lines(rabi) == "east p2 120, north p5 50, west p1 100"
     expect not village.get("seasons/lines?season={rabi}").json_at("lines.1").contains("farmer")
-    expect village.lines(rabi, seller) == "west p1 100"
-      and village.lines(rabi, buyer) == "east p2 120"
+    expect village.lines(rabi, village.farmer) == "west p1 100"
+      and village.lines(rabi, village.neighbor) == "east p2 120"
     expect village.totals(rabi) == "wheat 25000 270"
-    expect village.totals(rabi, seller) == "wheat 10000 100"
-    expect village.totals(rabi, buyer) == "wheat 10000 120"
+    expect village.totals(rabi, village.farmer) == "wheat 10000 100"
+    expect village.totals(rabi, village.neighbor) == "wheat 10000 120"
   })
 }
 
 test "a season is listed for those who may see a line in it" with scenarios {
   with_server(() => {
-    (village, seller, buyer) = planted_village()
-    expect village.seasons() == "{kharif}, {rabi}" and village.seasons(seller) == village.seasons()
-    expect village.seasons(buyer) == rabi and village.seasons(query: "farmer={buyer.id}") == rabi
+    village = surveyed_village(plantings)
+    expect village.seasons() == "{kharif}, {rabi}"
+      and village.seasons(village.farmer) == village.seasons()
+    expect village.seasons(village.neighbor) == rabi
+      and village.seasons(query: "farmer={village.neighbor.id}") == rabi
 
     village.apply("mistake", [withdraw("p4")])
-    expect village.seasons() == rabi and village.seasons(seller) == rabi
+    expect village.seasons() == rabi and village.seasons(village.farmer) == rabi
   })
 }
 
 test "a planting that a move has left with no land has no line" with scenarios {
   with_server(() => {
-    (village, _, buyer) = planted_village()
+    village = surveyed_village(plantings)
     village.apply("strip", [plant_strip("p5", "zaid")])
-    expect village.lines("zaid") == "east p5 10" and village.seasons(buyer) == "{rabi}, zaid"
+    expect village.lines("zaid") == "east p5 10"
+      and village.seasons(village.neighbor) == "{rabi}, zaid"
 
     village.apply("move", [widen_west])
     expect village.lines("zaid") == "" and village.totals("zaid") == ""
-    expect village.seasons() == "{kharif}, {rabi}" and village.seasons(buyer) == rabi
+    expect village.seasons() == "{kharif}, {rabi}" and village.seasons(village.neighbor) == rabi
   })
 }
 
 test "a farmer gets only their own share, and an adviser may ask for anyone's" with scenarios {
   with_server(() => {
-    (village, seller, buyer) = planted_village()
-    for reader in [buyer, village.adviser, village.supervisor] {
-      expect village.lines("{rabi}&farmer={buyer.id}", reader) == "east p2 120"
-      expect village.totals("{rabi}&farmer={buyer.id}", reader) == "wheat 10000 120"
+    village = surveyed_village(plantings)
+    for reader in [village.neighbor, village.adviser, village.supervisor] {
+      expect village.lines("{rabi}&farmer={village.neighbor.id}", reader) == "east p2 120"
+      expect village.totals("{rabi}&farmer={village.neighbor.id}", reader) == "wheat 10000 120"
     }
 
     expect village.lines("{rabi}&farmer=nobody") == ""
     outsider = new_village("wai").supervisor
     for path in ["seasons?", "seasons/lines?season={rabi}", "seasons/totals?season={rabi}"] {
-      expect village.get("{path}&farmer={seller.id}", buyer).status() == 403
+      expect village.get("{path}&farmer={village.farmer.id}", village.neighbor).status() == 403
       expect village.get(path, outsider).status() == 404
     }
   })
@@ -123,7 +117,7 @@ test "a farmer gets only their own share, and an adviser may ask for anyone's" w
 
 test "an unknown season is open and empty, and a blank one is refused" with scenarios {
   with_server(() => {
-    (village, _, _) = planted_village()
+    village = surveyed_village(plantings)
     for season in ["zaid 2027", "rabi", "rabi2026", "z".repeat(9_000)] {
       expect village.lines(season) == "" and village.totals(season) == ""
       expect village.get("seasons/lines?season={season}").json_at("is_closed") == "false"
@@ -138,7 +132,7 @@ test "an unknown season is open and empty, and a blank one is refused" with scen
 
 test "a page of lines carries on after its cursor's field has been replaced" with scenarios {
   with_server(() => {
-    (village, _, _) = planted_village()
+    village = surveyed_village(plantings)
     path = "seasons/lines?season={rabi}&limit=1"
     first = village.get(path)
     expect village.get("{path}&from=nonsense").body == first.body
@@ -153,8 +147,12 @@ const rabi_open = `{"season":"rabi 2026","is_closed":false}`
 
 test "only a supervisor closes or reopens a season, and only in that village" with scenarios {
   with_server(() => {
-    ((village, seller, _), (other, _, _)) = (planted_village(), planted_village("wai"))
-    for (caller, status) in [(village.adviser, 403), (seller, 403), (other.supervisor, 404)] {
+    (village, other) = (surveyed_village(plantings), surveyed_village(plantings, "wai"))
+    for (caller, status) in [
+      (village.adviser, 403),
+      (village.farmer, 403),
+      (other.supervisor, 404),
+    ] {
       as_caller = TestVillage { ..village, supervisor: caller }
       expect as_caller.close(rabi).status() == status and as_caller.reopen(rabi).status() == status
     }
@@ -168,7 +166,7 @@ test "only a supervisor closes or reopens a season, and only in that village" wi
 
 test "seasons whose names begin alike are kept apart" with scenarios {
   with_server(() => {
-    (village, _, buyer) = planted_village()
+    village = surveyed_village(plantings)
     village.apply("more", [
       plant("p5", "east", "wheat", "rabi", 5),
       plant("p6", "east", "wheat", "rabi\u{0}E", 6),
@@ -176,16 +174,17 @@ test "seasons whose names begin alike are kept apart" with scenarios {
     for season in ["rabi", "rabi\u{0}E", rabi] { expect village.close(season).status() == 200 }
     expect village.lines("rabi") == "east p5 5" and village.reopen("rabi").status() == 200
 
-    expect village.seasons(buyer) == `rabi, rabi\u0000e closed, rabi 2026 closed`
-    expect village.seasons() == "{kharif}, {village.seasons(buyer)}"
-    expect village.lines("rabi") == "east p5 5" and village.lines(rabi, buyer) == "east p2 120"
+    expect village.seasons(village.neighbor) == `rabi, rabi\u0000e closed, rabi 2026 closed`
+    expect village.seasons() == "{kharif}, {village.seasons(village.neighbor)}"
+    expect village.lines("rabi") == "east p5 5"
+      and village.lines(rabi, village.neighbor) == "east p2 120"
     expect village.lines("rabi%00E") == "east p6 6"
   })
 }
 
 test "a season with no lines can't be closed" with scenarios {
   with_server(() => {
-    (village, _, _) = planted_village()
+    village = surveyed_village(plantings)
     village.apply("trip", [withdraw("p4"), plant_strip("p5", "landless"), widen_west])
     for season in ["zaid 2027", kharif, "landless", "z".repeat(60_000)] {
       refused = village.close(season)
@@ -213,7 +212,8 @@ fn sale(seller: Account, buyer: Account) -> List<Action> {
 test "a closed season keeps its lines through a move, a sale, a division and a restart"
     with scenarios {
   with_server(() => {
-    (village, seller, buyer) = planted_village()
+    village = surveyed_village(plantings)
+    (seller, buyer) = (village.farmer, village.neighbor)
     open = village.get("seasons/lines?season={rabi}")
     expect village.close(rabi).status() == 200
     village.apply("sale", sale(seller, buyer))
@@ -236,7 +236,8 @@ test "a closed season keeps its lines through a move, a sale, a division and a r
 
 test "a buyer doesn't see a season that closed before the sale" with scenarios {
   with_server(() => {
-    (village, seller, buyer) = planted_village()
+    village = surveyed_village(plantings)
+    (seller, buyer) = (village.farmer, village.neighbor)
     expect village.close(kharif).status() == 200
     village.apply("sale", sale(seller, buyer))
     expect village.seasons(buyer) == rabi and village.lines(kharif, buyer) == ""
@@ -245,7 +246,8 @@ test "a buyer doesn't see a season that closed before the sale" with scenarios {
 
 test "a reopened season has followed its land, and closes again as it is now" with scenarios {
   with_server(() => {
-    (village, seller, buyer) = planted_village()
+    village = surveyed_village(plantings)
+    (seller, buyer) = (village.farmer, village.neighbor)
     expect village.close(rabi).status() == 200
     village.apply("sale", sale(seller, buyer))
     expect village.reopen(rabi).status() == 200
@@ -260,12 +262,12 @@ test "a reopened season has followed its land, and closes again as it is now" wi
 
 test "a closed season leaves the fields' crops, and devices are sent those fields" with scenarios {
   with_server(() => {
-    (village, seller, _) = planted_village()
+    village = surveyed_village(plantings)
     before = village.revision()
     expect village.reopen(rabi).body == rabi_open and village.revision() == before
     expect village.close(rabi).status() == 200
     expect village.crops("fields?since={before}") == "east [], west [p4]"
-    expect village.crops("my-fields", seller) == "west [p4]"
+    expect village.crops("my-fields", village.farmer) == "west [p4]"
     expect column(village.get("fields/west"), "crops", "planting") == "p4"
 
     after = village.revision()
@@ -277,9 +279,9 @@ test "a closed season leaves the fields' crops, and devices are sent those field
 
 test "devices are sent the fields to which a reopened season comes back" with scenarios {
   with_server(() => {
-    (village, seller, buyer) = planted_village()
+    village = surveyed_village(plantings)
     expect village.close(rabi).status() == 200
-    village.apply("sale", sale(seller, buyer))
+    village.apply("sale", sale(village.farmer, village.neighbor))
     changes = "fields?since={village.revision()}"
     expect village.reopen(rabi).status() == 200
     expect village.crops(changes) == "east [p2], left [p1 p3 p4], right [p1 p3 p4]"
@@ -289,7 +291,7 @@ test "devices are sent the fields to which a reopened season comes back" with sc
 
 test "a closed planting has the crops that it had at closing, in the same order" with scenarios {
   with_server(() => {
-    (village, _, _) = planted_village()
+    village = surveyed_village(plantings)
     expect village.close(rabi).status() == 200
     village.apply("cut", [divide("west", "a", "c", "right", "left")])
     (wheat, rice) = (village.get("plantings/p1"), village.get("plantings/p4"))
@@ -307,7 +309,7 @@ test "a closed planting has the crops that it had at closing, in the same order"
 test "a closed season's plantings wait until it's reopened, and are decided before it closes again"
     with scenarios {
   with_server(() => {
-    (village, _, _) = planted_village()
+    village = surveyed_village(plantings)
     expect village.close(rabi).status() == 200
     expect village.outcome("x1", plant("p5", "east", "mustard", "Rabi 2026", 5))
       == "season_closed [p5]"
@@ -330,7 +332,7 @@ test "a closed season's plantings wait until it's reopened, and are decided befo
 
 test "a closed season comes ahead of any other reason for holding an edit" with scenarios {
   with_server(() => {
-    (village, _, _) = planted_village()
+    village = surveyed_village(plantings)
     village.apply("north", [draw_north, plant("p5", "north", "wheat", rabi), withdraw("p3")])
     expect village.close(rabi).status() == 200
     expect village.outcome("duplicate", plant("p6", "north", "wheat", rabi)) == "season_closed [p6]"
@@ -348,7 +350,7 @@ test "a closed season comes ahead of any other reason for holding an edit" with 
 
 test "only held edits of its own plantings stop a season from closing" with scenarios {
   with_server(() => {
-    (village, _, _) = planted_village()
+    village = surveyed_village(plantings)
     expect village.outcome("x9", withdraw("p5")) == "unknown_planting [p5]"
     expect village.outcome("x8", draw("stray", "a b c")) == "overlap [stray,west]"
     expect village.outcome("x7", plant("p6", "north", "gram", " Zaid")) == "unknown_field [north]"
@@ -362,7 +364,7 @@ test "only held edits of its own plantings stop a season from closing" with scen
 
 test "edits that race a closing are either in its lines, or come after it" with scenarios {
   with_server(() => {
-    (village, _, _) = planted_village()
+    village = surveyed_village(plantings)
     trip: List<Action> = [plant("p5", "east", "mustard", rabi, 5), widen_west]
     outcomes = simulate(only: [], () => tasks.map_index(3, at => {
       if at == 0 { statuses(village.send("trip", trip)) } else { village.close(rabi).body }
@@ -379,7 +381,7 @@ test "edits that race a closing are either in its lines, or come after it" with 
 test "whatever fails, a season is closed or reopened whole or not at all" with scenarios {
   is_closing = each(true, false)
   with_server(() => {
-    (village, _, _) = planted_village()
+    village = surveyed_village(plantings)
     if not is_closing { expect village.close(rabi).status() == 200 }
     changes = "fields?since={village.revision()}"
     reply = simulate(() => if is_closing { village.close(rabi) } else { village.reopen(rabi) })
@@ -387,13 +389,7 @@ test "whatever fails, a season is closed or reopened whole or not at all" with s
     is_done = village.seasons().ends_with("closed") == is_closing
     expect is_done or reply.end is not :status(200)
     expect village.lines(rabi) == "east p2 120, west p1 100, west p3 7.001"
-    expect village.crops(changes)
-      == if not is_done {
-        ""
-      } else if is_closing {
-        "east [], west [p4]"
-      } else {
-        "east [p2], west [p1 p3 p4]"
-      }
+    changed = if is_closing { "east [], west [p4]" } else { "east [p2], west [p1 p3 p4]" }
+    expect village.crops(changes) == if is_done { changed } else { "" }
   })
 }

@@ -1,21 +1,14 @@
 // Names that are typed differently, and are one crop or one season.
 import server/scenarios
-import ./actions { draw, plant, rabi }
-import ./scenes { TestVillage, accept, batch, new_village, with_server }
+import ./action { Action }
+import ./actions { plant, rabi }
+import ./scenes { accept, batch, surveyed_village, with_server }
 
-fn planted_village() -> TestVillage {
-  village = new_village("khed")
-  village.apply("survey", [
-    draw("west", "a@0,0 b@10000,0 c@10000,10000 d@0,10000", village.farmer.id),
-    draw("east", "b e@20000,0 f@20000,10000 c", village.farmer.id),
-    plant("p1", "west", "wheat", rabi),
-  ])
-  village
-}
+const plantings: List<Action> = [plant("p1", "west", "wheat")]
 
 test "a crop that's typed another way doesn't get its seed twice" with scenarios {
   with_server(() => {
-    village = planted_village()
+    village = surveyed_village(plantings)
     for at, crop in ["wheat\u{a0}", "WHE\u{200b}AT"] {
       expect village.outcome("w{at}", plant("w{at}", "west", crop, rabi))
         == "duplicate_planting [p1]"
@@ -41,9 +34,9 @@ test "a crop that's typed another way doesn't get its seed twice" with scenarios
 
 test "a season that's typed another way is closed too" with scenarios {
   with_server(() => {
-    village = planted_village()
+    village = surveyed_village(plantings)
     expect village.close(rabi).status() == 200
-    expect village.outcome("x", plant("p2", "east", "gram", "{rabi}\u{a0}")) == "season_closed [p2]"
+    expect village.outcome("x", plant("p2", "west", "gram", "{rabi}\u{a0}")) == "season_closed [p2]"
     expect village.get("seasons/totals?season={rabi}%C2%A0").json_at("is_closed") == "true"
     expect village.totals("{rabi}%C2%A0") == "wheat 10000 100"
 
@@ -57,7 +50,7 @@ test "a season that's typed another way is closed too" with scenarios {
 
 test "a name with nothing but what's ignored is refused" with scenarios {
   with_server(() => {
-    village = planted_village()
+    village = surveyed_village(plantings)
     for name in ["\u{200b}", "\u{a0}\u{200c} \u{200d}\u{85}\u{feff}\u{3000}"] {
       for word in ["gram", rabi] {
         body = batch("x", [plant("p2", "east", "gram", rabi)]).replace(word, name)

@@ -98,7 +98,7 @@ test "a device that only asks for changes, and each farmer, see what a full down
   set_time_limit(120s)
   with_server(() => {
     village = new_village("khed")
-    farmers = [village.farmer, village.enroll("uma", "farmer")]
+    farmers = [village.farmer, village.neighbor]
     (adviser, path) = (village.adviser.client, "{village.path}/fields")
     var advisers = Advisers { rng: random.new(seed), farmers: farmers.map(farmer => farmer.id) }
     var rng = random.stream(seed, 1), device = Device {}

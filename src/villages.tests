@@ -15,7 +15,7 @@ test "each person sees their own villages, with their role" with scenarios {
     }
 
     expect ours.supervisor.client.post("/districts/wai/villages", `{"name":"x"}`).status() == 403
-    expect ours.adviser.client.get("{ours.path}/people").int_at("people.size") == 2
+    expect ours.adviser.client.get("{ours.path}/people").int_at("people.size") == 3
     expect ours.farmer.client.get("{ours.path}/people").status() == 403
   })
 }
