@@ -1,7 +1,8 @@
 import server/scenarios
-import ./actions { add_corner, divide, draw, join, move_corners, plant, two_fields }
+import ./actions { add_corner, divide, draw, join, move_corners, plant, relabel, two_fields }
 import ./scenes {
-  accept, accept_instead, column, new_village, statuses, surveyed_village, with_server,
+  TestVillage, accept, accept_instead, batch, column, new_village, statuses, surveyed_village,
+  with_server,
 }
 
 test "an edit that crosses a boundary is held, and the rest of its batch is merged" with scenarios {
@@ -12,11 +13,10 @@ test "an edit that crosses a boundary is held, and the rest of its batch is merg
     expect statuses(sent) == "applied applied held applied"
     expect sent.text_at("edits.2.conflict.reason") == "overlap"
 
-    supervisor = village.supervisor.client
-    held = supervisor.get("{village.path}/edits?status=held")
+    held = village.get("edits?status=held", village.supervisor)
     expect statuses(held) == "held" and held.json_at("edits.0.action") == json.encode(steps[2])
     expect held.text_at("edits.0.author") == village.adviser.id
-    expect supervisor.get("{village.path}/edits/trip-2").body == held.json_at("edits.0")
+    expect village.get("edits/trip-2", village.supervisor).body == held.json_at("edits.0")
   })
 }
 
@@ -29,7 +29,7 @@ test "an edit that's sent again isn't applied again, and its id can't be reused"
 
     reused = village.send("trip", [two_fields()[0], draw("south", "a b y@0,-5000")])
     expect reused.status() == 409 and reused.text_at("field") == "edits[1].id"
-    expect statuses(village.adviser.client.get("{village.path}/edits")) == "applied applied"
+    expect statuses(village.get("edits")) == "applied applied"
   })
 }
 
@@ -50,30 +50,24 @@ test "a field whose farmer has left can be renamed, but they can't be given anot
     expect village.adviser.client.delete("{village.path}/people/{farmer}").status() == 204
 
     to = action.Label { name: "17", farmer }
-    rename = action.Relabeling {
-      field: "west",
-      from: action.Label { name: "Plot west", farmer },
-      to,
-    }
-
-    give = action.Relabeling { field: "east", from: action.Label { name: "Plot east" }, to }
-    trip: List<Action> = [:relabel_field(rename), :relabel_field(rename), :relabel_field(give)]
-    expect statuses(village.send("trip", trip)) == "applied applied held"
+    rename = relabel("west", action.Label { name: "Plot west", farmer }, to)
+    give = relabel("east", action.Label { name: "Plot east", farmer: village.neighbor.id }, to)
+    expect statuses(village.send("trip", [rename, rename, give])) == "applied applied held"
   })
 }
 
 test "a batch with a point off the grid is refused whole" with scenarios {
   with_server(() => {
     village = new_village("khed")
-    body = scenes.batch("trip", two_fields()).replace("20000", "10000001")
+    body = batch("trip", two_fields()).replace("20000", "10000001")
     expect village.adviser.client.post("{village.path}/edits", body).status() == 400
-    expect statuses(village.adviser.client.get("{village.path}/edits")) == ""
+    expect statuses(village.get("edits")) == ""
   })
 }
 
 // Sends one action, with a member added to its JSON.
-fn send_with(village: scenes.TestVillage, id: Str, step: Action, member: Str) -> scenarios.Reply {
-  body = scenes.batch(id, [step]).replace(`"type":`, member + `,"type":`)
+fn send_with(village: TestVillage, id: Str, step: Action, member: Str) -> scenarios.Reply {
+  body = batch(id, [step]).replace(`"type":`, member + `,"type":`)
   village.adviser.client.post("{village.path}/edits", body)
 }
 
@@ -95,9 +89,8 @@ test "what an author saw is optional, and is kept as a part of the edit" with sc
     scenarios.kill()
     scenarios.start([])
     for at, (_, name, value) in samples {
-      (adviser, path) = (village.adviser.client, "{village.path}/edits")
-      expect not adviser.get("{path}/old{at}-0").json_at("action").contains(name)
-      expect adviser.get("{path}/new{at}-0").json_at("action.{name}") == value
+      expect not village.get("edits/old{at}-0").json_at("action").contains(name)
+      expect village.get("edits/new{at}-0").json_at("action.{name}") == value
     }
   })
 }
@@ -131,10 +124,10 @@ test "a supervisor can't force an overlap, and a rejection is final" with scenar
       == 403
 
     expect village.decide("trip-2", `{"verdict":"reject","note":"Survey again"}`).status() == 200
-    shown = village.adviser.client.get("{village.path}/edits/trip-2")
+    shown = village.get("edits/trip-2")
     expect shown.text_at("status") == "rejected"
       and shown.text_at("decision.note") == "Survey again"
-    expect statuses(village.adviser.client.get("{village.path}/edits?status=held")) == ""
+    expect statuses(village.get("edits?status=held")) == ""
 
     for id in ["trip-0", "trip-2"] {
       expect village.decide(id, accept).text_at("error") == "not_held"
@@ -160,8 +153,7 @@ test "a supervisor corrects a held edit, and then accepts one that depended on i
     expect village.decide("trip-0", recut).status() == 200
     expect village.decide("trip-1", accept).status() == 200
     expect statuses(village.send("trip", trip)) == "accepted accepted"
-    expect column(village.adviser.client.get("{village.path}/fields/near"), "crops", "seed_kg")
-      == "50.000"
+    expect column(village.get("fields/near"), "crops", "seed_kg") == "50.000"
   })
 }
 
@@ -174,6 +166,6 @@ test "a correction is applied whole or not at all" with scenarios {
     expect village.decide("trip-2", half_good).status() == 409
     expect village.decide("trip-2", half_good.replace("accept", "reject")).status() == 400
     expect village.map().body == map
-    expect statuses(village.adviser.client.get("{village.path}/edits")) == "applied applied held"
+    expect statuses(village.get("edits")) == "applied applied held"
   })
 }

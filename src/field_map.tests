@@ -1,6 +1,7 @@
 import server/saved_state
 import ./actions {
-  add_corner, as_drawn, divide, draw, join, move_corners, plant, rabi, two_fields, withdraw,
+  add_corner, as_drawn, divide, draw, join, move_corners, plant, rabi, relabel, two_fields,
+  withdraw,
 }
 import ./shapes { boundary_of }
 import ./state { State }
@@ -100,16 +101,10 @@ test "a corner that's added to a shared edge bends it for both neighbors" {
 test "a relabeling doesn't overwrite one that its author hadn't seen" {
   var map = sample_map()
   from = action.Label { name: "Plot west" }
-  to_ravi = action.Relabeling {
-    field: "west",
-    from,
-    to: action.Label { name: "17", farmer: "ravi" },
-  }
-
-  to_uma = action.Relabeling { ..to_ravi, to: action.Label { name: "17", farmer: "uma" } }
-  map.run([:relabel_field(to_ravi)])
+  to_uma = relabel("west", from, action.Label { name: "17", farmer: "uma" })
+  map.run([relabel("west", from, action.Label { name: "17", farmer: "ravi" })])
   expect map.field("khed", "west").farmer == "ravi" and map.field("khed", "west").name == "17"
-  expect map.refusal(:relabel_field(to_uma)) == "label_changed west"
+  expect map.refusal(to_uma) == "label_changed west"
 }
 
 test "a division uses its corners where they are now, and replaces its field" {

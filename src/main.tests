@@ -7,7 +7,8 @@ import server/scenarios { day, wait }
 import ./action { Action }
 import ./actions { add_corner, divide, draw, join, move_corners, plant, two_fields }
 import ./scenes {
-  batch, column, log_in, new_village, sign_up, statuses, surveyed_village, with_server,
+  accept, batch, column, log_in, new_village, reject, sign_up, statuses, surveyed_village,
+  with_server,
 }
 
 // Each edit fits the map by itself. They're sent at once by different advisers, in many orders.
@@ -18,7 +19,7 @@ fn expect_one_winner(rivals: [Action]) {
     statuses(advisers[at].post("{village.path}/edits", batch("rival{at}", [rivals[at]])))
   }))
 
-  expect outcomes.sorted() == ["applied", "held", "held"] and village.map().int_at("revision") == 3
+  expect outcomes.sorted() == ["applied", "held", "held"] and village.revision() == 3
 }
 
 test "of three advisers who draw on the same ground at once, one succeeds" with scenarios {
@@ -40,7 +41,7 @@ test "of two decisions that are made at once, one stands" with scenarios {
   with_server(() => {
     village = new_village("khed")
     _ = village.send("trip", two_fields().reversed())  // East is held for want of west's corners.
-    rulings = [`{"verdict":"accept"}`, `{"verdict":"reject"}`]
+    rulings = [accept, reject]
     codes = simulate(only: [], () => tasks.map_index(2, at => {
       village.decide("trip-0", rulings[at]).status()
     }))
@@ -61,12 +62,12 @@ test "whatever fails, a batch is saved whole or not at all, and can be sent agai
     ]
     reply = simulate(() => village.send("trip", trip))
 
-    saved = village.adviser.client.get("{village.path}/edits").int_at("edits.size")
+    saved = village.get("edits").int_at("edits.size")
     expect saved == 5 or (saved == 2 and reply.end is not :status(200))
-    expect village.map().int_at("revision") == if saved == 5 { 4 } else { 2 }
+    expect village.revision() == if saved == 5 { 4 } else { 2 }
 
     expect statuses(village.send("trip", trip)) == "applied held applied"
-    expect village.map().int_at("revision") == 4
+    expect village.revision() == 4
   })
 }
 
@@ -96,14 +97,14 @@ fn set_up_customer(name: Str) -> Customer {
     ],
   )
   _ = [village.close("rabi"), village.reopen("rabi"), village.close("zaid")]
-  _ = farmer.get("{village.path}/my-fields")
+  _ = village.get("my-fields", village.farmer)
   for list in ["lines", "totals"] {
     for season in ["rabi", "zaid"] {
-      _ = farmer.get("{village.path}/seasons/{list}?season={season}")
+      _ = village.get("seasons/{list}?season={season}", village.farmer)
     }
   }
 
-  _ = adviser.get("{village.path}/plantings/{name}-wheat")
+  _ = village.get("plantings/{name}-wheat")
 
   (spare, session) = (village.enroll("{name}-spare", "adviser"), log_in("{name}-adviser"))
   operator = log_in("operator")

@@ -1,14 +1,17 @@
 // Edits that would fit the map, but are stale or repeat one another.
 import server/scenarios
-import ./actions { add_corner, divide, join, move_corners, new_field, plant, relabel, withdraw }
+import ./actions {
+  add_corner, divide, join, move_corners, new_field, plant, relabel, widen_west, withdraw,
+}
 import ./names { Id }
 import ./scenes {
-  TestVillage, accept, accept_instead, column, sign_up, statuses, surveyed_village, with_server,
+  TestVillage, accept, accept_instead, column, reject, sign_up, statuses, surveyed_village,
+  with_server,
 }
 
 // Those of west and east, in square meters.
 fn TestVillage.areas(self) -> Text {
-  areas = ["west", "east"].map(id => @adviser.client.get("{@path}/fields/{id}").json_at("area_m2"))
+  areas = ["west", "east"].map(id => @get("fields/{id}").json_at("area_m2"))
   areas.join(" ").replace(".00000", "")
 }
 
@@ -24,7 +27,7 @@ test "a new corner is held if its edge has moved since its author saw it" with s
   )
   with_server(() => {
     village = surveyed_village()
-    expect village.outcome("move", move_corners(east_move)) == "applied"
+    expect village.outcome("move", widen_west) == "applied"
     expect village.outcome("add", step) == outcome
     expect village.areas() == areas
     if outcome != "applied" { expect village.refusal("add-0") == outcome }
@@ -69,9 +72,7 @@ fn village_after_sale() -> TestVillage {
   village
 }
 
-fn TestVillage.farmer_of(self, field: Str) -> Text {
-  @adviser.client.get("{@path}/fields/{field}").text_at("farmer")
-}
+fn TestVillage.farmer_of(self, field: Str) -> Text { @get("fields/{field}").text_at("farmer") }
 
 fn divide_west(left_farmer: Id?, seen: Id) -> Action {
   :divide_field(action.Dividing {
@@ -131,7 +132,7 @@ test "a join that missed a sale is held unless it leaves the land with the buyer
 
 // The kilograms of each crop of a field, or of each part of a planting.
 fn TestVillage.seed(self, path: Str) -> Text {
-  column(@adviser.client.get("{@path}/{path}"), "crops", "seed_kg").replace(".000", "")
+  column(@get(path), "crops", "seed_kg").replace(".000", "")
 }
 
 test "a second record of a crop is held until the first is withdrawn" with scenarios {
@@ -146,7 +147,7 @@ test "a second record of a crop is held until the first is withdrawn" with scena
     expect village.outcome("p3", plant("p3", "east", " Wheat", "Rabi 2026")) == "applied"
     expect village.outcome("p4", plant("p4", "west", "gram", "rabi 2026")) == "applied"
     expect village.outcome("p5", plant("p5", "west", "wheat", "rabi 2027")) == "applied"
-    left = village.adviser.client.get("{village.path}/fields/left")
+    left = village.get("fields/left")
     expect column(left, "crops", "planting") == "p1 p4 p5"
 
     expect village.refusal("p2-0") == "duplicate_planting [p1]"
@@ -204,7 +205,7 @@ test "an undo of a held move is held too, until that move is decided" with scena
       expect village.refusal("x2-0", ruling) == "undoes_held_edit [x1-0]"
     }
 
-    expect village.decide("x1-0", `{"verdict":"reject"}`).status() == 200
+    expect village.decide("x1-0", reject).status() == 200
     expect village.decide("x2-0", accept).status() == 200 and village.areas() == "10000 10000"
   })
 }

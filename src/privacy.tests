@@ -1,13 +1,13 @@
 // Tests that nothing a farmer is sent depends on other people's fields, or on held edits.
 import random
-import server/scenarios { TestClient }
+import server/scenarios
 import server/two_worlds
 import ./action { Action }
-import ./actions { divide, draw, plant }
+import ./actions { divide, draw, plant, rabi }
 import ./names { Id }
 import ./plain_map { PlainField, PlainMap }
 import ./random_edits { Advisers, checkerboard, plain_checkerboard }
-import ./scenes { new_village, statuses, surveyed_village, with_server }
+import ./scenes { TestVillage, new_village, statuses, surveyed_village, with_server }
 
 fn fields_of(map: PlainMap, farmer: Id) -> Map<Text, PlainField> {
   map.fields.filter((_, field) => field.label.farmer == farmer)
@@ -33,15 +33,15 @@ fn edits_elsewhere(seed: u32, farmers: [Id], farmer: Id) -> List<Action> {
 }
 
 // The ids n1 to n9 are those that the first random edits may give to fields and plantings.
-fn replies(farmer: TestClient, village_path: Str) -> List<Text> {
+fn replies(village: TestVillage) -> List<Text> {
   var paths: List<Text> = ["my-fields", "my-fields?limit=1", "fields", "edits", "edits/trip-0"]
   for list in ["seasons", "seasons/lines", "seasons/totals"] {
-    paths.append(["{list}?season=rabi%202026", "{list}?season=rabi%202026&limit=1"])
+    paths.append(["{list}?season={rabi}", "{list}?season={rabi}&limit=1"])
   }
 
   for number in 1..10 { paths.append(["fields/n{number}", "plantings/n{number}"]) }
   paths.map(path => {
-    reply = farmer.get("{village_path}/{path}")
+    reply = village.get(path, village.farmer)
     "{path} {reply.status()} {reply.body}"
   })
 }
@@ -52,12 +52,12 @@ test "no history of other fields changes what a farmer is sent" (seed: u32) with
     farmers: List<Id> = [village.farmer.id, village.neighbor.id]
     wheat = plant("wheat", "f-1_0", seen: "-20000,0 0,0 0,20000 -20000,20000")
     _ = village.send("survey", checkerboard(farmers) + [wheat])
-    before = replies(village.farmer.client, village.path)
+    before = replies(village)
     expect before[0].contains("wheat")
 
     sent = village.send("trip", edits_elsewhere(seed, farmers, village.farmer.id))
     expect statuses(sent).contains("applied")
-    expect replies(village.farmer.client, village.path) == before
+    expect replies(village) == before
   })
 }
 

@@ -1,7 +1,7 @@
 // Makes up the edits of advisers whose copies of the map may be stale.
 import random { Rng }
 import ./action { Action, DrawnCorner, Label, NewField }
-import ./actions { amend, draw, new_field, withdraw }
+import ./actions { amend, draw, new_field, relabel, withdraw }
 import ./boundary { Corner }
 import ./geometry { Point }
 import ./measures { SeedRate }
@@ -80,10 +80,9 @@ pub fn Advisers.next_edit(edit self, views: [PlainMap]) -> Action {
     })
     6..=8 => @joining(view, id, @mostly(neighbors.keys(), view.fields.keys()))
     9 | 10 => @planting(id, field)
-    11 => :relabel_field(action.Relabeling {
-      field: id,
-      from: field.label,
-      to: Label { name: @pick([field.label.name, "Renamed"]), farmer: @farmer() },
+    11 => relabel(id, field.label, Label {
+      name: @pick([field.label.name, "Renamed"]),
+      farmer: @farmer(),
     })
     12..=14 => @drawing(first, second)
     15 | 16 => @amending() else @planting(id, field)

@@ -2,7 +2,7 @@ import tasks
 import server/scenarios { kill, start }
 import ./action { Action }
 import ./actions {
-  divide, draw, draw_north, kharif, plant, plant_strip, rabi, widen_west, withdraw,
+  divide, draw, draw_north, kharif, plant, plant_strip, rabi, relabel, widen_west, withdraw,
 }
 import ./scenes {
   Account, TestVillage, accept, accept_instead, column, new_village, reject, statuses,
@@ -202,11 +202,7 @@ test "a season with no lines can't be closed" with scenarios {
 fn sale(seller: Account, buyer: Account) -> List<Action> {
   from = action.Label { name: "Plot west", farmer: seller.id }
   to = action.Label { name: "Sold", farmer: buyer.id }
-  [
-    widen_west,
-    :relabel_field(action.Relabeling { field: "west", from, to }),
-    divide("west", "a", "c", "left", "right"),
-  ]
+  [widen_west, relabel("west", from, to), divide("west", "a", "c", "left", "right")]
 }
 
 test "a closed season keeps its lines through a move, a sale, a division and a restart"

@@ -10,7 +10,7 @@ import ./names { Id, Name }
 import ./plain_area
 import ./plain_map { PlainField, PlainMap }
 import ./random_edits { Advisers, checkerboard, plain_checkerboard }
-import ./scenes { TestVillage, new_village, reject, statuses, with_server }
+import ./scenes { TestVillage, accept, new_village, reject, statuses, with_server }
 
 const trips = 30
 
@@ -114,7 +114,7 @@ test "a device that only asks for changes, and each farmer, see what a full down
 
       if rng.chance(0.3) and held.size > 0 {
         (id, step) = held.swap_remove(rng.below(held.size))
-        decided = village.decide(id, `{"verdict":"accept"}`).status()
+        decided = village.decide(id, accept).status()
         expect decided is 200 | 409
         note_outcome(edit views, step, decided == 200)
       }

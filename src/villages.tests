@@ -15,8 +15,8 @@ test "each person sees their own villages, with their role" with scenarios {
     }
 
     expect ours.supervisor.client.post("/districts/wai/villages", `{"name":"x"}`).status() == 403
-    expect ours.adviser.client.get("{ours.path}/people").int_at("people.size") == 3
-    expect ours.farmer.client.get("{ours.path}/people").status() == 403
+    expect ours.get("people").int_at("people.size") == 3
+    expect ours.get("people", ours.farmer).status() == 403
   })
 }
 
@@ -39,6 +39,6 @@ test "a dismissed supervisor loses the district's villages" with scenarios {
     village = new_village("khed")
     path = "/districts/khed/supervisors/{village.supervisor.id}"
     expect log_in("operator").delete(path).status() == 204
-    expect village.supervisor.client.get("{village.path}/people").status() == 404
+    expect village.get("people", village.supervisor).status() == 404
   })
 }
