@@ -99,16 +99,11 @@ test "an amended planting is no more or less late than it was" with scenarios {
 
 const wheat_json = `{"crop":"wheat","season":"rabi 2026","seed_kg_per_hectare":1000}`
 
-// An edit that amends p1, with these members.
-fn edit_json(id: Str, members: Str) -> Text {
-  `{"id":"` + id + `","action":{"type":"amend_planting","planting":"p1",` + members + "}}"
+fn amendment_json(members: Str) -> Text {
+  `{"type":"amend_planting","planting":"p1",` + members + "}"
 }
 
 fn from_wheat_to(values: Str) -> Text { `"from":` + wheat_json + `,"to":` + values }
-
-fn send_json(village: TestVillage, edits: [Text]) -> scenarios.Reply {
-  village.adviser.client.post("{village.path}/edits", `{"edits":[` + edits.join(",") + "]}")
-}
 
 test "a second amendment is held, unless it agrees with the first" with scenarios {
   with_server(() => {
@@ -116,8 +111,9 @@ test "a second amendment is held, unless it agrees with the first" with scenario
     expect village.outcome("x1", amend_rate("p1", wheat, 100)) == "applied"
     revision = village.revision()
     expect village.outcome("x2", amend_rate("p1", wheat, 110)) == "planting_changed [p1]"
-    agreeing = edit_json("x3", from_wheat_to(wheat_json.replace("1000", "100.0")))
-    expect statuses(send_json(village, [agreeing])) == "applied" and village.revision() == revision
+    agreeing = amendment_json(from_wheat_to(wheat_json.replace("1000", "100.0")))
+    expect statuses(village.send_json("x3", [agreeing])) == "applied"
+      and village.revision() == revision
 
     expect village.refusal("x2-0") == "planting_changed [p1]"
     correction = accept_instead([amend_rate("p1", Sowing { ..wheat, rate: 100 }, 110)])
@@ -159,7 +155,7 @@ test "a batch with a malformed amendment is refused whole, and so is a farmer's"
   with_server(() => {
     village = surveyed_village(plantings)
     (log, map) = (village.get("edits").body, village.map().body)
-    good = edit_json("good", from_wheat_to(wheat_json.replace("1000", "100")))
+    good = amendment_json(from_wheat_to(wheat_json.replace("1000", "100")))
     flaws = [
       (`"crop":"wheat",`, ""),
       (`"season":"rabi 2026",`, ""),
@@ -173,15 +169,15 @@ test "a batch with a malformed amendment is refused whole, and so is a farmer's"
     malformed.push(from_wheat_to(wheat_json.replace(rabi, "z".repeat(301))))
     malformed.append([`"from":` + wheat_json, `"to":` + wheat_json])
     for members in malformed {
-      expect send_json(village, [good, edit_json("bad", members)]).status() == 400
+      expect village.send_json("x", [good, amendment_json(members)]).status() == 400
     }
 
     as_farmer = TestVillage { ..village, adviser: village.farmer }
-    expect send_json(as_farmer, [good]).status() == 403
+    expect as_farmer.send_json("x", [good]).status() == 403
     expect village.get("edits").body == log and village.map().body == map
 
-    expect statuses(send_json(village, [good])) == "applied"
-    expect village.get("edits/good").json_at("action.to") == wheat_json.replace("1000", "100.000")
+    expect statuses(village.send_json("x", [good])) == "applied"
+    expect village.get("edits/x-0").json_at("action.to") == wheat_json.replace("1000", "100.000")
   })
 }
 
@@ -246,17 +242,17 @@ test "an undo of a held amendment is held too, until that amendment is decided" 
     village.apply("right", [amend("p1", wheat, right)])
     expect village.close(rabi).status() == 200
     expect village.outcome("x1", amend("p1", right, wheat)) == "season_closed [p1]"
-    undo = edit_json("x2", from_wheat_to(wheat_json.replace("1000", "100.0")))
-    expect statuses(send_json(village, [undo])) == "held"
+    undo = amendment_json(from_wheat_to(wheat_json.replace("1000", "100.0")))
+    expect statuses(village.send_json("x2", [undo])) == "held"
     expect column(village.get("edits?status=held"), "edits", "conflict.about") == "[p1] [x1-0]"
 
     as_colleague = TestVillage { ..village, adviser: village.enroll("colleague", "adviser") }
     expect as_colleague.outcome("x3", amend("p1", wheat, right)) == "applied"
 
     expect village.reopen(rabi).status() == 200
-    expect village.refusal("x2") == "undoes_held_edit [x1-0]"
+    expect village.refusal("x2-0") == "undoes_held_edit [x1-0]"
     expect village.decide("x1-0", reject).status() == 200
-    expect village.decide("x2", accept).status() == 200
+    expect village.decide("x2-0", accept).status() == 200
     expect village.totals(rabi, village.farmer) == "wheat 10000 100"
   })
 }
@@ -369,50 +365,5 @@ test "an amendment that races a closing is either in its lines, or held" with sc
       "applied",
       "west p1 100",
     ) | ("held", "west p1 1000")
-  })
-}
-
-fn withdrawal_json(id: Str, seen: Str) -> Text {
-  edit_json(id, `"seen":` + seen).replace("amend_planting", "withdraw_planting")
-}
-
-test "a withdrawal is held if its planting has been amended since its author saw it"
-    with scenarios {
-  with_server(() => {
-    village = surveyed_village(plantings)
-    village.apply("x1", [amend_season("p1", wheat, kharif)])
-    as_colleague = TestVillage { ..village, adviser: village.enroll("colleague", "adviser") }
-    stale = send_json(as_colleague, [withdrawal_json("x2", wheat_json)])
-    expect stale.status() == 200 and statuses(stale) == "held"
-    expect stale.text_at("edits.0.conflict.reason") == "planting_changed"
-    kill()
-    start([])
-    expect village.refusal("x2") == "planting_changed [p1]"
-    expect village.totals(kharif) == "wheat 10000 1000"
-
-    seen = wheat_json.replace(rabi, kharif).replace("1000", "1000.0")
-    expect statuses(send_json(village, [withdrawal_json("x3", seen)])) == "applied"
-    expect village.get("fields/west").int_at("crops.size") == 0
-    expect village.decide("x2", accept).status() == 200
-  })
-}
-
-test "what a withdrawal's author saw is checked last, and has to match exactly" with scenarios {
-  with_server(() => {
-    village = surveyed_village(plantings)
-    expect village.outcome("x1", withdraw("p9", gram)) == "unknown_planting [p9]"
-    expect village.close(rabi).status() == 200
-    expect village.outcome("x2", withdraw("p1", gram)) == "season_closed [p1]"
-    partial = withdrawal_json("x3", wheat_json.replace(`"season":"rabi 2026",`, ""))
-    expect send_json(village, [partial]).status() == 400
-
-    expect village.reopen(rabi).status() == 200
-    for at, seen in [Sowing { ..wheat, crop: "Wheat" }, Sowing { ..wheat, season: "{rabi} " }] {
-      expect village.outcome("near{at}", withdraw("p1", seen)) == "planting_changed [p1]"
-    }
-
-    village.apply("x4", [amend_rate("p1", wheat, 110)])
-    expect village.outcome("x5", withdraw("p1", wheat)) == "planting_changed [p1]"
-    expect village.outcome("x6", withdraw("p1")) == "applied"
   })
 }

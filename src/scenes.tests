@@ -64,17 +64,25 @@ fn enrolled(sponsor: Account, path: Str, name: Str, role: Str) -> Account {
   account
 }
 
-data Sent is json.Json { id: Text, action: Action }
-
 // The edits' ids are the prefix and a number, as in trip-0.
+fn batch_of_json(prefix: Str, steps: [Text]) -> Text {
+  edits =
+    List.filled_by(steps.size, at => `{"id":"` + "{prefix}-{at}" + `","action":` + steps[at] + "}")
+  `{"edits":[` + edits.join(",") + "]}"
+}
+
 pub fn batch(prefix: Str, steps: [Action]) -> Text {
-  edits = List.filled_by(steps.size, at => Sent { id: "{prefix}-{at}", action: steps[at] })
-  json.object().put("edits", edits).finish()
+  batch_of_json(prefix, steps.map(step => json.encode(step)))
 }
 
 // Sends a batch as the village's adviser.
 pub fn TestVillage.send(self, prefix: Str, steps: [Action]) -> Reply {
   @adviser.client.post("{@path}/edits", batch(prefix, steps))
+}
+
+// The same, for actions that are written out by hand.
+pub fn TestVillage.send_json(self, prefix: Str, steps: [Text]) -> Reply {
+  @adviser.client.post("{@path}/edits", batch_of_json(prefix, steps))
 }
 
 // One value from each item of a list in a reply, with spaces between them.
