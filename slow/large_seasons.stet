@@ -5,9 +5,8 @@ import json { Json }
 import sha256
 import uuid
 import web
-import /test/built_server {
-  Corner, Kilograms, Point, SquareMeters, log_in, new_village, send, start,
-}
+import /test/action_json { Corner, Kilograms, Point, SquareMeters, divide, draw, plant }
+import /test/built_server { log_in, new_village, send, start }
 
 const side = 100     // In fields.
 const width = 6_000  // Of each field, in centimeters.
@@ -53,40 +52,19 @@ fn ring(field: Int, steps: Int = 30, inset: Int = 0) -> List<Point> {
   points
 }
 
-fn new_field(name: Str) -> json.Writer {
-  json.object().put("id", uuid_for(name)).put("name", uuid_for(name))
+fn drawings(farmer: Str) -> List<Text> {
+  List.filled_by(side * side, field => {
+    corners = ring(field).map(at => Corner { id: uuid_for(at.id()), at })
+    draw(uuid_for("{field}"), corners, farmer)
+  })
 }
 
-fn draw(field: Int, farmer: Str) -> Text {
-  json.object()
-    .put("type", "draw_field")
-    .object("field", new_field("{field}").put("farmer", farmer))
-    .put("corners", ring(field).map(at => Corner { id: uuid_for(at.id()), at }))
-    .finish()
-}
-
-fn plant(field: Int, seen: [Point], crop: Str, season: Str) -> Text {
-  json.object()
-    .put("type", "record_planting")
-    .put("id", uuid_for("{crop} {field}"))
-    .put("field", uuid_for("{field}"))
-    .put("seen", copy seen)
-    .put("crop", crop)
-    .put("season", season)
-    .put("seed_kg_per_hectare", 100)
-    .finish()
-}
-
-fn divide(field: Int) -> Text {
-  square = ring(field, steps: 1)
-  json.object()
-    .put("type", "divide_field")
-    .put("field", uuid_for("{field}"))
-    .put("from", uuid_for(square[0].id()))
-    .put("to", uuid_for(square[2].id()))
-    .object("left", new_field("left {field}"))
-    .object("right", new_field("right {field}"))
-    .finish()
+fn diagonal_cuts() -> List<Text> {
+  List.filled_by(divided, field => {
+    corners = ring(field, steps: 1).map(at => uuid_for(at.id()))
+    (left, right) = (uuid_for("left {field}"), uuid_for("right {field}"))
+    divide(uuid_for("{field}"), corners[0], corners[2], left, right)
+  })
 }
 
 fn planted_village(
@@ -98,9 +76,12 @@ fn planted_village(
   village = new_village(api, season.name)
   role = web.Request { method: "PUT", body: :json(`{"role":"farmer"}`) }
   _ = api.request("/villages/{village}/people/{farmer}", role)
-  send(api, village, "draw", List.filled_by(side * side, at => draw(at, farmer)), batch_size: 100)
+  send(api, village, "draw", drawings(farmer), batch_size: 100)
   for number, crop in season.crops {
-    records = List.filled_by(side * side, at => plant(at, seen(at), crop, season.name))
+    records = List.filled_by(side * side, field => {
+      plant(uuid_for("{crop} {field}"), uuid_for("{field}"), seen(field), crop, season.name)
+    })
+
     send(api, village, "plant{number}", records, batch_size: 250)
   }
 
@@ -152,7 +133,7 @@ fn main() {
   server = start()
   check_totals(api, village, in_time, is_closed: true)
 
-  send(api, village, "divide", List.filled_by(divided, at => divide(at)), batch_size: 100)
+  send(api, village, "divide", diagonal_cuts(), batch_size: 100)
   since = api.get_json<MapPage>("/villages/{village}/fields?limit=1").revision
   change(api, village, "reopen", in_time)
   check_sync(api, village, since)

@@ -6,14 +6,6 @@ import web
 
 const password = "a long password"
 
-pub type Kilograms = Decimal(3)
-pub type SquareMeters = Decimal(5)
-
-pub data Point is Json { x: Int, y: Int }
-pub data Corner is Json { id: Text, at: Point }
-
-pub fn Point.id(self) -> Text { "c{@x}_{@y}" }
-
 data Session is Json { id: Text, token: Text }
 data Village is Json { id: Text }
 data Receipt { status: Text }

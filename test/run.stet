@@ -8,7 +8,10 @@ import math { tau }
 import random
 import unix
 import web
-import ./built_server { Corner, Kilograms, Point, SquareMeters, log_in, new_village, send, start }
+import ./action_json {
+  Corner, Kilograms, Point, Sowing, SquareMeters, amend, divide, draw, join, plant,
+}
+import ./built_server { log_in, new_village, send, start }
 
 const side = 100     // In fields.
 const width = 6_000  // Of each field, in centimeters.
@@ -22,7 +25,6 @@ data LinePage is Json { lines: List<Line>, next: Text? }
 data Total { area_m2: SquareMeters, seed_kg: Kilograms }
 data Totals is Json { crops: List<Total> }
 data Move is Json { corner: Text, from: Point, to: Point }
-data Sowing is Json { crop: Text, season: Text, seed_kg_per_hectare: Kilograms }
 
 const wheat = Sowing { crop: "wheat", season: "rabi", seed_kg_per_hectare: 100 }
 
@@ -32,55 +34,10 @@ const largest_sowing = Sowing {
   seed_kg_per_hectare: 100_000,
 }
 
-fn new_field(id: Str) -> json.Writer { json.object().put("id", id).put("name", id) }
+fn corners(ring: [Point]) -> List<Corner> { ring.map(at => Corner { id: at.id(), at }) }
 
-fn draw(id: Str, ring: [Point]) -> Text {
-  json.object()
-    .put("type", "draw_field")
-    .object("field", new_field(id))
-    .put("corners", ring.map(at => Corner { id: at.id(), at }))
-    .finish()
-}
-
-fn join(first: Str, second: Str, whole: Str) -> Text {
-  fields: List<Text> = [first, second]
-  json.object()
-    .put("type", "join_fields")
-    .put("fields", fields)
-    .object("into", new_field(whole))
-    .finish()
-}
-
-fn divide(field: Str, from: Point, to: Point, left: Str, right: Str) -> Text {
-  json.object()
-    .put("type", "divide_field")
-    .put("field", field)
-    .put("from", from.id())
-    .put("to", to.id())
-    .object("left", new_field(left))
-    .object("right", new_field(right))
-    .finish()
-}
-
-fn plant(field: Str, ring: [Point], prefix: Str = "wheat") -> Text {
-  json.object()
-    .put("type", "record_planting")
-    .put("id", "{prefix}-{field}")
-    .put("field", field)
-    .put("seen", copy ring)
-    .put("crop", "wheat")
-    .put("season", "rabi")
-    .put("seed_kg_per_hectare", 100)
-    .finish()
-}
-
-fn amend(field: Str, from: Sowing, to: Sowing) -> Text {
-  json.object()
-    .put("type", "amend_planting")
-    .put("planting", "wheat-{field}")
-    .put("from", from)
-    .put("to", to)
-    .finish()
+fn plant_wheat(field: Str, ring: [Point], prefix: Str = "wheat") -> Text {
+  plant("{prefix}-{field}", field, ring, wheat.crop, wheat.season)
 }
 
 fn squares() -> List<List<Point>> {
@@ -121,8 +78,8 @@ fn long_history() -> List<Text> {
   // The corners lie on a parabola, so that any of them make a field when they're in order.
   curve = List.filled_by(30, at => Point { x: 1_000 * at, y: 30 * at * at - 50_000 })
   var fields = List.filled_by(4, at => ("part{at}", [curve[0]] + curve[1 + 7 * at..9 + 7 * at]))
-  var actions = fields.map(((id, ring)) => draw(id, ring)), rng = random.new(1)
-  late = plant(fields[1].0, fields[1].1)
+  var actions = fields.map(((id, ring)) => draw(id, corners(ring))), rng = random.new(1)
+  late = plant_wheat(fields[1].0, fields[1].1)
   while actions.size < 2_000 {
     rng.shuffle(edit fields)
     ((first, one), (second, other)) = (fields[0], fields[1])
@@ -131,7 +88,10 @@ fn long_history() -> List<Text> {
     if one.count(at => other.has(at)) < 2 or not (2 <= to - from <= ring.size - 2) { continue }
 
     (whole, left, right) = ("w{actions.size}", "l{actions.size}", "r{actions.size}")
-    actions.append([join(first, second, whole), divide(whole, ring[from], ring[to], left, right)])
+    actions.append([
+      join(first, second, whole),
+      divide(whole, ring[from].id(), ring[to].id(), left, right),
+    ])
     fields[0] = (left, ring[..from + 1] + ring[to..])
     fields[1] = (right, copy ring[from..to + 1])
   }
@@ -169,20 +129,21 @@ fn check_season(api: web.Client, village: Str) {
 }
 
 fn amend_and_restore(api: web.Client, village: Str) {
-  send(api, village, "amend", squares().map(ring => amend(ring[0].id(), wheat, largest_sowing)))
+  plantings = squares().map(ring => "wheat-{ring[0].id()}")
+  send(api, village, "amend", plantings.map(id => amend(id, wheat, largest_sowing)))
   totals = api.get_json<Totals>("/villages/{village}/seasons/totals?season={largest_sowing.season}")
   if totals.crops != [Total { area_m2: 36_000_000, seed_kg: 360_000_000 }] {
     panic("the amended total is wrong")
   }
 
-  send(api, village, "restore", squares().map(ring => amend(ring[0].id(), largest_sowing, wheat)))
+  send(api, village, "restore", plantings.map(id => amend(id, largest_sowing, wheat)))
 }
 
 // This village has just the squares, each with its wheat.
 fn run_season(api: web.Client) {
   village = new_village(api, "Wai")
-  send(api, village, "draw", squares().map(ring => draw(ring[0].id(), ring)))
-  send(api, village, "plant", squares().map(ring => plant(ring[0].id(), ring)))
+  send(api, village, "draw", squares().map(ring => draw(ring[0].id(), corners(ring))))
+  send(api, village, "plant", squares().map(ring => plant_wheat(ring[0].id(), ring)))
   amend_and_restore(api, village)
   check_season(api, village)
   for (verb, crops) in [("close", 0), ("reopen", 1)] {
@@ -199,19 +160,28 @@ fn main() {
   (api, _) = log_in()
   village = new_village(api, "Khed")
 
-  send(api, village, "draw", squares().map(ring => draw(ring[0].id(), ring)))
+  send(api, village, "draw", squares().map(ring => draw(ring[0].id(), corners(ring))))
   send(api, village, "move", [largest_move()])
-  send(api, village, "plant", squares().map(ring => plant(ring[0].id(), ring)))
-  send(api, village, "again", squares().map(ring => plant(ring[0].id(), ring, "again")), "held")
+  send(api, village, "plant", squares().map(ring => plant_wheat(ring[0].id(), ring)))
+  send(
+    api,
+    village,
+    "again",
+    squares().map(ring => plant_wheat(ring[0].id(), ring, "again")),
+    "held",
+  )
   fields = download(api, village)
   if fields.sum(field => field.area_m2) != 36_000_000 { panic("the village's area has changed") }
   if not fields.all(field => field.crops is [crop] and 35 < crop.seed_kg <= 36) {
     panic("a planting is missing, or has spread beyond the 3,600 square meters that were seen")
   }
 
-  send(api, village, "large", [draw("large", largest_ring()), plant("large", largest_ring())])
-  send(api, village, "large-again", [plant("large", largest_ring(), "again")], "held")
-  send(api, village, "large-amend", [amend("large", wheat, largest_sowing)])
+  send(api, village, "large", [
+    draw("large", corners(largest_ring())),
+    plant_wheat("large", largest_ring()),
+  ])
+  send(api, village, "large-again", [plant_wheat("large", largest_ring(), "again")], "held")
+  send(api, village, "large-amend", [amend("wheat-large", wheat, largest_sowing)])
   send(api, village, "history", long_history())
   run_season(api)
   saved = download(api, village)
