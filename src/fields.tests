@@ -1,6 +1,7 @@
 import server/scenarios
-import ./actions { divide, draw, move_corners, plant, rabi, withdraw }
+import ./actions { divide, draw, move_corners, plant, rabi, relabel, withdraw }
 import ./scenes { column, new_village, surveyed_village, with_server }
+import ./action
 
 test "a device downloads the map in pages, and later only what has changed" with scenarios {
   with_server(() => {
@@ -90,5 +91,16 @@ test "a device is sent a field again when its crops change" with scenarios {
       expect column(changed, "fields", "id") == "west"
       expect changed.int_at("fields.0.crops.size") == crops
     }
+  })
+}
+
+test "a relabeling that names no farmer removes the farmer" with scenarios {
+  with_server(() => {
+    village = surveyed_village([plant("p1", "west", "wheat")])
+    from = action.Label { name: "Plot west", farmer: village.farmer.id }
+    village.apply("rename", [relabel("west", from, action.Label { name: "West" })])
+    expect village.crops("my-fields", village.farmer) == ""
+    expect village.totals(rabi, village.farmer) == "" and village.totals(rabi) == "wheat 10000 100"
+    expect not village.get("seasons/lines?season={rabi}").json_at("lines.0").contains("farmer")
   })
 }

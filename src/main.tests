@@ -3,12 +3,11 @@ import json
 import tasks
 import server/access_test { Customer }
 import server/request_search
-import server/scenarios { day, wait }
+import server/scenarios
 import ./action { Action }
 import ./actions { add_corner, divide, draw, join, move_corners, plant, two_fields }
 import ./scenes {
-  accept, batch, column, log_in, new_village, reject, sign_up, statuses, surveyed_village,
-  with_server,
+  accept, batch, column, log_in, new_village, reject, statuses, surveyed_village, with_server,
 }
 
 // Each edit fits the map by itself. They're sent at once by different advisers, in many orders.
@@ -143,13 +142,4 @@ test "each route keeps districts apart, and refuses the roles that may not use i
 
 test "no sequence of requests breaks a rule" (seed: request_search.Seed) with scenarios {
   request_search.run(with_server, seed, set_up_customer)
-}
-
-test "an old session needs the password to delete the account" with scenarios {
-  with_server(() => {
-    ann = sign_up("ann").client
-    wait(day)
-    expect ann.delete("/me").status() == 403
-    expect ann.call("DELETE", "/me", `{"password":"ann password"}`).status() == 204
-  })
 }

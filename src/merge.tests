@@ -1,9 +1,11 @@
 // Edits that would fit the map, but are stale or repeat one another.
 import server/scenarios
 import ./actions {
-  add_corner, divide, join, move_corners, new_field, plant, relabel, widen_west, withdraw,
+  add_corner, amend, as_drawn, divide, join, move_corners, new_field, plant, rabi, relabel,
+  widen_west, withdraw,
 }
 import ./names { Id }
+import ./planting { Sowing }
 import ./scenes {
   TestVillage, accept, accept_instead, column, reject, sign_up, statuses, surveyed_village,
   with_server,
@@ -157,6 +159,38 @@ test "a second record of a crop is held until the first is withdrawn" with scena
   })
 }
 
+test "a record can become late while it's held" with scenarios {
+  with_server(() => {
+    village = surveyed_village([plant("p1", "west", "wheat")])
+    expect village.outcome("p2", plant("p2", "west", "wheat")) == "duplicate_planting [p1]"
+    village.apply("trip", [widen_west, withdraw("p1")])
+    expect village.decide("p2-0", accept).status() == 200 and village.areas() == "11000 9000"
+    expect village.get("plantings/p2").json_at("is_late") == "true"
+    expect village.totals(rabi) == "wheat 10000 100"
+  })
+}
+
+test "a sliver makes a duplicate, until each field has its own record" with scenarios {
+  with_server(() => {
+    village = surveyed_village()
+    village.apply("trip", [
+      add_corner("b", "c", "m@10001,5000"),
+      plant("p1", "west", "wheat", seen: "0,0 10000,0 10001,5000 10000,10000 0,10000"),
+      join("west", "east", "whole", village.farmer.id),
+      divide("whole", "b", "c", "left", "right"),
+    ])
+    expect column(village.get("plantings/p1"), "crops", "area_m2") == "10000.00000 0.50000"
+    expect village.lines(rabi) == "left p1 100, right p1 0.005"
+    right = plant("p2", "right", "wheat", seen: as_drawn("east"))
+    expect village.outcome("p2", right) == "duplicate_planting [p1]"
+    expect village.refusal("p2-0") == "duplicate_planting [p1]"
+
+    village.apply("cure", [withdraw("p1"), plant("p3", "left", "wheat", seen: as_drawn("west"))])
+    expect village.decide("p2-0", accept).status() == 200
+    expect village.totals(rabi) == "wheat 20000 200"
+  })
+}
+
 test "one crop may be on each half of a joined field, and a record of the whole names both"
     with scenarios {
   with_server(() => {
@@ -213,19 +247,47 @@ test "an undo of a held move is held too, until that move is decided" with scena
 test "an undo of a held relabeling is held too, and both can be accepted in turn" with scenarios {
   with_server(() => {
     village = surveyed_village()
-    (seller, stranger) = (village.farmer.id, sign_up("stranger").id)
+    (seller, stranger) = (village.farmer.id, sign_up("stranger"))
     own = action.Label { name: "Plot west", farmer: seller }
-    sold = action.Label { ..own, farmer: stranger }
-    expect village.outcome("x1", relabel("west", own, sold)) == "unknown_farmer [{stranger}]"
+    sold = action.Label { ..own, farmer: stranger.id }
+    expect village.outcome("x1", relabel("west", own, sold)) == "unknown_farmer [{stranger.id}]"
     expect village.outcome("x2", relabel("west", sold, own)) == "undoes_held_edit [x1-0]"
     scenarios.kill()
     scenarios.start([])
     expect column(village.get("edits?status=held"), "edits", "id") == "x1-0 x2-0"
 
-    enrolled = village.adviser.client.put("{village.path}/people/{stranger}", `{"role":"farmer"}`)
-    expect enrolled.status() == 204
-    expect village.decide("x1-0", accept).status() == 200 and village.farmer_of("west") == stranger
+    village.enroll_farmer(stranger)
+    expect village.decide("x1-0", accept).status() == 200
+      and village.farmer_of("west") == stranger.id
     expect village.decide("x2-0", accept).status() == 200 and village.farmer_of("west") == seller
+  })
+}
+
+test "each kind of undo is held after a restart, and a device's `since` stays good" with scenarios {
+  with_server(() => {
+    village = surveyed_village([plant("p1", "west", "wheat")])
+    own = action.Label { name: "Plot west", farmer: village.farmer.id }
+    sold = action.Label { ..own, farmer: sign_up("stranger").id }
+    wheat = Sowing { crop: "wheat", season: rabi, rate: 100 }
+    mistyped = Sowing { ..wheat, rate: 1000 }
+    pairs = [
+      (move_corners("b@10000,0>21000,0"), move_corners("b@21000,0>10000,0")),
+      (relabel("west", own, sold), relabel("west", sold, own)),
+      (amend("p1", wheat, mistyped), amend("p1", mistyped, wheat)),
+    ]
+    expect village.close(rabi).status() == 200
+    sent = village.send("x", pairs.map(((step, _)) => step))
+    expect column(sent, "edits", "conflict.reason") == "bad_outline unknown_farmer season_closed"
+
+    changes = "fields?since={village.revision()}"
+    scenarios.start([])
+    expect village.crops(changes) == ""
+    for at, (_, undo) in pairs {
+      expect village.outcome("undo{at}", undo) == "undoes_held_edit [x-{at}]"
+    }
+
+    expect village.reopen(" RABI  2026").text_at("season") == rabi
+    expect village.crops(changes) == "west [p1]" and village.totals(rabi) == "wheat 10000 100"
   })
 }
 

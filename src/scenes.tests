@@ -58,10 +58,20 @@ pub fn TestVillage.enroll(self, name: Str, role: Str) -> Account {
   enrolled(@supervisor, @path, name, role)
 }
 
+// Enrolls an account that exists already, as the village's adviser.
+pub fn TestVillage.enroll_farmer(self, account: Account) {
+  give_role(@adviser, @path, account, "farmer")
+}
+
 fn enrolled(sponsor: Account, path: Str, name: Str, role: Str) -> Account {
-  (account, body) = (sign_up(name), json.object().put("role", role).finish())
-  expect sponsor.client.put("{path}/people/{account.id}", body).status() == 204
+  account = sign_up(name)
+  give_role(sponsor, path, account, role)
   account
+}
+
+fn give_role(sponsor: Account, path: Str, account: Account, role: Str) {
+  body = json.object().put("role", role).finish()
+  expect sponsor.client.put("{path}/people/{account.id}", body).status() == 204
 }
 
 // The edits' ids are the prefix and a number, as in trip-0.

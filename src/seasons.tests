@@ -5,7 +5,7 @@ import ./actions {
   divide, draw, draw_north, kharif, plant, plant_strip, rabi, relabel, widen_west, withdraw,
 }
 import ./scenes {
-  Account, TestVillage, accept, accept_instead, column, new_village, reject, statuses,
+  Account, TestVillage, accept, accept_instead, column, new_village, reject, sign_up, statuses,
   surveyed_village, with_server,
 }
 
@@ -237,6 +237,26 @@ test "a buyer doesn't see a season that closed before the sale" with scenarios {
     expect village.close(kharif).status() == 200
     village.apply("sale", sale(seller, buyer))
     expect village.seasons(buyer) == rabi and village.lines(kharif, buyer) == ""
+  })
+}
+
+test "a held sale doesn't stop a closing, and changes the season only once it's reopened"
+    with scenarios {
+  with_server(() => {
+    village = surveyed_village([plant("p1", "west", "wheat")])
+    (seller, buyer) = (village.farmer, sign_up("buyer"))
+    own = action.Label { name: "Plot west", farmer: seller.id }
+    sold = action.Label { ..own, farmer: buyer.id }
+    expect village.outcome("sale", relabel("west", own, sold)) == "unknown_farmer [{buyer.id}]"
+    expect village.close(rabi).status() == 200
+
+    village.enroll_farmer(buyer)
+    expect village.decide("sale-0", accept).status() == 200
+    expect village.crops("my-fields", buyer) == "west []"
+    expect village.totals(rabi, seller) == "wheat 10000 100" and village.totals(rabi, buyer) == ""
+
+    expect village.reopen(rabi).status() == 200
+    expect village.totals(rabi, buyer) == "wheat 10000 100" and village.totals(rabi, seller) == ""
   })
 }
 
