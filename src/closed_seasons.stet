@@ -1,6 +1,9 @@
 // The seasons that are closed, and the lines that they had at closing. Nothing here can see a map.
+//
+// A closing is stored under a `spelling`, which is its season's key by the rule of the release that
+// closed it. Earlier releases matched fewer names, so one season may have several spellings.
 import server/store
-import ./names { name_key }
+import ./names { SeasonKey, name_key }
 import ./season_lines { Cover, Line, LineKey, Share }
 
 pub data Closed {}
@@ -22,7 +25,7 @@ pub SeasonIndexes is store.Indexes<(Text, Text), Closed> {
   }
 }
 
-// A key of `seasons`, followed by a LineKey.
+// A village and a spelling, followed by a LineKey.
 pub type KeptKey = (Text, Text, Text, Text)
 
 pub data LineIndexes {
@@ -38,8 +41,7 @@ pub LineIndexes is store.Indexes<KeptKey, Line> {
 }
 
 pub type ClosedSeasons {
-  // By village and spelling, which is the season's `name_key` as that was at closing. Earlier
-  // releases matched fewer names, so one season may be stored under several spellings.
+  // By village and spelling.
   pub readonly seasons: store.Table<(Text, Text), Closed, store.InMemory, SeasonIndexes> =
     store.Table(),
   pub readonly kept: store.Table<KeptKey, Line, store.InMemory, LineIndexes> = store.Table(),
@@ -49,46 +51,45 @@ pub ClosedSeasons is store.Tables
 
 pub fn ClosedSeasons.new() -> ClosedSeasons { ClosedSeasons {} }
 
-fn ClosedSeasons.spellings(self, village: Str, season: Str) -> List<Text> {
+fn ClosedSeasons.spellings(self, village: Str, season: SeasonKey) -> List<Text> {
   claim every spelling: Text {
     result.has(spelling)
-      == (@seasons.row((village, spelling)) is not none
-        and is_spelling_of(spelling, name_key(season)))
+      == (@seasons.row((village, spelling)) is not none and is_spelling_of(spelling, season.text))
   }
 
-  keys = @seasons.all_with_key(it => it.name, (village, name_key(season))).keys()
+  keys = @seasons.all_with_key(it => it.name, (village, season.text)).keys()
   keys.map(((_, spelling)) => spelling)
 }
 
-pub spec fn ClosedSeasons.has_spelling_of(self, village: Str, key: Str) -> Bool {
+pub spec fn ClosedSeasons.has_spelling_of(self, village: Str, season: SeasonKey) -> Bool {
   any spelling: Text {
-    @seasons.row((village, spelling)) is not none and is_spelling_of(spelling, key)
+    @seasons.row((village, spelling)) is not none and is_spelling_of(spelling, season.text)
   }
 }
 
-pub fn ClosedSeasons.has(self, village: Str, season: Str) -> Bool {
-  claim result == @has_spelling_of(village, name_key(season))
+pub fn ClosedSeasons.has(self, village: Str, season: SeasonKey) -> Bool {
+  claim result == @has_spelling_of(village, season)
 
   not @spellings(village, season).is_empty()
 }
 
-pub fn ClosedSeasons.add(edit self, village: Str, season: Str, lines: [Line]) {
-  claim if name_key(season) returns key { @has_spelling_of(village, key) }
+pub fn ClosedSeasons.add(edit self, village: Str, spelling: Str, lines: [Line]) {
+  claim if SeasonKey(spelling) returns season { @has_spelling_of(village, season) }
   claim every key: KeptKey {
-    @kept.row(key) == (old @kept).row(key) or (key.0 == village and key.1 == season)
+    @kept.row(key) == (old @kept).row(key) or (key.0 == village and key.1 == spelling)
   }
 
-  @seasons.insert((village, season), Closed {})
+  @seasons.insert((village, spelling), Closed {})
   for line in lines {
-    @kept.insert((village, season, line.cover.field, line.cover.planting), line)
+    @kept.insert((village, spelling, line.cover.field, line.cover.planting), line)
   }
 }
 
-pub fn ClosedSeasons.remove(edit self, village: Str, season: Str) {
-  claim not @has_spelling_of(village, name_key(season))
+pub fn ClosedSeasons.remove(edit self, village: Str, season: SeasonKey) {
+  claim not @has_spelling_of(village, season)
   claim every key: KeptKey {
     @kept.row(key) == (old @kept).row(key)
-      or (key.0 == village and is_spelling_of(key.1, name_key(season)))
+      or (key.0 == village and is_spelling_of(key.1, season.text))
   }
 
   for spelling in @spellings(village, season) {
@@ -104,24 +105,33 @@ pub fn ClosedSeasons.lines(self, share: Share, after: LineKey, limit: Size) -> L
   }
 
   var lines = @spellings(share.village, share.season)
-    .flat_map(season => { @lines_as_spelled(Share { ..share, season }, after, limit) })
+    .flat_map(spelling => @lines_as_spelled(share.village, spelling, share.farmer, after, limit))
 
   lines.sort_by(line => (line.cover.field[..], line.cover.planting[..]))
   lines.truncate(limit)
   lines
 }
 
-fn ClosedSeasons.lines_as_spelled(self, share: Share, after: LineKey, limit: Size) -> List<Line> {
-  claim if share.farmer is some(id) {
+fn ClosedSeasons.lines_as_spelled(
+  self,
+  village: Text,
+  spelling: Text,
+  farmer: Text?,
+  after: LineKey,
+  limit: Size,
+) -> List<Line> {
+  claim if farmer is some(id) {
     every line in result { line.is_for(id) }
   }
 
-  Share { village, season, farmer } = share
-  start = (village, season, after.0, after.1)
+  start = (village, spelling, after.0, after.1)
   match farmer {
-    some(id) =>
-      @kept.all_with_key(it => it.farmer, (village, season, id)).after(start).limit(limit).values()
-    none => @kept.all().under((village, season)).after(start).limit(limit).values()
+    some(id) => @kept
+      .all_with_key(it => it.farmer, (village, spelling, id))
+      .after(start)
+      .limit(limit)
+      .values()
+    none => @kept.all().under((village, spelling)).after(start).limit(limit).values()
   }
 }
 
@@ -130,8 +140,10 @@ pub fn ClosedSeasons.covers_of_planting(self, village: Str, id: Str) -> List<Cov
 }
 
 // Those in which a farmer has a line.
-pub fn ClosedSeasons.seasons_of(self, village: Str, farmer: Str) -> List<Text> {
+pub fn ClosedSeasons.seasons_of(self, village: Str, farmer: Str) -> List<SeasonKey> {
   spellings = @seasons.all().under(village).keys().map(((_, spelling)) => spelling)
-  own = spellings.filter(season => @kept.count_by(it => it.farmer, (village, season, farmer)) > 0)
-  Set.of(own.map(spelling => name_key(spelling))).keys()
+  own = spellings.filter(
+    spelling => @kept.count_by(it => it.farmer, (village, spelling, farmer)) > 0
+  )
+  Set.of(own.map(spelling => SeasonKey(spelling))).keys()
 }

@@ -9,7 +9,7 @@ import ./closed_seasons { ClosedSeasons }
 import ./conflict { Conflict, Reason }
 import ./geometry { Extent, Outline, Point }
 import ./lineage { Parcel, Replacement }
-import ./names { Id, Name, name_key }
+import ./names { Id, Name, SeasonKey, name_key }
 import ./planting { Planting, Sowing }
 import ./ring_shape { is_same_shape, next_in }
 import ./season_lines { Cover, Line, LineKey, Share, before_all_lines }

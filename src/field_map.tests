@@ -238,11 +238,11 @@ test "the store itself refuses to lift a late planting's limit" {
 }
 
 // Stores a closing as earlier releases did, which only ignored ASCII's capitals and outer spaces.
-fn FieldMap.close_by_old_rule(edit self, season: Str) {
-  share = Share { village: "khed", season: name_key(season) }
+fn FieldMap.close_by_old_rule(edit self, spelling: Str) {
+  share = Share { village: "khed", season: SeasonKey(spelling) }
   lines = @lines_today(share, before_all_lines, system.no_limit)
-    .filter(line => line.cover.sowing.season.trim().lower_ascii() == season)
-  @closed.add("khed", season, lines)
+    .filter(line => line.cover.sowing.season.trim().lower_ascii() == spelling)
+  @closed.add("khed", spelling, lines)
 }
 
 test "stored seasons that match are one, with just the lines that they kept until it's reopened" {
@@ -253,7 +253,7 @@ test "stored seasons that match are one, with just the lines that they kept unti
   for at, season in spellings { map.run([plant("p{at}", "west", "crop {at}", season)]) }
 
   map.run([divide("west", "a", "c", "left", "right")])
-  share = Share { village: "khed", season: "rabi 2026", farmer: each(none, "ravi") }
+  share = Share { village: "khed", season: SeasonKey(rabi), farmer: each(none, "ravi") }
   all_lines = map.lines(share)
   expect all_lines.size == 6
   for at, season in spellings {
@@ -269,17 +269,17 @@ test "stored seasons that match are one, with just the lines that they kept unti
   }
 
   lines = all_lines.filter(line => shown.has(line.cover.planting))
-  expect map.closed.has("khed", "rabi 2026") == is_closed and map.lines(share) == lines
+  expect map.closed.has("khed", share.season) == is_closed and map.lines(share) == lines
   for at, line in lines {
     expect map.lines(share, line.key(), 2) == lines[at + 1..].first_items(2)
   }
 
-  expect map.seasons("khed", share.farmer) == ["rabi 2026"] and map.seasons("khed", "uma") == []
+  expect map.seasons("khed", share.farmer) == [share.season] and map.seasons("khed", "uma") == []
   expect map.covers_of_field("khed", "left").size == if is_closed { 0 } else { 3 }
   expect map.refusal(withdraw("p0")) == if is_closed { "season_closed p0" } else { "none" }
 
   revision = map.revision("khed")
-  map.reopen("khed", "rabi 2026")
+  map.reopen("khed", share.season)
   expect map.lines(share) == all_lines and map.covers_of_field("khed", "left").size == 3
   expect map.closed.seasons.size() == 0 and map.closed.kept.size() == 0
   expect (map.revision("khed") > revision) == is_closed

@@ -4,20 +4,20 @@ part of field_map
 
 pub data EmptySeason {}
 
-pub fn FieldMap.close(edit self, village: Str, season: Str) {
+pub fn FieldMap.close(edit self, village: Str, season: SeasonKey) {
   claim @keeps_land_of(old self)
   claim if (old self).is_valid() { @is_valid() }
-  claim if succeeds { @closed.has_spelling_of(village, name_key(season)) }
+  claim if succeeds { @closed.has_spelling_of(village, season) }
   claim if fails or (old @closed).has(village, season) { identical(self, old self) }
 
   if @closed.has(village, season) { return }
   lines = @lines(Share { village, season })
   if lines.is_empty() { fail EmptySeason {} }
-  @closed.add(village, season, lines)
+  @closed.add(village, season.text, lines)
   @mark_changed(village, fields_of(lines))
 }
 
-pub fn FieldMap.reopen(edit self, village: Str, season: Str) {
+pub fn FieldMap.reopen(edit self, village: Str, season: SeasonKey) {
   claim @keeps_land_of(old self)
   claim if (old self).is_valid() { @is_valid() }
   claim not @closed.has(village, season)
@@ -29,9 +29,9 @@ pub fn FieldMap.reopen(edit self, village: Str, season: Str) {
 }
 
 // It doesn't gather the season's lines, since divisions may have made far more than it closed with.
-fn FieldMap.fields_sown_in(self, village: Str, season: Str) -> List<Text> {
+fn FieldMap.fields_sown_in(self, village: Str, season: SeasonKey) -> List<Text> {
   var sown = Set<Text>()
-  for row in @plantings.all_with_key(it => it.season, (village, season)) {
+  for row in @plantings.all_with_key(it => it.season, (village, season.text)) {
     ((_, id), record) = (row.key(), row.value())
     for field in record.fields() {
       if not sown.has(field) and @cover(village, id, record, field) is not none { sown.add(field) }

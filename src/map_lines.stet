@@ -36,7 +36,7 @@ fn FieldMap.lines_today(self, share: Share, after: LineKey, limit: Size) -> List
     // Without these two invariants, the proof takes a long search.
     invariant every line in lines { @is_in_share(line, share) }
 
-    keys = @plantings.all_by(it => it.crop).under((village, field_id, share.season)).keys()
+    keys = @plantings.all_by(it => it.crop).under((village, field_id, share.season.text)).keys()
     if keys.is_empty() { continue }
     field = @field(village, field_id)
     for (_, id) in keys.sorted() {
@@ -62,37 +62,36 @@ fn FieldMap.field_keys(self, village: Str, farmer: Text?, from: Str) -> List<(Te
   }
 }
 
-// The sorted names of the seasons in which a farmer has a line, or with no farmer, the village
-// does.
-pub fn FieldMap.seasons(self, village: Str, farmer: Text?) -> List<Text> {
+// The seasons in which a farmer has a line, or with no farmer, the village does, in order.
+pub fn FieldMap.seasons(self, village: Str, farmer: Text?) -> List<SeasonKey> {
   match farmer {
     some(id) => (@open_seasons_of(village, id) + @closed.seasons_of(village, id)).sorted()
     none => @all_seasons(village)
   }
 }
 
-fn FieldMap.open_seasons_of(self, village: Str, farmer: Str) -> List<Text> {
-  var seasons = Set<Text>()
+fn FieldMap.open_seasons_of(self, village: Str, farmer: Str) -> List<SeasonKey> {
+  var found = Set<Text>()
   for (_, field) in @field_keys(village, farmer, from: "") {
     for row in @plantings.all_by(it => it.crop).under((village, field)) {
-      ((_, id), (_, _, season, _)) = (row.key(), row.walk_key())
-      if seasons.has(season) or @closed.has(village, season) { continue }
-      if @cover(village, id, row.value(), field) is not none { seasons.add(season) }
+      ((_, id), (_, _, name, _)) = (row.key(), row.walk_key())
+      if found.has(name) or @closed.has(village, SeasonKey(name)) { continue }
+      if @cover(village, id, row.value(), field) is not none { found.add(name) }
     }
   }
 
-  seasons.keys()
+  found.map(name => SeasonKey(name))
 }
 
 // It skips from one season to the next, so it usually reads just one planting of each.
-fn FieldMap.all_seasons(self, village: Str) -> List<Text> {
-  var seasons = List<Text>(), season: Text = ""
-  while @plantings.all_by(it => it.season).under(village).after((village, season)).first()
+fn FieldMap.all_seasons(self, village: Str) -> List<SeasonKey> {
+  var seasons = List<SeasonKey>(), name: Text = ""
+  while @plantings.all_by(it => it.season).under(village).after((village, name)).first()
       is some(next) {
-    season = next.walk_key().1
-    rows = @plantings.all_with_key(it => it.season, (village, season))
+    name = next.walk_key().1
+    rows = @plantings.all_with_key(it => it.season, (village, name))
     if rows.any(row => not @covers_of_planting(village, row.key().1, row.value()).is_empty()) {
-      seasons.push(season)
+      seasons.push(SeasonKey(name))
     }
   }
 

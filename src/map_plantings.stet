@@ -15,7 +15,7 @@ pub PlantingIndexes is store.Indexes<(Text, Text), Planting> {
 }
 
 pub fn FieldMap.is_closed(self, village: Str, record: Planting) -> Bool {
-  @closed.has(village, record.sowing.season)
+  @closed.has(village, record.sowing.season_key())
 }
 
 // Only those of open seasons.
@@ -64,9 +64,11 @@ fn FieldMap.plant(edit self, village: Str, new: action.NewPlanting) {
     }
   }
 
-  claim if (old @closed).has(village, new.season) { fails Conflict { reason: :season_closed, .. } }
+  claim if (old @closed).has(village, SeasonKey(new.season)) {
+    fails Conflict { reason: :season_closed, .. }
+  }
 
-  if @closed.has(village, new.season) { fail Reason.season_closed.about(new.id) }
+  if @closed.has(village, SeasonKey(new.season)) { fail Reason.season_closed.about(new.id) }
   if @plantings.has((village, new.id)) { fail Reason.id_taken.about(new.id) }
   field = @fields.get((village, new.field)) else fail Reason.unknown_field.about(new.field)
   seen = Outline.of(new.seen)
@@ -147,7 +149,7 @@ fn FieldMap.amend(edit self, village: Str, amendment: action.Amendment) {
 
   // It overwrites nothing that its author hadn't seen, and leaves closed seasons alone.
   claim if earlier?.sowing != amendment.from { identical(self, old self) }
-  spec touches_closed = (old @closed).has(village, amendment.to.season)
+  spec touches_closed = (old @closed).has(village, amendment.to.season_key())
     or (earlier is some(was) and (old self).is_closed(village, was))
   claim if touches_closed { identical(self, old self) }
 
@@ -165,7 +167,7 @@ fn FieldMap.amend(edit self, village: Str, amendment: action.Amendment) {
   if record.is_withdrawn { fail Reason.planting_withdrawn.about(id) }
   if record.sowing == to { return }  // Two advisers who agree aren't in conflict.
   if record.sowing != from { fail Reason.planting_changed.about(id) }
-  if @is_closed(village, record) or @closed.has(village, to.season) {
+  if @is_closed(village, record) or @closed.has(village, to.season_key()) {
     fail Reason.season_closed.about(id)
   }
 

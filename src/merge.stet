@@ -3,7 +3,7 @@ import error
 import ./action { Action, Amendment, Label, Move, Relabeling }
 import ./conflict { Conflict, Reason }
 import ./edit_log { Decision, Edit }
-import ./names { name_key }
+import ./names { SeasonKey }
 import ./state { State }
 
 // Applies an edit or holds it. One that has been sent before is left as it is, so a device that
@@ -130,7 +130,7 @@ fn new_farmers(state: State, village: Str, step: Action) -> List<Text> {
 }
 
 // The id of the earliest held edit that would record, amend or withdraw a planting of a season.
-pub fn first_held_in(state: State, village: Str, season: Str) -> Text? {
+pub fn first_held_in(state: State, village: Str, season: SeasonKey) -> Text? {
   for row in state.edits.all_by(it => it.status).under((village, edit_log.Status.held.name)) {
     if touches(state, village, row.value().action, season) { return row.key().1 }
   }
@@ -138,12 +138,12 @@ pub fn first_held_in(state: State, village: Str, season: Str) -> Text? {
   none
 }
 
-fn touches(state: State, village: Str, step: Action, season: Str) -> Bool {
+fn touches(state: State, village: Str, step: Action, season: SeasonKey) -> Bool {
   match step {
-    :record_planting(new) => name_key(new.season) == season
+    :record_planting(new) => SeasonKey(new.season) == season
     :withdraw_planting(withdrawal) => season_of(state, village, withdrawal.planting) == season
-    :amend_planting(amendment) => name_key(amendment.to.season) == season
-      or season_of(state, village, amendment.planting) == season
+    :amend_planting(amendment) =>
+      amendment.to.season_key() == season or season_of(state, village, amendment.planting) == season
     :draw_field(_)
       | :move_corners(_)
       | :add_corner(_)
@@ -153,6 +153,6 @@ fn touches(state: State, village: Str, step: Action, season: Str) -> Bool {
   }
 }
 
-fn season_of(state: State, village: Str, planting: Str) -> Text? {
-  state.map.plantings.read((village, planting), record => name_key(record.sowing.season))
+fn season_of(state: State, village: Str, planting: Str) -> SeasonKey? {
+  state.map.plantings.read((village, planting), record => record.sowing.season_key())
 }

@@ -31,3 +31,11 @@ pub fn name_key(name: Str) -> Text {
 
   unicode.name_key(unicode.words(visible).join(" "))
 }
+
+// Identifies a season, however its name was typed. `text` is the `name_key`, which replies give.
+pub type SeasonKey { pub readonly text: Text }
+
+pub SeasonKey is Equal
+pub SeasonKey is Ordered
+
+pub fn SeasonKey.new(name: Str) -> SeasonKey { SeasonKey { text: name_key(name) } }

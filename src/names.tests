@@ -65,3 +65,13 @@ test "a character that's left out of a key can't be a name by itself" {
     if name_key("{char}").is_empty() { expect Name.of("{char}") is none }
   }
 }
+
+// A closing is stored under its season's key, and is found by the key of that.
+test "a key is its own key" {
+  marks = each("", "\u{301}", "\u{345}\u{323}")
+  for code in 0..=0x1ffff {
+    char = Char.of(u32(code)) else continue
+    key = name_key("{char}{marks}")
+    expect name_key(key) == key
+  }
+}

@@ -9,11 +9,14 @@ import server/store
 import ./geometry { Outline }
 import ./lineage { Division, Join, Parcel, Replacement }
 import ./measures { SeedRate }
-import ./names { Name }
+import ./names { Name, SeasonKey }
 import ./overlay { Patch }
 
+// The names are as their author typed them.
 pub data Sowing { crop: Name, season: Name, rate: SeedRate }
 pub Sowing is Json { rate as "seed_kg_per_hectare" }
+
+pub fn Sowing.season_key(self) -> SeasonKey { SeasonKey(@season) }
 
 // The part of a field, as that is now, which lies in `patch`. With none, it's the whole field. A
 // planting has at most one plot in each field.

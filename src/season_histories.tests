@@ -6,7 +6,7 @@ import ./action { Action }
 import ./actions { plant }
 import ./conflict { Conflict, Reason }
 import ./field_map { EmptySeason, FieldMap }
-import ./names { Id }
+import ./names { Id, SeasonKey }
 import ./plain_map { PlainMap }
 import ./random_edits { Advisers, checkerboard, is_same_name, plain_checkerboard }
 import ./season_lines { Cover, Line, Share, totals }
@@ -77,11 +77,11 @@ fn conflict_of(edit map: FieldMap, step: Action) -> Conflict? {
 fn close_or_reopen(edit map: FieldMap, edit model: Model, season: Text) {
   before = copy map
   if model.at_closing.swap_remove(season) is not none {
-    map.reopen("khed", season)
+    map.reopen("khed", SeasonKey(season))
   } else if model.lines(season).is_empty() {
-    expect map.close("khed", season) fails EmptySeason {}
+    expect map.close("khed", SeasonKey(season)) fails EmptySeason {}
   } else {
-    map.close("khed", season)
+    map.close("khed", SeasonKey(season))
     model.at_closing[season] = copy model.twin
   }
 
@@ -96,7 +96,7 @@ fn close_or_reopen(edit map: FieldMap, edit model: Model, season: Text) {
 fn expect_same_lines(map: FieldMap, model: Model, farmer: Text?, edit rng: Rng) {
   var listed = List<Text>()
   for season in seasons {
-    share = Share { village: "khed", season, farmer }
+    share = Share { village: "khed", season: SeasonKey(season), farmer }
     lines = map.lines(share)
     expect plain(lines)
       == model.lines(season).filter(line => farmer is none or line.farmer == farmer)
@@ -108,7 +108,7 @@ fn expect_same_lines(map: FieldMap, model: Model, farmer: Text?, edit rng: Rng) 
     expect_totals(lines)
   }
 
-  expect map.seasons("khed", farmer) == listed
+  expect map.seasons("khed", farmer).map(season => season.text) == listed
 }
 
 fn expect_totals(lines: [Line]) {

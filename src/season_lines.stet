@@ -1,6 +1,6 @@
 // What a season's seed is ordered from: a line for each planting in each field that it covers.
 import ./measures { Kilograms, SquareMeters, seed_for, square_meters }
-import ./names { Id, Name, name_key }
+import ./names { Id, Name, SeasonKey, name_key }
 import ./planting { Sowing }
 
 // How much of one field a planting covers.
@@ -33,8 +33,8 @@ pub const before_all_lines: LineKey = ("", "")
 
 pub fn Line.key(self) -> LineKey { (@cover.field, @cover.planting) }
 
-// One farmer's lines of a season, or with no farmer, all of them. `season` is a `name_key`.
-pub data Share { village: Text, season: Text, farmer: Text? = none }
+// One farmer's lines of a season, or with no farmer, all of them.
+pub data Share { village: Text, season: SeasonKey, farmer: Text? = none }
 
 pub data Total { crop: Text, area_m2: SquareMeters, seed_kg: Kilograms }
 

@@ -8,7 +8,7 @@ import ./access
 import ./field_map { EmptySeason }
 import ./fields { CoverView, cover_view }
 import ./merge
-import ./names { Id, name_key }
+import ./names { Id, SeasonKey }
 import ./paging { Paging }
 import ./season_lines { Line, LineKey, Share, Total, before_all_lines, totals }
 import ./state { database, State }
@@ -41,10 +41,10 @@ fn list(
 ) -> Seasons {
   database.read(request, state => {
     farmer = access.permit_lines(state, caller.id, village, asked: filter.farmer)
-    page = paging.page(state.map.seasons(village, farmer), season => season)
+    page = paging.page(state.map.seasons(village, farmer), season => season.text)
     Seasons {
       seasons: page.items.map(season => SeasonView {
-        season,
+        season: season.text,
         is_closed: state.map.closed.has(village, season),
       }),
       next: page.next,
@@ -59,7 +59,7 @@ data Selection is http.Query { season: SeasonName, farmer: Id? }
 
 fn Selection.share_for(self, state: State, member: Str, village: Str) -> Share {
   farmer = access.permit_lines(state, member, village, asked: @farmer)
-  Share { village, season: name_key(@season), farmer }
+  Share { village, season: SeasonKey(@season), farmer }
 }
 
 data LineView is Json { cover: Flat<CoverView>, field_name: Text, farmer: Text? }
@@ -82,7 +82,7 @@ fn list_lines(
     after = paging.after<LineKey>() else before_all_lines
     page = paging.page(state.map.lines(share, after, paging.limit + 1), line => line.key())
     Lines {
-      season: share.season,
+      season: share.season.text,
       is_closed: state.map.closed.has(village, share.season),
       lines: page.items.map(line => line_view(line)),
       next: page.next,
@@ -103,7 +103,7 @@ fn list_totals(
     share = selection.share_for(state, caller.id, village)
     page = paging.page(totals(state.map.lines(share)), total => total.crop)
     Totals {
-      season: share.season,
+      season: share.season.text,
       is_closed: state.map.closed.has(village, share.season),
       crops: page.items,
       next: page.next,
@@ -114,7 +114,7 @@ fn list_totals(
 data Named is Json { season: SeasonName }
 
 fn close(caller: SignedIn<Text>, request: Request, village: Id, named: Named) -> Response {
-  season = name_key(named.season)
+  season = SeasonKey(named.season)
   database.write(request, caller, (state, tx) => {
     access.permit(state, tx.user_id, village, :close_seasons)
     if not state.map.closed.has(village, season)
@@ -126,7 +126,7 @@ fn close(caller: SignedIn<Text>, request: Request, village: Id, named: Named) ->
       fail error.conflict("The season has no lines.", code: "empty_season")
     }
 
-    http.json_of(200, SeasonView { season, is_closed: true })
+    http.json_of(200, SeasonView { season: season.text, is_closed: true })
   })
 }
 
@@ -139,10 +139,10 @@ fn refuse_for_held(edit_id: Str) -> Response {
 }
 
 fn reopen(caller: SignedIn<Text>, request: Request, village: Id, named: Named) -> Response {
-  season = name_key(named.season)
+  season = SeasonKey(named.season)
   database.write(request, caller, (state, tx) => {
     access.permit(state, tx.user_id, village, :close_seasons)
     state.map.reopen(village, season)
-    http.json_of(200, SeasonView { season, is_closed: false })
+    http.json_of(200, SeasonView { season: season.text, is_closed: false })
   })
 }

@@ -4,7 +4,7 @@ import server/saved_state { Tx }
 import server/store
 import ./edit_log { Edit, EditLog }
 import ./field_map { FieldMap }
-import ./names { Id, Name }
+import ./names { Id, Name, SeasonKey }
 
 // The account role of whoever runs the service.
 pub const operator_role = 1
@@ -181,7 +181,8 @@ pub State is saved_state.Stored {
       tx.keeps_rule("only a supervisor closes or reopens a season", is_closed_by_supervisor)
     proved require kept_closers
 
-    is_frozen = closed.kept.all_changes(was_closed.kept, ((village, season, _, _), _, _) => {
+    is_frozen = closed.kept.all_changes(was_closed.kept, ((village, spelling, _, _), _, _) => {
+      season = SeasonKey(spelling)
       closed.has(village, season) != was_closed.has(village, season)
     })
 

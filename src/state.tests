@@ -55,7 +55,7 @@ fn apply(edit state: State, step: Action) {
 }
 
 fn close(edit state: State, season: Str) {
-  state.map.close("khed", season) catch _ { panic("the season has a line") }
+  state.map.close("khed", SeasonKey(season)) catch _ { panic("the season has a line") }
 }
 
 test "only the operator appoints supervisors" {
@@ -117,7 +117,7 @@ test "only a supervisor decides an edit, and only a held one" {
 test "only a supervisor closes or reopens a season" {
   user = each("sita", "asha", "ravi", "operator")
   expect is_allowed(user, state => close(edit state, "rabi")) == (user == "sita")
-  expect is_allowed(user, state => state.map.reopen("khed", "zaid")) == (user == "sita")
+  expect is_allowed(user, state => state.map.reopen("khed", SeasonKey("zaid"))) == (user == "sita")
 }
 
 test "a season that stays closed can't get other lines" {
@@ -125,7 +125,7 @@ test "a season that stays closed can't get other lines" {
   expect is_allowed("sita", state => apply(edit state, widen))
   expect not is_allowed("sita", state => {
     apply(edit state, widen)
-    state.map.reopen("khed", "zaid")
+    state.map.reopen("khed", SeasonKey("zaid"))
     close(edit state, "zaid")
   })
 }
