@@ -3,7 +3,6 @@ import error
 import ./action { Action, Amendment, Label, Move, Relabeling }
 import ./conflict { Conflict, Reason }
 import ./edit_log { Decision, Edit }
-import ./names { SeasonKey }
 import ./state { State }
 
 // Applies an edit or holds it. One that has been sent before is left as it is, so a device that
@@ -127,32 +126,4 @@ fn new_farmers(state: State, village: Str, step: Action) -> List<Text> {
   keeps_farmer = step is :relabel_field(relabeling)
     and state.map.fields.get((village, relabeling.field))?.farmer == relabeling.to.farmer
   if keeps_farmer { [] } else { step.farmers() }
-}
-
-// The id of the earliest held edit that would record, amend or withdraw a planting of a season.
-pub fn first_held_in(state: State, village: Str, season: SeasonKey) -> Text? {
-  for row in state.edits.all_by(it => it.status).under((village, edit_log.Status.held.name)) {
-    if touches(state, village, row.value().action, season) { return row.key().1 }
-  }
-
-  none
-}
-
-fn touches(state: State, village: Str, step: Action, season: SeasonKey) -> Bool {
-  match step {
-    :record_planting(new) => SeasonKey(new.season) == season
-    :withdraw_planting(withdrawal) => season_of(state, village, withdrawal.planting) == season
-    :amend_planting(amendment) =>
-      amendment.to.season_key() == season or season_of(state, village, amendment.planting) == season
-    :draw_field(_)
-      | :move_corners(_)
-      | :add_corner(_)
-      | :relabel_field(_)
-      | :divide_field(_)
-      | :join_fields(_) => false
-  }
-}
-
-fn season_of(state: State, village: Str, planting: Str) -> SeasonKey? {
-  state.map.plantings.read((village, planting), record => record.sowing.season_key())
 }

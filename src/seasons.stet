@@ -7,9 +7,9 @@ import server/verbs { Verbs }
 import ./access
 import ./field_map { EmptySeason }
 import ./fields { CoverView, cover_view }
-import ./merge
 import ./names { Id, SeasonKey }
 import ./paging { Paging }
+import ./season_holds { first_held_in }
 import ./season_lines { Line, LineKey, Share, Total, before_all_lines, totals }
 import ./state { database, State }
 
@@ -118,7 +118,7 @@ fn close(caller: SignedIn<Text>, request: Request, village: Id, named: Named) ->
   database.write(request, caller, (state, tx) => {
     access.permit(state, tx.user_id, village, :close_seasons)
     if not state.map.closed.has(village, season)
-        and merge.first_held_in(state, village, season) is some(held) {
+        and first_held_in(state, village, season) is some(held) {
       return refuse_for_held(held)
     }
 
