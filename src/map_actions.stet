@@ -32,6 +32,18 @@ pub fn FieldMap.apply(edit self, village: Str, step: Action) {
   }
 }
 
+// Whether it's a move, a relabeling or an amendment that fits, and asks for just what's there.
+pub fn FieldMap.already_has(self, village: Str, step: Action) -> Bool {
+  match step {
+    :move_corners(moving) => @corners_to_move(village, moving).is_empty()
+    :relabel_field(relabeling) => @field_to_relabel(village, relabeling) is none
+    :amend_planting(amendment) => @planting_to_amend(village, amendment) is none
+    else => false
+  } catch _ {
+    false
+  }
+}
+
 fn FieldMap.draw(edit self, village: Str, drawing: action.Drawing) {
   new = drawing.field
   corners = drawing.corners.map(corner => @located(village, corner))
@@ -55,6 +67,13 @@ fn FieldMap.move_corners(edit self, village: Str, moving: action.Moves) {
       or every edge in seen { (old self).is_edge(village, edge.0, edge.1) }
   }
 
+  targets = @corners_to_move(village, moving)
+  unseen = if targets.is_empty() { none } else { @missing_edge(village, moving) }
+  @save(village, @moved_fields(village, targets), unseen)
+}
+
+// Where each corner has to go, leaving out those that are there already.
+fn FieldMap.corners_to_move(self, village: Str, moving: action.Moves) -> Map<Text, Point> {
   var targets = Map<Text, Point>()
   for move in moving.moves {
     at = @position_of(village, move.corner) else fail Reason.unknown_corner.about(move.corner)
@@ -63,8 +82,7 @@ fn FieldMap.move_corners(edit self, village: Str, moving: action.Moves) {
     targets[move.corner] = move.to
   }
 
-  unseen = if targets.is_empty() { none } else { @missing_edge(village, moving) }
-  @save(village, @moved_fields(village, targets), unseen)
+  targets
 }
 
 // If an edge has gained a corner, moving its ends would leave that corner behind.
@@ -159,14 +177,22 @@ fn FieldMap.moved_end(self, village: Str, new: action.NewCorner) -> Conflict? {
   none
 }
 
+// A field that has the label already is still saved, so devices are sent it again.
 fn FieldMap.relabel(edit self, village: Str, relabeling: action.Relabeling) {
-  action.Relabeling { field: id, from, to } = relabeling
-  field = @current_field(village, id)
-  label = action.Label { name: field.name, farmer: field.farmer }
-  if label != from and label != to { fail Reason.label_changed.about(id) }
+  (id, to) = (relabeling.field, relabeling.to)
+  field = @field_to_relabel(village, relabeling) else @field(village, id)
   var changes = Changes()
   changes[id] = Field { ..field, name: to.name, farmer: to.farmer }
   @save(village, changes)
+}
+
+// Returns none if it has the new label already.
+fn FieldMap.field_to_relabel(self, village: Str, relabeling: action.Relabeling) -> Field? {
+  field = @current_field(village, relabeling.field)
+  label = action.Label { name: field.name, farmer: field.farmer }
+  if label == relabeling.to { return none }
+  if label != relabeling.from { fail Reason.label_changed.about(relabeling.field) }
+  field
 }
 
 fn FieldMap.divide(edit self, village: Str, dividing: action.Dividing) {

@@ -163,10 +163,7 @@ fn FieldMap.amend(edit self, village: Str, amendment: action.Amendment) {
   }
 
   action.Amendment { planting: id, from, to } = amendment
-  var record = @plantings.get((village, id)) else fail Reason.unknown_planting.about(id)
-  if record.is_withdrawn { fail Reason.planting_withdrawn.about(id) }
-  if record.sowing == to { return }  // Two advisers who agree aren't in conflict.
-  if record.sowing != from { fail Reason.planting_changed.about(id) }
+  var record = @planting_to_amend(village, amendment) else return
   if @is_closed(village, record) or @closed.has(village, to.season_key()) {
     fail Reason.season_closed.about(id)
   }
@@ -181,6 +178,16 @@ fn FieldMap.amend(edit self, village: Str, amendment: action.Amendment) {
 
   @mark_changed(village, record.fields())
   @plantings.put((village, id), record)
+}
+
+// Returns none if it has the new values already.
+fn FieldMap.planting_to_amend(self, village: Str, amendment: action.Amendment) -> Planting? {
+  action.Amendment { planting: id, from, to } = amendment
+  record = @plantings.get((village, id)) else fail Reason.unknown_planting.about(id)
+  if record.is_withdrawn { fail Reason.planting_withdrawn.about(id) }
+  if record.sowing == to { return none }  // Two advisers who agree aren't in conflict.
+  if record.sowing != from { fail Reason.planting_changed.about(id) }
+  record
 }
 
 fn FieldMap.carry_plantings(edit self, village: Str, replacement: Replacement) {

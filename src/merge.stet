@@ -1,6 +1,6 @@
 // Merging edits into a village's map, and holding those that don't fit.
 import error
-import ./action { Action, Amendment, Label, Move, Relabeling }
+import ./action { Action, Amendment, Move, Relabeling }
 import ./conflict { Conflict, Reason }
 import ./edit_log { Decision, Edit }
 import ./state { State }
@@ -76,6 +76,7 @@ fn try_action(edit state: State, village: Str, id: Str, author: Str, step: Actio
 // The author's earliest held edit that an action takes back, if it changes nothing. Were it to
 // count as applied, a supervisor could accept that edit without knowing of it.
 fn undone_edit(state: State, village: Str, id: Str, author: Str, step: Action) -> Text? {
+  if not state.map.already_has(village, step) { return none }
   match step {
     :move_corners(moving) => undone_move(state, village, id, author, moving.moves)
     :relabel_field(relabeling) => undone_relabeling(state, village, id, author, relabeling)
@@ -90,7 +91,6 @@ fn undone_edit(state: State, village: Str, id: Str, author: Str, step: Action) -
 }
 
 fn undone_move(state: State, village: Str, id: Str, author: Str, moves: [Move]) -> Text? {
-  if moves.any(move => state.map.position_of(village, move.corner) != move.to) { return none }
   undone = moves.map(move => Move { ..move, from: move.to, to: move.from }.key()).sorted()
   for row in state.edits.all_by(it => it.held_move).under((village, author, undone[0])) {
     (_, held) = row.key()
@@ -105,17 +105,12 @@ fn undone_move(state: State, village: Str, id: Str, author: Str, moves: [Move]) 
 }
 
 fn undone_relabeling(state: State, village: Str, id: Str, author: Str, undo: Relabeling) -> Text? {
-  field = try state.map.fields.get((village, undo.field))
-  label = Label { name: field.name, farmer: field.farmer }
-  if field.replacement is not none or label != undo.to { return none }
   undone = Relabeling { ..undo, from: undo.to, to: undo.from }
   rows = state.edits.all_by(it => it.held_relabeling).under((village, author, undone.key()))
   rows.first_where(row => row.key().1 != id)?.key().1
 }
 
 fn undone_amendment(state: State, village: Str, id: Str, author: Str, undo: Amendment) -> Text? {
-  record = try state.map.plantings.get((village, undo.planting))
-  if record.is_withdrawn or record.sowing != undo.to { return none }
   undone = Amendment { ..undo, from: undo.to, to: undo.from }
   rows = state.edits.all_by(it => it.held_amendment).under((village, author, undone.key()))
   rows.first_where(row => row.key().1 != id)?.key().1
