@@ -32,10 +32,6 @@ pub data DrawnCorner { id: Id, at: Point? = none }
 pub data Moves { moves: MoveList, edges: List<(Id, Id)>? = none }
 pub data Move { corner: Id, from: Point, to: Point }
 
-// A move in a form that can be sorted and indexed.
-pub type MoveKey = (Text, Int, Int, Int, Int)
-pub fn Move.key(self) -> MoveKey { (@corner, @from.x, @from.y, @to.x, @to.y) }
-
 pub type MoveList = List<Move>
   where 1 <= it.size <= max_corners and Set.of(it.map(move => move.corner)).size == it.size,
     "must move 1 to 500 corners, each of them once"
@@ -45,13 +41,6 @@ pub data NewCorner { between: (Id, Id), corner: Corner, seen: (Point, Point)? = 
 
 pub data Relabeling { field: Id, from: Label, to: Label }
 pub data Label { name: Name, farmer: Id? = none }
-
-// No id is empty, so "" stands for no farmer.
-pub type RelabelingKey = (Text, Text, Text, Text, Text)
-
-pub fn Relabeling.key(self) -> RelabelingKey {
-  (@field, @from.name, @from.farmer else "", @to.name, @to.farmer else "")
-}
 
 // Left and right are as seen when walking the cut from one corner to the other. Here and in a join,
 // a new field that names no farmer keeps the one that its land had, and `seen_farmers` has the
@@ -85,12 +74,6 @@ pub data Withdrawal { planting: Id, seen: Sowing? = none }
 
 // `from` has the values that the author saw.
 pub data Amendment { planting: Id, from: Sowing, to: Sowing }
-
-pub type AmendmentKey = (Text, (Text, Text, Int), (Text, Text, Int))
-
-pub fn Amendment.key(self) -> AmendmentKey {
-  (@planting, (@from.crop, @from.season, @from.rate.units), (@to.crop, @to.season, @to.rate.units))
-}
 
 // The people to whom an action gives a field.
 pub fn Action.farmers(self) -> List<Text> {

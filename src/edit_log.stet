@@ -1,8 +1,9 @@
 // Every edit that has reached the server, and what became of it.
 import json { Json }
 import server/store
-import ./action { Action, AmendmentKey, MoveKey, RelabelingKey }
+import ./action { Action }
 import ./conflict { Conflict }
+import ./undo
 
 pub data Edit {
   author: Text,
@@ -40,25 +41,15 @@ pub fn Edit.status(self) -> Status {
 pub data EditIndexes {
   arrival: store.Index<(Text, Int)>,
   status: store.Index<(Text, Text, Int)>,
-  held_move: store.Index<(Text, Text, MoveKey, Int)>,  // By its author and the least of its moves.
-  held_relabeling: store.Index<(Text, Text, RelabelingKey, Int)>,
-  held_amendment: store.Index<(Text, Text, AmendmentKey, Int)>,
+  undoable: store.Index<(Text, Text, Text, Int)>,  // Held edits, by author and `undo.index_key`.
 }
 
 pub EditIndexes is store.Indexes<(Text, Text), Edit> {
   fn add_keys(edit self, key: (Text, Text), row: Edit) {
     @arrival.add((key.0, row.sequence))
     @status.add((key.0, row.status().name, row.sequence))
-    if row.status() is not :held { return }
-    match row.action {
-      :move_corners(moving) => if moving.moves.map(move => move.key()).min() is some(least) {
-        @held_move.add((key.0, row.author, least, row.sequence))
-      }
-      :relabel_field(relabeling) =>
-        @held_relabeling.add((key.0, row.author, relabeling.key(), row.sequence))
-      :amend_planting(amendment) =>
-        @held_amendment.add((key.0, row.author, amendment.key(), row.sequence))
-      else => {}
+    if row.status() is :held and undo.index_key(undo.overwrites(row.action)) is some(change) {
+      @undoable.add((key.0, row.author, change, row.sequence))
     }
   }
 }

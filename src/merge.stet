@@ -1,9 +1,10 @@
 // Merging edits into a village's map, and holding those that don't fit.
 import error
-import ./action { Action, Amendment, Move, Relabeling }
+import ./action { Action }
 import ./conflict { Conflict, Reason }
 import ./edit_log { Decision, Edit }
 import ./state { State }
+import ./undo
 
 // Applies an edit or holds it. One that has been sent before is left as it is, so a device that
 // lost its connection can simply send everything again.
@@ -76,44 +77,18 @@ fn try_action(edit state: State, village: Str, id: Str, author: Str, step: Actio
 // The author's earliest held edit that an action takes back, if it changes nothing. Were it to
 // count as applied, a supervisor could accept that edit without knowing of it.
 fn undone_edit(state: State, village: Str, id: Str, author: Str, step: Action) -> Text? {
-  if not state.map.already_has(village, step) { return none }
-  match step {
-    :move_corners(moving) => undone_move(state, village, id, author, moving.moves)
-    :relabel_field(relabeling) => undone_relabeling(state, village, id, author, relabeling)
-    :amend_planting(amendment) => undone_amendment(state, village, id, author, amendment)
-    :draw_field(_)
-      | :add_corner(_)
-      | :divide_field(_)
-      | :join_fields(_)
-      | :record_planting(_)
-      | :withdraw_planting(_) => none
-  }
-}
+  undone = undo.taken_back_by(step)
+  key = try undo.index_key(undone)
+  rows = state.edits.all_by(it => it.undoable).under((village, author, key))
 
-fn undone_move(state: State, village: Str, id: Str, author: Str, moves: [Move]) -> Text? {
-  undone = moves.map(move => Move { ..move, from: move.to, to: move.from }.key()).sorted()
-  for row in state.edits.all_by(it => it.held_move).under((village, author, undone[0])) {
+  // There are seldom any, so most edits needn't be checked against the map twice.
+  if (copy rows).first() is none or not state.map.already_has(village, step) { return none }
+  for row in rows {
     (_, held) = row.key()
-    if held != id
-        and row.value().action is :move_corners(moving)
-        and moving.moves.map(move => move.key()).sorted() == undone {
-      return held
-    }
+    if held != id and undo.overwrites(row.value().action) == undone { return held }
   }
 
   none
-}
-
-fn undone_relabeling(state: State, village: Str, id: Str, author: Str, undo: Relabeling) -> Text? {
-  undone = Relabeling { ..undo, from: undo.to, to: undo.from }
-  rows = state.edits.all_by(it => it.held_relabeling).under((village, author, undone.key()))
-  rows.first_where(row => row.key().1 != id)?.key().1
-}
-
-fn undone_amendment(state: State, village: Str, id: Str, author: Str, undo: Amendment) -> Text? {
-  undone = Amendment { ..undo, from: undo.to, to: undo.from }
-  rows = state.edits.all_by(it => it.held_amendment).under((village, author, undone.key()))
-  rows.first_where(row => row.key().1 != id)?.key().1
 }
 
 // A field keeps a farmer who has left the village, and that mustn't stop it from being renamed.

@@ -172,3 +172,12 @@ test "an edit is held as an undo just when it takes back its author's held one" 
     if record.conflict is not none { village.held.push(sent) }
   }
 }
+
+test "the largest move and amendment fit in the index of held edits" {
+  longest = Sowing { crop: "\u{1}".repeat(300), season: "\u{1}".repeat(300), rate: 100_000 }
+  far = points("-10000000,-10000000")[0]
+  moves = List.filled_by(500, at => Move { corner: at.zero_pad(64), from: far, to: far })
+  step = each(amend("p".repeat(64), longest, longest), :move_corners(action.Moves { moves }))
+  var state = State {}
+  expect merge.receive(edit state, "khed", "x", step, "asha", Moment.epoch()).status() is :held
+}
