@@ -1,5 +1,6 @@
-// The maps of all villages. Only this module changes them, through `apply`, `close` and `reopen`.
-part map_actions, map_closing, map_lines, map_plantings, map_revisions, map_search
+// The maps of all villages. Only this module changes them: by `apply`, `close` and `reopen` for a
+// request, and by `upgrade` at startup.
+part map_actions, map_closing, map_lines, map_plantings, map_revisions, map_search, map_upgrade
 
 import system
 import server/store
@@ -18,10 +19,14 @@ pub data Field {
   name: Name,
   farmer: Id?,
   boundary: Boundary,
-  revision: Int = 0,  // The village's revision when this row last changed.
+  // The village's revision when this row was last saved. A replaced field is never saved again, so
+  // a late planting follows replacements in this order. Syncing goes by `FieldMap.changed`.
+  saved_in: Int = 0,
   // A replaced field is off the map. It's kept, as it last was, for plantings that arrive late.
   replacement: Replacement? = none,
 }
+
+pub Field is store.Row { saved_in as "revision" }
 
 // Every key begins with the village. A replaced field has none.
 pub data FieldIndexes {
@@ -79,8 +84,8 @@ pub type FieldMap {
     store.Table(),
   pub readonly plantings: store.Table<(Text, Text), Planting, store.InMemory, PlantingIndexes> =
     store.Table(),
-  // The village's revision when each field, or its crops, last changed. It's apart from the field,
-  // so that closing a season doesn't save thousands of boundaries again.
+  // For syncing, the village's revision when each field, or its crops, last changed. It's apart
+  // from the field, so that closing a season doesn't save thousands of boundaries again.
   pub readonly changed: store.Table<(Text, Text), Int, store.InMemory, RevisionIndexes> =
     store.Table(),
   pub readonly closed: ClosedSeasons = ClosedSeasons(),
@@ -214,7 +219,7 @@ pub fn FieldMap.fits(self, village: Str, id: Str) -> Bool {
 spec fn FieldMap.follows(self, before: FieldMap, village: Str, changes: Changes) -> Bool {
   every key: (Text, Text) {
     if key.0 == village and changes.get(key.1) is some(field) {
-      @fields.row(key) == Field { ..field, revision: @revision(village) }
+      @fields.row(key) == Field { ..field, saved_in: @revision(village) }
     } else {
       @fields.row(key) == before.fields.row(key)
     }
@@ -247,12 +252,12 @@ fn FieldMap.write(edit self, village: Str, changes: Changes) {
   for id, field in changes {
     invariant every key: (Text, Text) {
       if key.0 == village and not _rest.has(key.1) and changes.get(key.1) is some(done) {
-        @fields.row(key) == Field { ..done, revision }
+        @fields.row(key) == Field { ..done, saved_in: revision }
       } else {
         @fields.row(key) == (old @fields).row(key)
       }
     }
 
-    @fields.put((village, id), Field { ..field, revision })
+    @fields.put((village, id), Field { ..field, saved_in: revision })
   }
 }

@@ -352,7 +352,7 @@ fn FieldMap.replace(
       if replacement.old_fields().has(id) {
         @current(village, id) is none
       } else if (old new_fields).get(id) is some(field) {
-        @fields.row((village, id)) == Field { ..field, revision: @revision(village) }
+        @fields.row((village, id)) == Field { ..field, saved_in: @revision(village) }
       } else {
         @fields.row((village, id)) == (old @fields).row((village, id))
       }

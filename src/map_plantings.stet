@@ -107,7 +107,7 @@ fn FieldMap.plantings_repeated_by(self, village: Str, record: Planting) -> List<
 fn FieldMap.next_replacement(self, village: Str, record: Planting) -> Replacement? {
   replaced =
     record.fields().map(id => @field(village, id)).filter(field => field.replacement is not none)
-  (try replaced.min_by(field => field.revision)).replacement
+  (try replaced.min_by(field => field.saved_in)).replacement
 }
 
 fn FieldMap.withdraw(edit self, village: Str, id: Str, seen: Sowing?) {
