@@ -10,6 +10,7 @@ import ./edit_log { Decision, Edit, Note, Status, Verdict }
 import ./merge
 import ./names { Id }
 import ./paging { Paging }
+import ./refusal { refuse }
 import ./state { database }
 
 pub fn add_routes(edit router: http.Router<Text>) {
@@ -119,13 +120,6 @@ fn list(
 type Actions = List<Action> where 1 <= it.size <= max_batch
 data Ruling is Json { verdict: Verdict, note: Note = "", instead: Actions? }
 
-data Refusal is Json { error: Reason, message: Text, about: List<Text> }
-
-fn refuse(found: Conflict) -> Response {
-  refusal = Refusal { error: found.reason, message: found.reason.message, about: found.about }
-  http.json(409, json.encode(refusal))
-}
-
 fn decide(
   caller: SignedIn<Text>,
   request: Request,
@@ -141,7 +135,7 @@ fn decide(
     decision = Decision { supervisor: tx.user_id, at: tx.now, verdict, note, instead }
     record = merge.decide(edit state, village, id, decision) catch Conflict(found) {
       // A 4xx discards the whole change, including any of the actions that did fit.
-      return refuse(found)
+      return refuse(found.reason.name, found.reason.message, found.about)
     }
 
     http.json_of(200, edit_view(id, record))

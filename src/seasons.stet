@@ -9,6 +9,7 @@ import ./field_map { EmptySeason }
 import ./fields { CoverView, cover_view }
 import ./names { Id, SeasonKey }
 import ./paging { Paging }
+import ./refusal { refuse }
 import ./season_holds { first_held_in }
 import ./season_lines { Line, LineKey, Share, Total, before_all_lines, totals }
 import ./state { database, State }
@@ -119,7 +120,11 @@ fn close(caller: SignedIn<Text>, request: Request, village: Id, named: Named) ->
     access.permit(state, tx.user_id, village, :close_seasons)
     if not state.map.closed.has(village, season)
         and first_held_in(state, village, season) is some(held) {
-      return refuse_for_held(held)
+      return refuse(
+        "edits_held",
+        "A held edit would record, amend or withdraw one of the season's plantings. Decide it first.",
+        about: [held],
+      )
     }
 
     state.map.close(village, season) catch EmptySeason(_) {
@@ -128,14 +133,6 @@ fn close(caller: SignedIn<Text>, request: Request, village: Id, named: Named) ->
 
     http.json_of(200, SeasonView { season: season.text, is_closed: true })
   })
-}
-
-data Refusal is Json { error: Text, message: Text, about: List<Text> }
-
-fn refuse_for_held(edit_id: Str) -> Response {
-  message =
-    "A held edit would record, amend or withdraw one of the season's plantings. Decide it first."
-  http.json(409, json.encode(Refusal { error: "edits_held", message, about: [edit_id] }))
 }
 
 fn reopen(caller: SignedIn<Text>, request: Request, village: Id, named: Named) -> Response {
