@@ -80,15 +80,17 @@ fn FieldMap.plant(edit self, village: Str, new: action.NewPlanting) {
   var record = Planting(sowing, new.field, limit: if is_late { seen } else { none })
   while @next_replacement(village, record) is some(replacement) { record.follow(replacement) }
   if @covers_of_planting(village, new.id, record).is_empty() { fail Reason.no_land.about(new.id) }
-  about = @plantings_repeated_by(village, record)
-  if not about.is_empty() { fail Conflict { reason: :duplicate_planting, about } }
-
-  @mark_changed(village, record.fields())
-  @plantings.insert((village, new.id), record)
+  @refuse_duplicate(village, record)
+  @save_planting(village, new.id, record)
 }
 
-// The sorted ids of those of the same crop and season that cover any of a record's land.
-fn FieldMap.plantings_repeated_by(self, village: Str, record: Planting) -> List<Text> {
+fn FieldMap.save_planting(edit self, village: Str, id: Str, take record: Planting) {
+  @mark_changed(village, record.fields())
+  @plantings.put((village, id), record)
+}
+
+// Fails if plantings of the same crop and season cover any of a record's land.
+fn FieldMap.refuse_duplicate(self, village: Str, record: Planting) {
   (season, crop) = (name_key(record.sowing.season), name_key(record.sowing.crop))
   var ids = Set<Text>()
   for field in record.fields() {
@@ -100,7 +102,9 @@ fn FieldMap.plantings_repeated_by(self, village: Str, record: Planting) -> List<
     }
   }
 
-  ids.keys().sorted()
+  if not ids.is_empty() {
+    fail Conflict { reason: :duplicate_planting, about: ids.keys().sorted() }
+  }
 }
 
 // The earliest division or join that a late planting has yet to catch up with.
@@ -172,12 +176,10 @@ fn FieldMap.amend(edit self, village: Str, amendment: action.Amendment) {
 
   // With the same names it would repeat itself, and any duplicate that it already has may stay.
   if name_key(to.crop) != name_key(from.crop) or name_key(to.season) != name_key(from.season) {
-    about = @plantings_repeated_by(village, record)
-    if not about.is_empty() { fail Conflict { reason: :duplicate_planting, about } }
+    @refuse_duplicate(village, record)
   }
 
-  @mark_changed(village, record.fields())
-  @plantings.put((village, id), record)
+  @save_planting(village, id, record)
 }
 
 // Returns none if it has the new values already.
