@@ -25,7 +25,7 @@ pub table Reason     | message: Str {
   planting_changed   | "The planting's crop, season or seed rate isn't the one that the edit's author saw."
 }
 
-// `about` has the ids of the fields, corners, plantings or people that the reason speaks of.
+// `about` has the ids of the fields, corners, plantings, people or edits that the reason speaks of.
 pub data Conflict { reason: Reason, about: List<Text> }
 
 pub fn Reason.about(self, id: Str) -> Conflict { Conflict { reason: self, about: [id] } }

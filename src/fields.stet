@@ -121,11 +121,11 @@ data OwnFields is Json { fields: List<FieldView>, next: Text? }
 fn list_own(caller: SignedIn<Text>, request: Request, village: Id, paging: Paging) -> OwnFields {
   database.read(request, state => {
     access.permit(state, caller.id, village, :see_own_fields)
-    fields_of(state.map, village, caller.id, paging)
+    own_fields(state.map, village, caller.id, paging)
   })
 }
 
-fn fields_of(map: FieldMap, village: Str, farmer: Str, paging: Paging) -> OwnFields {
+fn own_fields(map: FieldMap, village: Str, farmer: Str, paging: Paging) -> OwnFields {
   claim if succeeds {
     every view in result.fields {
       map.current(village, view.id)?.farmer is some(owner) and owner == farmer

@@ -14,7 +14,7 @@ pub fn FieldMap.close(edit self, village: Str, season: SeasonKey) {
   lines = @lines(Share { village, season })
   if lines.is_empty() { fail EmptySeason {} }
   @closed.add(village, season.text, lines)
-  @mark_changed(village, fields_of(lines))
+  @mark_changed(village, field_ids_in(lines))
 }
 
 pub fn FieldMap.reopen(edit self, village: Str, season: SeasonKey) {
@@ -47,4 +47,4 @@ spec fn FieldMap.keeps_land_of(self, before: FieldMap) -> Bool {
   identical(@plantings, before.plantings) and identical(@fields, before.fields)
 }
 
-fn fields_of(lines: [Line]) -> List<Text> { Set.of(lines.map(line => line.cover.field)).keys() }
+fn field_ids_in(lines: [Line]) -> List<Text> { Set.of(lines.map(line => line.cover.field)).keys() }
