@@ -5,6 +5,9 @@ part of field_map
 pub data EmptySeason {}
 
 pub fn FieldMap.close(edit self, village: Str, season: SeasonKey) {
+  // The key's text is stored as a spelling, so it has to name the same season. Every key's does.
+  require SeasonKey(season.text) == season
+
   claim @keeps_land_of(old self)
   claim if (old self).is_valid() { @is_valid() }
   claim if succeeds { @closed.has_spelling_of(village, season) }
