@@ -3,7 +3,7 @@ import json { Json }
 import server/store
 import ./action { Action }
 import ./conflict { Conflict }
-import ./undo
+import ./undo { Overwrite, overwrite_of }
 
 pub data Edit {
   author: Text,
@@ -41,15 +41,15 @@ pub fn Edit.status(self) -> Status {
 pub data EditIndexes {
   arrival: store.Index<(Text, Int)>,
   status: store.Index<(Text, Text, Int)>,
-  undoable: store.Index<(Text, Text, Text, Int)>,  // Held edits, by author and `undo.index_key`.
+  undoable: store.Index<(Text, Text, Overwrite, Int)>,  // Held edits, by their author.
 }
 
 pub EditIndexes is store.Indexes<(Text, Text), Edit> {
   fn add_keys(edit self, key: (Text, Text), row: Edit) {
     @arrival.add((key.0, row.sequence))
     @status.add((key.0, row.status().name, row.sequence))
-    if row.status() is :held and undo.index_key(undo.overwrites(row.action)) is some(change) {
-      @undoable.add((key.0, row.author, change, row.sequence))
+    if row.status() is :held and overwrite_of(row.action) is some(overwrite) {
+      @undoable.add((key.0, row.author, overwrite, row.sequence))
     }
   }
 }

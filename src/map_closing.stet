@@ -4,6 +4,7 @@ part of field_map
 
 pub data EmptySeason {}
 
+// allow(slow-guard): the `require` goes through just one name.
 pub fn FieldMap.close(edit self, village: Str, season: SeasonKey) {
   // The key's text is stored as a spelling, so it has to name the same season. Every key's does.
   require SeasonKey(season.text) == season

@@ -77,15 +77,16 @@ fn try_action(edit state: State, village: Str, id: Str, author: Str, step: Actio
 // The author's earliest held edit that an action takes back, if it changes nothing. Were it to
 // count as applied, a supervisor could accept that edit without knowing of it.
 fn undone_edit(state: State, village: Str, id: Str, author: Str, step: Action) -> Text? {
-  undone = undo.taken_back_by(step)
-  key = try undo.index_key(undone)
-  rows = state.edits.all_by(it => it.undoable).under((village, author, key))
+  undone = (try undo.overwrite_of(step)).reversed()
+  rows = state.edits.all_by(it => it.undoable).under((village, author, undone))
 
   // There are seldom any, so most edits needn't be checked against the map twice.
   if (copy rows).first() is none or not state.map.already_has(village, step) { return none }
   for row in rows {
     (_, held) = row.key()
-    if held != id and undo.overwrites(row.value().action) == undone { return held }
+    is_exact =
+      step is not :move_corners(moving) or undo.reverses_every_corner(moving, row.value().action)
+    if held != id and is_exact { return held }
   }
 
   none

@@ -1,45 +1,51 @@
 // What it means for one action to take back another.
-import json { Json }
-import ./action { Action, Label }
+import ./action { Action, Label, Move, Moves }
 import ./geometry { Point }
-import ./names { Id }
 import ./planting { Sowing }
 
-// A change to the corner, field or planting that has this id.
-pub data Overwrite is Json { id: Id, from: Value, to: Value }
-pub type Value = position(Point) | label(Label) | sowing(Sowing)
+// A change to the corner, field or planting that has this id, in a form that can be indexed.
+pub data Overwrite { id: Text, from: Text, to: Text }
+pub Overwrite is Ordered
 
-// In order of id, so it doesn't matter how a move lists its corners. It's empty for an action that
-// has no `from` and `to` to swap.
-pub fn overwrites(step: Action) -> List<Overwrite> {
-  var all: List<Overwrite> = match step {
-    :move_corners(moving) => moving.moves.map(move => {
-      Overwrite { id: move.corner, from: :position(move.from), to: :position(move.to) }
-    })
-    :relabel_field(action.Relabeling { field: id, from, to }) => [
-      Overwrite { id, from: :label(from), to: :label(to) },
-    ]
-    :amend_planting(action.Amendment { planting: id, from, to }) => [
-      Overwrite { id, from: :sowing(from), to: :sowing(to) },
-    ]
+pub fn Overwrite.reversed(take self) -> Overwrite { Overwrite { id: @id, from: @to, to: @from } }
+
+// Returns none for an action that has no `from` and `to` to swap. For a move it only has the corner
+// with the least id, since all of a large one wouldn't fit in an index's key.
+pub fn overwrite_of(step: Action) -> Overwrite? {
+  match step {
+    :move_corners(moving) => {
+      Move { corner: id, from, to } = try moving.moves.min_by(move => move.corner[..])
+      Overwrite { id, from: point_text(from), to: point_text(to) }
+    }
+    :relabel_field(action.Relabeling { field: id, from, to }) => Overwrite {
+      id,
+      from: label_text(from),
+      to: label_text(to),
+    }
+    :amend_planting(action.Amendment { planting: id, from, to }) => Overwrite {
+      id,
+      from: sowing_text(from),
+      to: sowing_text(to),
+    }
     :draw_field(_)
       | :add_corner(_)
       | :divide_field(_)
       | :join_fields(_)
       | :record_planting(_)
-      | :withdraw_planting(_) => []
+      | :withdraw_planting(_) => none
   }
-
-  all.sort_by(overwrite => overwrite.id[..])
-  all
 }
 
-// The `overwrites` of any action that this one exactly takes back.
-pub fn taken_back_by(step: Action) -> List<Overwrite> {
-  var undone = overwrites(step)
-  for edit overwrite in undone { swap(edit overwrite.from, edit overwrite.to) }
-  undone
+// No two values may have the same text, even if they're of different kinds.
+fn point_text(at: Point) -> Text { "p {at.x} {at.y}" }
+fn label_text(label: Label) -> Text { "l {label.farmer else ""} {label.name}" }
+
+fn sowing_text(sowing: Sowing) -> Text {
+  "s {sowing.rate.units} {sowing.crop.size} {sowing.crop}{sowing.season}"
 }
 
-// It only has the first of them, since all of a large move wouldn't fit in an index's key.
-pub fn index_key(all: [Overwrite]) -> Text? { json.encode(try all.first()) }
+pub fn reverses_every_corner(moving: Moves, earlier: Action) -> Bool {
+  :move_corners(moved) = earlier else return false
+  undone = moving.moves.map(move => Move { ..move, from: move.to, to: move.from })
+  Set.of(undone) == Set.of(moved.moves)
+}

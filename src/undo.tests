@@ -181,3 +181,15 @@ test "the largest move and amendment fit in the index of held edits" {
   var state = State {}
   expect merge.receive(edit state, "khed", "x", step, "asha", Moment.epoch()).status() is :held
 }
+
+test "values that only look alike have different texts" {
+  texts = [
+    point_text(Point { x: 1, y: 2 }),
+    label_text(Label { name: "2", farmer: "1" }),
+    label_text(Label { name: "1 2" }),
+    label_text(Label { name: "1 a b", farmer: "1000" }),
+    sowing_text(Sowing { crop: "a", season: " b", rate: 1 }),
+    sowing_text(Sowing { crop: "a ", season: "b", rate: 1 }),
+  ]
+  expect Set.of(texts).size == texts.size
+}
