@@ -1,20 +1,32 @@
 # Village Field Boundary Map
 
-An HTTP service for village maps in which neighboring fields share corners and edges. Crop advisers
-edit a copy of the map offline, and send their edits later. Those that fit are merged, and the rest
-are held for a district supervisor. Plantings follow their land through divisions and joins, and
-farmers fetch their fields with the seed that each crop needs. A season's seed is totaled for the
-village's order, and closing the season keeps those figures as they were.
+This is an HTTP service that keeps a village's map of fields, and works out how much seed each one needs.
+Neighboring fields share corners and edges. Crop advisers edit a copy of the map offline, and send their
+edits later. They also record *plantings*, each of which is a crop on some land for a season. A planting
+follows its land as fields are divided and joined, and farmers fetch their fields with the seed for each
+crop. A season's seed is totaled for the village's order, and closing the season keeps those figures as
+they were.
+
+Since advisers work offline, the map may have changed by the time that an edit arrives.
+- An edit that still fits is *applied*. One that doesn't is **held**, as when it would make fields overlap,
+  or contradicts somebody else's. A held edit changes nothing, and waits for a district supervisor to
+  accept or reject it.
+- A planting is **late** if its field doesn't have the outline that its author saw, or has been divided or
+  joined. A late one stays inside the outline that was seen, for good, while one that's in time grows with
+  its field. That's judged when the record is applied, so one can become late while it's held.
 
 ## Running it
+
+Build the server and start it:
 
     stet build
     OPERATOR_NAME=operator OPERATOR_PASSWORD='a long password' tmp/main
 
 It listens on `HOST` and `PORT` (127.0.0.1:8080), and keeps its data in the folder `DATA` (data).
-The operator's account is made on the first start. Put TLS in front of it before you expose it.
+The first start makes an account for the operator, who appoints each district's supervisors.
 
-In another shell, with curl and jq, set up a village:
+In another shell, with curl and jq, set up a village. Sita is its supervisor, Asha is an adviser, and Ravi
+is a farmer.
 
 ```sh
 api=http://127.0.0.1:8080
@@ -33,7 +45,7 @@ call "$asha" PUT "$khed/people/$(id_of "$ravi")" '{"role": "farmer"}'
 ```
 
 Asha draws a hectare and divides it. A planting for the whole field then arrives late, followed by a
-move that would turn one part inside out:
+move that would turn one part inside out. That move is held, and Sita rejects it.
 
 ```sh
 call "$asha" POST "$khed/edits" '{"edits": [
@@ -69,6 +81,23 @@ call "$sita" GET "$khed/seasons/totals?season=rabi%202026" | jq -r '.crops[] | "
 # wheat: 100 kg
 ```
 
+## Looking after it
+
+Put TLS in front of the server before you expose it.
+
+**Take a backup before you start a new release,** since the old one may not open the data afterward.
+`stet doc BACKUPS` says how.
+
+**A restore loses what was saved since the backup,** including the supervisors' decisions.
+- Every device must download the map afresh, and send its edits again, including those that had arrived.
+  A device that's ahead of the village gets 409 `since_ahead` when it syncs. That can't catch every restore,
+  since new edits bring the village level again, so tell the advisers.
+- Edits that are sent again may arrive in another order. So a rejected edit can come back as applied.
+- Any closing or reopening since the backup has to be done again.
+
+**If the only operator removes their account,** start the server with a new `OPERATOR_NAME`. The old name
+won't bring the account back.
+
 ## Routes
 
 Send the `token` from `POST /join` or `POST /login` as a bearer token. `POST /logout` ends a session,
@@ -97,15 +126,10 @@ A village's lists come in pages of `limit` items (50, and at most 200). Pass a p
 `from`. A refusal has an `error` code and a `message`.
 
 **To sync a device,** send its queued edits, and then read `…/fields` to the last page. Keep that
-page's `revision` as the next `since`. Keep the downloaded map apart from the device's own edits,
-since a held edit changes no field, and so no download will undo it. An edit that's sent again isn't
-applied again. Devices make the ids of edits, fields, corners and plantings, and should use UUIDs so
-that they don't collide.
-
-**After a restore from a backup,** every device must download the map afresh, and send its edits again,
-including those that had arrived. A `since` above the village's revision gets 409 `since_ahead`. That
-can't catch every restore, since new edits raise the revision again, so tell the advisers. Any closing or
-reopening since the backup has to be done again too.
+page's `revision` as the next `since`. One that's above the village's revision gets 409 `since_ahead`.
+Keep the downloaded map apart from the device's own edits, since a held edit changes no field, and so no
+download will undo it. An edit that's sent again isn't applied again. Devices make the ids of edits, fields,
+corners and plantings, and should use UUIDs so that they don't collide.
 
 **A held edit** has a `conflict`, with a `reason` from [src/conflict.stet](src/conflict.stet) and the
 ids that it's `about`. Accepting it tries it again, or tries a list of actions given as `instead`.
@@ -125,7 +149,8 @@ edit can be too heavy either to merge or to hold.
 
 A point is `{"x", "y"}`, in whole centimeters east and north of a reference point that the village
 chooses. Devices convert from GPS. A new field is `{"id", "name", "farmer"}`, where `farmer` is an
-account's id and may be left out.
+account's id and may be left out. A division or a join then keeps the land's farmer. But **a relabeling with
+no `farmer` in `to` removes the farmer,** so name them even if you only rename the field.
 
 | `type` | Other members |
 |-|-|
@@ -155,6 +180,9 @@ A `seen` or `seen_farmers` of the wrong length, or with a member missing, gets 4
 plantings of the same crop and season cover now. It's about their ids, sorted. Duplicates that are
 already stored stay. Only a record or an amendment is held for this, and not a move that brings two records
 onto the same land.
+
+Even a sliver of shared land makes a duplicate, as when a new division leaves a little of an old record in
+the field next door. The cure is to withdraw the old record, and record each field.
 
 **Names of crops and seasons match** if they differ only in:
 - case, in any script, or whether a letter with a mark is typed as one character or several;
@@ -228,104 +256,42 @@ Either is refused whole if it needs over 256 MiB of memory or 64 MiB to save (41
 Divisions while a season is closed add little to reopening it. With 13 crops, and every field divided, that took
 4 s.
 
-## What's proved, and what isn't
+An open season's totals can time out too (504), if it has many late plantings with very detailed outlines.
 
-[NOTES.md](NOTES.md) has the rules, and our reading of the spec. The proofs take the store's library
-on trust. They don't rule out a panic, or a request that's stopped for taking too long, either of
-which fails and saves nothing.
+## What's proved, and what's only tested
 
-Two gaps are shared by several of the rules below:
-- **A rule that says "no route" is proved of the whole server. Most others are proved of one step,** such
-  as dividing a field, amending a planting or adding up lines. That a request reaches that step just as it
-  was sent, and that the reply shows what the step did, is only tested.
-- **Matching names is only tested.** That covers which spellings count as one crop or one season, telling
-  whether a planting's season is one of the closed ones, and joining seasons that were stored apart.
+[NOTES.md](NOTES.md) has the rules. What's said below of "no route" is proved of the whole server. Most of the
+rest is proved of one step, such as dividing a field. That a request reaches that step as it was sent, and
+that the reply shows what the step did, is only tested. The proofs trust the store's library. They don't rule
+out a panic, or a request that's stopped for taking too long, either of which fails and saves nothing.
 
-**No overlaps.** It's proved that, starting from an empty store, no route leaves two fields of a
-village that clash, and that the search for neighbors misses none. Two fields clash if they share
-land, put one corner in two places, or have a corner on the other's boundary that isn't shared.
-Noticing the last two is proved. Noticing shared land, which is done in exact arithmetic, is only
-tested, and so is that good neighbors never count as a clash.
+| Rule | Proved | Only tested |
+|-|-|-|
+| No overlaps | From an empty store, no route leaves two fields that clash. Disagreeing about a corner is a clash. | Sharing land is a clash, and good neighbors never clash. |
+| Shared edges | A move is worked out for every field at its corners. | It's saved with the edit's targets. A new corner bends both neighbors. |
+| Divisions and joins | The new fields replace the old with exactly their area, and no other field changes. | |
+| Good edits | Just the simple rings within the limits are boundaries. A division or a join with good fields, shapes, ids and farmers is only held for a clash. | Every edit that leaves a valid map, and isn't stale or repeated, is applied. |
+| Stale edits | An edit with `seen`, `edges` or `seen_farmers` changes nothing if it's stale, as given under Actions. | Corners' positions are found rightly, and the right reason is given. |
+| No lost edits | A new edit is logged, and no route removes it, or alters it except by one decision. One that's held on arrival, or repeated, leaves the map alone. | Edits outlast crashes and disk faults. A rejection or a failed correction leaves the map alone. |
+| Undos | | An undo of a held edit is held. |
+| Late plantings | Just the late ones are limited to the outline seen, which is used for their area. No route changes that limit, or removes the record. | The area stays inside that outline and the field, to half a square centimeter. |
+| Following land | | A planting follows divisions and joins, even in a closed season. |
+| Duplicates | | A record or an amendment that repeats a crop is held. |
+| Amendments | One changes only its planting's values, from `from` to `to`, and no other action changes those. Its checks come in the order given, apart from an undo. | |
+| Withdrawals | One that isn't stale is applied, if its planting is recorded in an open season. | |
+| Seed | Seed is an area times the rate, rounded up to a gram. | An open season uses today's area. |
+| Totals | Each crop has one total, the exact sum of its lines. A farmer's share has only their lines. | The lines that are added up are those listed, and none is missed. |
+| Closed seasons | No route changes the kept lines while a season stays closed. Its plantings can't be recorded, withdrawn or given other values. Closing and reopening change no planting or field. | The kept lines are those at closing, and replies use them. A closing is refused when it should be. |
+| Names | | Matching names are one crop or season. Telling whether a season is closed rests on this. |
+| Syncing | A page's `revision` is never below its `since`. | The right fields are sent, and a device that's ahead gets 409. |
+| Who may write | No route lets the wrong role edit, decide, enroll, close, reopen, add a village or appoint a supervisor. | |
+| Who may read | The permission check admits just the right roles, and a farmer only to their share. Their list has only their current fields. | Each read makes that check, and the list misses no field. A farmer learns nothing of others' fields, except whether a season is closed. |
 
-**Shared edges.** It's proved that the changes which are worked out for a move take in every field at
-its corners, and put each corner at its target. Taking those targets from the edit, saving the
-changes, and bending an edge for both neighbors by a new corner are only tested.
+**Some rules are checked on every change,** before it's saved: those above that say "no route", that no field
+is removed, and that no planting is left on a replaced field. That check finds shared land as an edit does, so
+it's no second opinion. A request also fails if working out land runs into a border that isn't closed, though
+the upgrade of stored plantings doesn't.
 
-**Divisions and joins.** It's proved that the parts of a division have exactly the field's area, that
-the whole of a join has exactly that of its two fields, and that these take the old fields' place on
-the map while no other field changes.
-
-**Good edits are merged.** It's proved that a boundary is accepted just when it's a simple ring of
-distinct corners within the limits on size. It's also proved that a good division or join can only be
-refused for a clash, and that the two fields which are named for a clash do clash. A good one starts from
-current fields, makes such boundaries with unused ids, and takes no land from a farmer who wasn't seen. A
-good join also has one shared run of edges, and no doubt about its farmer. That every edit which leaves a
-valid map, and isn't stale or repeated, is in fact merged is only tested.
-
-**Stale edits.** It's proved that a division or a join with `seen_farmers` takes no land from a farmer
-whom its author hadn't seen, that a move with `edges` only moves a corner if each of them is still an
-edge, and that a new corner with `seen` only applies if its edge's ends are where its author saw them.
-Finding where a corner is, and the reason that's given, are only tested. So is holding a duplicate
-planting, or an undo of a held edit.
-
-**Withdrawals.** It's proved that a withdrawal with `seen` leaves the map as it was if its planting still
-stands and has other values, and that the map takes any other withdrawal of a recorded planting in an open
-season.
-
-**Syncing.** It's proved that a page of changes never has a `revision` below the `since` that was asked
-for. The 409 is only tested, and so is which fields are sent after an amendment, a closing or a reopening.
-
-**Late plantings.** It's proved that a recorded planting is limited to the outline that its author
-saw just when its field has another shape, or has been replaced. That's judged when the record is
-applied, so one that came in time can become late while it's held. It's also proved that no route changes
-that limit or removes the record, and that the limit and the field's outline both go into working out its
-area. That the area really stays inside them, to the nearest half of a square centimeter, is only tested.
-So is which land a planting follows through divisions and joins.
-
-**Amendments.** It's proved that an applied amendment leaves its planting with the values in `to`, and
-changes nothing else of it, so not its land or its lateness. It changes no other planting, and no field. It
-leaves the map as it was if the planting lacks the values in `from`, or if its old or new season is closed.
-It's also proved that the reasons for holding one, apart from an undo, come in the order given under Actions,
-and that no other action changes a planting's crop, season or rate. Which amendments make a duplicate, or are
-an undo, is only tested.
-
-**Edits.** It's proved that a new edit is put in the log with its action, that one which is held on
-arrival leaves the map as it was, and that a repeated one changes nothing. No route removes an edit,
-or alters it other than by its one decision. That a rejection, or a correction which doesn't fit,
-leaves the map alone, and that edits outlast crashes and disk faults, is only tested.
-
-**Seed.** It's proved that seed is an area times the rate, rounded up to a gram. That replies use
-the crop's area today, in an open season, is only tested.
-
-**Totals.** It's proved that adding up a list of lines gives one total for each of their crops, with
-exactly the sum of that crop's areas and rounded seed. It's also proved that each line in a farmer's share
-names that farmer, who in an open season has its field today. That no line is missed, that the route adds
-up the same lines as it lists, and paging are only tested.
-
-**Closed seasons.** It's proved that no route changes the kept lines of a season that stays closed, and that
-the map refuses to record or withdraw its plantings. It's also proved that closing and reopening change no
-planting and no field. That the kept lines are those of the moment of closing, that replies use them, that
-plantings follow their land meanwhile, and when a closing is refused are only tested.
-
-**Roles.** It's proved that no route lets the wrong role edit a map, decide an edit, enroll someone,
-close or reopen a season, add a village or appoint a supervisor. For reads, it's proved that the
-permission check lets in just the right roles, that it gives a farmer only their own share of a season,
-and that a farmer's list has only that farmer's current fields. That each read asks the check and passes
-on its real caller, that the list misses no field, and that nothing a farmer is sent depends on other
-people's fields (apart from whether a season is closed), is only tested.
-
-**Checked at run time,** before any change is saved: no field is removed, and no planting is left on
-a replaced field. The rules on clashes, limits, edits, kept lines and who may change what are checked
-there too. That check finds shared land in the same way as an edit does, so it's no second opinion on
-that. A request also fails if working out shared land or a crop's area runs into a border that isn't
-closed. Only the upgrade of stored plantings goes without that check.
-
-**The tests** compare the geometry with a separate, plain method on random outlines. They play random
-histories of stale edits against plain models, which say whether each edit is merged, which fields result,
-the least and the most land that each crop may have, and which records it repeats. Such histories also go
-through the server, where a device that syncs by `since` has to end with what a full download has. A map
-whose seasons close and reopen at random is compared with a twin whose seasons never do. Others cover random
-undos, decisions and spellings, advisers who race each other or a closing, a closing under crashes and disk
-faults, that a crop's record doesn't grow with its history, and, in the built server, a village of 10,000
-fields with its season, an amendment of each of its plantings, and a planting that's 2,000 edits late. A
-script in slow/ closes and reopens four crops on each of 10,000 fields of 120 corners.
+**The tests** compare the geometry, and random histories of edits, with separate plain models. Others have
+advisers race each other, crash the server, fail its disk, and run a village of 10,000 fields through the built
+program. To check it all, run `stet prove --thorough` and `stet test --thorough --scripts`.
