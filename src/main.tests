@@ -13,7 +13,8 @@ import ./scenes {
 // Each edit fits the map by itself. They're sent at once by different advisers, in many orders.
 fn expect_one_winner(rivals: [Action]) {
   village = surveyed_village()
-  advisers = List.filled_by(rivals.size, at => village.enroll("rival{at}", "adviser").client)
+  others = List.filled_by(rivals.size - 1, at => village.enroll("rival{at}", "adviser").client)
+  advisers = others + [village.adviser.client]
   outcomes = simulate(only: [], () => tasks.map_index(rivals.size, at => {
     statuses(advisers[at].post("{village.path}/edits", batch("rival{at}", [rivals[at]])))
   }))
